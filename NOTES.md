@@ -1,0 +1,13 @@
+# Notes
+
+## Open questions
+- **Where is the old C module?** It didn't come with the spec, so legacy/ holds a stand-in that does the two things that the spec describes. Until the real one takes its place, the old design that's printed is the stand-in's.
+- **Does the final drive share the gearbox's shafts?** It's taken to be a chain or a belt outside the gearbox. So it needn't fit the shaft spacing, and the designer gives a range for each of its sprockets. It does have to meet the minimum tooth count.
+- **How should a design be scored?** The spec only says that the steps between gears are weighed too. The score adds up the squared percentages by which the speeds and the steps miss those wanted, and the designer may set the steps' weight.
+
+## Rules that must always hold
+1. Every pair in a new design fits the one shaft spacing, and has passed the old module's check.
+2. No gear or sprocket in a new design has fewer teeth than the minimum.
+3. Ratios fall strictly from first gear to top, as exact fractions, so shifting up always goes faster.
+4. The leading design never scores worse than a valid old one.
+5. The designs shown are the best there are, best first, and no two have the same ratios.
