@@ -1,0 +1,55 @@
+// What the designer asks for. Every number's range is checked here, as the brief is read. The
+// ranges are far wider than any scooter needs, and keep a score within an i128.
+import json { Json }
+import ./teeth { Pair, Teeth, max_teeth }
+
+pub type Tenths = Decimal(1)
+pub type Hundredths = Decimal(2)
+pub type Thousandths = Decimal(3)
+
+pub type Speed = Tenths where 1 <= it <= 1000
+pub type Speeds = List<Speed> where is_rising(it), "must rise strictly, and have at least one speed"
+pub type Rpm = Int where 1 <= it <= 30_000
+pub type Circumference = Int where 1 <= it <= 5000
+pub type Weight = Hundredths where 0 <= it <= 100
+pub type Length = Thousandths where 0.001 <= it <= 10_000
+pub type Tolerance = Thousandths where 0 <= it <= 10_000
+
+fn is_rising(speeds: [Speed]) -> Bool {
+  for gear in 1..speeds.size {
+    if speeds[gear - 1] >= speeds[gear] { return false }
+  }
+
+  not speeds.is_empty()
+}
+
+// The two shafts that all the pairs share. A tooth stands one module above its pitch circle, so
+// no tolerance can be wider than that.
+pub data Shafts { spacing_mm: Length, module_mm: Length, tolerance_mm: Tolerance = 0 }
+  where tolerance_mm.units <= module_mm.units, "the tolerance can't be more than the module",
+    2 * (spacing_mm.units + tolerance_mm.units) <= (max_teeth + 1) * module_mm.units,
+    "there's room for a gear of over 999 teeth"
+
+pub data TeethRange { from: Teeth, to: Teeth } where from <= to, "from can't be above to"
+
+pub fn TeethRange.has(self, teeth: Teeth) -> Bool { @from <= teeth <= @to }
+
+// The sprockets to choose from. The old module can't choose, so it's given `current`.
+pub data FinalDrive { driver: TeethRange, driven: TeethRange, current: Pair }
+  where driver.has(current.driver) and driven.has(current.driven),
+    "the current final drive must be within the ranges"
+
+pub data Brief {
+  speeds_kmh: Speeds,  // from first gear to top
+  input_rpm: Rpm,
+  wheel_circumference_mm: Circumference,
+  shafts: Shafts,
+  min_teeth: Teeth,
+  final_drive: FinalDrive,
+  step_weight: Weight = 1,
+}
+
+Brief is Json
+
+// A misspelled name is refused, since it would otherwise leave a default in force.
+pub fn parse(source: [u8]) -> Brief { json.decode_strict<Brief>(source) }

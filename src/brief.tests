@@ -1,0 +1,45 @@
+import ./samples { scooter, scooter_json }
+
+// Returns the message for the example, once `from` is replaced by `to`.
+fn refusal(from: Str, to: Str) -> Text {
+  _ = parse(scooter_json.replace(from, to)) catch e { return "{e}" }
+  "accepted"
+}
+
+test "the example is read" {
+  brief = scooter()
+  expect brief.speeds_kmh == [30, 47, 66, 88]
+  expect brief.shafts == Shafts { spacing_mm: 54, module_mm: 2, tolerance_mm: 1 }
+  expect brief.final_drive.current == Pair { driver: 15, driven: 36 }
+  expect brief.step_weight == 1
+}
+
+test "speeds must rise strictly" {
+  expect refusal("30, 47, 66, 88", each("", "30, 30", "30, 66, 47"))
+    == `"speeds_kmh": must rise strictly, and have at least one speed`
+  expect refusal("30, 47, 66, 88", each("30", "30, 30.1")) == "accepted"
+}
+
+test "a number that's out of range or too precise is refused by name" {
+  expect refusal("[30,", each("[0,", "[-30,", "[30.01,")).starts_with(`"speeds_kmh[0]"`)
+  expect refusal("2600", each("0", "30001", "1e99")).starts_with(`"input_rpm"`)
+  expect refusal(`"module_mm": 2`, `"module_mm": 0`).starts_with(`"shafts.module_mm"`)
+  expect refusal(`"min_teeth": 13`, `"min_teeth": 0`).starts_with(`"min_teeth"`)
+}
+
+test "shafts that make no sense are refused" {
+  expect refusal(`"tolerance_mm": 1`, `"tolerance_mm": 2`) == "accepted"
+  expect refusal(`"tolerance_mm": 1`, `"tolerance_mm": 2.001`).contains("more than the module")
+  expect refusal("54", "999") == "accepted"
+  expect refusal("54", "999.001").contains("over 999 teeth")
+}
+
+test "the final drive's ranges must be in order, and hold the current one" {
+  expect refusal(`"to": 17`, `"to": 12`).contains("from can't be above to")
+  expect refusal(`"driver": 15`, each(`"driver": 12`, `"driver": 18`)).contains("within the ranges")
+  expect refusal(`"driven": 36`, each(`"driven": 29`, `"driven": 43`)).contains("within the ranges")
+}
+
+test "a misspelled name doesn't leave a default in force" {
+  expect refusal("tolerance_mm", "tolerence_mm").contains("tolerence_mm")
+}
