@@ -51,5 +51,8 @@ pub data Brief {
 
 Brief is Json
 
+// The road speed in millimeters an hour, if the wheel turned as fast as the input shaft.
+pub fn Brief.direct_speed(self) -> Int { @input_rpm * 60 * @wheel_circumference_mm }
+
 // A misspelled name is refused, since it would otherwise leave a default in force.
 pub fn parse(source: [u8]) -> Brief { json.decode_strict<Brief>(source) }

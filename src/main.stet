@@ -1,10 +1,11 @@
 // teeth BRIEF
 //
-// Reads a designer's brief.
+// Prints the old module's design for a designer's brief.
 import cli
 import io
 import system
 import ./brief { Brief }
+import ./old_module
 
 // Chooses tooth counts for a gearbox and its final drive.
 data Options {
@@ -14,6 +15,7 @@ data Options {
 Options is cli.Cli { brief as "BRIEF" }
 
 table Exit    | code: u8 {
+  no_design   | 1
   bad_brief   | 2
   lost_output | 3
 }
@@ -27,7 +29,9 @@ fn read_brief(file: cli.File) -> Brief {
 
 fn run(options: Options) {
   wanted = read_brief(options.brief)
-  io.write_stdout("{wanted.speeds_kmh.size} gears\n") catch e {
+  design = old_module.old_design(wanted)
+    else fail Failure { exit: :no_design, message: "no pair fits the shafts" }
+  io.write_stdout(design.pairs.map(pair => pair.label()).join(" ") + "\n") catch e {
     fail Failure { exit: :lost_output, message: "the output is incomplete: {e}" }
   }
 }

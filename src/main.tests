@@ -12,8 +12,8 @@ fn run_on(source: Str, arguments: Str = "brief.json") -> CommandResult {
   outcome
 }
 
-test "the example is read" with scenarios {
-  expect run_on(scooter_json) == CommandResult { stdout: "4 gears\n" }
+test "the old design is printed" with scenarios {
+  expect run_on(scooter_json) == CommandResult { stdout: "14:41 19:35 23:31 27:27\n" }
 }
 
 test "a missing brief is reported" with scenarios {

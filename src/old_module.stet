@@ -1,0 +1,25 @@
+// The designers' old C module, in legacy/. old_module.c answers the port.
+import ./brief { Brief, Shafts }
+import ./design { Design }
+import ./teeth { Pair, Teeth }
+
+pub port OldModule {
+  fits(shafts: Shafts, pair: Pair) readonly -> Bool
+
+  // Returns none if no pair fits.
+  nearest_pair(shafts: Shafts, min_teeth: Teeth, ratio: F64) readonly -> Pair?
+}
+
+// Designs the gearbox in the old way: the final drive stays as it is, and each gear gets the pair
+// that's nearest to its own ratio. Nothing checks the answer here.
+pub fn old_design(brief: Brief) -> Design? {
+  final_drive = brief.final_drive.current
+  var pairs = List<Pair>()
+  for speed in brief.speeds_kmh {
+    ratio = F64(brief.direct_speed() * final_drive.driver)
+      / F64(100_000 * speed.units * final_drive.driven)
+    pairs.push(try OldModule.nearest_pair(brief.shafts, brief.min_teeth, ratio))
+  }
+
+  Design { final_drive, pairs }
+}

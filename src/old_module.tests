@@ -1,0 +1,28 @@
+// These tests call the real C code, in its sandbox.
+import ./samples { pair, scooter }
+
+test "a pair fits up to the tolerance, on either side" {
+  shafts = Shafts { spacing_mm: 54, module_mm: 2, tolerance_mm: 1 }
+  expect OldModule.fits(shafts, pair(20, each(33, 34, 35)))
+  expect not OldModule.fits(shafts, pair(20, each(32, 36)))
+  expect not OldModule.fits(Shafts { ..shafts, tolerance_mm: 0.999 }, pair(20, each(33, 35)))
+}
+
+test "the nearest pair keeps to the minimum tooth count" {
+  shafts = Shafts { spacing_mm: 54, module_mm: 2 }
+  expect OldModule.nearest_pair(shafts, 13, 2.01) == pair(18, 36)
+  expect OldModule.nearest_pair(shafts, 13, 100.0) == pair(13, 41)
+  expect OldModule.nearest_pair(shafts, 13, 0.0) == pair(41, 13)
+}
+
+// The example's gears want ratios of 2.925, 1.867, 1.330 and 0.997.
+test "the old design keeps the final drive, and rounds each gear on its own" {
+  expect old_design(scooter()) == Design {
+    final_drive: pair(15, 36),
+    pairs: [pair(14, 41), pair(19, 35), pair(23, 31), pair(27, 27)],
+  }
+}
+
+test "there's no old design if no pair fits" {
+  expect old_design(Brief { ..scooter(), min_teeth: 28 }) is none
+}
