@@ -1,0 +1,64 @@
+// How far a design is from what the designer wants. Lower is better, and 0 is exact.
+//
+// Everything here is a whole number, so a score doesn't depend on the order of its additions, and
+// the search's bounds are exact.
+import ./brief { Brief }
+import ./design { Design }
+import ./teeth { Pair }
+
+// The share by which a value is above the wanted one, in millionths. It's negative if it's below.
+pub type Miss = Int
+
+// A sum of squared misses, each times its weight in hundredths.
+pub type Score = i128
+
+// The score of one speed that's 1% off, which is shown as 1.
+pub const one_point = 10_000 * 10_000 * 100
+
+const million = 1_000_000
+
+// Rounds to the nearest millionth.
+fn miss(actual_millionths: Int, wanted: Int) -> Miss {
+  (2 * actual_millionths + wanted) / (2 * wanted) - million
+}
+
+pub fn speed_miss(brief: Brief, final_drive: Pair, gear: Size, pair: Pair) -> Miss {
+  // A millimeter an hour is ten millionths of a Speed's unit, which is 0.1 km/h.
+  miss(
+    10 * brief.direct_speed() * final_drive.driver * pair.driver,
+    brief.speeds_kmh[gear].units * final_drive.driven * pair.driven,
+  )
+}
+
+// The step is the factor by which the speed grows from `gear`, which has the pair `lower`, to the
+// next gear, which has `upper`. The final drive makes no difference to it.
+pub fn step_miss(brief: Brief, gear: Size, lower: Pair, upper: Pair) -> Miss {
+  miss(
+    million * lower.driven * upper.driver * brief.speeds_kmh[gear].units,
+    lower.driver * upper.driven * brief.speeds_kmh[gear + 1].units,
+  )
+}
+
+pub fn speed_cost(brief: Brief, final_drive: Pair, gear: Size, pair: Pair) -> Score {
+  100 * squared(speed_miss(brief, final_drive, gear, pair))
+}
+
+pub fn step_cost(brief: Brief, gear: Size, lower: Pair, upper: Pair) -> Score {
+  brief.step_weight.units * squared(step_miss(brief, gear, lower, upper))
+}
+
+fn squared(share: Miss) -> i128 { i128(share) * share }
+
+pub fn score_of(brief: Brief, design: Design) -> Score {
+  require design.pairs.size == brief.speeds_kmh.size
+
+  var total: Score = 0
+  for gear, pair in design.pairs {
+    total += speed_cost(brief, design.final_drive, gear, pair)
+    if gear > 0 {
+      total += step_cost(brief, gear - 1, design.pairs[gear - 1], pair)
+    }
+  }
+
+  total
+}
