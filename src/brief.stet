@@ -30,6 +30,14 @@ pub data Shafts { spacing_mm: Length, module_mm: Length, tolerance_mm: Tolerance
     2 * (spacing_mm.units + tolerance_mm.units) <= (max_teeth + 1) * module_mm.units,
     "there's room for a gear of over 999 teeth"
 
+// Two gears' centers are half a module apart for each tooth that they have between them. This is
+// twice the distance by which that misses the spacing, in micrometers.
+pub fn Shafts.misfit(self, pair: Pair) -> Int {
+  (@module_mm.units * (pair.driver + pair.driven) - 2 * @spacing_mm.units).abs()
+}
+
+pub fn Shafts.fits(self, pair: Pair) -> Bool { @misfit(pair) <= 2 * @tolerance_mm.units }
+
 pub data TeethRange { from: Teeth, to: Teeth } where from <= to, "from can't be above to"
 
 pub fn TeethRange.has(self, teeth: Teeth) -> Bool { @from <= teeth <= @to }
@@ -38,6 +46,10 @@ pub fn TeethRange.has(self, teeth: Teeth) -> Bool { @from <= teeth <= @to }
 pub data FinalDrive { driver: TeethRange, driven: TeethRange, current: Pair }
   where driver.has(current.driver) and driven.has(current.driven),
     "the current final drive must be within the ranges"
+
+pub fn FinalDrive.allows(self, sprockets: Pair) -> Bool {
+  @driver.has(sprockets.driver) and @driven.has(sprockets.driven)
+}
 
 pub data Brief {
   speeds_kmh: Speeds,  // from first gear to top

@@ -1,7 +1,37 @@
-// A choice of tooth counts.
+// A choice of tooth counts, and what can be wrong with one.
+import ./brief { Brief }
+import ./rules { is_valid }
 import ./teeth { Pair }
 
 pub data Design {
   final_drive: Pair,
   pairs: List<Pair>,  // from first gear to top
+}
+
+// Gears are counted from 0.
+pub type Fault =
+  | small_sprocket
+  | sprocket_out_of_range
+  | too_few_teeth(gear: Size)
+  | does_not_fit(gear: Size)
+  | no_faster_than_last(gear: Size)
+
+// Returns the first fault, or none if the design is valid. `passed` lists the pairs that have
+// passed the old module's check.
+pub fn Design.fault(self, brief: Brief, passed: [Pair]) -> Fault? {
+  require @pairs.size == brief.speeds_kmh.size
+  claim (result is none) == is_valid(brief, passed, self)
+
+  if not @final_drive.meets(brief.min_teeth) { return :small_sprocket }
+  if not brief.final_drive.allows(@final_drive) { return :sprocket_out_of_range }
+
+  for gear, pair in @pairs {
+    if not pair.meets(brief.min_teeth) { return :too_few_teeth(gear) }
+    if not (brief.shafts.fits(pair) and passed.has(pair)) { return :does_not_fit(gear) }
+    if gear > 0 and not @pairs[gear - 1].has_higher_ratio(pair) {
+      return :no_faster_than_last(gear)
+    }
+  }
+
+  none
 }

@@ -1,0 +1,41 @@
+// What makes a design valid, in the spec's words. Only claims use this, and it calls none of the
+// code that they judge.
+import ./brief { Brief, Shafts }
+import ./design { Design }
+import ./teeth { Pair }
+
+// The pitch diameters add up to twice the spacing, give or take the tolerance.
+pub spec fn fits_between(shafts: Shafts, pair: Pair) -> Bool {
+  diameters = shafts.module_mm.units * pair.driver + shafts.module_mm.units * pair.driven
+  2 * (shafts.spacing_mm.units - shafts.tolerance_mm.units) <= diameters
+    and diameters <= 2 * (shafts.spacing_mm.units + shafts.tolerance_mm.units)
+}
+
+pub spec fn has_enough_teeth(brief: Brief, pair: Pair) -> Bool {
+  min(pair.driver, pair.driven) >= brief.min_teeth
+}
+
+// `passed` lists the pairs that have passed the old module's check.
+pub spec fn is_valid_pair(brief: Brief, passed: [Pair], pair: Pair) -> Bool {
+  fits_between(brief.shafts, pair) and has_enough_teeth(brief, pair) and passed.has(pair)
+}
+
+pub spec fn is_valid_final_drive(brief: Brief, sprockets: Pair) -> Bool {
+  has_enough_teeth(brief, sprockets)
+    and brief.final_drive.driver.from <= sprockets.driver <= brief.final_drive.driver.to
+    and brief.final_drive.driven.from <= sprockets.driven <= brief.final_drive.driven.to
+}
+
+// Each `driven / driver` is below the one before it. Multiplying out keeps that exact.
+pub spec fn ratios_fall(pairs: [Pair]) -> Bool {
+  every gear in 1..pairs.size {
+    pairs[gear].driven * pairs[gear - 1].driver < pairs[gear - 1].driven * pairs[gear].driver
+  }
+}
+
+pub spec fn is_valid(brief: Brief, passed: [Pair], design: Design) -> Bool {
+  design.pairs.size == brief.speeds_kmh.size
+    and is_valid_final_drive(brief, design.final_drive)
+    and every pair in design.pairs { is_valid_pair(brief, passed, pair) }
+    and ratios_fall(design.pairs)
+}
