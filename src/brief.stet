@@ -38,6 +38,11 @@ pub fn Shafts.misfit(self, pair: Pair) -> Int {
 
 pub fn Shafts.fits(self, pair: Pair) -> Bool { @misfit(pair) <= 2 * @tolerance_mm.units }
 
+// No pair that fits has more teeth than this on its two gears together.
+pub fn Shafts.most_teeth(self) -> Int {
+  2 * (@spacing_mm.units + @tolerance_mm.units) / @module_mm.units
+}
+
 pub data TeethRange { from: Teeth, to: Teeth } where from <= to, "from can't be above to"
 
 pub fn TeethRange.has(self, teeth: Teeth) -> Bool { @from <= teeth <= @to }

@@ -1,13 +1,29 @@
 // The designers' old C module, in legacy/. old_module.c answers the port.
 import ./brief { Brief, Shafts }
 import ./design { Design }
-import ./teeth { Pair, Teeth }
+import ./teeth { Pair, Teeth, max_teeth }
 
 pub port OldModule {
   fits(shafts: Shafts, pair: Pair) readonly -> Bool
 
   // Returns none if no pair fits.
   nearest_pair(shafts: Shafts, min_teeth: Teeth, ratio: F64) readonly -> Pair?
+}
+
+// Lists the pairs that pass the old module's check. A call leaves the process, so the module is
+// only asked about those that the shafts' own measurements allow.
+pub fn passed_pairs(shafts: Shafts) -> List<Pair> {
+  claim every pair in result { OldModule.fits(shafts, pair) returned true }
+
+  var passed = List<Pair>()
+  for driver in 1..=max_teeth {
+    for driven in 1..=min(shafts.most_teeth() - driver, max_teeth) {
+      pair = Pair { driver, driven }
+      if shafts.fits(pair) and OldModule.fits(shafts, pair) { passed.push(pair) }
+    }
+  }
+
+  passed
 }
 
 // Designs the gearbox in the old way: the final drive stays as it is, and each gear gets the pair

@@ -8,6 +8,18 @@ test "a pair fits up to the tolerance, on either side" {
   expect not OldModule.fits(Shafts { ..shafts, tolerance_mm: 0.999 }, pair(20, each(33, 35)))
 }
 
+test "every pair that fits is listed, up to the largest gear" {
+  expect passed_pairs(Shafts { spacing_mm: 3, module_mm: 2, tolerance_mm: 1 })
+    == [pair(1, 1), pair(1, 2), pair(1, 3), pair(2, 1), pair(2, 2), pair(3, 1)]
+  expect passed_pairs(Shafts { spacing_mm: 500, module_mm: 1 }).size == 999
+  expect passed_pairs(Shafts { spacing_mm: 54.3, module_mm: 2 }).is_empty()
+}
+
+test "a pair that the old module refuses is left out" {
+  OldModule.fits.answer_next(false)
+  expect passed_pairs(Shafts { spacing_mm: 4, module_mm: 2 }) == [pair(2, 2), pair(3, 1)]
+}
+
 test "the nearest pair keeps to the minimum tooth count" {
   shafts = Shafts { spacing_mm: 54, module_mm: 2 }
   expect OldModule.nearest_pair(shafts, 13, 2.01) == pair(18, 36)
