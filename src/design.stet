@@ -8,6 +8,15 @@ pub data Design {
   pairs: List<Pair>,  // from first gear to top
 }
 
+pub fn Design.has_same_ratios(self, other: Design) -> Bool {
+  if @pairs.size != other.pairs.size { return false }
+  for gear, pair in @pairs {
+    if not pair.has_same_ratio(other.pairs[gear]) { return false }
+  }
+
+  @final_drive.has_same_ratio(other.final_drive)
+}
+
 // Gears are counted from 0.
 pub type Fault =
   | small_sprocket
