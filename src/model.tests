@@ -1,0 +1,135 @@
+// A slow, plain model that tries every design. It shares only its types with the real code.
+import ./brief { Brief, FinalDrive, Hundredths, Shafts, Speed, TeethRange, Tenths, Thousandths }
+import ./design { Design }
+import ./teeth { Pair }
+
+fn lowest_terms(pair: Pair) -> Pair {
+  factor = pair.driver.gcd(pair.driven)
+  Pair { driver: pair.driver / factor, driven: pair.driven / factor }
+}
+
+pub fn ratios_of(design: Design) -> Design {
+  Design { final_drive: lowest_terms(design.final_drive), pairs: design.pairs.map(lowest_terms) }
+}
+
+fn ratio(pair: Pair) -> F64 { F64(pair.driven) / F64(pair.driver) }
+
+// From the highest ratio to the lowest.
+fn gear_ratios(brief: Brief) -> List<Pair> {
+  shafts = brief.shafts
+  var ratios = Set<Pair>()
+  for driver in brief.min_teeth..=99 {
+    for driven in brief.min_teeth..=99 {
+      centers = F64(shafts.module_mm.units * (driver + driven)) / 2.0
+      if (centers - F64(shafts.spacing_mm.units)).abs() <= F64(shafts.tolerance_mm.units) {
+        ratios.add(lowest_terms(Pair { driver, driven }))
+      }
+    }
+  }
+
+  ratios.keys().sorted_by(pair => -ratio(pair))
+}
+
+pub fn final_ratios(brief: Brief) -> List<Pair> {
+  var ratios = Set<Pair>()
+  for driver in brief.final_drive.driver.from..=brief.final_drive.driver.to {
+    for driven in brief.final_drive.driven.from..=brief.final_drive.driven.to {
+      if min(driver, driven) >= brief.min_teeth {
+        ratios.add(lowest_terms(Pair { driver, driven }))
+      }
+    }
+  }
+
+  ratios.keys()
+}
+
+// Every way to pick `count` of the items, in their order.
+fn picks(items: [Pair], count: Int) -> List<List<Pair>> {
+  if count == 0 { return [[]] }
+
+  var all = List<List<Pair>>()
+  for at, item in items {
+    for rest in picks(items[..at], count - 1) { all.push(rest + [item]) }
+  }
+
+  all
+}
+
+// Squares the millionths by which `actual / wanted` misses 1.
+fn squared_miss(actual: i128, wanted: i128) -> i128 {
+  millionths = (actual * 1_000_000).div_round(wanted, :half_up) else panic("wanted isn't 0")
+  (millionths - 1_000_000) * (millionths - 1_000_000)
+}
+
+pub fn model_score(brief: Brief, final_drive: Pair, pairs: [Pair]) -> i128 {
+  var speeds: i128 = 0, steps: i128 = 0
+  for gear, pair in pairs {
+    wanted = brief.speeds_kmh[gear].units
+    turns_an_hour = brief.input_rpm * 60 * pair.driver * final_drive.driver
+    speeds += squared_miss(
+      turns_an_hour * brief.wheel_circumference_mm,
+      wanted * 100_000 * pair.driven * final_drive.driven,
+    )
+
+    if pairs.get(gear + 1) is some(next) {
+      steps += squared_miss(
+        next.driver * pair.driven * wanted,
+        next.driven * pair.driver * brief.speeds_kmh[gear + 1].units,
+      )
+    }
+  }
+
+  100 * speeds + brief.step_weight.units * steps
+}
+
+// The score of every valid set of ratios that has one of the final drives, best first.
+pub fn all_scores(brief: Brief, final_drives: [Pair]) -> List<i128> {
+  var scores = List<i128>()
+  for pairs in picks(gear_ratios(brief), brief.speeds_kmh.size) {
+    for final_drive in final_drives { scores.push(model_score(brief, final_drive, pairs)) }
+  }
+
+  scores.sorted()
+}
+
+pub type Few = Int where 0 <= it <= 3
+pub type Gap = Int where 1 <= it <= 600
+
+// A brief that's small enough to try every design of. Its speeds may be crowded or out of reach.
+pub data SmallBrief {
+  first_speed: Gap,
+  gaps: (Gap?, Gap?, Gap?),
+  spacing: Few,
+  tolerance: Few,
+  min_teeth: Few,
+  drivers: (Few, Few),
+  drivens: (Few, Few),
+  weight: Few,
+}
+
+pub fn SmallBrief.brief(self) -> Brief {
+  var speeds: List<Speed> = [Tenths.units(100 + @first_speed)]
+  for gap in [@gaps.0, @gaps.1, @gaps.2] {
+    if gap is some(tenths) { speeds.push(speeds[speeds.size - 1] + Tenths.units(tenths)) }
+  }
+
+  driver = TeethRange { from: 3 + @drivers.0, to: 3 + @drivers.0 + @drivers.1 }
+  driven = TeethRange { from: 5 + @drivens.0, to: 5 + @drivens.0 + @drivens.1 }
+  Brief {
+    speeds_kmh: speeds,
+    input_rpm: 1500,
+    wheel_circumference_mm: 1000,
+    shafts: Shafts {
+      spacing_mm: Thousandths.units(9000 + 500 * @spacing),
+      module_mm: 2,
+      tolerance_mm: Thousandths.units(500 * @tolerance),
+    },
+    min_teeth: 2 + @min_teeth,
+    final_drive: FinalDrive {
+      driver,
+      driven,
+      current: Pair { driver: driver.to, driven: driven.to },
+    },
+    step_weight: Hundredths.units([0, 25, 100, 10_000][@weight]),
+  }
+}

@@ -1,0 +1,135 @@
+// Chooses all of a gearbox's pairs together, for one final drive.
+//
+// A gear's cost depends only on its own pair and its neighbors'. So a pass from top gear down finds
+// the least that each choice can lead to, and a pass back up follows the best few choices.
+import ./brief { Brief }
+import ./design { Design }
+import ./rules { ratios_fall }
+import ./score { Score, speed_cost, speed_miss, step_cost }
+import ./shortlist { Count }
+import ./teeth { Pair }
+
+// A pair for one gear. `least` is the least that this gear and those above it can then cost.
+data Choice { pair: Pair, speed_cost: Score, least: Score }
+
+// The pairs of the lowest gears, what they cost, and the best score of a design that starts so.
+data Start { pairs: List<Pair>, cost: Score, least: Score }
+
+// Returns the `count` best designs that score less than `cutoff`, best first. `pairs` goes from
+// the highest ratio to the lowest.
+pub fn best_designs(
+  brief: Brief,
+  final_drive: Pair,
+  pairs: [Pair],
+  count: Count,
+  cutoff: Score,
+) -> List<Design> {
+  tested claim every design in result {
+    design.final_drive == final_drive
+      and design.pairs.size == brief.speeds_kmh.size
+      and ratios_fall(design.pairs)
+      and every pair in design.pairs { pairs.has(pair) }
+  }
+
+  var starts: List<Start> = [Start { pairs: [], cost: 0, least: 0 }]
+  for choices in choices_by_gear(brief, final_drive, pairs, cutoff) {
+    var longer = List<Start>()
+    for start in starts {
+      for choice in choices {
+        if start.followed_by(brief, choice, cutoff) is some(next) { longer.push(next) }
+      }
+    }
+
+    // Each start that's kept leads to a design that scores its `least`, so nothing that comes of
+    // the others can be better than all of those.
+    longer.sort_by(start => start.least)
+    longer.truncate(count)
+    starts = longer
+  }
+
+  starts.map(start => Design { final_drive, pairs: start.pairs })
+}
+
+// Returns none if the ratio wouldn't fall, or if no design that starts so beats the cutoff.
+fn Start.followed_by(self, brief: Brief, choice: Choice, cutoff: Score) -> Start? {
+  var cost = @cost
+  if @pairs.last() is some(lower) {
+    if not lower.has_higher_ratio(choice.pair) { return none }
+    cost += step_cost(brief, @pairs.size - 1, lower, choice.pair)
+  }
+
+  least = cost + choice.least
+  if least >= cutoff { return none }
+  Start { pairs: @pairs + [choice.pair], cost: cost + choice.speed_cost, least }
+}
+
+// Lists each gear's choices, cheapest first, without those that can't beat the cutoff.
+fn choices_by_gear(
+  brief: Brief,
+  final_drive: Pair,
+  pairs: [Pair],
+  cutoff: Score,
+) -> List<List<Choice>> {
+  gears = brief.speeds_kmh.size
+  var by_gear = List.filled(gears, List<Choice>())
+
+  // The budget is what's left of the cutoff if every lower gear costs as little as it can.
+  var budget = cutoff - least_score(brief, final_drive, pairs)
+  for gear in reverse 0..gears {
+    budget += least_speed_cost(brief, final_drive, gear, pairs)
+
+    var choices = List<Choice>()
+    for pair in pairs {
+      own = speed_cost(brief, final_drive, gear, pair)
+      above = if gear + 1 == gears {
+        0
+      } else {
+        least_above(brief, gear, pair, by_gear[gear + 1], budget - own)
+      }
+
+      if above < budget - own {
+        choices.push(Choice { pair, speed_cost: own, least: own + above })
+      }
+    }
+
+    choices.sort_by(choice => choice.least)
+    by_gear[gear] = choices
+  }
+
+  by_gear
+}
+
+// Returns the least that the step up from `gear` and all the gears above it can cost, or `limit`
+// if there's no way to cost less than that.
+fn least_above(brief: Brief, gear: Size, pair: Pair, next_gear: [Choice], limit: Score) -> Score {
+  var least = limit
+  for next in next_gear {
+    if next.least >= least { break }
+    if pair.has_higher_ratio(next.pair) {
+      least = min(least, step_cost(brief, gear, pair, next.pair) + next.least)
+    }
+  }
+
+  least
+}
+
+// No design with this final drive scores less. It's quick, because it ignores the steps.
+pub fn least_score(brief: Brief, final_drive: Pair, pairs: [Pair]) -> Score {
+  var total: Score = 0
+  for gear in 0..brief.speeds_kmh.size {
+    total += least_speed_cost(brief, final_drive, gear, pairs)
+  }
+
+  total
+}
+
+// The nearest speed comes from the last pair that's too slow, or from the one after it.
+fn least_speed_cost(brief: Brief, final_drive: Pair, gear: Size, pairs: [Pair]) -> Score {
+  require not pairs.is_empty()
+
+  too_slow = pairs.partition_point(pair => speed_miss(brief, final_drive, gear, pair) < 0)
+  min(
+    speed_cost(brief, final_drive, gear, pairs[max(too_slow - 1, 0)]),
+    speed_cost(brief, final_drive, gear, pairs[min(too_slow, pairs.size - 1)]),
+  )
+}

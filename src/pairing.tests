@@ -1,0 +1,47 @@
+import ./brief { Shafts }
+import ./model { Few, SmallBrief, all_scores, model_score }
+import ./old_module { passed_pairs }
+import ./parts { gear_pairs }
+import ./samples { pair, scooter }
+
+test "one final drive's best designs are those that trying them all finds" (
+  small: SmallBrief,
+  more: Few,
+  cutoff_place: Few?,
+) {
+  brief = small.brief()
+  final_drive = brief.final_drive.current
+  pairs = gear_pairs(brief, passed_pairs(brief.shafts))
+  expected = all_scores(brief, [final_drive])
+  if pairs.is_empty() {
+    expect expected.is_empty()
+    return
+  }
+
+  cutoff = expected.get(cutoff_place else expected.size) else i128.max_value()
+  found = best_designs(brief, final_drive, pairs, 1 + more, cutoff)
+  expect found.map(design => model_score(brief, final_drive, design.pairs))
+    == expected.filter(score => score < cutoff).first_items(1 + more)
+  expect expected.all(score => score >= least_score(brief, final_drive, pairs))
+}
+
+fn best_pairs(brief: Brief) -> List<Pair> {
+  pairs = gear_pairs(brief, passed_pairs(brief.shafts))
+  best_designs(brief, pair(15, 36), pairs, 1, i128.max_value())[0].pairs
+}
+
+// With these shafts, 26:28 gives 81.5 km/h, 27:27 gives 87.8, and 28:26 gives 94.5.
+fn exact_shafts() -> Brief {
+  Brief { ..scooter(), shafts: Shafts { spacing_mm: 54, module_mm: 2 } }
+}
+
+test "two gears that are nearest to one pair don't share it" {
+  expect best_pairs(Brief { ..exact_shafts(), speeds_kmh: [86, 88] })
+    == [pair(26, 28), pair(27, 27)]
+}
+
+test "a gear gives up its nearest pair to keep a step" {
+  brief = Brief { ..exact_shafts(), speeds_kmh: [84, 91.5] }
+  expect best_pairs(Brief { ..brief, step_weight: 0 }) == [pair(26, 28), pair(28, 26)]
+  expect best_pairs(brief) == [pair(26, 28), pair(27, 27)]
+}
