@@ -24,6 +24,7 @@ pub fn best_designs(
   count: Count,
   cutoff: Score,
 ) -> List<Design> {
+  require not pairs.is_empty()
   tested claim every design in result {
     design.final_drive == final_drive
       and design.pairs.size == brief.speeds_kmh.size
@@ -115,6 +116,8 @@ fn least_above(brief: Brief, gear: Size, pair: Pair, next_gear: [Choice], limit:
 
 // No design with this final drive scores less. It's quick, because it ignores the steps.
 pub fn least_score(brief: Brief, final_drive: Pair, pairs: [Pair]) -> Score {
+  require not pairs.is_empty()
+
   var total: Score = 0
   for gear in 0..brief.speeds_kmh.size {
     total += least_speed_cost(brief, final_drive, gear, pairs)

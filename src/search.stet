@@ -1,0 +1,52 @@
+// Searches the final drive and all the pairs together.
+import ./brief { Brief }
+import ./design { Design }
+import ./pairing
+import ./parts
+import ./rules { is_valid }
+import ./score { score_of }
+import ./shortlist { Count, Scored, Shortlist }
+import ./teeth { Pair }
+
+// Why there's no valid design at all.
+pub type NoDesign = no_final_drive | too_few_ratios(ratios: Size, gears: Size)
+
+// Returns the `count` best valid designs, or all of them if there are fewer. `passed` lists the
+// pairs that have passed the old module's check.
+//
+// A valid old design starts on the list, so a new one has to be strictly better to get ahead of it.
+pub fn best_designs(
+  brief: Brief,
+  passed: [Pair],
+  old_design: Design?,
+  count: Count,
+) -> List<Scored> {
+  require if old_design is some(design) { design.pairs.size == brief.speeds_kmh.size }
+  tested claim if succeeds {
+    every entry in result { is_valid(brief, passed, entry.design) }
+  }
+
+  final_drives = parts.final_drives(brief)
+  if final_drives.is_empty() { fail NoDesign.no_final_drive }
+
+  pairs = parts.gear_pairs(brief, passed)
+  gears = brief.speeds_kmh.size
+  if pairs.size < gears { fail NoDesign.too_few_ratios(pairs.size, gears) }
+
+  var best = Shortlist.new(count)
+  if old_design is some(design) and design.fault(brief, passed) is none {
+    best.offer(Scored { design, score: score_of(brief, design) })
+  }
+
+  // The most promising go first, which soon lowers the cutoff and rules out the rest.
+  var promising = final_drives.map(drive => (pairing.least_score(brief, drive, pairs), drive))
+  promising.sort_by(((least, _)) => least)
+  for (least, final_drive) in promising {
+    if least >= best.cutoff() { break }
+    for design in pairing.best_designs(brief, final_drive, pairs, count, best.cutoff()) {
+      best.offer(Scored { design, score: score_of(brief, design) })
+    }
+  }
+
+  best.entries
+}

@@ -1,0 +1,76 @@
+import ./brief { FinalDrive, Shafts, TeethRange }
+import ./model { Few, SmallBrief, all_scores, final_ratios, model_score, ratios_of }
+import ./old_module { passed_pairs }
+import ./samples { pair, scooter }
+
+fn search(brief: Brief, count: Count) -> List<Scored> {
+  best_designs(brief, passed_pairs(brief.shafts), old_module.old_design(brief), count)
+}
+
+fn expect_the_best(brief: Brief, old_design: Design?, count: Count) {
+  expected = all_scores(brief, final_ratios(brief))
+  found = best_designs(brief, passed_pairs(brief.shafts), old_design, count) catch _ {
+    expect expected.is_empty()
+    return
+  }
+
+  expect not found.is_empty()
+  expect found.map(entry => entry.score) == expected.first_items(count)
+  expect Set.of(found.map(entry => ratios_of(entry.design))).size == found.size
+  for entry in found {
+    expect entry.score == model_score(brief, entry.design.final_drive, entry.design.pairs)
+  }
+}
+
+// The search has to be right without the old design too, which could hide one that it missed.
+test "the best designs are those that trying them all finds" (small: SmallBrief, more: Few) {
+  brief = small.brief()
+  expect_the_best(brief, old_module.old_design(brief), 1 + 3 * more)
+  expect_the_best(brief, none, 1 + 3 * more)
+}
+
+test "the same holds for a real scooter" {
+  brief = Brief { ..scooter(), shafts: Shafts { spacing_mm: 54, module_mm: 2 } }
+  expect_the_best(brief, old_module.old_design(brief), 20)
+}
+
+// There's one final drive, and the pairs are 26:28, 27:27 and 28:26.
+fn three_ratios() -> Brief {
+  only = TeethRange { from: 30, to: 30 }
+  Brief {
+    ..scooter(),
+    shafts: Shafts { spacing_mm: 54, module_mm: 2 },
+    min_teeth: 26,
+    final_drive: FinalDrive { driver: only, driven: only, current: pair(30, 30) },
+  }
+}
+
+test "if there are fewer designs than were asked for, they're all given" {
+  expect search(Brief { ..three_ratios(), speeds_kmh: [30, 50] }, Int.max_value()).size == 3
+  expect search(Brief { ..three_ratios(), speeds_kmh: [30, 50, 70] }, 5).size == 1
+}
+
+test "if there's no design, it says why" {
+  expect search(three_ratios(), 1) fails NoDesign.too_few_ratios(3, 4)
+  expect search(Brief { ..three_ratios(), min_teeth: 99 }, 1) fails NoDesign.no_final_drive
+}
+
+test "an old design that isn't valid is left out, even if it scores better" {
+  brief = Brief { ..three_ratios(), speeds_kmh: [210, 211] }
+  old_design = old_module.old_design(brief) else panic("a pair fits")
+  expect old_design.pairs == [pair(27, 27), pair(27, 27)]
+  expect search(brief, 5).all(entry => entry.score > score_of(brief, old_design))
+}
+
+test "the old design stays ahead of one that ties with it" {
+  range = TeethRange { from: 20, to: 40 }
+  brief = Brief {
+    ..scooter(),
+    speeds_kmh: [210.6],
+    final_drive: FinalDrive { driver: range, driven: range, current: pair(36, 36) },
+  }
+
+  found = search(brief, 3)
+  expect found.map(entry => entry.score) == [0, 0, 0]
+  expect found[0].design == Design { final_drive: pair(36, 36), pairs: [pair(27, 27)] }
+}
