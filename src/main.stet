@@ -1,18 +1,22 @@
-// teeth BRIEF
+// teeth [-n COUNT] BRIEF
 //
-// Prints the old module's design for a designer's brief.
+// Prints the best designs for a designer's brief, beside the old module's design.
 import cli
 import io
 import system
 import ./brief { Brief }
-import ./old_module
+import ./comparison
+import ./report
+import ./search { NoDesign }
+import ./shortlist { Count }
 
 // Chooses tooth counts for a gearbox and its final drive.
 data Options {
-  brief: cli.File,  // a JSON file with the wanted speeds, the shafts and the final drive
+  brief: cli.File,     // a JSON file with the wanted speeds, the shafts and the final drive
+  designs: Count = 3,  // how many new designs to print
 }
 
-Options is cli.Cli { brief as "BRIEF" }
+Options is cli.Cli { brief as "BRIEF", designs as "-n --designs COUNT" }
 
 table Exit    | code: u8 {
   no_design   | 1
@@ -27,11 +31,21 @@ fn read_brief(file: cli.File) -> Brief {
   brief.parse(source) catch e { fail Failure { exit: :bad_brief, message: "{file}: {e}" } }
 }
 
+fn describe(reason: NoDesign) -> Text {
+  match reason {
+    :no_final_drive => "no final drive in the ranges meets the minimum tooth count"
+    :too_few_ratios(0, _) => "no pair both fits the shafts and meets the minimum tooth count"
+    :too_few_ratios(ratios, gears) => "there are {gears} gears, but the pairs that fit give only {ratios.with_noun("ratio", "ratios")}"
+  }
+}
+
 fn run(options: Options) {
   wanted = read_brief(options.brief)
-  design = old_module.old_design(wanted)
-    else fail Failure { exit: :no_design, message: "no pair fits the shafts" }
-  io.write_stdout(design.pairs.map(pair => pair.label()).join(" ") + "\n") catch e {
+  compared = comparison.compare(wanted, options.designs) catch reason {
+    fail Failure { exit: :no_design, message: "there's no design: {describe(reason)}" }
+  }
+
+  io.write_stdout(report.text(wanted, compared)) catch e {
     fail Failure { exit: :lost_output, message: "the output is incomplete: {e}" }
   }
 }

@@ -12,8 +12,46 @@ fn run_on(source: Str, arguments: Str = "brief.json") -> CommandResult {
   outcome
 }
 
-test "the old design is printed" with scenarios {
-  expect run_on(scooter_json) == CommandResult { stdout: "14:41 19:35 23:31 27:27\n" }
+test "the new designs are printed beside the old one" with scenarios {
+  table_text = """
+                   Wanted             Old        Design 1        Design 2
+    Teeth (ratio)
+      Final drive           15:36 (2.400)   13:36 (2.769)   17:39 (2.294)
+      Gear 1                14:41 (2.929)   15:38 (2.533)   13:40 (3.077)
+      Gear 2                19:35 (1.842)   21:34 (1.619)   18:35 (1.944)
+      Gear 3                23:31 (1.348)   25:29 (1.160)   23:32 (1.391)
+      Gear 4                27:27 (1.000)   29:25 (0.862)   26:27 (1.038)
+    Speed in km/h
+      Gear 1         30.0   30.0 (-0.12%)   30.0 (+0.07%)   29.8 (-0.55%)
+      Gear 2         47.0   47.6 (+1.35%)   47.0 (-0.06%)   47.2 (+0.45%)
+      Gear 3         66.0   65.1 (-1.36%)   65.6 (-0.67%)   66.0 (-0.03%)
+      Gear 4         88.0   87.8 (-0.28%)   88.2 (+0.25%)   88.4 (+0.45%)
+    Step
+      1 to 2        1.567  1.590 (+1.48%)  1.565 (-0.13%)  1.582 (+1.01%)
+      2 to 3        1.404  1.367 (-2.67%)  1.396 (-0.61%)  1.398 (-0.48%)
+      3 to 4        1.333  1.348 (+1.09%)  1.346 (+0.92%)  1.340 (+0.48%)
+    Score                         14.2690          1.7435          2.1831
+    """
+
+  expect run_on(scooter_json, "-n 2 brief.json") == CommandResult { stdout: "{table_text}\n" }
+}
+
+test "three designs are printed unless more or fewer are asked for" with scenarios {
+  expect run_on(scooter_json).stdout.lines()[0].ends_with("Design 3")
+  expect run_on(scooter_json, "-n 0 brief.json").exit_code == 2
+}
+
+fn no_design(reason: Str) -> CommandResult {
+  CommandResult { exit_code: 1, stderr: "teeth: there's no design: {reason}\n" }
+}
+
+test "a brief that no design meets is refused, with the reason" with scenarios {
+  expect run_on(scooter_json.replace(`"min_teeth": 13`, `"min_teeth": 18`))
+    == no_design("no final drive in the ranges meets the minimum tooth count")
+  expect run_on(scooter_json.replace("54", "24"))
+    == no_design("no pair both fits the shafts and meets the minimum tooth count")
+  expect run_on(scooter_json.replace("54", "26"))
+    == no_design("there are 4 gears, but the pairs that fit give only 3 ratios")
 }
 
 test "a missing brief is reported" with scenarios {

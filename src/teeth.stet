@@ -9,8 +9,6 @@ pub type Teeth = Int where 1 <= it <= max_teeth
 // ratio is a slower gear.
 pub data Pair { driver: Teeth, driven: Teeth }
 
-pub fn Pair.label(self) -> Text { "{@driver}:{@driven}" }
-
 pub fn Pair.has_higher_ratio(self, other: Pair) -> Bool {
   @driven * other.driver > other.driven * @driver
 }

@@ -1,0 +1,121 @@
+// Lays a comparison out as a table, with a column for each design.
+import unicode { Align }
+import ./brief { Brief, Hundredths, Tenths, Thousandths }
+import ./comparison { Comparison }
+import ./design { Design, Fault }
+import ./score { Miss, Score, one_point, speed_miss, step_miss }
+import ./shortlist { Scored }
+import ./teeth { Pair }
+
+pub fn text(brief: Brief, comparison: Comparison) -> Text {
+  var columns = List<Scored>(), heading: List<Text> = ["", "Wanted"]
+  if comparison.old_design is some(old_design) {
+    columns.push(old_design)
+    heading.push(if comparison.old_fault is none { "Old" } else { "Old (not valid)" })
+  }
+
+  for place, entry in comparison.designs {
+    columns.push(entry)
+    heading.push("Design {place + 1}")
+  }
+
+  rows = [heading] + body(brief, columns)
+  alignments = List.filled_by(heading.size, at => if at == 0 { Align.left } else { Align.right })
+  unicode.format_table(rows, alignments) + (note(comparison).map(line => "\n{line}\n") else "")
+}
+
+fn body(brief: Brief, columns: [Scored]) -> List<List<Text>> {
+  speeds = brief.speeds_kmh
+  var rows: List<List<Text>> = [["Teeth (ratio)"]]
+  rows.push(row("  Final drive", "", columns, entry => teeth_cell(entry.design.final_drive)))
+  for gear in 0..speeds.size {
+    rows.push(row("  Gear {gear + 1}", "", columns, entry => teeth_cell(entry.design.pairs[gear])))
+  }
+
+  rows.push(["Speed in km/h"])
+  for gear, speed in speeds {
+    rows.push(
+      row("  Gear {gear + 1}", "{speed}", columns, entry => speed_cell(brief, entry.design, gear))
+    )
+  }
+
+  if speeds.size > 1 { rows.push(["Step"]) }
+  for gear in 0..speeds.size - 1 {
+    wanted = factor(speeds[gear + 1].units, speeds[gear].units)
+    rows.push(
+      row(
+        "  {gear + 1} to {gear + 2}",
+        wanted,
+        columns,
+        entry => step_cell(brief, entry.design, gear),
+      )
+    )
+  }
+
+  rows.push(row("Score", "", columns, entry => points(entry.score)))
+  rows
+}
+
+fn row(label: Str, wanted: Str, columns: [Scored], cell: fn(Scored) -> Text) -> List<Text> {
+  var cells: List<Text> = [label, wanted]
+  cells.append(columns.map(cell))
+  cells
+}
+
+fn teeth_cell(pair: Pair) -> Text {
+  "{pair.driver}:{pair.driven} ({factor(pair.driven, pair.driver)})"
+}
+
+fn speed_cell(brief: Brief, design: Design, gear: Size) -> Text {
+  pair = design.pairs[gear]
+  kmh = Tenths.from_ratio(
+    brief.direct_speed() * design.final_drive.driver * pair.driver,
+    1_000_000 * design.final_drive.driven * pair.driven,
+    :half_up,
+  ) else panic("a speed is under ten billion km/h")
+
+  "{kmh} ({percent(speed_miss(brief, design.final_drive, gear, pair))})"
+}
+
+fn step_cell(brief: Brief, design: Design, gear: Size) -> Text {
+  lower = design.pairs[gear]
+  upper = design.pairs[gear + 1]
+  step = factor(lower.driven * upper.driver, lower.driver * upper.driven)
+  "{step} ({percent(step_miss(brief, gear, lower, upper))})"
+}
+
+fn factor(above: Int, below: Int) -> Text {
+  value = Thousandths.from_ratio(above, below, :half_up) else panic("a factor is under a million")
+  "{value}"
+}
+
+// A miss that rounds to zero keeps its sign.
+fn percent(miss: Miss) -> Text {
+  sign = if miss < 0 { "-" } else { "+" }
+  "{sign}{Hundredths.units((miss.abs() + 50) / 100)}%"
+}
+
+// Rounds to four places. A score can be too large for a Decimal.
+fn points(score: Score) -> Text {
+  last_place = one_point / 10_000
+  rounded = (score + last_place / 2) / last_place
+  "{rounded / 10_000}.{Int(rounded % 10_000).zero_pad(4)}"
+}
+
+fn note(comparison: Comparison) -> Text? {
+  old_design = comparison.old_design else return "The old module found no design."
+  if comparison.old_fault is some(fault) { return "The old design isn't valid: {describe(fault)}." }
+
+  place = try comparison.designs.find(old_design)
+  "Design {place + 1} is the old design."
+}
+
+fn describe(fault: Fault) -> Text {
+  match fault {
+    :small_sprocket => "a sprocket of its final drive has too few teeth"
+    :sprocket_out_of_range => "a sprocket of its final drive is outside its range"
+    :too_few_teeth(gear) => "gear {gear + 1} has too few teeth"
+    :does_not_fit(gear) => "gear {gear + 1} doesn't fit the shafts"
+    :no_faster_than_last(gear) => "gear {gear + 1} is no faster than gear {gear}"
+  }
+}
