@@ -1,0 +1,59 @@
+#!/bin/sh
+# Runs the built program, $PROGRAM, with its C module, on a real scooter and on the largest briefs.
+set -eu
+
+# brief SPEEDS SPACING TOLERANCE MIN_TEETH DRIVER_FROM DRIVER_TO DRIVEN_FROM DRIVEN_TO
+brief() {
+  cat > brief.json <<END
+{
+  "speeds_kmh": [$1],
+  "input_rpm": 2600,
+  "wheel_circumference_mm": 1350,
+  "shafts": { "spacing_mm": $2, "module_mm": 2, "tolerance_mm": $3 },
+  "min_teeth": $4,
+  "final_drive": {
+    "driver": { "from": $5, "to": $6 },
+    "driven": { "from": $7, "to": $8 },
+    "current": { "driver": 15, "driven": 36 }
+  }
+}
+END
+}
+
+# Checks the printed teeth of all three new designs: GEARS LEAST_SUM MOST_SUM MIN_TEETH
+check_teeth() {
+  awk -v gears="$1" -v least="$2" -v most="$3" -v min="$4" '
+    $1 == "Gear" && $3 ~ /:/ {
+      for (column = 5; column <= 9; column += 2) {
+        split($column, teeth, ":")
+        driver = teeth[1] + 0; driven = teeth[2] + 0
+        if (driver < min || driven < min || driver + driven < least || driver + driven > most) bad++
+        if ($2 > 1 && driven * last_driver[column] >= last_driven[column] * driver) bad++
+        last_driver[column] = driver; last_driven[column] = driven
+      }
+      seen++
+    }
+    END { exit bad > 0 || seen != gears }' table.txt
+}
+
+brief "30, 47, 66, 88" 54 1 13 13 17 30 42
+"$PROGRAM" brief.json > table.txt
+check_teeth 4 53 55 13
+test "$(grep Score table.txt | tr -s ' ')" = "Score 14.2690 1.7435 2.1831 2.1984"
+
+# The most pairs and the most final drives that a brief can have.
+brief "30, 47, 66, 88, 105, 120" 998 2 1 1 999 1 999
+"$PROGRAM" brief.json > table.txt
+check_teeth 6 996 1000 1
+
+# Far more gears than any gearbox has.
+brief "$(seq -s, 10 209)" 998 0 1 15 15 36 36
+"$PROGRAM" brief.json > table.txt
+check_teeth 200 998 998 1
+
+# The most speeds that a brief can have are more than there are ratios.
+brief "$(LC_ALL=C seq -s, 1 0.1 1000)" 54 1 13 13 17 30 42
+code=0
+"$PROGRAM" brief.json 2> error.txt || code=$?
+test $code = 1
+grep -q "there are 9991 gears, but the pairs that fit give only 87 ratios" error.txt
