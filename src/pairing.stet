@@ -15,6 +15,11 @@ data Choice { pair: Pair, speed_cost: Score, least: Score }
 // The pairs of the lowest gears, what they cost, and the best score of a design that starts so.
 data Start { pairs: List<Pair>, cost: Score, least: Score }
 
+// `chosen` has one of the pairs for each of so many gears, and its ratios fall.
+pub spec fn is_chosen_from(pairs: [Pair], chosen: [Pair], gears: Int) -> Bool {
+  chosen.size == gears and ratios_fall(chosen) and every pair in chosen { pairs.has(pair) }
+}
+
 // Returns the `count` best designs that score less than `cutoff`, best first. `pairs` goes from
 // the highest ratio to the lowest.
 pub fn best_designs(
@@ -25,18 +30,21 @@ pub fn best_designs(
   cutoff: Score,
 ) -> List<Design> {
   require not pairs.is_empty()
-  tested claim every design in result {
-    design.final_drive == final_drive
-      and design.pairs.size == brief.speeds_kmh.size
-      and ratios_fall(design.pairs)
-      and every pair in design.pairs { pairs.has(pair) }
+  claim every design in result {
+    design.final_drive == final_drive and is_chosen_from(pairs, design.pairs, brief.speeds_kmh.size)
   }
 
   var starts: List<Start> = [Start { pairs: [], cost: 0, least: 0 }]
-  for choices in choices_by_gear(brief, final_drive, pairs, cutoff) {
+  for gear, choices in choices_by_gear(brief, final_drive, pairs, cutoff) {
+    invariant every start in starts { is_chosen_from(pairs, start.pairs, gear) }
+
     var longer = List<Start>()
     for start in starts {
+      invariant every next in longer { is_chosen_from(pairs, next.pairs, gear + 1) }
+
       for choice in choices {
+        invariant every next in longer { is_chosen_from(pairs, next.pairs, gear + 1) }
+
         if start.followed_by(brief, choice, cutoff) is some(next) { longer.push(next) }
       }
     }
@@ -53,6 +61,10 @@ pub fn best_designs(
 
 // Returns none if the ratio wouldn't fall, or if no design that starts so beats the cutoff.
 fn Start.followed_by(self, brief: Brief, choice: Choice, cutoff: Score) -> Start? {
+  claim if result is some(next) {
+    next.pairs == @pairs + [choice.pair] and if ratios_fall(@pairs) { ratios_fall(next.pairs) }
+  }
+
   var cost = @cost
   if @pairs.last() is some(lower) {
     if not lower.has_higher_ratio(choice.pair) { return none }
@@ -71,6 +83,11 @@ fn choices_by_gear(
   pairs: [Pair],
   cutoff: Score,
 ) -> List<List<Choice>> {
+  claim result.size == brief.speeds_kmh.size
+  claim every choices in result {
+    every choice in choices { pairs.has(choice.pair) }
+  }
+
   gears = brief.speeds_kmh.size
   var by_gear = List.filled(gears, List<Choice>())
 

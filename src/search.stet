@@ -22,8 +22,19 @@ pub fn best_designs(
   count: Count,
 ) -> List<Scored> {
   require if old_design is some(design) { design.pairs.size == brief.speeds_kmh.size }
-  tested claim if succeeds {
-    every entry in result { is_valid(brief, passed, entry.design) }
+  claim if succeeds {
+    every entry in result {
+      is_valid(brief, passed, entry.design) and entry.score == score_of(brief, entry.design)
+    }
+  }
+
+  claim if succeeds {
+    every place in 1..result.size { result[place - 1].score <= result[place].score }
+  }
+
+  // The leading design never scores worse than a valid old one.
+  claim if succeeds and old_design is some(design) and is_valid(brief, passed, design) {
+    result.size > 0 and result[0].score <= score_of(brief, design)
   }
 
   final_drives = parts.final_drives(brief)
