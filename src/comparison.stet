@@ -2,6 +2,7 @@
 import ./brief { Brief }
 import ./design { Fault }
 import ./old_module
+import ./rules { is_valid }
 import ./score { score_of }
 import ./search
 import ./shortlist { Count, Scored }
@@ -13,6 +14,27 @@ pub data Comparison {
 }
 
 pub fn compare(brief: Brief, count: Count) -> Comparison {
+  // Every new design is valid, and the old one has a fault exactly when it isn't.
+  claim if succeeds {
+    last old_module.passed_pairs(brief.shafts) returned passed
+      and every entry in result.designs { is_valid(brief, passed, entry.design) }
+      and if result.old_design is some(entry) {
+        is_valid(brief, passed, entry.design) == (result.old_fault is none)
+      }
+  }
+
+  // The leading design never scores worse than a valid old one.
+  claim if succeeds and result.old_design is some(entry) and result.old_fault is none {
+    result.designs.size > 0
+      and score_of(brief, result.designs[0].design) <= score_of(brief, entry.design)
+  }
+
+  // Each design has its own score beside it.
+  claim if succeeds {
+    every entry in result.designs { entry.score == score_of(brief, entry.design) }
+      and if result.old_design is some(entry) { entry.score == score_of(brief, entry.design) }
+  }
+
   passed = old_module.passed_pairs(brief.shafts)
   old_design = old_module.old_design(brief)
   Comparison {

@@ -26,6 +26,8 @@ pub spec fn is_valid_final_drive(brief: Brief, sprockets: Pair) -> Bool {
     and brief.final_drive.driven.from <= sprockets.driven <= brief.final_drive.driven.to
 }
 
+pub spec fn is_same_ratio(a: Pair, b: Pair) -> Bool { a.driven * b.driver == b.driven * a.driver }
+
 // Each `driven / driver` is below the one before it. Multiplying out keeps that exact.
 pub spec fn ratios_fall(pairs: [Pair]) -> Bool {
   every gear in 1..pairs.size {
@@ -38,4 +40,40 @@ pub spec fn is_valid(brief: Brief, passed: [Pair], design: Design) -> Bool {
     and is_valid_final_drive(brief, design.final_drive)
     and every pair in design.pairs { is_valid_pair(brief, passed, pair) }
     and ratios_fall(design.pairs)
+}
+
+// Each gear needs a ratio of its own, so there are no more gears than there are ratios on offer.
+pub proof fn gears_need_ratios(gears: [Pair], offered: [Pair]) {
+  require ratios_fall(gears)
+  require every pair in gears {
+    any other in offered { is_same_ratio(pair, other) }
+  }
+
+  claim gears.size <= offered.size
+
+  prove every upper in 0..gears.size {
+    every lower in 0..upper {
+      place_of(gears[lower], offered) != place_of(gears[upper], offered)
+    }
+  } by {
+    falls_between(gears, lower, upper)
+    same_ratio_is_shared(gears[lower], gears[upper], offered[place_of(gears[lower], offered)])
+  }
+
+  pigeonhole_in_range(gears, pair => place_of(pair, offered), 0, offered.size)
+}
+
+spec fn place_of(pair: Pair, offered: [Pair]) -> Int {
+  offered.find_where(other => is_same_ratio(pair, other)) else offered.size
+}
+
+proof fn same_ratio_is_shared(a: Pair, b: Pair, common: Pair) {
+  claim if is_same_ratio(a, common) and is_same_ratio(b, common) { is_same_ratio(a, b) }
+}
+
+proof fn falls_between(gears: [Pair], lower: Int, upper: Int) {
+  require ratios_fall(gears), 0 <= lower < upper < gears.size
+  claim gears[upper].driven * gears[lower].driver < gears[lower].driven * gears[upper].driver
+
+  if lower + 1 < upper { falls_between(gears, lower, upper - 1) }
 }

@@ -3,7 +3,7 @@ import ./brief { Brief }
 import ./design { Design }
 import ./pairing
 import ./parts
-import ./rules { is_valid }
+import ./rules { gears_need_ratios, is_valid }
 import ./score { score_of }
 import ./shortlist { Count, Scored, Shortlist }
 import ./teeth { Pair }
@@ -33,8 +33,13 @@ pub fn best_designs(
   }
 
   // The leading design never scores worse than a valid old one.
-  claim if succeeds and old_design is some(design) and is_valid(brief, passed, design) {
-    result.size > 0 and result[0].score <= score_of(brief, design)
+  claim if old_design is some(design) and is_valid(brief, passed, design) {
+    succeeds and result.size > 0 and result[0].score <= score_of(brief, design)
+  }
+
+  // It only says that there's no design if there's none.
+  claim if fails {
+    every design: Design { not is_valid(brief, passed, design) }
   }
 
   final_drives = parts.final_drives(brief)
@@ -42,6 +47,12 @@ pub fn best_designs(
 
   pairs = parts.gear_pairs(brief, passed)
   gears = brief.speeds_kmh.size
+  prove every design: Design {
+    if is_valid(brief, passed, design) { gears <= pairs.size }
+  } by {
+    if is_valid(brief, passed, design) { gears_need_ratios(design.pairs, pairs) }
+  }
+
   if pairs.size < gears { fail NoDesign.too_few_ratios(pairs.size, gears) }
 
   var best = Shortlist.new(count)
