@@ -36,6 +36,7 @@ pub fn best_designs(
 
   var starts: List<Start> = [Start { pairs: [], cost: 0, least: 0 }]
   for gear, choices in choices_by_gear(brief, final_drive, pairs, cutoff) {
+    // Each start has a pair for every gear so far.
     invariant every start in starts { is_chosen_from(pairs, start.pairs, gear) }
 
     var longer = List<Start>()
@@ -43,8 +44,6 @@ pub fn best_designs(
       invariant every next in longer { is_chosen_from(pairs, next.pairs, gear + 1) }
 
       for choice in choices {
-        invariant every next in longer { is_chosen_from(pairs, next.pairs, gear + 1) }
-
         if start.followed_by(brief, choice, cutoff) is some(next) { longer.push(next) }
       }
     }

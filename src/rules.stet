@@ -57,7 +57,6 @@ pub proof fn gears_need_ratios(gears: [Pair], offered: [Pair]) {
     }
   } by {
     falls_between(gears, lower, upper)
-    same_ratio_is_shared(gears[lower], gears[upper], offered[place_of(gears[lower], offered)])
   }
 
   pigeonhole_in_range(gears, pair => place_of(pair, offered), 0, offered.size)
@@ -65,10 +64,6 @@ pub proof fn gears_need_ratios(gears: [Pair], offered: [Pair]) {
 
 spec fn place_of(pair: Pair, offered: [Pair]) -> Int {
   offered.find_where(other => is_same_ratio(pair, other)) else offered.size
-}
-
-proof fn same_ratio_is_shared(a: Pair, b: Pair, common: Pair) {
-  claim if is_same_ratio(a, common) and is_same_ratio(b, common) { is_same_ratio(a, b) }
 }
 
 proof fn falls_between(gears: [Pair], lower: Int, upper: Int) {

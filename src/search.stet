@@ -47,6 +47,8 @@ pub fn best_designs(
 
   pairs = parts.gear_pairs(brief, passed)
   gears = brief.speeds_kmh.size
+
+  // So the refusal below never turns away a brief that has a design.
   prove every design: Design {
     if is_valid(brief, passed, design) { gears <= pairs.size }
   } by {
