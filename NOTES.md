@@ -11,3 +11,10 @@
 3. Ratios fall strictly from first gear to top, as exact fractions, so shifting up always goes faster.
 4. The leading design never scores worse than a valid old one.
 5. The designs shown are the best there are, best first, and no two have the same ratios.
+
+## Other rules
+- The old design is printed and scored even if it isn't valid, with its first fault below the table. Its score may then be lower than the leading design's.
+- A valid old design competes with the new ones, and stays ahead of any that ties with it. If it's among those shown, a line below the table says so.
+- Of new pairs with the same ratio, the one closest to the spacing is used, and then the smaller. Of final drives with the same ratio, the current one is used, or else the smallest.
+- If no design is possible, only the reason is printed, and not the old design.
+- A brief with a field that isn't known is refused.

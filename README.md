@@ -1,4 +1,82 @@
 # Teeth for Every Gear
 
-Chooses whole tooth counts for all of a gearbox's pairs together. So far it reads and checks a
-designer's brief, such as examples/scooter.json.
+Chooses whole tooth counts for a gearbox's pairs and its final drive together, to get close to the
+road speed that you want in each gear and to the steps between them. It prints the best few designs
+beside that of the old C module, which rounds each ratio on its own.
+
+**legacy/ holds a stand-in for the old module,** whose source didn't come with the spec. To use the
+real one, put it there and call it from the two functions in src/old_module.c.
+
+## Running it
+Building needs a C compiler. Keep out/teeth.foreign beside the program.
+
+    stet release -o out/teeth
+    out/teeth -n 2 examples/scooter.json
+
+```text
+               Wanted             Old        Design 1        Design 2
+Teeth (ratio)
+  Final drive           15:36 (2.400)   13:36 (2.769)   17:39 (2.294)
+  Gear 1                14:41 (2.929)   15:38 (2.533)   13:40 (3.077)
+  Gear 2                19:35 (1.842)   21:34 (1.619)   18:35 (1.944)
+  Gear 3                23:31 (1.348)   25:29 (1.160)   23:32 (1.391)
+  Gear 4                27:27 (1.000)   29:25 (0.862)   26:27 (1.038)
+Speed in km/h
+  Gear 1         30.0   30.0 (-0.12%)   30.0 (+0.07%)   29.8 (-0.55%)
+  Gear 2         47.0   47.6 (+1.35%)   47.0 (-0.06%)   47.2 (+0.45%)
+  Gear 3         66.0   65.1 (-1.36%)   65.6 (-0.67%)   66.0 (-0.03%)
+  Gear 4         88.0   87.8 (-0.28%)   88.2 (+0.25%)   88.4 (+0.45%)
+Step
+  1 to 2        1.567  1.590 (+1.48%)  1.565 (-0.13%)  1.582 (+1.01%)
+  2 to 3        1.404  1.367 (-2.67%)  1.396 (-0.61%)  1.398 (-0.48%)
+  3 to 4        1.333  1.348 (+1.09%)  1.346 (+0.92%)  1.340 (+0.48%)
+Score                         14.2690          1.7435          2.1831
+```
+
+Teeth are written driver:driven. `-n` says how many designs to print, and is 3 by default. The exit
+code is 1 if no design is possible, 2 for a mistake in the brief or the options, and 3 if the output
+couldn't be written.
+
+## The brief
+It's a JSON file, such as [examples/scooter.json](examples/scooter.json).
+
+| Field | Meaning | Range |
+|-|-|-|
+| `speeds_kmh` | The wanted speeds, rising from first gear to top | 1 to 1,000, in tenths |
+| `input_rpm` | How fast the gearbox's input shaft turns at those speeds, after any primary drive | 1 to 30,000 |
+| `wheel_circumference_mm` | How far the scooter goes in a turn of the wheel | 1 to 5,000 |
+| `shafts.spacing_mm` | The distance between the shafts' centers | Room for gears of up to 999 teeth |
+| `shafts.module_mm` | The module of all the gears | 0.001 to 10,000 |
+| `shafts.tolerance_mm` | How far a pair may miss the spacing | 0, the default, up to the module |
+| `min_teeth` | The fewest teeth on any gear or sprocket | 1 to 999 |
+| `final_drive.driver`, `.driven` | The sprockets to choose from, as `from` and `to` | 1 to 999 |
+| `final_drive.current` | The final drive that the old design keeps | Within those ranges |
+| `step_weight` | How much a step counts, where a speed counts 1 | 0 to 100, and 1 by default |
+
+A pair fits if `module × (driver + driven) / 2` is within the tolerance of the spacing, and the old
+module's check agrees.
+
+The **score** adds up the squared percentages by which the speeds miss, and those by which the steps
+miss times `step_weight`. Lower is better. Each miss is first rounded to a millionth.
+
+A real scooter takes well under a second, and so do six gears with the most pairs and final drives
+that a brief can have. With ranges that wide, speeds that are out of reach or a hundred gears can
+take more than a minute, since few final drives can then be ruled out early.
+
+## What's proved
+These hold whatever the C code answers, of any search that finishes. The terms are in src/rules.stet.
+- Every new design is valid: it has a pair for each gear, each pair fits the spacing and has passed
+  the old module's check, the sprockets are within their ranges, nothing has fewer teeth than the
+  minimum, and the ratios fall strictly, as exact fractions.
+- The old design is found faulty exactly when it breaks one of those rules. If it's valid, there's a
+  leading design, and that scores no worse.
+- The designs are in order of their scores.
+- The search only says that there's no design if none can be made of the pairs that passed the check.
+
+## What's only tested
+- That the designs are the best there are, that there are as many as you asked for if so many exist,
+  and that no two have the same ratios. A model that tries every design checks this on small briefs.
+- The score's formula, and that every pair that fits is put to the old module's check.
+- The C code, reading the brief, and printing the table.
+
+The C code runs in a sandbox, and its tooth counts are checked for their range on every call.
