@@ -14,6 +14,11 @@ pub data Comparison {
 }
 
 pub fn compare(brief: Brief, count: Count) -> Comparison {
+  // The old design is the old module's own.
+  claim if succeeds {
+    last old_module.old_design(_) returned given and given == result.old_design?.design
+  }
+
   // Every new design is valid, and the old one has a fault exactly when it isn't.
   claim if succeeds {
     last old_module.passed_pairs(brief.shafts) returned passed
@@ -33,6 +38,12 @@ pub fn compare(brief: Brief, count: Count) -> Comparison {
   claim if succeeds {
     every entry in result.designs { entry.score == score_of(brief, entry.design) }
       and if result.old_design is some(entry) { entry.score == score_of(brief, entry.design) }
+  }
+
+  claim if succeeds {
+    every place in 1..result.designs.size {
+      result.designs[place - 1].score <= result.designs[place].score
+    }
   }
 
   passed = old_module.passed_pairs(brief.shafts)

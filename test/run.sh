@@ -41,6 +41,11 @@ brief "30, 47, 66, 88" 54 1 13 13 17 30 42
 check_teeth 4 53 55 13
 test "$(grep Score table.txt | tr -s ' ')" = "Score 14.2690 1.7435 2.1831 2.1984"
 
+# A table that couldn't be written isn't a success.
+code=0
+"$PROGRAM" brief.json > /dev/full 2> error.txt || code=$?
+test $code = 3
+
 # The most pairs and the most final drives that a brief can have.
 brief "30, 47, 66, 88, 105, 120" 998 2 1 1 999 1 999
 "$PROGRAM" brief.json > table.txt
