@@ -133,3 +133,56 @@ pub fn SmallBrief.brief(self) -> Brief {
     step_weight: Hundredths.units([0, 25, 100, 10_000][@weight]),
   }
 }
+
+// The scores up to `limit`, best first. More gears only add to a score, so this can give up on a
+// design part of the way through, which lets it cover a real gearbox.
+pub fn scores_up_to(brief: Brief, limit: i128) -> List<i128> {
+  ratios = gear_ratios(brief)
+  var scores = List<i128>()
+  for final_drive in final_ratios(brief) {
+    var designs: List<List<Pair>> = [[]]
+    for _ in brief.speeds_kmh {
+      designs = designs
+        .flat_map(
+          lower => ratios.filter(next => can_follow(lower, next)).map(next => lower + [next])
+        )
+        .filter(pairs => model_score(brief, final_drive, pairs) <= limit)
+    }
+
+    scores.append(designs.map(pairs => model_score(brief, final_drive, pairs)))
+  }
+
+  scores.sorted()
+}
+
+fn can_follow(lower: [Pair], next: Pair) -> Bool { lower.all(pair => ratio(pair) > ratio(next)) }
+
+pub type LongGaps = List<Gap> where 4 <= it.size <= 7
+
+// A brief with five to eight gears. It has 7 to 12 ratios, so that every design can be tried.
+pub data LongBrief {
+  first_speed: Gap,
+  gaps: LongGaps,
+  spacing: Few,
+  spare_teeth: Bool,
+  weight: Few,
+}
+
+pub fn LongBrief.brief(self) -> Brief {
+  var speeds: List<Speed> = [Tenths.units(100 + @first_speed)]
+  for tenths in @gaps { speeds.push(speeds[speeds.size - 1] + Tenths.units(tenths)) }
+
+  Brief {
+    speeds_kmh: speeds,
+    input_rpm: 1500,
+    wheel_circumference_mm: 1000,
+    shafts: Shafts { spacing_mm: Thousandths.units(14_000 + 1000 * @spacing), module_mm: 2 },
+    min_teeth: if @spare_teeth { 3 } else { 4 },
+    final_drive: FinalDrive {
+      driver: TeethRange { from: 4, to: 5 },
+      driven: TeethRange { from: 6, to: 7 },
+      current: Pair { driver: 5, driven: 7 },
+    },
+    step_weight: Hundredths.units([0, 25, 100, 10_000][@weight]),
+  }
+}

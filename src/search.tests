@@ -1,5 +1,7 @@
-import ./brief { FinalDrive, Shafts, TeethRange }
-import ./model { Few, SmallBrief, all_scores, final_ratios, model_score, ratios_of }
+import ./brief { FinalDrive, Shafts, Speeds, TeethRange }
+import ./model {
+  Few, LongBrief, SmallBrief, all_scores, final_ratios, model_score, ratios_of, scores_up_to,
+}
 import ./old_module { passed_pairs }
 import ./samples { pair, scooter }
 
@@ -32,6 +34,21 @@ test "the best designs are those that trying them all finds" (small: SmallBrief,
 test "the same holds for a real scooter" {
   brief = Brief { ..scooter(), shafts: Shafts { spacing_mm: 54, module_mm: 2 } }
   expect_the_best(brief, old_module.old_design(brief), 20)
+}
+
+test "the same holds for five to eight gears" (long: LongBrief, more: Few) {
+  brief = long.brief()
+  expect_the_best(brief, old_module.old_design(brief), 1 + 3 * more)
+  expect_the_best(brief, none, 1 + 3 * more)
+}
+
+test "no design that's left out beats those of a real five- or six-speed scooter" {
+  five: Speeds = [30, 47, 66, 88, 105]
+  six: Speeds = [28, 41, 55, 70, 84, 97]
+  brief = Brief { ..scooter(), speeds_kmh: each(five, six), step_weight: each(1, 10) }
+  found = search(brief, 8)
+  expect found.size == 8
+  expect found.map(entry => entry.score) == scores_up_to(brief, found[7].score).first_items(8)
 }
 
 // There's one final drive, and the pairs are 26:28, 27:27 and 28:26.
