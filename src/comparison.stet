@@ -1,6 +1,6 @@
 // The new designs, and the old module's design to set beside them.
 import ./brief { Brief }
-import ./design { Fault }
+import ./design { Design, Fault }
 import ./old_module
 import ./rules { is_valid }
 import ./score { score_of }
@@ -32,6 +32,12 @@ pub fn compare(brief: Brief, count: Count) -> Comparison {
   claim if succeeds and result.old_design is some(entry) and result.old_fault is none {
     result.designs.size > 0
       and score_of(brief, result.designs[0].design) <= score_of(brief, entry.design)
+  }
+
+  // It only says that there's no design if there's none.
+  claim if fails {
+    last old_module.passed_pairs(brief.shafts) returned passed
+      and every design: Design { not is_valid(brief, passed, design) }
   }
 
   // Each design has its own score beside it.

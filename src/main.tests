@@ -54,6 +54,14 @@ test "a brief that no design meets is refused, with the reason" with scenarios {
     == no_design("there are 4 gears, but the pairs that fit give only 3 ratios")
 }
 
+test "there are designs even if the current final drive is under the minimum" with scenarios {
+  outcome = run_on(scooter_json.replace(`"min_teeth": 13`, `"min_teeth": 16`))
+  expect outcome.exit_code == 0
+  expect outcome.stdout.lines()[0].ends_with("Design 3")
+  expect outcome.stdout.lines().last()
+    == "The old design isn't valid: a sprocket of its final drive has too few teeth."
+}
+
 test "a missing brief is reported" with scenarios {
   expect run_on("", "other.json")
     == CommandResult { exit_code: 2, stderr: "teeth: \"other.json\": no such file or folder\n" }
