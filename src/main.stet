@@ -40,6 +40,17 @@ fn describe(reason: NoDesign) -> Text {
 }
 
 fn run(options: Options) {
+  // What's printed is the report on the brief that was read, with the count that was asked for.
+  claim before io.write_stdout(printed) {
+    last read_brief(options.brief) returned wanted
+      and last comparison.compare(wanted, options.designs) returned compared
+      and last report.text(wanted, compared) returned table_text
+      and printed == table_text.bytes
+  }
+
+  // Nothing but the search says that there's no design.
+  claim if fails Failure { exit: :no_design, .. } { comparison.compare failed _ }
+
   wanted = read_brief(options.brief)
   compared = comparison.compare(wanted, options.designs) catch reason {
     fail Failure { exit: :no_design, message: "there's no design: {describe(reason)}" }

@@ -1,6 +1,10 @@
 // These tests run the real main on a simulated machine.
+import json
 import server/scenarios { CommandResult, run_command }
-import ./samples { scooter_json }
+import ./design { Design }
+import ./model { Few, SmallBrief, all_scores, final_ratios, model_score, scores_up_to }
+import ./samples { pair, scooter, scooter_json }
+import ./teeth { Pair }
 
 // Runs the command on a machine where brief.json holds `source`.
 fn run_on(source: Str, arguments: Str = "brief.json") -> CommandResult {
@@ -39,6 +43,48 @@ test "the new designs are printed beside the old one" with scenarios {
 test "three designs are printed unless more or fewer are asked for" with scenarios {
   expect run_on(scooter_json).stdout.lines()[0].ends_with("Design 3")
   expect run_on(scooter_json, "-n 0 brief.json").exit_code == 2
+}
+
+// Reads a word such as 15:36.
+fn pair_in(word: Str) -> Pair? {
+  (driver, driven) = word.cut(':')
+  pair(try driver.to_int(), try (try driven).to_int())
+}
+
+// Reads the new designs back from the table's rows of teeth, where they come last.
+fn printed_designs(table_text: Str) -> List<Design> {
+  lines = table_text.lines()
+  count = lines[0].count("Design")
+  rows = lines.map(line => line.words().filter_map(pair_in)).filter(row => not row.is_empty())
+  List.filled_by(count, place => {
+    column = rows.map(row => row.last_items(count)[place])
+    Design { final_drive: column[0], pairs: copy column[1..] }
+  })
+}
+
+fn printed_scores(wanted: Brief, table_text: Str) -> List<i128> {
+  printed_designs(table_text).map(shown => model_score(wanted, shown.final_drive, shown.pairs))
+}
+
+test "as many of the example's best designs are printed as were asked for" with scenarios {
+  count = each(1, 4, 6, 100)
+  scores = printed_scores(scooter(), run_on(scooter_json, "-n {count} brief.json").stdout)
+  expect scores.size == count
+  expect scores == scores_up_to(scooter(), scores[count - 1]).first_items(count)
+}
+
+test "the teeth that are printed are those of the best designs" (small: SmallBrief, more: Few)
+    with scenarios {
+  wanted = small.brief()
+  count = 1 + 3 * more
+  expected = all_scores(wanted, final_ratios(wanted))
+  outcome = run_on(json.encode(wanted), "--designs {count} brief.json")
+  if expected.is_empty() {
+    expect outcome.exit_code == 1 and outcome.stdout == ""
+  } else {
+    expect outcome.exit_code == 0
+    expect printed_scores(wanted, outcome.stdout) == expected.first_items(count)
+  }
 }
 
 fn no_design(reason: Str) -> CommandResult {
