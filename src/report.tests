@@ -1,8 +1,9 @@
 import ./comparison { compare }
-import ./samples { scooter }
+import ./samples { pair, scooter }
+import ./shortlist { Count }
 
-fn lines_for(brief: Brief) -> List<Text> {
-  text(brief, compare(brief, 1)).lines().map(line => line.words().list().join(" "))
+fn lines_for(brief: Brief, count: Count = 1) -> List<Text> {
+  text(brief, compare(brief, count)).lines().map(line => line.words().list().join(" "))
 }
 
 test "an old design that isn't valid is marked, with the reason" {
@@ -25,10 +26,41 @@ test "it says when the old design is among the best" {
   ]
 }
 
+test "the line names the old design's own place, and is left out if it has none" {
+  compared = compare(scooter(), 4)
+  place = each(0..4)
+  expect text(scooter(), Comparison { ..compared, old_design: compared.designs[place] })
+    .ends_with("\n\nDesign {place + 1} is the old design.\n")
+  expect not text(scooter(), compared).contains("is the old design")
+}
+
+test "an old design that others beat is named where the search has put it" {
+  brief = Brief { ..scooter(), speeds_kmh: [30, 88] }
+  expect lines_for(brief, each(3, 8)).last() == "Design 3 is the old design."
+  expect lines_for(brief, 2).last()?.starts_with("Score") == true
+}
+
+test describe {
+  :small_sprocket         => "a sprocket of its final drive has too few teeth"
+  :sprocket_out_of_range  => "a sprocket of its final drive is outside its range"
+  :too_few_teeth(0)       => "gear 1 has too few teeth"
+  :does_not_fit(4)        => "gear 5 doesn't fit the shafts"
+  :no_faster_than_last(1) => "gear 2 is no faster than gear 1"
+}
+
 test "without an old design, there's no column for it" {
   report = text(scooter(), Comparison { ..compare(scooter(), 1), old_design: none })
   expect not report.lines()[0].contains("Old")
   expect report.ends_with("\nThe old module found no design.\n")
+}
+
+test "speeds and ratios are rounded to the nearest, and a half goes up" {
+  expect factor(17, 16) == "1.063" and factor(1, 3) == "0.333" and factor(2, 3) == "0.667"
+
+  // 175 turns of a 1 m wheel in a minute are 10.5 km/h, and half of that is 5.25.
+  brief = Brief { ..scooter(), speeds_kmh: [5], input_rpm: 175, wheel_circumference_mm: 1000 }
+  design = Design { final_drive: pair(1, 1), pairs: [pair(1, 2)] }
+  expect speed_cell(brief, design, 0) == "5.3 (+5.00%)"
 }
 
 test "misses and scores are rounded to the nearest" {
