@@ -20,6 +20,14 @@ test "of two pairs with one ratio, the closer fit is kept" {
   expect gear_pairs(brief, [pair(27, 27), pair(28, 28)]) == [pair(28, 28)]
 }
 
+test "of two that are equally close, the smaller is kept" {
+  brief = Brief { ..scooter(), shafts: Shafts { spacing_mm: 55, module_mm: 2, tolerance_mm: 1 } }
+  tied = [pair(27, 27), pair(28, 28)]
+  expect gear_pairs(brief, tied) == [pair(27, 27)]
+  expect gear_pairs(brief, tied.reversed()) == [pair(27, 27)]
+  expect gear_pairs(brief, passed_pairs(brief.shafts)).has(pair(27, 27))
+}
+
 test "a pair that doesn't fit is left out, even if the old module has passed it" {
   expect gear_pairs(scooter(), [pair(20, 36), pair(20, 35)]) == [pair(20, 35)]
 }
@@ -33,6 +41,20 @@ fn drives_with(current: Pair, min_teeth: Teeth) -> List<Pair> {
 test "of two final drives with one ratio, the current one is kept, or else the smaller" {
   expect drives_with(pair(11, 11), 10) == [pair(10, 11), pair(11, 11), pair(11, 10)]
   expect drives_with(pair(10, 11), 10) == [pair(10, 11), pair(10, 10), pair(11, 10)]
+}
+
+test "that holds in wide ranges too" {
+  range = TeethRange { from: 10, to: 40 }
+  final_drive = FinalDrive { driver: range, driven: range, current: pair(15, 30) }
+  for kept in final_drives(Brief { ..scooter(), final_drive, min_teeth: 10 }) {
+    if kept.driven == 2 * kept.driver {
+      expect kept == pair(15, 30)
+    } else {
+      // The next smaller sprockets with this ratio would be out of range.
+      factor = kept.driver.gcd(kept.driven)
+      expect min(kept.driver, kept.driven) / factor * (factor - 1) < 10
+    }
+  }
 }
 
 test "sprockets meet the minimum, even the current ones" {
