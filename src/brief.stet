@@ -16,7 +16,15 @@ pub type Length = Thousandths where 0.001 <= it <= 10_000
 pub type Tolerance = Thousandths where 0 <= it <= 10_000
 
 fn is_rising(speeds: [Speed]) -> Bool {
+  // There are only so many tenths from 1 to 1,000.
+  claim if result { 1 <= speeds.size <= 9991 }
+  claim if result {
+    every gear in 1..speeds.size { speeds[gear - 1] < speeds[gear] }
+  }
+
   for gear in 1..speeds.size {
+    invariant speeds.is_empty() or speeds[gear - 1].units >= 9 + gear
+
     if speeds[gear - 1] >= speeds[gear] { return false }
   }
 

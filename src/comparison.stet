@@ -1,6 +1,7 @@
 // The new designs, and the old module's design to set beside them.
 import ./brief { Brief }
 import ./design { Design, Fault }
+import ./formula { exact_score }
 import ./old_module
 import ./rules { is_valid }
 import ./score { score_of }
@@ -31,7 +32,7 @@ pub fn compare(brief: Brief, count: Count) -> Comparison {
   // The leading design never scores worse than a valid old one.
   claim if succeeds and result.old_design is some(entry) and result.old_fault is none {
     result.designs.size > 0
-      and score_of(brief, result.designs[0].design) <= score_of(brief, entry.design)
+      and exact_score(brief, result.designs[0].design) <= exact_score(brief, entry.design)
   }
 
   // It only says that there's no design if there's none.
@@ -42,8 +43,8 @@ pub fn compare(brief: Brief, count: Count) -> Comparison {
 
   // Each design has its own score beside it.
   claim if succeeds {
-    every entry in result.designs { entry.score == score_of(brief, entry.design) }
-      and if result.old_design is some(entry) { entry.score == score_of(brief, entry.design) }
+    every entry in result.designs { entry.score == exact_score(brief, entry.design) }
+      and if result.old_design is some(entry) { entry.score == exact_score(brief, entry.design) }
   }
 
   claim if succeeds {

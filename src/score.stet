@@ -4,6 +4,10 @@
 // the search's bounds are exact.
 import ./brief { Brief }
 import ./design { Design }
+import ./formula {
+  exact_cost, exact_score, exact_speed_cost, exact_speed_miss, exact_step_cost, exact_step_miss,
+  most_cost,
+}
 import ./teeth { Pair }
 
 // The share by which a value is above the wanted one, in millionths. It's negative if it's below.
@@ -23,6 +27,8 @@ fn miss(actual_millionths: Int, wanted: Int) -> Miss {
 }
 
 pub fn speed_miss(brief: Brief, final_drive: Pair, gear: Size, pair: Pair) -> Miss {
+  claim result == exact_speed_miss(brief, final_drive, gear, pair)
+
   // A millimeter an hour is ten millionths of a Speed's unit, which is 0.1 km/h.
   miss(
     10 * brief.direct_speed() * final_drive.driver * pair.driver,
@@ -33,6 +39,8 @@ pub fn speed_miss(brief: Brief, final_drive: Pair, gear: Size, pair: Pair) -> Mi
 // The step is the factor by which the speed grows from `gear`, which has the pair `lower`, to the
 // next gear, which has `upper`. The final drive makes no difference to it.
 pub fn step_miss(brief: Brief, gear: Size, lower: Pair, upper: Pair) -> Miss {
+  claim result == exact_step_miss(brief, gear, lower, upper)
+
   miss(
     million * lower.driven * upper.driver * brief.speeds_kmh[gear].units,
     lower.driver * upper.driven * brief.speeds_kmh[gear + 1].units,
@@ -40,10 +48,18 @@ pub fn step_miss(brief: Brief, gear: Size, lower: Pair, upper: Pair) -> Miss {
 }
 
 pub fn speed_cost(brief: Brief, final_drive: Pair, gear: Size, pair: Pair) -> Score {
+  require gear < brief.speeds_kmh.size
+  claim result == exact_speed_cost(brief, final_drive, gear, pair)
+  claim never panics
+
   100 * squared(speed_miss(brief, final_drive, gear, pair))
 }
 
 pub fn step_cost(brief: Brief, gear: Size, lower: Pair, upper: Pair) -> Score {
+  require gear + 1 < brief.speeds_kmh.size
+  claim result == exact_step_cost(brief, gear, lower, upper)
+  claim never panics
+
   brief.step_weight.units * squared(step_miss(brief, gear, lower, upper))
 }
 
@@ -51,9 +67,14 @@ fn squared(share: Miss) -> i128 { i128(share) * share }
 
 pub fn score_of(brief: Brief, design: Design) -> Score {
   require design.pairs.size == brief.speeds_kmh.size
+  claim result == exact_score(brief, design)
+  claim never panics
 
   var total: Score = 0
   for gear, pair in design.pairs {
+    invariant total == exact_cost(brief, design.final_drive, design.pairs[..gear])
+    invariant 0 <= total <= 2 * most_cost * gear
+
     total += speed_cost(brief, design.final_drive, gear, pair)
     if gear > 0 {
       total += step_cost(brief, gear - 1, design.pairs[gear - 1], pair)

@@ -1,6 +1,7 @@
 // Searches the final drive and all the pairs together.
 import ./brief { Brief }
 import ./design { Design }
+import ./formula { exact_score }
 import ./pairing
 import ./parts
 import ./rules { gears_need_ratios, is_valid }
@@ -24,7 +25,7 @@ pub fn best_designs(
   require if old_design is some(design) { design.pairs.size == brief.speeds_kmh.size }
   claim if succeeds {
     every entry in result {
-      is_valid(brief, passed, entry.design) and entry.score == score_of(brief, entry.design)
+      is_valid(brief, passed, entry.design) and entry.score == exact_score(brief, entry.design)
     }
   }
 
@@ -34,7 +35,7 @@ pub fn best_designs(
 
   // The leading design never scores worse than a valid old one.
   claim if old_design is some(design) and is_valid(brief, passed, design) {
-    succeeds and result.size > 0 and result[0].score <= score_of(brief, design)
+    succeeds and result.size > 0 and result[0].score <= exact_score(brief, design)
   }
 
   // It only says that there's no design if there's none.
