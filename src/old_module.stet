@@ -1,6 +1,7 @@
 // The designers' old C module, in legacy/. old_module.c answers the port.
 import ./brief { Brief, Shafts }
 import ./design { Design }
+import ./rules { fits_between }
 import ./teeth { Pair, Teeth, max_teeth }
 
 pub port OldModule {
@@ -15,9 +16,29 @@ pub port OldModule {
 pub fn passed_pairs(shafts: Shafts) -> List<Pair> {
   claim every pair in result { OldModule.fits(shafts, pair) returned true }
 
+  // No pair that fits is left out, unless the old module has refused it.
+  claim every pair: Pair {
+    if fits_between(shafts, pair) {
+      result.has(pair) or OldModule.fits(shafts, pair) returned false
+    }
+  }
+
   var passed = List<Pair>()
   for driver in 1..=max_teeth {
+    invariant every pair: Pair {
+      if fits_between(shafts, pair) and pair.driver < driver {
+        passed.has(pair) or OldModule.fits(shafts, pair) returned false
+      }
+    }
+
     for driven in 1..=min(shafts.most_teeth() - driver, max_teeth) {
+      invariant every pair: Pair {
+        if fits_between(shafts, pair)
+            and (pair.driver < driver or (pair.driver == driver and pair.driven < driven)) {
+          passed.has(pair) or OldModule.fits(shafts, pair) returned false
+        }
+      }
+
       pair = Pair { driver, driven }
       if shafts.fits(pair) and OldModule.fits(shafts, pair) { passed.push(pair) }
     }
