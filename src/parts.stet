@@ -1,10 +1,14 @@
 // The pairs and the final drives that a design may be made of. Each list has one part for each
 // ratio, from the highest ratio to the lowest.
 import ./brief { Brief }
-import ./rules { is_same_ratio, is_valid_final_drive, is_valid_pair }
+import ./rules {
+  is_higher_ratio, is_preferred, is_same_ratio, is_valid_final_drive, is_valid_pair,
+  ratios_are_ordered, ratios_fall,
+}
 import ./teeth { Pair }
 
-// Of pairs with the same ratio, this keeps the one that's closest to the spacing.
+// Of pairs with the same ratio, this keeps the one that's closest to the spacing, and then the
+// smaller.
 pub fn gear_pairs(brief: Brief, passed: [Pair]) -> List<Pair> {
   claim every pair in result { is_valid_pair(brief, passed, pair) }
   claim every pair in passed {
@@ -13,23 +17,62 @@ pub fn gear_pairs(brief: Brief, passed: [Pair]) -> List<Pair> {
     }
   }
 
+  claim ratios_fall(result)
+  claim every kept in result {
+    every pair in passed {
+      if is_valid_pair(brief, passed, pair) and is_same_ratio(pair, kept) {
+        is_preferred(brief.shafts, kept, pair)
+      }
+    }
+  }
+
   var pairs = passed.filter(pair => brief.shafts.fits(pair) and pair.meets(brief.min_teeth))
   pairs.sort_by(pair => (brief.shafts.misfit(pair), pair.driver))
+  prove every j in 0..pairs.size {
+    every i in 0..j { is_preferred(brief.shafts, pairs[i], pairs[j]) }
+  }
+
+  prove every pair in passed {
+    if is_valid_pair(brief, passed, pair) { pairs.has(pair) }
+  }
+
+  prove every a in pairs {
+    every b in pairs {
+      if a == b or appears_before(pairs, a, b) { is_preferred(brief.shafts, a, b) }
+    }
+  }
+
   first_of_each_ratio(pairs)
 }
 
 // Of final drives with the same ratio, this keeps the current one, or else the smallest.
 pub fn final_drives(brief: Brief) -> List<Pair> {
   claim every sprockets in result { is_valid_final_drive(brief, sprockets) }
-  claim if result.is_empty() {
-    every sprockets: Pair { not is_valid_final_drive(brief, sprockets) }
+  claim every sprockets: Pair {
+    if is_valid_final_drive(brief, sprockets) {
+      any kept in result { is_same_ratio(sprockets, kept) }
+    }
   }
 
   ranges = brief.final_drive
   var drives = List<Pair>()
   if ranges.current.meets(brief.min_teeth) { drives.push(ranges.current) }
   for driver in max(ranges.driver.from, brief.min_teeth)..=ranges.driver.to {
+    invariant every sprockets: Pair {
+      if is_valid_final_drive(brief, sprockets) and sprockets.driver < driver {
+        drives.has(sprockets)
+      }
+    }
+
     for driven in max(ranges.driven.from, brief.min_teeth)..=ranges.driven.to {
+      invariant every sprockets: Pair {
+        if is_valid_final_drive(brief, sprockets)
+            and (sprockets.driver < driver
+              or (sprockets.driver == driver and sprockets.driven < driven)) {
+          drives.has(sprockets)
+        }
+      }
+
       drives.push(Pair { driver, driven })
     }
   }
@@ -43,11 +86,70 @@ fn first_of_each_ratio(pairs: [Pair]) -> List<Pair> {
     any kept in result { is_same_ratio(pair, kept) }
   }
 
+  claim ratios_fall(result)
+  claim every kept in result {
+    every pair in pairs {
+      if is_same_ratio(pair, kept) { pair == kept or appears_before(pairs, kept, pair) }
+    }
+  }
+
+  prove every a in pairs {
+    every b in pairs {
+      every c in pairs {
+        if a.has_higher_ratio(c) { a.has_higher_ratio(b) or b.has_higher_ratio(c) }
+      }
+    }
+  } by {
+    ratios_are_ordered(a, b, c)
+  }
+
   var sorted = copy pairs
   sorted.sort_with((a, b) => a.has_higher_ratio(b))  // Equal ratios stay in their order.
 
+  prove every j in 0..sorted.size {
+    every i in 0..j { not is_higher_ratio(sorted[j], sorted[i]) }
+  }
+
+  prove every j in 0..sorted.size {
+    every i in 0..j {
+      if is_same_ratio(sorted[i], sorted[j]) { appears_before(pairs, sorted[i], sorted[j]) }
+    }
+  } by {
+    tied_items_kept_order(sorted, pairs, i, j, (a, b) => a.has_higher_ratio(b))
+  }
+
   var kept = List<Pair>()
-  for pair in sorted {
+  for at, pair in sorted {
+    invariant ratios_fall(kept)
+    invariant if at == 0 {
+      kept.is_empty()
+    } else {
+      kept.last() is some(last) and is_same_ratio(last, sorted[at - 1])
+    }
+
+    invariant every i in 0..at {
+      any first in kept { is_same_ratio(sorted[i], first) }
+    }
+
+    invariant every first in kept {
+      any i in 0..at {
+        sorted[i] == first and every j in 0..i { is_higher_ratio(sorted[j], first) }
+      }
+    }
+
+    prove if kept.last() is some(last) and not is_same_ratio(last, pair) {
+      is_higher_ratio(last, pair) and every j in 0..at { is_higher_ratio(sorted[j], pair) }
+    } by {
+      if kept.last() is some(last) {
+        ratios_are_ordered(last, pair, sorted[at - 1])
+        ratios_are_ordered(pair, sorted[at - 1], last)
+        ratios_are_ordered(last, sorted[at - 1], pair)
+        prove every j in 0..at { is_higher_ratio(sorted[j], pair) } by {
+          ratios_are_ordered(sorted[at - 1], sorted[j], pair)
+        }
+      }
+    }
+
     if not (kept.last() is some(last) and last.has_same_ratio(pair)) { kept.push(pair) }
   }
 

@@ -28,6 +28,21 @@ pub spec fn is_valid_final_drive(brief: Brief, sprockets: Pair) -> Bool {
 
 pub spec fn is_same_ratio(a: Pair, b: Pair) -> Bool { a.driven * b.driver == b.driven * a.driver }
 
+pub spec fn is_higher_ratio(a: Pair, b: Pair) -> Bool { a.driven * b.driver > b.driven * a.driver }
+
+// Twice the micrometers by which a pair misses the spacing.
+spec fn distance_from_spacing(shafts: Shafts, pair: Pair) -> Int {
+  diameters = shafts.module_mm.units * pair.driver + shafts.module_mm.units * pair.driven
+  max(diameters - 2 * shafts.spacing_mm.units, 2 * shafts.spacing_mm.units - diameters)
+}
+
+// `a` is closer to the spacing than `b`, or it's as close and no larger.
+pub spec fn is_preferred(shafts: Shafts, a: Pair, b: Pair) -> Bool {
+  distance_from_spacing(shafts, a) < distance_from_spacing(shafts, b)
+    or (distance_from_spacing(shafts, a) == distance_from_spacing(shafts, b)
+      and a.driver <= b.driver)
+}
+
 // Each `driven / driver` is below the one before it. Multiplying out keeps that exact.
 pub spec fn ratios_fall(pairs: [Pair]) -> Bool {
   every gear in 1..pairs.size {
@@ -64,6 +79,10 @@ pub proof fn gears_need_ratios(gears: [Pair], offered: [Pair]) {
 
 spec fn place_of(pair: Pair, offered: [Pair]) -> Int {
   offered.find_where(other => is_same_ratio(pair, other)) else offered.size
+}
+
+pub proof fn ratios_are_ordered(a: Pair, b: Pair, c: Pair) {
+  claim if is_higher_ratio(a, c) { is_higher_ratio(a, b) or is_higher_ratio(b, c) }
 }
 
 proof fn falls_between(gears: [Pair], lower: Int, upper: Int) {
