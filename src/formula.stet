@@ -1,7 +1,10 @@
 // The score, in README.md's words and in exact arithmetic. Only claims use this, and it calls none
 // of the code that they judge.
+part proofs/formula
+
 import ./brief { Brief }
 import ./design { Design }
+import ./rules { is_higher_ratio, is_same_ratio }
 import ./teeth { Pair }
 
 // No speed or step costs more than this, however far off it is.

@@ -2,9 +2,12 @@
 //
 // A gear's cost depends only on its own pair and its neighbors'. So a pass from top gear down finds
 // the least that each choice can lead to, and a pass back up follows the best few choices.
+part proofs/pairing
+
 import ./brief { Brief }
 import ./design { Design }
-import ./rules { ratios_fall }
+import ./formula { exact_cost, exact_speed_cost, exact_speed_miss, higher_is_slower }
+import ./rules { falls_between, ratios_fall }
 import ./score { Score, speed_cost, speed_miss, step_cost }
 import ./shortlist { Count }
 import ./teeth { Pair }
@@ -30,6 +33,7 @@ pub fn best_designs(
   cutoff: Score,
 ) -> List<Design> {
   require not pairs.is_empty()
+  proved require ratios_fall(pairs)
   claim every design in result {
     design.final_drive == final_drive and is_chosen_from(pairs, design.pairs, brief.speeds_kmh.size)
   }
@@ -82,6 +86,7 @@ fn choices_by_gear(
   pairs: [Pair],
   cutoff: Score,
 ) -> List<List<Choice>> {
+  proved require ratios_fall(pairs)
   claim result.size == brief.speeds_kmh.size
   claim every choices in result {
     every choice in choices { pairs.has(choice.pair) }
@@ -133,9 +138,20 @@ fn least_above(brief: Brief, gear: Size, pair: Pair, next_gear: [Choice], limit:
 // No design with this final drive scores less. It's quick, because it ignores the steps.
 pub fn least_score(brief: Brief, final_drive: Pair, pairs: [Pair]) -> Score {
   require not pairs.is_empty()
+  proved require ratios_fall(pairs)
+  claim result == cheapest_below(brief, final_drive, brief.speeds_kmh.size, pairs)
+  claim every rival: List<Pair> {
+    if is_chosen_from(pairs, rival, brief.speeds_kmh.size) {
+      result <= exact_cost(brief, final_drive, rival)
+    }
+  } by {
+    none_is_cheaper(brief, final_drive, pairs, rival)
+  }
 
   var total: Score = 0
   for gear in 0..brief.speeds_kmh.size {
+    invariant total == cheapest_below(brief, final_drive, gear, pairs)
+
     total += least_speed_cost(brief, final_drive, gear, pairs)
   }
 
@@ -145,8 +161,29 @@ pub fn least_score(brief: Brief, final_drive: Pair, pairs: [Pair]) -> Score {
 // The nearest speed comes from the last pair that's too slow, or from the one after it.
 fn least_speed_cost(brief: Brief, final_drive: Pair, gear: Size, pairs: [Pair]) -> Score {
   require not pairs.is_empty()
+  proved require ratios_fall(pairs), gear < brief.speeds_kmh.size
+  claim result == cheapest(brief, final_drive, gear, pairs)
 
   too_slow = pairs.partition_point(pair => speed_miss(brief, final_drive, gear, pair) < 0)
+  prove if too_slow > 0 {
+    speed_miss(brief, final_drive, gear, pairs[too_slow - 1]) < 0
+  }
+
+  prove if too_slow < pairs.size { speed_miss(brief, final_drive, gear, pairs[too_slow]) >= 0 }
+  prove every at in 0..too_slow {
+    exact_speed_cost(brief, final_drive, gear, pairs[too_slow - 1])
+      <= exact_speed_cost(brief, final_drive, gear, pairs[at])
+  } by {
+    further_costs_more(brief, final_drive, gear, pairs, at, too_slow - 1)
+  }
+
+  prove every at in too_slow..pairs.size {
+    exact_speed_cost(brief, final_drive, gear, pairs[too_slow])
+      <= exact_speed_cost(brief, final_drive, gear, pairs[at])
+  } by {
+    further_costs_more(brief, final_drive, gear, pairs, too_slow, at)
+  }
+
   min(
     speed_cost(brief, final_drive, gear, pairs[max(too_slow - 1, 0)]),
     speed_cost(brief, final_drive, gear, pairs[min(too_slow, pairs.size - 1)]),

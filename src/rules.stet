@@ -85,7 +85,7 @@ pub proof fn ratios_are_ordered(a: Pair, b: Pair, c: Pair) {
   claim if is_higher_ratio(a, c) { is_higher_ratio(a, b) or is_higher_ratio(b, c) }
 }
 
-proof fn falls_between(gears: [Pair], lower: Int, upper: Int) {
+pub proof fn falls_between(gears: [Pair], lower: Int, upper: Int) {
   require ratios_fall(gears), 0 <= lower < upper < gears.size
   claim gears[upper].driven * gears[lower].driver < gears[lower].driven * gears[upper].driver
 
