@@ -6,8 +6,10 @@ part proofs/pairing
 
 import ./brief { Brief }
 import ./design { Design }
-import ./formula { exact_cost, exact_speed_cost, exact_speed_miss, higher_is_slower }
-import ./rules { falls_between, ratios_fall }
+import ./formula {
+  exact_cost, exact_speed_cost, exact_speed_miss, exact_step_cost, higher_is_slower,
+}
+import ./rules { falls_between, is_higher_ratio, ratios_fall }
 import ./score { Score, speed_cost, speed_miss, step_cost }
 import ./shortlist { Count }
 import ./teeth { Pair }
@@ -88,8 +90,9 @@ fn choices_by_gear(
 ) -> List<List<Choice>> {
   proved require ratios_fall(pairs)
   claim result.size == brief.speeds_kmh.size
-  claim every choices in result {
-    every choice in choices { pairs.has(choice.pair) }
+  claim every gear, choices in result {
+    are_sound(brief, final_drive, gear, pairs, choices, gear_above(result, gear))
+      and are_enough(brief, final_drive, gear, pairs, choices, cutoff)
   }
 
   gears = brief.speeds_kmh.size
@@ -98,32 +101,85 @@ fn choices_by_gear(
   // The budget is what's left of the cutoff if every lower gear costs as little as it can.
   var budget = cutoff - least_score(brief, final_drive, pairs)
   for gear in reverse 0..gears {
-    budget += least_speed_cost(brief, final_drive, gear, pairs)
-
-    var choices = List<Choice>()
-    for pair in pairs {
-      own = speed_cost(brief, final_drive, gear, pair)
-      above = if gear + 1 == gears {
-        0
-      } else {
-        least_above(brief, gear, pair, by_gear[gear + 1], budget - own)
-      }
-
-      if above < budget - own {
-        choices.push(Choice { pair, speed_cost: own, least: own + above })
-      }
+    invariant by_gear.size == gears
+    invariant budget == cutoff - cheapest_below(brief, final_drive, gear, pairs)
+    invariant every done in gear..gears { is_cheapest_first(by_gear[done]) }
+    invariant every done in gear..gears {
+      are_sound(brief, final_drive, done, pairs, by_gear[done], gear_above(by_gear, done))
     }
 
-    choices.sort_by(choice => choice.least)
+    invariant every done in gear..gears {
+      are_enough(brief, final_drive, done, pairs, by_gear[done], cutoff)
+    }
+
+    budget += least_speed_cost(brief, final_drive, gear, pairs)
+    next_gear: [Choice] = if gear + 1 < gears { by_gear[gear + 1] } else { [] }
+    choices = choices_for(brief, final_drive, gear, pairs, next_gear, budget)
+    proof budget_is_enough(brief, final_drive, gear, pairs, choices, next_gear, cutoff)
     by_gear[gear] = choices
   }
 
   by_gear
 }
 
+// Lists one gear's choices that lead to less than the budget, cheapest first.
+fn choices_for(
+  brief: Brief,
+  final_drive: Pair,
+  gear: Size,
+  pairs: [Pair],
+  next_gear: [Choice],
+  budget: Score,
+) -> List<Choice> {
+  proved require ratios_fall(pairs), is_cheapest_first(next_gear)
+  claim is_cheapest_first(result)
+  claim are_sound(brief, final_drive, gear, pairs, result, next_gear)
+  claim every pair in pairs {
+    is_listed(brief, final_drive, gear, pair, result, next_gear, budget)
+  }
+
+  proof falling_pairs_differ(pairs)
+
+  var choices = List<Choice>()
+  for at, pair in pairs {
+    invariant every choice in choices { pairs[..at].has(choice.pair) }
+    invariant choices.all_distinct(choice => choice.pair)
+    invariant every choice in choices { is_sound(brief, final_drive, gear, choice, next_gear) }
+    invariant every done in pairs[..at] {
+      is_listed(brief, final_drive, gear, done, choices, next_gear, budget)
+    }
+
+    own = speed_cost(brief, final_drive, gear, pair)
+    above = if gear + 1 == brief.speeds_kmh.size {
+      0
+    } else {
+      least_above(brief, gear, pair, next_gear, budget - own)
+    }
+
+    if above < budget - own {
+      choices.push(Choice { pair, speed_cost: own, least: own + above })
+    }
+  }
+
+  choices.sort_by(choice => choice.least)
+  choices
+}
+
 // Returns the least that the step up from `gear` and all the gears above it can cost, or `limit`
 // if there's no way to cost less than that.
 fn least_above(brief: Brief, gear: Size, pair: Pair, next_gear: [Choice], limit: Score) -> Score {
+  proved require is_cheapest_first(next_gear)
+  claim every next in next_gear {
+    if is_higher_ratio(pair, next.pair) {
+      result <= exact_step_cost(brief, gear, pair, next.pair) + next.least
+    }
+  }
+
+  claim result == limit or any next in next_gear {
+    is_higher_ratio(pair, next.pair)
+      and result == exact_step_cost(brief, gear, pair, next.pair) + next.least
+  }
+
   var least = limit
   for next in next_gear {
     if next.least >= least { break }

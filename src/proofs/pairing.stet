@@ -56,3 +56,177 @@ proof fn further_costs_more(
   if slower < faster { falls_between(pairs, slower, faster) }
   higher_is_slower(brief, gear, final_drive, pairs[slower], final_drive, pairs[faster])
 }
+
+proof fn falling_pairs_differ(pairs: [Pair]) {
+  require ratios_fall(pairs)
+  claim pairs.all_distinct(pair => pair)
+
+  prove every upper in 0..pairs.size {
+    every lower in 0..upper { pairs[lower] != pairs[upper] }
+  } by {
+    falls_between(pairs, lower, upper)
+  }
+}
+
+spec fn is_cheapest_first(choices: [Choice]) -> Bool {
+  every later in 0..choices.size {
+    every earlier in 0..later { choices[earlier].least <= choices[later].least }
+  }
+}
+
+spec fn gear_above(by_gear: [List<Choice>], gear: Int) -> [Choice] {
+  if 0 <= gear + 1 < by_gear.size { by_gear[gear + 1] } else { [] }
+}
+
+// A choice's `least` isn't too low: one of the next gear's choices leads to it.
+spec fn is_sound(
+  brief: Brief,
+  final_drive: Pair,
+  gear: Int,
+  choice: Choice,
+  next_gear: [Choice],
+) -> Bool {
+  choice.speed_cost == exact_speed_cost(brief, final_drive, gear, choice.pair)
+    and if gear + 1 == brief.speeds_kmh.size {
+      choice.least == choice.speed_cost
+    } else {
+      any next in next_gear {
+        is_higher_ratio(choice.pair, next.pair)
+          and choice.least
+            == choice.speed_cost + exact_step_cost(brief, gear, choice.pair, next.pair) + next.least
+      }
+    }
+}
+
+spec fn are_sound(
+  brief: Brief,
+  final_drive: Pair,
+  gear: Int,
+  pairs: [Pair],
+  choices: [Choice],
+  next_gear: [Choice],
+) -> Bool {
+  opaque
+  choices.all_distinct(choice => choice.pair) and every choice in choices {
+    pairs.has(choice.pair) and is_sound(brief, final_drive, gear, choice, next_gear)
+  }
+}
+
+spec fn has_choice(choices: [Choice], pair: Pair, cost: Int) -> Bool {
+  any choice in choices { choice.pair == pair and choice.least <= cost }
+}
+
+// The pair is a choice if it can lead to less than the budget, and its `least` isn't too high.
+spec fn is_listed(
+  brief: Brief,
+  final_drive: Pair,
+  gear: Int,
+  pair: Pair,
+  choices: [Choice],
+  next_gear: [Choice],
+  budget: Int,
+) -> Bool {
+  own = exact_speed_cost(brief, final_drive, gear, pair)
+  if gear + 1 == brief.speeds_kmh.size { return own >= budget or has_choice(choices, pair, own) }
+
+  every next in next_gear {
+    cost = own + exact_step_cost(brief, gear, pair, next.pair) + next.least
+    if is_higher_ratio(pair, next.pair) and cost < budget { has_choice(choices, pair, cost) }
+  }
+}
+
+// A rival is any way to choose the pairs that beats the cutoff.
+spec fn is_rival(
+  brief: Brief,
+  final_drive: Pair,
+  pairs: [Pair],
+  cutoff: Int,
+  rival: [Pair],
+) -> Bool {
+  is_chosen_from(pairs, rival, brief.speeds_kmh.size)
+    and exact_cost(brief, final_drive, rival) < cutoff
+}
+
+// What a rival's speeds cost from `gear` up, with the steps between them.
+spec fn cost_from(brief: Brief, final_drive: Pair, rival: [Pair], gear: Int) -> Int {
+  if not (0 <= gear < rival.size) { return 0 }
+  exact_cost(brief, final_drive, rival)
+    - exact_cost(brief, final_drive, rival[..gear + 1])
+    + exact_speed_cost(brief, final_drive, gear, rival[gear])
+}
+
+// Every rival's pair for this gear is a choice, whose `least` is no more than it costs the rival.
+spec fn are_enough(
+  brief: Brief,
+  final_drive: Pair,
+  gear: Int,
+  pairs: [Pair],
+  choices: [Choice],
+  cutoff: Int,
+) -> Bool {
+  opaque
+  every rival: List<Pair> {
+    if is_rival(brief, final_drive, pairs, cutoff, rival) and 0 <= gear < rival.size {
+      has_choice(choices, rival[gear], cost_from(brief, final_drive, rival, gear))
+    }
+  }
+}
+
+// The lower gears cost a rival at least what the budget has set aside for them.
+proof fn budget_is_enough(
+  brief: Brief,
+  final_drive: Pair,
+  gear: Int,
+  pairs: [Pair],
+  choices: [Choice],
+  next_gear: [Choice],
+  cutoff: Int,
+) {
+  require 0 <= gear < brief.speeds_kmh.size
+  require gear + 1 == brief.speeds_kmh.size
+    or are_enough(brief, final_drive, gear + 1, pairs, next_gear, cutoff)
+  require every pair in pairs {
+    is_listed(
+      brief,
+      final_drive,
+      gear,
+      pair,
+      choices,
+      next_gear,
+      cutoff - cheapest_below(brief, final_drive, gear, pairs),
+    )
+  }
+
+  claim are_enough(brief, final_drive, gear, pairs, choices, cutoff)
+
+  prove every rival: List<Pair> {
+    if is_rival(brief, final_drive, pairs, cutoff, rival) {
+      has_choice(choices, rival[gear], cost_from(brief, final_drive, rival, gear))
+    }
+  } by {
+    none_is_cheaper(brief, final_drive, pairs, rival[..gear])
+    one_more_gear(brief, final_drive, rival, gear)
+    prove cost_from(brief, final_drive, rival, gear)
+      < cutoff - cheapest_below(brief, final_drive, gear, pairs)
+    prove pairs.has(rival[gear])
+    if gear + 1 < rival.size {
+      one_more_gear(brief, final_drive, rival, gear + 1)
+      prove is_higher_ratio(rival[gear], rival[gear + 1])
+      prove has_choice(next_gear, rival[gear + 1], cost_from(brief, final_drive, rival, gear + 1))
+    } else {
+      prove rival[..gear + 1] == rival
+    }
+  }
+}
+
+proof fn one_more_gear(brief: Brief, final_drive: Pair, rival: [Pair], gear: Int) {
+  require 0 <= gear < rival.size
+  claim exact_cost(brief, final_drive, rival[..gear + 1])
+    == exact_cost(brief, final_drive, rival[..gear])
+      + (if gear == 0 {
+        0
+      } else {
+        exact_step_cost(brief, gear - 1, rival[gear - 1], rival[gear])
+      })
+      + exact_speed_cost(brief, final_drive, gear, rival[gear])
+}
