@@ -2,7 +2,7 @@
 //
 // A gear's cost depends only on its own pair and its neighbors'. So a pass from top gear down finds
 // the least that each choice can lead to, and a pass back up follows the best few choices.
-part proofs/pairing
+part proofs/choices, proofs/starts
 
 import ./brief { Brief }
 import ./design { Design }
@@ -25,6 +25,18 @@ pub spec fn is_chosen_from(pairs: [Pair], chosen: [Pair], gears: Int) -> Bool {
   chosen.size == gears and ratios_fall(chosen) and every pair in chosen { pairs.has(pair) }
 }
 
+// A rival is any way to choose the pairs that beats the cutoff.
+pub spec fn is_rival(
+  brief: Brief,
+  final_drive: Pair,
+  pairs: [Pair],
+  cutoff: Int,
+  rival: [Pair],
+) -> Bool {
+  is_chosen_from(pairs, rival, brief.speeds_kmh.size)
+    and exact_cost(brief, final_drive, rival) < cutoff
+}
+
 // Returns the `count` best designs that score less than `cutoff`, best first. `pairs` goes from
 // the highest ratio to the lowest.
 pub fn best_designs(
@@ -40,35 +52,155 @@ pub fn best_designs(
     design.final_drive == final_drive and is_chosen_from(pairs, design.pairs, brief.speeds_kmh.size)
   }
 
+  claim result.all_distinct(design => design.pairs)
+
+  // A design that beats the cutoff is only left out for `count` others that are as good.
+  claim every rival: List<Pair> {
+    if is_rival(brief, final_drive, pairs, cutoff, rival) {
+      (any design in result { design.pairs == rival })
+        or (result.size == count and every design in result {
+          exact_cost(brief, final_drive, design.pairs) <= exact_cost(brief, final_drive, rival)
+        })
+    }
+  }
+
+  by_gear = choices_by_gear(brief, final_drive, pairs, cutoff)
   var starts: List<Start> = [Start { pairs: [], cost: 0, least: 0 }]
-  for gear, choices in choices_by_gear(brief, final_drive, pairs, cutoff) {
-    // Each start has a pair for every gear so far.
-    invariant every start in starts { is_chosen_from(pairs, start.pairs, gear) }
+  for gear, choices in by_gear {
+    invariant starts.all_distinct(start => start.pairs)
+    invariant every start in starts { is_start(brief, final_drive, gear, pairs, start) }
+    invariant gear == 0 or every start in starts {
+      can_go_on(brief, start, gear_above(by_gear, gear - 1), cutoff)
+    }
 
-    var longer = List<Start>()
-    for start in starts {
-      invariant every next in longer { is_chosen_from(pairs, next.pairs, gear + 1) }
-
-      for choice in choices {
-        if start.followed_by(brief, choice, cutoff) is some(next) { longer.push(next) }
+    invariant every rival: List<Pair> {
+      if is_rival(brief, final_drive, pairs, cutoff, rival) {
+        is_allowed_for(brief, final_drive, gear, starts, count, rival)
       }
     }
 
     // Each start that's kept leads to a design that scores its `least`, so nothing that comes of
     // the others can be better than all of those.
-    longer.sort_by(start => start.least)
-    longer.truncate(count)
+    longer = best_longer(brief, starts, choices, count, cutoff)
+    prove are_sound(brief, final_drive, gear, pairs, choices, gear_above(by_gear, gear))
+    prove every next in longer {
+      is_start(brief, final_drive, gear + 1, pairs, next)
+        and can_go_on(brief, next, gear_above(by_gear, gear), cutoff)
+    } by {
+      longer_is_sound(
+        brief,
+        final_drive,
+        gear,
+        pairs,
+        starts,
+        choices,
+        gear_above(by_gear, gear),
+        cutoff,
+        next,
+      )
+    }
+
+    prove every rival: List<Pair> {
+      if is_rival(brief, final_drive, pairs, cutoff, rival) {
+        is_allowed_for(brief, final_drive, gear + 1, longer, count, rival)
+      }
+    } by {
+      rival_stays_allowed_for(
+        brief, final_drive, gear, pairs, starts, choices, longer, count, cutoff, rival,
+      )
+    }
+
     starts = longer
+  }
+
+  prove every start in starts { start.least == exact_cost(brief, final_drive, start.pairs) }
+  prove every rival: List<Pair> {
+    if is_rival(brief, final_drive, pairs, cutoff, rival) {
+      (any start in starts { start.pairs == rival })
+        or is_full(starts, count, exact_cost(brief, final_drive, rival))
+    }
+  } by {
+    prove rival[..by_gear.size] == rival
   }
 
   starts.map(start => Design { final_drive, pairs: start.pairs })
 }
 
+// Adds a gear to the starts in every way, and keeps the best `count`.
+fn best_longer(
+  brief: Brief,
+  starts: [Start],
+  choices: [Choice],
+  count: Count,
+  cutoff: Score,
+) -> List<Start> {
+  proved require starts.all_distinct(start => start.pairs),
+    choices.all_distinct(choice => choice.pair)
+  claim result.all_distinct(next => next.pairs)
+  claim every next in result { comes_from(brief, starts, choices, cutoff, next) }
+  claim are_best(brief, starts, choices, count, cutoff, result)
+
+  var longer = all_longer(brief, starts, choices, cutoff)
+  spec every_way = longer
+  longer.sort_by(start => start.least)
+  spec sorted = longer
+  longer.truncate(count)
+  prove every next in every_way { sorted.has(next) }
+  prove every next in sorted { longer.has(next) or is_full(longer, count, next.least) }
+  longer
+}
+
+fn all_longer(brief: Brief, starts: [Start], choices: [Choice], cutoff: Score) -> List<Start> {
+  proved require starts.all_distinct(start => start.pairs),
+    choices.all_distinct(choice => choice.pair)
+  claim result.all_distinct(next => next.pairs)
+  claim every next in result { comes_from(brief, starts, choices, cutoff, next) }
+  claim every start in starts {
+    every choice in choices { is_tried(brief, start, choice, cutoff, result) }
+  }
+
+  var longer = List<Start>()
+  for at, start in starts {
+    invariant longer.all_distinct(next => next.pairs)
+    invariant every next in longer { comes_from(brief, starts, choices, cutoff, next) }
+    invariant every next in longer {
+      any i in 0..at { is_one_longer(next.pairs, starts[i].pairs) }
+    }
+
+    invariant every i in 0..at {
+      every choice in choices { is_tried(brief, starts[i], choice, cutoff, longer) }
+    }
+
+    for place, choice in choices {
+      invariant longer.all_distinct(next => next.pairs)
+      invariant every next in longer { comes_from(brief, starts, choices, cutoff, next) }
+      invariant every next in longer {
+        (any i in 0..at { is_one_longer(next.pairs, starts[i].pairs) })
+          or (is_one_longer(next.pairs, start.pairs)
+            and any i in 0..place { next.pairs[start.pairs.size] == choices[i].pair })
+      }
+
+      invariant every i in 0..at {
+        every other in choices { is_tried(brief, starts[i], other, cutoff, longer) }
+      }
+
+      invariant every i in 0..place { is_tried(brief, start, choices[i], cutoff, longer) }
+
+      if start.followed_by(brief, choice, cutoff) is some(next) {
+        prove is_one_longer(next.pairs, start.pairs) and next.pairs[start.pairs.size] == choice.pair
+        prove every other in longer { other.pairs != next.pairs }
+        longer.push(next)
+      }
+    }
+  }
+
+  longer
+}
+
 // Returns none if the ratio wouldn't fall, or if no design that starts so beats the cutoff.
 fn Start.followed_by(self, brief: Brief, choice: Choice, cutoff: Score) -> Start? {
-  claim if result is some(next) {
-    next.pairs == @pairs + [choice.pair] and if ratios_fall(@pairs) { ratios_fall(next.pairs) }
-  }
+  claim (result is not none) == can_follow(brief, self, choice, cutoff)
+  claim if result is some(next) { is_followed(brief, self, choice, next) }
 
   var cost = @cost
   if @pairs.last() is some(lower) {

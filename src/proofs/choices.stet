@@ -1,4 +1,4 @@
-// Why no design is passed over that should have been returned.
+// Why the pass from top gear down finds the least that each choice can lead to.
 part of pairing
 
 // The least that one of the pairs costs in this gear.
@@ -133,18 +133,6 @@ spec fn is_listed(
     cost = own + exact_step_cost(brief, gear, pair, next.pair) + next.least
     if is_higher_ratio(pair, next.pair) and cost < budget { has_choice(choices, pair, cost) }
   }
-}
-
-// A rival is any way to choose the pairs that beats the cutoff.
-spec fn is_rival(
-  brief: Brief,
-  final_drive: Pair,
-  pairs: [Pair],
-  cutoff: Int,
-  rival: [Pair],
-) -> Bool {
-  is_chosen_from(pairs, rival, brief.speeds_kmh.size)
-    and exact_cost(brief, final_drive, rival) < cutoff
 }
 
 // What a rival's speeds cost from `gear` up, with the steps between them.
