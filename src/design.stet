@@ -1,6 +1,6 @@
 // A choice of tooth counts, and what can be wrong with one.
 import ./brief { Brief }
-import ./rules { is_valid }
+import ./rules { are_same_ratios, is_valid }
 import ./teeth { Pair }
 
 pub data Design {
@@ -9,6 +9,8 @@ pub data Design {
 }
 
 pub fn Design.has_same_ratios(self, other: Design) -> Bool {
+  claim result == are_same_ratios(self, other)
+
   if @pairs.size != other.pairs.size { return false }
   for gear, pair in @pairs {
     if not pair.has_same_ratio(other.pairs[gear]) { return false }

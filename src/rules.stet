@@ -57,6 +57,13 @@ pub spec fn is_valid(brief: Brief, passed: [Pair], design: Design) -> Bool {
     and ratios_fall(design.pairs)
 }
 
+// The two designs give the same ratio in the final drive and in each gear, whatever their teeth.
+pub spec fn are_same_ratios(a: Design, b: Design) -> Bool {
+  is_same_ratio(a.final_drive, b.final_drive)
+    and a.pairs.size == b.pairs.size
+    and every gear in 0..a.pairs.size { is_same_ratio(a.pairs[gear], b.pairs[gear]) }
+}
+
 // Each gear needs a ratio of its own, so there are no more gears than there are ratios on offer.
 pub proof fn gears_need_ratios(gears: [Pair], offered: [Pair]) {
   require ratios_fall(gears)
