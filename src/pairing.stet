@@ -37,6 +37,40 @@ pub spec fn is_rival(
     and exact_cost(brief, final_drive, rival) < cutoff
 }
 
+// No design is repeated, and a rival is only left out for `count` others that are as good.
+pub spec fn are_best_designs(
+  brief: Brief,
+  final_drive: Pair,
+  pairs: [Pair],
+  count: Int,
+  cutoff: Int,
+  designs: [Design],
+) -> Bool {
+  designs.all_distinct(design => design.pairs)
+    and every design in designs {
+      design.final_drive == final_drive
+        and is_chosen_from(pairs, design.pairs, brief.speeds_kmh.size)
+    }
+    and every rival: List<Pair> {
+      if is_rival(brief, final_drive, pairs, cutoff, rival) {
+        (any design in designs { design.pairs == rival })
+          or (designs.size == count and every design in designs {
+            exact_cost(brief, final_drive, design.pairs) <= exact_cost(brief, final_drive, rival)
+          })
+      }
+    }
+}
+
+// No way to choose the pairs costs less than `least`.
+pub spec fn is_lower_bound(brief: Brief, final_drive: Pair, pairs: [Pair], least: Int) -> Bool {
+  opaque
+  every rival: List<Pair> {
+    if is_chosen_from(pairs, rival, brief.speeds_kmh.size) {
+      least <= exact_cost(brief, final_drive, rival)
+    }
+  }
+}
+
 // Returns the `count` best designs that score less than `cutoff`, best first. `pairs` goes from
 // the highest ratio to the lowest.
 pub fn best_designs(
@@ -52,17 +86,7 @@ pub fn best_designs(
     design.final_drive == final_drive and is_chosen_from(pairs, design.pairs, brief.speeds_kmh.size)
   }
 
-  claim result.all_distinct(design => design.pairs)
-
-  // A design that beats the cutoff is only left out for `count` others that are as good.
-  claim every rival: List<Pair> {
-    if is_rival(brief, final_drive, pairs, cutoff, rival) {
-      (any design in result { design.pairs == rival })
-        or (result.size == count and every design in result {
-          exact_cost(brief, final_drive, design.pairs) <= exact_cost(brief, final_drive, rival)
-        })
-    }
-  }
+  claim are_best_designs(brief, final_drive, pairs, count, cutoff, result)
 
   by_gear = choices_by_gear(brief, final_drive, pairs, cutoff)
   var starts: List<Start> = [Start { pairs: [], cost: 0, least: 0 }]
@@ -328,9 +352,11 @@ pub fn least_score(brief: Brief, final_drive: Pair, pairs: [Pair]) -> Score {
   require not pairs.is_empty()
   proved require ratios_fall(pairs)
   claim result == cheapest_below(brief, final_drive, brief.speeds_kmh.size, pairs)
-  claim every rival: List<Pair> {
+  claim is_lower_bound(brief, final_drive, pairs, result)
+
+  prove every rival: List<Pair> {
     if is_chosen_from(pairs, rival, brief.speeds_kmh.size) {
-      result <= exact_cost(brief, final_drive, rival)
+      cheapest_below(brief, final_drive, rival.size, pairs) <= exact_cost(brief, final_drive, rival)
     }
   } by {
     none_is_cheaper(brief, final_drive, pairs, rival)

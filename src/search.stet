@@ -1,16 +1,26 @@
 // Searches the final drive and all the pairs together.
+part proofs/search
+
 import ./brief { Brief }
 import ./design { Design }
-import ./formula { exact_score }
-import ./pairing
+import ./formula { exact_score, same_ratios_score_the_same }
+import ./pairing { are_best_designs, is_chosen_from, is_lower_bound, is_rival }
 import ./parts
-import ./rules { gears_need_ratios, is_valid }
+import ./rules {
+  are_same_ratios, falls_between, gears_need_ratios, is_higher_ratio, is_same_ratio, is_valid,
+  ratios_are_ordered, ratios_fall,
+}
 import ./score { score_of }
-import ./shortlist { Count, Scored, Shortlist }
+import ./shortlist { Count, Scored, Shortlist, accounts_for, are_distinct, is_full }
 import ./teeth { Pair }
 
 // Why there's no valid design at all.
 pub type NoDesign = no_final_drive | too_few_ratios(ratios: Size, gears: Size)
+
+// A design with these ratios is shown, or else `count` are shown and none of them scores worse.
+pub spec fn is_shown_or_beaten(brief: Brief, shown: [Scored], count: Int, design: Design) -> Bool {
+  accounts_for(shown, count, design, exact_score(brief, design))
+}
 
 // Returns the `count` best valid designs, or all of them if there are fewer. `passed` lists the
 // pairs that have passed the old module's check.
@@ -31,6 +41,14 @@ pub fn best_designs(
 
   claim if succeeds {
     every place in 1..result.size { result[place - 1].score <= result[place].score }
+  }
+
+  // The designs are the best there are, and no two have the same ratios.
+  claim if succeeds { result.size <= count and are_distinct(result) }
+  claim if succeeds {
+    every design: Design {
+      if is_valid(brief, passed, design) { is_shown_or_beaten(brief, result, count, design) }
+    }
   }
 
   // The leading design never scores worse than a valid old one.
@@ -63,15 +81,103 @@ pub fn best_designs(
     best.offer(Scored { design, score: score_of(brief, design) })
   }
 
-  // The most promising go first, which soon lowers the cutoff and rules out the rest.
-  var promising = final_drives.map(drive => (pairing.least_score(brief, drive, pairs), drive))
-  promising.sort_by(((least, _)) => least)
-  for (least, final_drive) in promising {
-    if least >= best.cutoff() { break }
-    for design in pairing.best_designs(brief, final_drive, pairs, count, best.cutoff()) {
-      best.offer(Scored { design, score: score_of(brief, design) })
-    }
+  search_final_drives(edit best, brief, final_drives, pairs)
+  prove every design: Design {
+    if is_valid(brief, passed, design) { is_shown_or_beaten(brief, best.entries, count, design) }
+  } by {
+    twin_stands_in(brief, final_drives, pairs, best.entries, count, design)
+  }
+
+  prove if old_design is some(design) and is_valid(brief, passed, design) {
+    best.entries.size > 0 and best.entries[0].score <= exact_score(brief, design)
+  } by {
+    if old_design is some(design) { leader_is_best(brief, best.entries, count, design) }
   }
 
   best.entries
+}
+
+fn search_final_drives(edit best: Shortlist, brief: Brief, final_drives: [Pair], pairs: [Pair]) {
+  proved require ratios_fall(pairs), has_true_scores(brief, best.entries)
+  claim best.room == old best.room and has_true_scores(brief, best.entries)
+  claim every entry in best.entries {
+    (old best.entries).has(entry)
+      or (final_drives.has(entry.design.final_drive)
+        and is_chosen_from(pairs, entry.design.pairs, brief.speeds_kmh.size))
+  }
+
+  claim every drive in final_drives { is_searched(brief, drive, pairs, best.entries, best.room) }
+
+  // The most promising go first, which soon lowers the cutoff and rules out the rest.
+  var promising = final_drives.map(drive => (pairing.least_score(brief, drive, pairs), drive))
+  prove every bound in promising {
+    is_lower_bound(brief, bound.1, pairs, bound.0) and final_drives.has(bound.1)
+  }
+
+  prove every drive in final_drives {
+    any bound in promising { bound.1 == drive }
+  }
+
+  promising.sort_by(((least, _)) => least)
+  prove every drive in final_drives {
+    any bound in promising { bound.1 == drive }
+  }
+
+  for at, (least, final_drive) in promising {
+    invariant best.room == old best.room and has_true_scores(brief, best.entries)
+    invariant every done in 0..at {
+      is_searched(brief, promising[done].1, pairs, best.entries, best.room)
+    }
+
+    cutoff = best.cutoff()
+    if least >= cutoff {
+      prove every rest in at..promising.size {
+        is_searched(brief, promising[rest].1, pairs, best.entries, best.room)
+      } by {
+        bound_rules_out(
+          brief,
+          promising[rest].1,
+          pairs,
+          best.entries,
+          best.room,
+          cutoff,
+          promising[rest].0,
+        )
+      }
+
+      break
+    }
+
+    spec earlier = best.entries
+    found = pairing.best_designs(brief, final_drive, pairs, best.room, cutoff)
+    offer_all(edit best, brief, found)
+    proof offers_are_enough(
+      brief, final_drive, pairs, found, earlier, best.entries, best.room, cutoff,
+    )
+    prove every done in 0..at {
+      is_searched(brief, promising[done].1, pairs, best.entries, best.room)
+    } by {
+      stays_searched(brief, promising[done].1, pairs, earlier, best.entries, best.room)
+    }
+  }
+}
+
+fn offer_all(edit best: Shortlist, brief: Brief, designs: [Design]) {
+  proved require has_true_scores(brief, best.entries)
+  claim best.room == old best.room and has_true_scores(brief, best.entries)
+  claim every entry in best.entries { (old best.entries).has(entry) or designs.has(entry.design) }
+  claim keeps_up(brief, old best.entries, best.entries, best.room)
+  claim every design in designs { is_shown_or_beaten(brief, best.entries, best.room, design) }
+
+  for at, design in designs {
+    invariant best.room == old best.room and has_true_scores(brief, best.entries)
+    invariant keeps_up(brief, old best.entries, best.entries, best.room)
+    invariant every done in 0..at {
+      is_shown_or_beaten(brief, best.entries, best.room, designs[done])
+    }
+
+    spec earlier = best.entries
+    best.offer(Scored { design, score: score_of(brief, design) })
+    proof offer_keeps_up(brief, earlier, best.entries, best.room)
+  }
 }

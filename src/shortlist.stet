@@ -72,7 +72,7 @@ pub fn Shortlist.offer(edit self, offered: Scored) {
   @entries.truncate(@room)
 }
 
-proof fn scores_rise(entries: [Scored]) {
+pub proof fn scores_rise(entries: [Scored]) {
   require every place in 1..entries.size { entries[place - 1].score <= entries[place].score }
   claim every later in 0..entries.size {
     every earlier in 0..later { entries[earlier].score <= entries[later].score }

@@ -50,3 +50,57 @@ proof fn quotients_keep_order(a: Int, b: Int, c: Int, d: Int) {
   prove a / b * b * d <= a * d
   prove a / b * d <= c
 }
+
+pub proof fn same_ratios_score_the_same(brief: Brief, a: Design, b: Design) {
+  require are_same_ratios(a, b)
+  claim exact_score(brief, a) == exact_score(brief, b)
+
+  same_ratios_cost_the_same(brief, a.final_drive, a.pairs, b.final_drive, b.pairs)
+}
+
+proof fn same_ratios_cost_the_same(
+  brief: Brief,
+  a_drive: Pair,
+  a: [Pair],
+  b_drive: Pair,
+  b: [Pair],
+) {
+  require is_same_ratio(a_drive, b_drive), a.size == b.size
+  require every gear in 0..a.size { is_same_ratio(a[gear], b[gear]) }
+  claim exact_cost(brief, a_drive, a) == exact_cost(brief, b_drive, b)
+
+  if not a.is_empty() {
+    top = a.size - 1
+    same_ratios_cost_the_same(brief, a_drive, a[..top], b_drive, b[..top])
+    higher_is_slower(brief, top, a_drive, a[top], b_drive, b[top])
+    higher_is_slower(brief, top, b_drive, b[top], a_drive, a[top])
+    prove exact_speed_cost(brief, a_drive, top, a[top])
+      == exact_speed_cost(brief, b_drive, top, b[top])
+    if top > 0 {
+      same_ratios_step_the_same(brief, top - 1, a[top - 1], a[top], b[top - 1], b[top])
+    }
+  }
+}
+
+proof fn same_ratios_step_the_same(
+  brief: Brief,
+  gear: Int,
+  a_lower: Pair,
+  a_upper: Pair,
+  b_lower: Pair,
+  b_upper: Pair,
+) {
+  require is_same_ratio(a_lower, b_lower), is_same_ratio(a_upper, b_upper)
+  claim exact_step_cost(brief, gear, a_lower, a_upper)
+    == exact_step_cost(brief, gear, b_lower, b_upper)
+
+  a = a_lower.driven * a_upper.driver * wanted_speed(brief, gear)
+  a_wanted = a_lower.driver * a_upper.driven * wanted_speed(brief, gear + 1)
+  b = b_lower.driven * b_upper.driver * wanted_speed(brief, gear)
+  b_wanted = b_lower.driver * b_upper.driven * wanted_speed(brief, gear + 1)
+  prove a * b_wanted == b * a_wanted
+  misses_keep_order(a, a_wanted, b, b_wanted)
+  misses_keep_order(b, b_wanted, a, a_wanted)
+  prove exact_step_miss(brief, gear, a_lower, a_upper)
+    == exact_step_miss(brief, gear, b_lower, b_upper)
+}

@@ -1,0 +1,278 @@
+// Why searching one part of each ratio, a final drive at a time, finds the best of all designs.
+part of search
+
+spec fn has_true_scores(brief: Brief, entries: [Scored]) -> Bool {
+  every entry in entries { entry.score == exact_score(brief, entry.design) }
+}
+
+// Every design that's made of this final drive and these pairs is accounted for.
+spec fn is_searched(
+  brief: Brief,
+  final_drive: Pair,
+  pairs: [Pair],
+  entries: [Scored],
+  count: Int,
+) -> Bool {
+  opaque
+  every design: Design {
+    if design.final_drive == final_drive
+        and is_chosen_from(pairs, design.pairs, brief.speeds_kmh.size) {
+      is_shown_or_beaten(brief, entries, count, design)
+    }
+  }
+}
+
+// All that the earlier list accounted for, the later one does too.
+spec fn keeps_up(brief: Brief, earlier: [Scored], later: [Scored], count: Int) -> Bool {
+  opaque
+  every design: Design {
+    if is_shown_or_beaten(brief, earlier, count, design) {
+      is_shown_or_beaten(brief, later, count, design)
+    }
+  }
+}
+
+proof fn offer_keeps_up(brief: Brief, earlier: [Scored], later: [Scored], count: Int) {
+  require has_true_scores(brief, earlier), count >= 1
+  require every entry in earlier { later.has(entry) or is_full(later, count, entry.score) }
+  require if earlier.size == count { is_full(later, count, earlier[count - 1].score) }
+  claim keeps_up(brief, earlier, later, count)
+
+  prove every design: Design {
+    if is_shown_or_beaten(brief, earlier, count, design) {
+      is_shown_or_beaten(brief, later, count, design)
+    }
+  } by {
+    if earlier.first_where(entry => are_same_ratios(entry.design, design)) is some(entry) {
+      same_ratios_score_the_same(brief, entry.design, design)
+    }
+  }
+}
+
+proof fn stays_searched(
+  brief: Brief,
+  final_drive: Pair,
+  pairs: [Pair],
+  earlier: [Scored],
+  later: [Scored],
+  count: Int,
+) {
+  require is_searched(brief, final_drive, pairs, earlier, count),
+    keeps_up(brief, earlier, later, count)
+  claim is_searched(brief, final_drive, pairs, later, count)
+}
+
+// No design reaches the cutoff of a list that isn't full.
+proof fn cutoff_rules_out(
+  brief: Brief,
+  entries: [Scored],
+  count: Int,
+  cutoff: Int,
+  design: Design,
+) {
+  require cutoff == i128.max_value() or is_full(entries, count, cutoff)
+  require design.pairs.size == brief.speeds_kmh.size, exact_score(brief, design) >= cutoff
+  claim is_shown_or_beaten(brief, entries, count, design)
+
+  prove design.pairs.size <= 9991
+  prove exact_score(brief, design) < i128.max_value()
+}
+
+proof fn bound_rules_out(
+  brief: Brief,
+  final_drive: Pair,
+  pairs: [Pair],
+  entries: [Scored],
+  count: Int,
+  cutoff: Int,
+  least: Int,
+) {
+  require cutoff == i128.max_value() or is_full(entries, count, cutoff)
+  require is_lower_bound(brief, final_drive, pairs, least), least >= cutoff
+  claim is_searched(brief, final_drive, pairs, entries, count)
+
+  prove every design: Design {
+    if design.final_drive == final_drive
+        and is_chosen_from(pairs, design.pairs, brief.speeds_kmh.size) {
+      is_shown_or_beaten(brief, entries, count, design)
+    }
+  } by {
+    cutoff_rules_out(brief, entries, count, cutoff, design)
+  }
+}
+
+// A final drive is searched once its best designs have been offered.
+proof fn offers_are_enough(
+  brief: Brief,
+  final_drive: Pair,
+  pairs: [Pair],
+  found: [Design],
+  earlier: [Scored],
+  later: [Scored],
+  count: Int,
+  cutoff: Int,
+) {
+  require ratios_fall(pairs), count >= 1, later.size <= count, has_true_scores(brief, later)
+  require cutoff == i128.max_value() or is_full(earlier, count, cutoff)
+  require are_best_designs(brief, final_drive, pairs, count, cutoff, found)
+  require keeps_up(brief, earlier, later, count)
+  require every design in found { is_shown_or_beaten(brief, later, count, design) }
+  claim is_searched(brief, final_drive, pairs, later, count)
+
+  prove every j in 0..found.size {
+    every i in 0..j { not are_same_ratios(found[i], found[j]) }
+  } by {
+    one_design_for_each(pairs, found[i], found[j])
+  }
+
+  prove every design: Design {
+    if design.final_drive == final_drive
+        and is_chosen_from(pairs, design.pairs, brief.speeds_kmh.size) {
+      is_shown_or_beaten(brief, later, count, design)
+    }
+  } by {
+    if exact_score(brief, design) >= cutoff {
+      cutoff_rules_out(brief, earlier, count, cutoff, design)
+    } else if not found.has(design) {
+      prove is_rival(brief, final_drive, pairs, cutoff, design.pairs)
+      offers_fill_the_list(brief, found, later, count, exact_score(brief, design))
+    }
+  }
+}
+
+// The pairs have different ratios, so two designs that are made of them do too.
+proof fn one_design_for_each(pairs: [Pair], a: Design, b: Design) {
+  require ratios_fall(pairs)
+  require every pair in a.pairs { pairs.has(pair) }, every pair in b.pairs { pairs.has(pair) }
+  claim if are_same_ratios(a, b) { a.pairs == b.pairs }
+
+  prove every upper in 0..pairs.size {
+    every lower in 0..upper { not is_same_ratio(pairs[lower], pairs[upper]) }
+  } by {
+    falls_between(pairs, lower, upper)
+  }
+
+  prove if are_same_ratios(a, b) {
+    every gear in 0..a.pairs.size { a.pairs[gear] == b.pairs[gear] }
+  }
+}
+
+// Once `count` different designs have been offered, the list is full of ones that are as good.
+proof fn offers_fill_the_list(
+  brief: Brief,
+  offered: [Design],
+  entries: [Scored],
+  count: Int,
+  score: Int,
+) {
+  require offered.size == count, entries.size <= count, has_true_scores(brief, entries)
+  require every design in offered {
+    exact_score(brief, design) <= score and is_shown_or_beaten(brief, entries, count, design)
+  }
+
+  require every j in 0..offered.size {
+    every i in 0..j { not are_same_ratios(offered[i], offered[j]) }
+  }
+
+  claim is_full(entries, count, score)
+
+  if not is_full(entries, count, score) {
+    prove every design in offered { place_in(entries, design) < entries.size }
+    prove every j in 0..offered.size {
+      every i in 0..j {
+        place_in(entries, offered[i]) != place_in(entries, offered[j])
+      }
+    } by {
+      same_ratios_chain(offered[i], entries[place_in(entries, offered[i])].design, offered[j])
+    }
+
+    pigeonhole_in_range(offered, design => place_in(entries, design), 0, entries.size)
+    prove every design in offered { entries[place_in(entries, design)].score <= score } by {
+      same_ratios_score_the_same(brief, entries[place_in(entries, design)].design, design)
+    }
+
+    prove every place in 0..entries.size { entries[place].score <= score }
+  }
+}
+
+spec fn place_in(entries: [Scored], design: Design) -> Int {
+  entries.find_where(entry => are_same_ratios(entry.design, design)) else entries.size
+}
+
+proof fn same_ratios_chain(a: Design, shared: Design, b: Design) {
+  claim if are_same_ratios(shared, a) and are_same_ratios(shared, b) {
+    are_same_ratios(a, b) and are_same_ratios(b, a)
+  }
+
+  if are_same_ratios(shared, a) and are_same_ratios(shared, b) {
+    prove is_same_ratio(a.final_drive, b.final_drive)
+    prove every gear in 0..a.pairs.size { is_same_ratio(a.pairs[gear], b.pairs[gear]) } by {
+      same_ratio_chains(a.pairs[gear], shared.pairs[gear], b.pairs[gear])
+    }
+  }
+}
+
+proof fn same_ratio_chains(a: Pair, shared: Pair, b: Pair) {
+  require is_same_ratio(shared, a), is_same_ratio(shared, b)
+  claim is_same_ratio(a, b)
+}
+
+spec fn with_ratio_of(pair: Pair, offered: [Pair]) -> Pair {
+  claim if any other in offered { is_same_ratio(pair, other) } { offered.has(result) }
+  claim is_same_ratio(pair, result)
+
+  offered.first_where(other => is_same_ratio(pair, other)) else pair
+}
+
+// A valid design has a twin with the same ratios, which is made of the parts that were searched.
+proof fn twin_stands_in(
+  brief: Brief,
+  final_drives: [Pair],
+  pairs: [Pair],
+  entries: [Scored],
+  count: Int,
+  design: Design,
+) {
+  require design.pairs.size == brief.speeds_kmh.size, ratios_fall(design.pairs)
+  require any drive in final_drives { is_same_ratio(design.final_drive, drive) }
+  require every pair in design.pairs {
+    any other in pairs { is_same_ratio(pair, other) }
+  }
+
+  require every drive in final_drives { is_searched(brief, drive, pairs, entries, count) }
+  claim is_shown_or_beaten(brief, entries, count, design)
+
+  twin = Design {
+    final_drive: with_ratio_of(design.final_drive, final_drives),
+    pairs: design.pairs.map(pair => with_ratio_of(pair, pairs)),
+  }
+
+  prove are_same_ratios(twin, design)
+  prove every gear in 1..twin.pairs.size {
+    is_higher_ratio(twin.pairs[gear - 1], twin.pairs[gear])
+  } by {
+    ratios_are_ordered(design.pairs[gear - 1], twin.pairs[gear - 1], design.pairs[gear])
+    ratios_are_ordered(twin.pairs[gear - 1], twin.pairs[gear], design.pairs[gear])
+  }
+
+  prove is_chosen_from(pairs, twin.pairs, brief.speeds_kmh.size)
+  prove is_searched(brief, twin.final_drive, pairs, entries, count)
+  prove is_shown_or_beaten(brief, entries, count, twin)
+  same_ratios_score_the_same(brief, twin, design)
+  if entries.first_where(entry => are_same_ratios(entry.design, twin)) is some(entry) {
+    same_ratios_chain(entry.design, twin, design)
+  }
+}
+
+proof fn leader_is_best(brief: Brief, entries: [Scored], count: Int, design: Design) {
+  require count >= 1,
+    has_true_scores(brief, entries),
+    is_shown_or_beaten(brief, entries, count, design)
+  require every place in 1..entries.size { entries[place - 1].score <= entries[place].score }
+  claim entries.size > 0 and entries[0].score <= exact_score(brief, design)
+
+  shortlist.scores_rise(entries)
+  if entries.first_where(entry => are_same_ratios(entry.design, design)) is some(entry) {
+    same_ratios_score_the_same(brief, entry.design, design)
+  }
+}
