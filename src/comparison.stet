@@ -5,8 +5,8 @@ import ./formula { exact_score }
 import ./old_module
 import ./rules { is_valid }
 import ./score { score_of }
-import ./search
-import ./shortlist { Count, Scored }
+import ./search { is_shown_or_beaten }
+import ./shortlist { Count, Scored, are_distinct }
 
 pub data Comparison {
   old_design: Scored?,  // none if the old module found no pair
@@ -33,6 +33,20 @@ pub fn compare(brief: Brief, count: Count) -> Comparison {
   claim if succeeds and result.old_design is some(entry) and result.old_fault is none {
     result.designs.size > 0
       and exact_score(brief, result.designs[0].design) <= exact_score(brief, entry.design)
+  }
+
+  // The designs are the best there are. There are `count` of them, unless that's more than there
+  // are, and no two have the same ratios.
+  claim if succeeds {
+    result.designs.size <= count and are_distinct(result.designs)
+  }
+
+  claim if succeeds {
+    last old_module.passed_pairs(brief.shafts) returned passed and every design: Design {
+      if is_valid(brief, passed, design) {
+        is_shown_or_beaten(brief, result.designs, count, design)
+      }
+    }
   }
 
   // It only says that there's no design if there's none.
