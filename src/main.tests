@@ -1,6 +1,7 @@
 // These tests run the real main on a simulated machine.
 import json
 import server/scenarios { CommandResult, run_command }
+import ./brief { Circumference, FinalDrive, Rpm, Shafts, Speeds, TeethRange }
 import ./design { Design }
 import ./model { Few, SmallBrief, all_scores, final_ratios, model_score, scores_up_to }
 import ./samples { pair, scooter, scooter_json }
@@ -85,6 +86,31 @@ test "the teeth that are printed are those of the best designs" (small: SmallBri
     expect outcome.exit_code == 0
     expect printed_scores(wanted, outcome.stdout) == expected.first_items(count)
   }
+}
+
+// The proofs don't rule out an overflow in the search or in the table.
+test "a brief at the ends of its ranges gets its best designs too" with scenarios {
+  slowest: Speeds = [1, 1.1]
+  widest: Speeds = [1, 1000]
+  drive = each(pair(1, 999), pair(999, 1))
+  (input_rpm, wheel_circumference_mm): (Rpm, Circumference) = each((1, 1), (30_000, 5000))
+  wanted = Brief {
+    speeds_kmh: each(slowest, widest),
+    input_rpm,
+    wheel_circumference_mm,
+    shafts: Shafts { spacing_mm: 50, module_mm: 1 },
+    min_teeth: 1,
+    final_drive: FinalDrive {
+      driver: TeethRange { from: drive.driver, to: drive.driver },
+      driven: TeethRange { from: drive.driven, to: drive.driven },
+      current: drive,
+    },
+    step_weight: each(0, 100),
+  }
+
+  outcome = run_on(json.encode(wanted))
+  expect outcome.exit_code == 0
+  expect printed_scores(wanted, outcome.stdout) == all_scores(wanted, [drive]).first_items(3)
 }
 
 fn no_design(reason: Str) -> CommandResult {

@@ -12,7 +12,7 @@ pub fn ratios_of(design: Design) -> Design {
   Design { final_drive: lowest_terms(design.final_drive), pairs: design.pairs.map(lowest_terms) }
 }
 
-fn ratio(pair: Pair) -> F64 { F64(pair.driven) / F64(pair.driver) }
+pub fn ratio(pair: Pair) -> F64 { F64(pair.driven) / F64(pair.driver) }
 
 // From the highest ratio to the lowest.
 fn gear_ratios(brief: Brief) -> List<Pair> {

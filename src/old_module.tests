@@ -1,4 +1,5 @@
 // These tests call the real C code, in its sandbox.
+import ./model { LongBrief, ratio }
 import ./samples { pair, scooter }
 
 test "a pair fits up to the tolerance, on either side" {
@@ -32,6 +33,27 @@ test "the old design keeps the final drive, and rounds each gear on its own" {
   expect old_design(scooter()) == Design {
     final_drive: pair(15, 36),
     pairs: [pair(14, 41), pair(19, 35), pair(23, 31), pair(27, 27)],
+  }
+}
+
+test "in a longer gearbox too, no pair is nearer to a gear's ratio than its old one" (
+  long: LongBrief,
+) {
+  brief = long.brief()
+  design = old_design(brief) else panic("a pair fits")
+  expect design.final_drive == brief.final_drive.current
+  expect design.pairs.size == brief.speeds_kmh.size
+
+  allowed =
+    passed_pairs(brief.shafts).filter(other => min(other.driver, other.driven) >= brief.min_teeth)
+  wheel_kmh =
+    F64(brief.input_rpm * 60 * brief.wheel_circumference_mm) / 1e6 / ratio(design.final_drive)
+  for gear, chosen in design.pairs {
+    wanted = wheel_kmh / (F64(brief.speeds_kmh[gear].units) / 10.0)
+    expect allowed.has(chosen)
+    expect allowed.all(
+      other => (ratio(chosen) - wanted).abs() <= (ratio(other) - wanted).abs() + 1e-12
+    )
   }
 }
 

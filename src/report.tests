@@ -1,4 +1,5 @@
 import ./comparison { compare }
+import ./model { LongBrief, ratio }
 import ./samples { pair, scooter }
 import ./shortlist { Count }
 
@@ -67,4 +68,59 @@ test "misses and scores are rounded to the nearest" {
   expect percent(-1249) == "-0.12%" and percent(1250) == "+0.13%" and percent(-1) == "-0.00%"
   expect points(499_999) == "0.0000" and points(500_000) == "0.0001"
   expect points(i128(one_point) * Int.max_value()) == "{Int.max_value()}.0000"
+}
+
+// The numbers in the row that has this label, where a cell such as `15:36 (2.400)` has three.
+fn numbers_in(lines: [Text], heading: Str, label: Str) -> List<F64> {
+  start = lines.find(heading) else panic("the table has this heading")
+  line =
+    lines[start..].first_where(line => line.starts_with("{label} ")) else panic("it has this row")
+  line.trim_prefix(label).replace(":", " ").words().map(word => {
+    word.trim_chars(ascii_set("(+%)")).to_float() else panic("a cell only has numbers")
+  })
+}
+
+// `unit` is the last place that's printed. A miss is rounded twice, so it gets a little more room.
+fn expect_rounded(printed: F64, exact: F64, unit: F64) {
+  expect (printed - exact).abs() <= 0.51 * unit
+}
+
+test "every cell agrees with its column's teeth, worked out in floats" (long: LongBrief) {
+  brief = long.brief()
+  compared = compare(brief, 4) catch _ { return }
+  old_design = compared.old_design else panic("a pair fits")
+  lines = lines_for(brief, 4)
+  wanted = brief.speeds_kmh.map(speed => F64(speed.units) / 10.0)
+  direct = F64(brief.input_rpm * 60 * brief.wheel_circumference_mm) / 1e6
+
+  for column, entry in [old_design] + compared.designs {
+    pairs = entry.design.pairs
+    speeds = pairs.map(teeth => direct / ratio(teeth) / ratio(entry.design.final_drive))
+    for gear, teeth in pairs {
+      shown = numbers_in(lines, "Teeth (ratio)", "Gear {gear + 1}")
+      expect shown[3 * column] == F64(teeth.driver) and shown[3 * column + 1] == F64(teeth.driven)
+      expect_rounded(shown[3 * column + 2], ratio(teeth), 0.001)
+      speed_row = numbers_in(lines, "Speed in km/h", "Gear {gear + 1}")
+      expect_row(speed_row, column, wanted[gear], speeds[gear], 0.1)
+      if gear > 0 {
+        step_row = numbers_in(lines, "Step", "{gear} to {gear + 1}")
+        expect_row(
+          step_row,
+          column,
+          wanted[gear] / wanted[gear - 1],
+          speeds[gear] / speeds[gear - 1],
+          0.001,
+        )
+      }
+    }
+
+    expect_rounded(numbers_in(lines, "Step", "Score")[column], F64(entry.score) / 1e10, 0.0001)
+  }
+}
+
+// A row has what's wanted, and then each column's value and its miss.
+fn expect_row(numbers: [F64], column: Int, wanted: F64, actual: F64, unit: F64) {
+  expect_rounded(numbers[0], wanted, unit)
+  expect_rounded(numbers[1 + 2 * column], actual, unit)
+  expect_rounded(numbers[2 + 2 * column], 100.0 * (actual / wanted - 1.0), 0.01)
 }
