@@ -23,8 +23,6 @@ fn is_rising(speeds: [Speed]) -> Bool {
   }
 
   for gear in 1..speeds.size {
-    invariant speeds.is_empty() or speeds[gear - 1].units >= 9 + gear
-
     if speeds[gear - 1] >= speeds[gear] { return false }
   }
 

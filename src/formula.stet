@@ -16,7 +16,7 @@ pub spec fn exact_miss(actual: Int, wanted: Int) -> Int {
   (2_000_000 * actual + wanted) / (2 * wanted) - 1_000_000
 }
 
-// In tenths of a km/h. The speed of a gear that the brief doesn't have is never used.
+// In tenths of a km/h. The clamp only gives this a value for gears that no design has.
 pub spec fn wanted_speed(brief: Brief, gear: Int) -> Int {
   claim 10 <= result <= 10_000
 

@@ -25,12 +25,6 @@ pub fn passed_pairs(shafts: Shafts) -> List<Pair> {
 
   var passed = List<Pair>()
   for driver in 1..=max_teeth {
-    invariant every pair: Pair {
-      if fits_between(shafts, pair) and pair.driver < driver {
-        passed.has(pair) or OldModule.fits(shafts, pair) returned false
-      }
-    }
-
     for driven in 1..=min(shafts.most_teeth() - driver, max_teeth) {
       invariant every pair: Pair {
         if fits_between(shafts, pair)

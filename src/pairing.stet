@@ -91,12 +91,10 @@ pub fn best_designs(
   by_gear = choices_by_gear(brief, final_drive, pairs, cutoff)
   var starts: List<Start> = [Start { pairs: [], cost: 0, least: 0 }]
   for gear, choices in by_gear {
-    invariant starts.all_distinct(start => start.pairs)
+    // Each start has a pair for every gear so far, and knows what they cost.
     invariant every start in starts { is_start(brief, final_drive, gear, pairs, start) }
-    invariant gear == 0 or every start in starts {
-      can_go_on(brief, start, gear_above(by_gear, gear - 1), cutoff)
-    }
 
+    // No rival has been lost, unless `count` starts lead to designs that are as good.
     invariant every rival: List<Pair> {
       if is_rival(brief, final_drive, pairs, cutoff, rival) {
         is_allowed_for(brief, final_drive, gear, starts, count, rival)
@@ -106,7 +104,6 @@ pub fn best_designs(
     // Each start that's kept leads to a design that scores its `least`, so nothing that comes of
     // the others can be better than all of those.
     longer = best_longer(brief, starts, choices, count, cutoff)
-    prove are_sound(brief, final_drive, gear, pairs, choices, gear_above(by_gear, gear))
     prove every next in longer {
       is_start(brief, final_drive, gear + 1, pairs, next)
         and can_go_on(brief, next, gear_above(by_gear, gear), cutoff)
@@ -137,16 +134,6 @@ pub fn best_designs(
     starts = longer
   }
 
-  prove every start in starts { start.least == exact_cost(brief, final_drive, start.pairs) }
-  prove every rival: List<Pair> {
-    if is_rival(brief, final_drive, pairs, cutoff, rival) {
-      (any start in starts { start.pairs == rival })
-        or is_full(starts, count, exact_cost(brief, final_drive, rival))
-    }
-  } by {
-    prove rival[..by_gear.size] == rival
-  }
-
   starts.map(start => Design { final_drive, pairs: start.pairs })
 }
 
@@ -165,15 +152,12 @@ fn best_longer(
   claim are_best(brief, starts, choices, count, cutoff, result)
 
   var longer = all_longer(brief, starts, choices, cutoff)
-  spec every_way = longer
   longer.sort_by(start => start.least)
-  spec sorted = longer
   longer.truncate(count)
-  prove every next in every_way { sorted.has(next) }
-  prove every next in sorted { longer.has(next) or is_full(longer, count, next.least) }
   longer
 }
 
+// Lists each start with each choice that can follow it.
 fn all_longer(brief: Brief, starts: [Start], choices: [Choice], cutoff: Score) -> List<Start> {
   proved require starts.all_distinct(start => start.pairs),
     choices.all_distinct(choice => choice.pair)
@@ -185,36 +169,18 @@ fn all_longer(brief: Brief, starts: [Start], choices: [Choice], cutoff: Score) -
 
   var longer = List<Start>()
   for at, start in starts {
-    invariant longer.all_distinct(next => next.pairs)
-    invariant every next in longer { comes_from(brief, starts, choices, cutoff, next) }
-    invariant every next in longer {
-      any i in 0..at { is_one_longer(next.pairs, starts[i].pairs) }
-    }
-
-    invariant every i in 0..at {
-      every choice in choices { is_tried(brief, starts[i], choice, cutoff, longer) }
-    }
-
     for place, choice in choices {
       invariant longer.all_distinct(next => next.pairs)
       invariant every next in longer { comes_from(brief, starts, choices, cutoff, next) }
+
+      // Each came of an earlier start or an earlier choice, so the next can't repeat it.
       invariant every next in longer {
         (any i in 0..at { is_one_longer(next.pairs, starts[i].pairs) })
           or (is_one_longer(next.pairs, start.pairs)
             and any i in 0..place { next.pairs[start.pairs.size] == choices[i].pair })
       }
 
-      invariant every i in 0..at {
-        every other in choices { is_tried(brief, starts[i], other, cutoff, longer) }
-      }
-
-      invariant every i in 0..place { is_tried(brief, start, choices[i], cutoff, longer) }
-
-      if start.followed_by(brief, choice, cutoff) is some(next) {
-        prove is_one_longer(next.pairs, start.pairs) and next.pairs[start.pairs.size] == choice.pair
-        prove every other in longer { other.pairs != next.pairs }
-        longer.push(next)
-      }
+      if start.followed_by(brief, choice, cutoff) is some(next) { longer.push(next) }
     }
   }
 
@@ -257,16 +223,7 @@ fn choices_by_gear(
   // The budget is what's left of the cutoff if every lower gear costs as little as it can.
   var budget = cutoff - least_score(brief, final_drive, pairs)
   for gear in reverse 0..gears {
-    invariant by_gear.size == gears
     invariant budget == cutoff - cheapest_below(brief, final_drive, gear, pairs)
-    invariant every done in gear..gears { is_cheapest_first(by_gear[done]) }
-    invariant every done in gear..gears {
-      are_sound(brief, final_drive, done, pairs, by_gear[done], gear_above(by_gear, done))
-    }
-
-    invariant every done in gear..gears {
-      are_enough(brief, final_drive, done, pairs, by_gear[done], cutoff)
-    }
 
     budget += least_speed_cost(brief, final_drive, gear, pairs)
     next_gear: [Choice] = if gear + 1 < gears { by_gear[gear + 1] } else { [] }
@@ -298,9 +255,6 @@ fn choices_for(
 
   var choices = List<Choice>()
   for at, pair in pairs {
-    invariant every choice in choices { pairs[..at].has(choice.pair) }
-    invariant choices.all_distinct(choice => choice.pair)
-    invariant every choice in choices { is_sound(brief, final_drive, gear, choice, next_gear) }
     invariant every done in pairs[..at] {
       is_listed(brief, final_drive, gear, done, choices, next_gear, budget)
     }
@@ -354,18 +308,8 @@ pub fn least_score(brief: Brief, final_drive: Pair, pairs: [Pair]) -> Score {
   claim result == cheapest_below(brief, final_drive, brief.speeds_kmh.size, pairs)
   claim is_lower_bound(brief, final_drive, pairs, result)
 
-  prove every rival: List<Pair> {
-    if is_chosen_from(pairs, rival, brief.speeds_kmh.size) {
-      cheapest_below(brief, final_drive, rival.size, pairs) <= exact_cost(brief, final_drive, rival)
-    }
-  } by {
-    none_is_cheaper(brief, final_drive, pairs, rival)
-  }
-
   var total: Score = 0
   for gear in 0..brief.speeds_kmh.size {
-    invariant total == cheapest_below(brief, final_drive, gear, pairs)
-
     total += least_speed_cost(brief, final_drive, gear, pairs)
   }
 

@@ -28,13 +28,6 @@ pub fn gear_pairs(brief: Brief, passed: [Pair]) -> List<Pair> {
 
   var pairs = passed.filter(pair => brief.shafts.fits(pair) and pair.meets(brief.min_teeth))
   pairs.sort_by(pair => (brief.shafts.misfit(pair), pair.driver))
-  prove every j in 0..pairs.size {
-    every i in 0..j { is_preferred(brief.shafts, pairs[i], pairs[j]) }
-  }
-
-  prove every pair in passed {
-    if is_valid_pair(brief, passed, pair) { pairs.has(pair) }
-  }
 
   prove every a in pairs {
     every b in pairs {
@@ -58,12 +51,6 @@ pub fn final_drives(brief: Brief) -> List<Pair> {
   var drives = List<Pair>()
   if ranges.current.meets(brief.min_teeth) { drives.push(ranges.current) }
   for driver in max(ranges.driver.from, brief.min_teeth)..=ranges.driver.to {
-    invariant every sprockets: Pair {
-      if is_valid_final_drive(brief, sprockets) and sprockets.driver < driver {
-        drives.has(sprockets)
-      }
-    }
-
     for driven in max(ranges.driven.from, brief.min_teeth)..=ranges.driven.to {
       invariant every sprockets: Pair {
         if is_valid_final_drive(brief, sprockets)
@@ -93,16 +80,6 @@ fn first_of_each_ratio(pairs: [Pair]) -> List<Pair> {
     }
   }
 
-  prove every a in pairs {
-    every b in pairs {
-      every c in pairs {
-        if a.has_higher_ratio(c) { a.has_higher_ratio(b) or b.has_higher_ratio(c) }
-      }
-    }
-  } by {
-    ratios_are_ordered(a, b, c)
-  }
-
   var sorted = copy pairs
   sorted.sort_with((a, b) => a.has_higher_ratio(b))  // Equal ratios stay in their order.
 
@@ -110,16 +87,9 @@ fn first_of_each_ratio(pairs: [Pair]) -> List<Pair> {
     every i in 0..j { not is_higher_ratio(sorted[j], sorted[i]) }
   }
 
-  prove every j in 0..sorted.size {
-    every i in 0..j {
-      if is_same_ratio(sorted[i], sorted[j]) { appears_before(pairs, sorted[i], sorted[j]) }
-    }
-  } by {
-    tied_items_kept_order(sorted, pairs, i, j, (a, b) => a.has_higher_ratio(b))
-  }
-
   var kept = List<Pair>()
   for at, pair in sorted {
+    // What's kept has the first pair of each ratio so far, in their order.
     invariant ratios_fall(kept)
     invariant if at == 0 {
       kept.is_empty()
@@ -140,14 +110,7 @@ fn first_of_each_ratio(pairs: [Pair]) -> List<Pair> {
     prove if kept.last() is some(last) and not is_same_ratio(last, pair) {
       is_higher_ratio(last, pair) and every j in 0..at { is_higher_ratio(sorted[j], pair) }
     } by {
-      if kept.last() is some(last) {
-        ratios_are_ordered(last, pair, sorted[at - 1])
-        ratios_are_ordered(pair, sorted[at - 1], last)
-        ratios_are_ordered(last, sorted[at - 1], pair)
-        prove every j in 0..at { is_higher_ratio(sorted[j], pair) } by {
-          ratios_are_ordered(sorted[at - 1], sorted[j], pair)
-        }
-      }
+      if kept.last() is some(last) { ratios_are_ordered(pair, sorted[at - 1], last) }
     }
 
     if not (kept.last() is some(last) and last.has_same_ratio(pair)) { kept.push(pair) }

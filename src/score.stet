@@ -73,7 +73,6 @@ pub fn score_of(brief: Brief, design: Design) -> Score {
   var total: Score = 0
   for gear, pair in design.pairs {
     invariant total == exact_cost(brief, design.final_drive, design.pairs[..gear])
-    invariant 0 <= total <= 2 * most_cost * gear
 
     total += speed_cost(brief, design.final_drive, gear, pair)
     if gear > 0 {

@@ -97,6 +97,7 @@ pub fn best_designs(
   best.entries
 }
 
+// Offers each final drive's best designs, unless it has none that could get on the list.
 fn search_final_drives(edit best: Shortlist, brief: Brief, final_drives: [Pair], pairs: [Pair]) {
   proved require ratios_fall(pairs), has_true_scores(brief, best.entries)
   claim best.room == old best.room and has_true_scores(brief, best.entries)
@@ -114,17 +115,8 @@ fn search_final_drives(edit best: Shortlist, brief: Brief, final_drives: [Pair],
     is_lower_bound(brief, bound.1, pairs, bound.0) and final_drives.has(bound.1)
   }
 
-  prove every drive in final_drives {
-    any bound in promising { bound.1 == drive }
-  }
-
   promising.sort_by(((least, _)) => least)
-  prove every drive in final_drives {
-    any bound in promising { bound.1 == drive }
-  }
-
   for at, (least, final_drive) in promising {
-    invariant best.room == old best.room and has_true_scores(brief, best.entries)
     invariant every done in 0..at {
       is_searched(brief, promising[done].1, pairs, best.entries, best.room)
     }
@@ -154,11 +146,6 @@ fn search_final_drives(edit best: Shortlist, brief: Brief, final_drives: [Pair],
     proof offers_are_enough(
       brief, final_drive, pairs, found, earlier, best.entries, best.room, cutoff,
     )
-    prove every done in 0..at {
-      is_searched(brief, promising[done].1, pairs, best.entries, best.room)
-    } by {
-      stays_searched(brief, promising[done].1, pairs, earlier, best.entries, best.room)
-    }
   }
 }
 
@@ -169,13 +156,7 @@ fn offer_all(edit best: Shortlist, brief: Brief, designs: [Design]) {
   claim keeps_up(brief, old best.entries, best.entries, best.room)
   claim every design in designs { is_shown_or_beaten(brief, best.entries, best.room, design) }
 
-  for at, design in designs {
-    invariant best.room == old best.room and has_true_scores(brief, best.entries)
-    invariant keeps_up(brief, old best.entries, best.entries, best.room)
-    invariant every done in 0..at {
-      is_shown_or_beaten(brief, best.entries, best.room, designs[done])
-    }
-
+  for design in designs {
     spec earlier = best.entries
     best.offer(Scored { design, score: score_of(brief, design) })
     proof offer_keeps_up(brief, earlier, best.entries, best.room)

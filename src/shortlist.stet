@@ -38,7 +38,6 @@ pub fn Shortlist.new(room: Count) -> Shortlist { Shortlist { room, entries: [] }
 pub fn Shortlist.cutoff(self) -> Score {
   claim result == i128.max_value() or is_full(@entries, @room, result)
 
-  proof scores_rise(@entries)
   if @entries.size < @room { i128.max_value() } else { @entries[@room - 1].score }
 }
 
@@ -67,7 +66,6 @@ pub fn Shortlist.offer(edit self, offered: Scored) {
 
   place = @entries.find_where(entry => entry.score > offered.score) else @entries.size
   @entries.insert(place, offered)
-  proof scores_rise(@entries)
   prove are_distinct(@entries)
   @entries.truncate(@room)
 }

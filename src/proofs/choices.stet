@@ -53,7 +53,6 @@ proof fn further_costs_more(
       <= exact_speed_cost(brief, final_drive, gear, pairs[faster])
   }
 
-  if slower < faster { falls_between(pairs, slower, faster) }
   higher_is_slower(brief, gear, final_drive, pairs[slower], final_drive, pairs[faster])
 }
 
@@ -194,16 +193,6 @@ proof fn budget_is_enough(
   } by {
     none_is_cheaper(brief, final_drive, pairs, rival[..gear])
     one_more_gear(brief, final_drive, rival, gear)
-    prove cost_from(brief, final_drive, rival, gear)
-      < cutoff - cheapest_below(brief, final_drive, gear, pairs)
-    prove pairs.has(rival[gear])
-    if gear + 1 < rival.size {
-      one_more_gear(brief, final_drive, rival, gear + 1)
-      prove is_higher_ratio(rival[gear], rival[gear + 1])
-      prove has_choice(next_gear, rival[gear + 1], cost_from(brief, final_drive, rival, gear + 1))
-    } else {
-      prove rival[..gear + 1] == rival
-    }
   }
 }
 

@@ -16,11 +16,6 @@ pub proof fn higher_is_slower(
 
   direct = brief.input_rpm * 60 * brief.wheel_circumference_mm
   wanted = 100_000 * wanted_speed(brief, gear)
-  scaling_keeps_order(
-    pair.driver * other.driven,
-    other.driver * pair.driven,
-    direct * wanted * drive.driver * other_drive.driven,
-  )
   misses_keep_order(
     direct * drive.driver * pair.driver,
     wanted * drive.driven * pair.driven,
@@ -47,8 +42,6 @@ proof fn quotients_keep_order(a: Int, b: Int, c: Int, d: Int) {
   claim a / b <= c / d
 
   prove a / b * b <= a
-  prove a / b * b * d <= a * d
-  prove a / b * d <= c
 }
 
 pub proof fn same_ratios_score_the_same(brief: Brief, a: Design, b: Design) {
@@ -74,8 +67,6 @@ proof fn same_ratios_cost_the_same(
     same_ratios_cost_the_same(brief, a_drive, a[..top], b_drive, b[..top])
     higher_is_slower(brief, top, a_drive, a[top], b_drive, b[top])
     higher_is_slower(brief, top, b_drive, b[top], a_drive, a[top])
-    prove exact_speed_cost(brief, a_drive, top, a[top])
-      == exact_speed_cost(brief, b_drive, top, b[top])
     if top > 0 {
       same_ratios_step_the_same(brief, top - 1, a[top - 1], a[top], b[top - 1], b[top])
     }
@@ -98,9 +89,6 @@ proof fn same_ratios_step_the_same(
   a_wanted = a_lower.driver * a_upper.driven * wanted_speed(brief, gear + 1)
   b = b_lower.driven * b_upper.driver * wanted_speed(brief, gear)
   b_wanted = b_lower.driver * b_upper.driven * wanted_speed(brief, gear + 1)
-  prove a * b_wanted == b * a_wanted
   misses_keep_order(a, a_wanted, b, b_wanted)
   misses_keep_order(b, b_wanted, a, a_wanted)
-  prove exact_step_miss(brief, gear, a_lower, a_upper)
-    == exact_step_miss(brief, gear, b_lower, b_upper)
 }

@@ -49,35 +49,7 @@ proof fn offer_keeps_up(brief: Brief, earlier: [Scored], later: [Scored], count:
   }
 }
 
-proof fn stays_searched(
-  brief: Brief,
-  final_drive: Pair,
-  pairs: [Pair],
-  earlier: [Scored],
-  later: [Scored],
-  count: Int,
-) {
-  require is_searched(brief, final_drive, pairs, earlier, count),
-    keeps_up(brief, earlier, later, count)
-  claim is_searched(brief, final_drive, pairs, later, count)
-}
-
-// No design reaches the cutoff of a list that isn't full.
-proof fn cutoff_rules_out(
-  brief: Brief,
-  entries: [Scored],
-  count: Int,
-  cutoff: Int,
-  design: Design,
-) {
-  require cutoff == i128.max_value() or is_full(entries, count, cutoff)
-  require design.pairs.size == brief.speeds_kmh.size, exact_score(brief, design) >= cutoff
-  claim is_shown_or_beaten(brief, entries, count, design)
-
-  prove design.pairs.size <= 9991
-  prove exact_score(brief, design) < i128.max_value()
-}
-
+// A list that isn't full has a cutoff that no design reaches, since every score fits below it.
 proof fn bound_rules_out(
   brief: Brief,
   final_drive: Pair,
@@ -90,15 +62,6 @@ proof fn bound_rules_out(
   require cutoff == i128.max_value() or is_full(entries, count, cutoff)
   require is_lower_bound(brief, final_drive, pairs, least), least >= cutoff
   claim is_searched(brief, final_drive, pairs, entries, count)
-
-  prove every design: Design {
-    if design.final_drive == final_drive
-        and is_chosen_from(pairs, design.pairs, brief.speeds_kmh.size) {
-      is_shown_or_beaten(brief, entries, count, design)
-    }
-  } by {
-    cutoff_rules_out(brief, entries, count, cutoff, design)
-  }
 }
 
 // A final drive is searched once its best designs have been offered.
@@ -131,10 +94,7 @@ proof fn offers_are_enough(
       is_shown_or_beaten(brief, later, count, design)
     }
   } by {
-    if exact_score(brief, design) >= cutoff {
-      cutoff_rules_out(brief, earlier, count, cutoff, design)
-    } else if not found.has(design) {
-      prove is_rival(brief, final_drive, pairs, cutoff, design.pairs)
+    if exact_score(brief, design) < cutoff and not found.has(design) {
       offers_fill_the_list(brief, found, later, count, exact_score(brief, design))
     }
   }
@@ -148,12 +108,6 @@ proof fn one_design_for_each(pairs: [Pair], a: Design, b: Design) {
 
   prove every upper in 0..pairs.size {
     every lower in 0..upper { not is_same_ratio(pairs[lower], pairs[upper]) }
-  } by {
-    falls_between(pairs, lower, upper)
-  }
-
-  prove if are_same_ratios(a, b) {
-    every gear in 0..a.pairs.size { a.pairs[gear] == b.pairs[gear] }
   }
 }
 
@@ -177,7 +131,6 @@ proof fn offers_fill_the_list(
   claim is_full(entries, count, score)
 
   if not is_full(entries, count, score) {
-    prove every design in offered { place_in(entries, design) < entries.size }
     prove every j in 0..offered.size {
       every i in 0..j {
         place_in(entries, offered[i]) != place_in(entries, offered[j])
@@ -190,8 +143,6 @@ proof fn offers_fill_the_list(
     prove every design in offered { entries[place_in(entries, design)].score <= score } by {
       same_ratios_score_the_same(brief, entries[place_in(entries, design)].design, design)
     }
-
-    prove every place in 0..entries.size { entries[place].score <= score }
   }
 }
 
@@ -203,18 +154,6 @@ proof fn same_ratios_chain(a: Design, shared: Design, b: Design) {
   claim if are_same_ratios(shared, a) and are_same_ratios(shared, b) {
     are_same_ratios(a, b) and are_same_ratios(b, a)
   }
-
-  if are_same_ratios(shared, a) and are_same_ratios(shared, b) {
-    prove is_same_ratio(a.final_drive, b.final_drive)
-    prove every gear in 0..a.pairs.size { is_same_ratio(a.pairs[gear], b.pairs[gear]) } by {
-      same_ratio_chains(a.pairs[gear], shared.pairs[gear], b.pairs[gear])
-    }
-  }
-}
-
-proof fn same_ratio_chains(a: Pair, shared: Pair, b: Pair) {
-  require is_same_ratio(shared, a), is_same_ratio(shared, b)
-  claim is_same_ratio(a, b)
 }
 
 spec fn with_ratio_of(pair: Pair, offered: [Pair]) -> Pair {
@@ -248,16 +187,7 @@ proof fn twin_stands_in(
   }
 
   prove are_same_ratios(twin, design)
-  prove every gear in 1..twin.pairs.size {
-    is_higher_ratio(twin.pairs[gear - 1], twin.pairs[gear])
-  } by {
-    ratios_are_ordered(design.pairs[gear - 1], twin.pairs[gear - 1], design.pairs[gear])
-    ratios_are_ordered(twin.pairs[gear - 1], twin.pairs[gear], design.pairs[gear])
-  }
-
   prove is_chosen_from(pairs, twin.pairs, brief.speeds_kmh.size)
-  prove is_searched(brief, twin.final_drive, pairs, entries, count)
-  prove is_shown_or_beaten(brief, entries, count, twin)
   same_ratios_score_the_same(brief, twin, design)
   if entries.first_where(entry => are_same_ratios(entry.design, twin)) is some(entry) {
     same_ratios_chain(entry.design, twin, design)

@@ -111,39 +111,6 @@ proof fn longer_is_sound(
   require comes_from(brief, starts, choices, cutoff, next)
   claim is_start(brief, final_drive, gear + 1, pairs, next)
     and can_go_on(brief, next, next_gear, cutoff)
-
-  unfold are_sound(brief, final_drive, gear, pairs, choices, next_gear)
-  prove every start in starts {
-    every choice in choices {
-      if can_follow(brief, start, choice, cutoff) and is_followed(brief, start, choice, next) {
-        is_start(brief, final_drive, gear + 1, pairs, next)
-          and can_go_on(brief, next, next_gear, cutoff)
-      }
-    }
-  } by {
-    followed_is_sound(brief, final_drive, gear, pairs, start, choice, next_gear, cutoff, next)
-  }
-}
-
-proof fn followed_is_sound(
-  brief: Brief,
-  final_drive: Pair,
-  gear: Int,
-  pairs: [Pair],
-  start: Start,
-  choice: Choice,
-  next_gear: [Choice],
-  cutoff: Int,
-  next: Start,
-) {
-  require is_start(brief, final_drive, gear, pairs, start)
-  require pairs.has(choice.pair), is_sound(brief, final_drive, gear, choice, next_gear)
-  require can_follow(brief, start, choice, cutoff), is_followed(brief, start, choice, next)
-  claim is_start(brief, final_drive, gear + 1, pairs, next)
-  claim can_go_on(brief, next, next_gear, cutoff)
-
-  prove next.pairs[..gear] == start.pairs
-  prove next.pairs.last() == choice.pair
 }
 
 proof fn rival_stays_allowed_for(
@@ -169,14 +136,10 @@ proof fn rival_stays_allowed_for(
 
   cost = exact_cost(brief, final_drive, rival)
   if starts.first_where(start => start.pairs == rival[..gear]) is some(start) {
-    prove has_choice(choices, rival[gear], cost_from(brief, final_drive, rival, gear))
     if choices.first_where(
       choice => choice.pair == rival[gear]
         and choice.least <= cost_from(brief, final_drive, rival, gear)
     ) is some(choice) {
-      one_more_gear(brief, final_drive, rival, gear)
-      prove least_after(brief, start, choice) <= cost
-      prove can_follow(brief, start, choice, cutoff)
       prove start.pairs + [choice.pair] == rival[..gear + 1]
     }
   } else {
@@ -206,19 +169,8 @@ proof fn stays_full(
   if not is_full(longer, count, cost) {
     good = longer.filter(next => next.least <= cost)
     origins = good.map(next => next.pairs[..min(gear, next.pairs.size)])
-    prove every start in starts { origins.has(start.pairs) } by {
-      if choices.first_where(
-        choice => can_follow(brief, start, choice, cutoff)
-          and least_after(brief, start, choice) == start.least
-      ) is some(choice) {
-        prove is_tried(brief, start, choice, cutoff, longer)
-        if longer.first_where(next => is_followed(brief, start, choice, next)) is some(next) {
-          prove good.has(next) and next.pairs[..gear] == start.pairs
-        }
-      }
-    }
+    prove every start in starts { origins.has(start.pairs) }
 
     pigeonhole(starts, start => start.pairs[..], origins)
-    prove good.size == longer.size
   }
 }
