@@ -27,6 +27,27 @@ test "a number that's out of range or too precise is refused by name" {
   expect refusal(`"min_teeth": 13`, `"min_teeth": 0`).starts_with(`"min_teeth"`)
 }
 
+test "each number may reach the ends of its range, and no further" {
+  expect refusal("30, 47, 66, 88", "1, 1000") == "accepted"
+  expect refusal("30, 47, 66, 88", each("0.9", "1000.1")).starts_with(`"speeds_kmh[0]"`)
+  expect refusal("2600", each("1", "30000")) == "accepted"
+  expect refusal("1350", each("1", "5000")) == "accepted"
+  expect refusal("1350", each("0", "5001")).starts_with(`"wheel_circumference_mm"`)
+}
+
+fn refusal_of_weight(weight: Str) -> Text {
+  refusal(`"min_teeth"`, "\"step_weight\": {weight}, \"min_teeth\"")
+}
+
+test "a step's weight is from 0 to 100" {
+  expect refusal_of_weight(each("0", "100")) == "accepted"
+  expect refusal_of_weight(each("-0.01", "100.01")).starts_with(`"step_weight"`)
+}
+
+test "without a tolerance, a pair has to fit exactly" {
+  expect parse(scooter_json.replace(`, "tolerance_mm": 1`, "")).shafts.tolerance_mm == 0
+}
+
 test "shafts that make no sense are refused" {
   expect refusal(`"tolerance_mm": 1`, `"tolerance_mm": 2`) == "accepted"
   expect refusal(`"tolerance_mm": 1`, `"tolerance_mm": 2.001`).contains("more than the module")

@@ -15,9 +15,9 @@ pub data Comparison {
 }
 
 pub fn compare(brief: Brief, count: Count) -> Comparison {
-  // The old design is the old module's own.
+  // The old design is the old module's own, for this brief.
   claim if succeeds {
-    last old_module.old_design(_) returned given and given == result.old_design?.design
+    last old_module.old_design(brief) returned given and given == result.old_design?.design
   }
 
   // Every new design is valid, and the old one has a fault exactly when it isn't.

@@ -25,6 +25,11 @@ test "ratios must fall strictly" {
   expect fault_in(pair(15, 36), pair(20, 34), pair(20, each(34, 35))) == :no_faster_than_last(1)
 }
 
+test "of several faults, the one that's highest in the table is given" {
+  expect fault_in(pair(13, 36), pair(13, 41), pair(20, 36)) == :small_sprocket
+  expect fault_in(pair(15, 36), pair(13, 41), pair(20, 36)) == :too_few_teeth(0)
+}
+
 test "a pair that the old module refuses doesn't fit" {
   design = Design { final_drive: pair(15, 36), pairs: [pair(20, 34)] }
   expect design.fault(Brief { ..scooter(), speeds_kmh: [30] }, []) == :does_not_fit(0)

@@ -91,3 +91,10 @@ test "the old design stays ahead of one that ties with it" {
   expect found.map(entry => entry.score) == [0, 0, 0]
   expect found[0].design == Design { final_drive: pair(36, 36), pairs: [pair(27, 27)] }
 }
+
+test "a valid old design keeps its own teeth, though the search prefers others with its ratios" {
+  shafts = Shafts { spacing_mm: 56, module_mm: 2, tolerance_mm: 2 }
+  brief = Brief { ..scooter(), speeds_kmh: [35.1], input_rpm: 1040, shafts }
+  expect parts.gear_pairs(brief, passed_pairs(shafts)).has(pair(28, 28))
+  expect search(brief, 3)[0].design == Design { final_drive: pair(15, 36), pairs: [pair(27, 27)] }
+}
