@@ -64,19 +64,36 @@ that a brief can have. With ranges that wide, speeds that are out of reach or a 
 take more than a minute, since few final drives can then be ruled out early.
 
 ## What's proved
-These hold whatever the C code answers, of any search that finishes. The terms are in src/rules.stet.
+These hold for every brief, with any number of gears, and whatever the C code answers. They're
+claims on `compare` in src/comparison.stet and on what it calls. Their terms are in src/rules.stet
+and src/formula.stet, and the longer arguments are in src/proofs/.
 - Every new design is valid: it has a pair for each gear, each pair fits the spacing and has passed
   the old module's check, the sprockets are within their ranges, nothing has fewer teeth than the
   minimum, and the ratios fall strictly, as exact fractions.
-- The old design is found faulty exactly when it breaks one of those rules. If it's valid, there's a
-  leading design, and that scores no worse.
-- The designs are in order of their scores.
-- The search only says that there's no design if none can be made of the pairs that passed the check.
+- The designs are the best there are, best first, and no two have the same ratios. There are as many
+  as you asked for, or all of them if there are fewer. A valid design is only left out if one with
+  its ratios is there, or if the list is full of designs that score no worse.
+- It only says that there's no design if there's none. No pair that fits is overlooked, unless the
+  old module's check has refused it.
+- The old design is found faulty exactly when it isn't valid. If it's valid, there's a leading
+  design, and that scores no worse.
+- Each design's score follows the formula above, and working it out can't overflow.
+- Of the pairs with one ratio, the search is given the closest to the spacing, and then the smaller.
+- The table is made from that comparison, for the brief that was read and the count in the options.
+
+The proofs start at the brief and the options once they've been read, and stop at the designs that
+are handed to the table. They're about a search that finishes, and say nothing of how long it takes.
 
 ## What's only tested
-- That the designs are the best there are, that there are as many as you asked for if so many exist,
-  and that no two have the same ratios. A model that tries every design checks this on small briefs.
-- The score's formula, and that every pair that fits is put to the old module's check.
-- The C code, reading the brief, and printing the table.
+- Reading the brief and the options, the messages and the exit codes.
+- Printing the table and the line below it. Tests read the teeth back from the command's output and
+  compare them with a model that tries every design, and work out the cells again in floats.
+- Which of several designs that tie comes first, that a valid old design keeps its own teeth, and
+  which of the final drives with one ratio is used.
+- Which fault of the old design is named, and which reason is given if there's no design.
+- The C code, and the ratios that it's asked for to make the old design.
 
-The C code runs in a sandbox, and its tooth counts are checked for their range on every call.
+## What's checked as it runs
+The C code runs in a sandbox, and its tooth counts are checked for their range on every call. The
+search's own sums and the table's are checked for overflow, which would stop the command and not
+give a wrong design. Tests try briefs at the ends of their ranges, and none has overflowed.
