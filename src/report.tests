@@ -70,6 +70,16 @@ test "misses and scores are rounded to the nearest" {
   expect points(i128(one_point) * Int.max_value()) == "{Int.max_value()}.0000"
 }
 
+test "a miss just under a half of its last place isn't rounded up" {
+  brief = Brief { ..scooter(), speeds_kmh: [105], input_rpm: 1500, wheel_circumference_mm: 1000 }
+  slow = Design { final_drive: pair(16, 28), pairs: [pair(36, 21)] }
+  expect speed_cell(brief, slow, 0) == "88.2 (-16.03%)"  // It's 16.03498% under.
+
+  wide = Design { final_drive: pair(15, 36), pairs: [pair(24, 33), pair(30, 27)] }
+  expect step_cell(Brief { ..brief, speeds_kmh: [80, 95] }, wide, 0)
+    == "1.528 (+28.65%)"  // It's 28.65497% over.
+}
+
 // The numbers in the row that has this label, where a cell such as `15:36 (2.400)` has three.
 fn numbers_in(lines: [Text], heading: Str, label: Str) -> List<F64> {
   start = lines.find(heading) else panic("the table has this heading")
