@@ -90,9 +90,9 @@ fn numbers_in(lines: [Text], heading: Str, label: Str) -> List<F64> {
   })
 }
 
-// `unit` is the last place that's printed. A miss is rounded twice, so it gets a little more room.
+// `unit` is the last place that's printed. The rest of the room is for the floats' own error.
 fn expect_rounded(printed: F64, exact: F64, unit: F64) {
-  expect (printed - exact).abs() <= 0.51 * unit
+  expect (printed - exact).abs() <= 0.5 * unit + 1e-13 * (100.0 + exact.abs())
 }
 
 test "every cell agrees with its column's teeth, worked out in floats" (long: LongBrief) {
