@@ -3,7 +3,7 @@ import unicode { Align }
 import ./brief { Brief, Hundredths, Tenths, Thousandths }
 import ./comparison { Comparison }
 import ./design { Design, Fault }
-import ./score { Miss, Score, one_point, speed_miss, step_miss }
+import ./score { Score, one_point }
 import ./shortlist { Scored }
 import ./teeth { Pair }
 
@@ -68,20 +68,23 @@ fn teeth_cell(pair: Pair) -> Text {
 
 fn speed_cell(brief: Brief, design: Design, gear: Size) -> Text {
   pair = design.pairs[gear]
-  kmh = Tenths.from_ratio(
-    brief.direct_speed() * design.final_drive.driver * pair.driver,
-    1_000_000 * design.final_drive.driven * pair.driven,
-    :half_up,
-  ) else panic("a speed is under ten billion km/h")
 
-  "{kmh} ({percent(speed_miss(brief, design.final_drive, gear, pair))})"
+  // The speed is `above / below` millimeters an hour, and a Speed's unit is 100,000 of those.
+  above = brief.direct_speed() * design.final_drive.driver * pair.driver
+  below = design.final_drive.driven * pair.driven
+  kmh = Tenths.from_ratio(above, 1_000_000 * below, :half_up)
+    else panic("a speed is under ten billion km/h")
+
+  "{kmh} ({miss(above, below * 100_000 * brief.speeds_kmh[gear].units)})"
 }
 
 fn step_cell(brief: Brief, design: Design, gear: Size) -> Text {
   lower = design.pairs[gear]
   upper = design.pairs[gear + 1]
-  step = factor(lower.driven * upper.driver, lower.driver * upper.driven)
-  "{step} ({percent(step_miss(brief, gear, lower, upper))})"
+  above = lower.driven * upper.driver
+  below = lower.driver * upper.driven
+  speeds = brief.speeds_kmh
+  "{factor(above, below)} ({miss(above * speeds[gear].units, below * speeds[gear + 1].units)})"
 }
 
 fn factor(above: Int, below: Int) -> Text {
@@ -89,10 +92,14 @@ fn factor(above: Int, below: Int) -> Text {
   "{value}"
 }
 
-// A miss that rounds to zero keeps its sign.
-fn percent(miss: Miss) -> Text {
-  sign = if miss < 0 { "-" } else { "+" }
-  "{sign}{Hundredths.units((miss.abs() + 50) / 100)}%"
+// This starts from the exact values, since the score's misses have been rounded already. A miss
+// that rounds to zero keeps its sign.
+fn miss(actual: Int, wanted: Int) -> Text {
+  sign = if actual < wanted { "-" } else { "+" }
+  percent = Hundredths.from_ratio(100 * (actual - wanted).abs(), wanted, :half_up)
+    else panic("a miss is under a trillion percent")
+
+  "{sign}{percent}%"
 }
 
 // Rounds to four places. A score can be too large for a Decimal.

@@ -65,7 +65,8 @@ test "speeds and ratios are rounded to the nearest, and a half goes up" {
 }
 
 test "misses and scores are rounded to the nearest" {
-  expect percent(-1249) == "-0.12%" and percent(1250) == "+0.13%" and percent(-1) == "-0.00%"
+  expect miss(998_751, 1_000_000) == "-0.12%" and miss(1_001_250, 1_000_000) == "+0.13%"
+  expect miss(999_999, 1_000_000) == "-0.00%" and miss(7, 7) == "+0.00%"
   expect points(499_999) == "0.0000" and points(500_000) == "0.0001"
   expect points(i128(one_point) * Int.max_value()) == "{Int.max_value()}.0000"
 }
