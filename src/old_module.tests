@@ -36,6 +36,19 @@ test "the old design keeps the final drive, and rounds each gear on its own" {
   }
 }
 
+// First gear wants 20/19, which is halfway between 21/19 and 20/20. Second gear wants 1.
+test "of two pairs that are equally near, the old design has the smaller driver" {
+  brief = Brief {
+    ..scooter(),
+    speeds_kmh: [114, 120],
+    input_rpm: 3200,
+    wheel_circumference_mm: 1500,
+    shafts: Shafts { spacing_mm: 40, module_mm: 2 },
+  }
+
+  expect old_design(brief)?.pairs == [pair(19, 21), pair(20, 20)]
+}
+
 test "in a longer gearbox too, no pair is nearer to a gear's ratio than its old one" (
   long: LongBrief,
 ) {
