@@ -1,5 +1,6 @@
 // These tests call the real C code, in its sandbox.
-import ./model { LongBrief, ratio }
+import ./brief { Circumference, FinalDrive, Rpm, TeethRange, Tenths, Thousandths }
+import ./model { LongBrief }
 import ./samples { pair, scooter }
 
 test "a pair fits up to the tolerance, on either side" {
@@ -49,25 +50,71 @@ test "of two pairs that are equally near, the old design has the smaller driver"
   expect old_design(brief)?.pairs == [pair(19, 21), pair(20, 20)]
 }
 
-test "in a longer gearbox too, no pair is nearer to a gear's ratio than its old one" (
-  long: LongBrief,
-) {
-  brief = long.brief()
+// How far a pair's ratio is from the one that gives the gear's speed, as a fraction.
+fn distance(brief: Brief, gear: Size, teeth: Pair) -> (i128, i128) {
+  drive = brief.final_drive.current
+  above: i128 = brief.input_rpm * 60 * brief.wheel_circumference_mm * drive.driver
+  below: i128 = brief.speeds_kmh[gear].units * 100_000 * drive.driven
+  ((teeth.driven * below - teeth.driver * above).abs(), teeth.driver * below)
+}
+
+// Each gear has the nearest pair, and of two that are equally near, the smaller driver.
+fn expect_nearest_pairs(brief: Brief) {
   design = old_design(brief) else panic("a pair fits")
   expect design.final_drive == brief.final_drive.current
   expect design.pairs.size == brief.speeds_kmh.size
 
   allowed =
     passed_pairs(brief.shafts).filter(other => min(other.driver, other.driven) >= brief.min_teeth)
-  wheel_kmh =
-    F64(brief.input_rpm * 60 * brief.wheel_circumference_mm) / 1e6 / ratio(design.final_drive)
   for gear, chosen in design.pairs {
-    wanted = wheel_kmh / (F64(brief.speeds_kmh[gear].units) / 10.0)
     expect allowed.has(chosen)
-    expect allowed.all(
-      other => (ratio(chosen) - wanted).abs() <= (ratio(other) - wanted).abs() + 1e-12
-    )
+    (chosen_above, chosen_below) = distance(brief, gear, chosen)
+    for other in allowed {
+      (other_above, other_below) = distance(brief, gear, other)
+      expect (chosen_above * other_below, chosen.driver)
+        <= (other_above * chosen_below, other.driver)
+    }
   }
+}
+
+test "in a longer gearbox too, no pair is nearer to a gear's ratio than its old one" (
+  long: LongBrief,
+) {
+  expect_nearest_pairs(long.brief())
+}
+
+type SmallGear = Int where 1 <= it <= 30
+
+test "that holds for a ratio that's halfway between two pairs" (
+  driver: SmallGear,
+  driven: SmallGear,
+) {
+  a = pair(driver, driven + 1)
+  b = pair(driver + 1, driven)
+
+  // With this wheel and the final drive of 15:36, the wanted ratio is rpm / (20 × km/h).
+  expect_nearest_pairs(Brief {
+    ..scooter(),
+    speeds_kmh: [Tenths.units(10 * a.driver * b.driver)],
+    input_rpm: 10 * (a.driven * b.driver + b.driven * a.driver),
+    wheel_circumference_mm: 2000,
+    shafts: Shafts { spacing_mm: Thousandths.units(1000 * (driver + driven + 1)), module_mm: 2 },
+    min_teeth: 1,
+  })
+}
+
+test "and at the ends of the ranges" {
+  (input_rpm, wheel_circumference_mm): (Rpm, Circumference) = each((1, 1), (30_000, 5000))
+  any_size = TeethRange { from: 1, to: 999 }
+  current = each(pair(1, 999), pair(999, 1), pair(999, 999))
+  expect_nearest_pairs(Brief {
+    speeds_kmh: [1, 1000],
+    input_rpm,
+    wheel_circumference_mm,
+    shafts: Shafts { spacing_mm: 998, module_mm: 2, tolerance_mm: 2 },
+    min_teeth: 1,
+    final_drive: FinalDrive { driver: any_size, driven: any_size, current },
+  })
 }
 
 test "there's no old design if no pair fits" {
