@@ -1,6 +1,5 @@
 #include "gearbox.h"
 
-#include <math.h>
 #include <stdlib.h>
 
 int gearbox_pair_fits(const struct gearbox_shafts *shafts, int driver, int driven) {
@@ -9,18 +8,19 @@ int gearbox_pair_fits(const struct gearbox_shafts *shafts, int driver, int drive
   return llabs(diameters - 2 * shafts->spacing) <= 2 * shafts->tolerance;
 }
 
-int gearbox_nearest_pair(const struct gearbox_shafts *shafts, int min_teeth, double ratio,
-                         int *driver, int *driven) {
+int gearbox_nearest_pair(const struct gearbox_shafts *shafts, int min_teeth, long long above,
+                         long long below, int *driver, int *driven) {
   long most_teeth = 2 * (shafts->spacing + shafts->tolerance) / shafts->module;
-  double nearest = HUGE_VAL;
+  long long nearest = 0;
   int found = 0;
 
   for (int a = min_teeth; a <= GEARBOX_MAX_TEETH; a++) {
     for (int b = min_teeth; b <= GEARBOX_MAX_TEETH && a + b <= most_teeth; b++) {
       if (!gearbox_pair_fits(shafts, a, b)) continue;
 
-      double distance = fabs((double)b / a - ratio);
-      if (distance < nearest) {
+      /* The pair is distance / (a * below) away. The products are under 9e12 * 999 * 999. */
+      long long distance = llabs(b * below - a * above);
+      if (!found || distance * *driver < nearest * a) {
         nearest = distance;
         *driver = a;
         *driven = b;

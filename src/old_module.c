@@ -1,6 +1,6 @@
 // The C side of old_module.stet. To use the real module, list its files here and call it below.
 // files: legacy
-// cc: -Ilegacy legacy/gearbox.c -lm
+// cc: -Ilegacy legacy/gearbox.c
 #include "gearbox.h"
 #include "stet.h"
 
@@ -18,10 +18,10 @@ static bool old_module_fits(Shafts shafts, Pair pair) {
   return gearbox_pair_fits(&converted, pair.driver, pair.driven);
 }
 
-static PairOrNone old_module_nearest_pair(Shafts shafts, int64_t min_teeth, double ratio) {
+static PairOrNone old_module_nearest_pair(Shafts shafts, int64_t min_teeth, Ratio ratio) {
   struct gearbox_shafts converted = in_micrometers(shafts);
   int driver, driven;
-  if (!gearbox_nearest_pair(&converted, min_teeth, ratio, &driver, &driven)) {
+  if (!gearbox_nearest_pair(&converted, min_teeth, ratio.above, ratio.below, &driver, &driven)) {
     return (PairOrNone){.is_some = false};
   }
 

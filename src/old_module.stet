@@ -4,11 +4,17 @@ import ./design { Design }
 import ./rules { fits_between }
 import ./teeth { Pair, Teeth, max_teeth }
 
+// This covers any brief, and is the old module's limit too.
+pub type Term = Int where 1 <= it <= 9_000_000_000_000
+
+// The fraction `above / below`.
+pub data Ratio { above: Term, below: Term }
+
 pub port OldModule {
   fits(shafts: Shafts, pair: Pair) readonly -> Bool
 
   // Returns none if no pair fits.
-  nearest_pair(shafts: Shafts, min_teeth: Teeth, ratio: F64) readonly -> Pair?
+  nearest_pair(shafts: Shafts, min_teeth: Teeth, ratio: Ratio) readonly -> Pair?
 }
 
 // Lists the pairs that pass the old module's check. A call leaves the process, so the module is
@@ -47,8 +53,11 @@ pub fn old_design(brief: Brief) -> Design? {
   final_drive = brief.final_drive.current
   var pairs = List<Pair>()
   for speed in brief.speeds_kmh {
-    ratio = F64(brief.direct_speed() * final_drive.driver)
-      / F64(100_000 * speed.units * final_drive.driven)
+    ratio = Ratio {
+      above: brief.direct_speed() * final_drive.driver,
+      below: 100_000 * speed.units * final_drive.driven,
+    }
+
     pairs.push(try OldModule.nearest_pair(brief.shafts, brief.min_teeth, ratio))
   }
 

@@ -24,9 +24,10 @@ test "a pair that the old module refuses is left out" {
 
 test "the nearest pair keeps to the minimum tooth count" {
   shafts = Shafts { spacing_mm: 54, module_mm: 2 }
-  expect OldModule.nearest_pair(shafts, 13, 2.01) == pair(18, 36)
-  expect OldModule.nearest_pair(shafts, 13, 100.0) == pair(13, 41)
-  expect OldModule.nearest_pair(shafts, 13, 0.0) == pair(41, 13)
+  expect OldModule.nearest_pair(shafts, 13, Ratio { above: 201, below: 100 }) == pair(18, 36)
+  expect OldModule.nearest_pair(shafts, 13, Ratio { above: 100, below: 1 }) == pair(13, 41)
+  expect OldModule.nearest_pair(shafts, 13, Ratio { above: 1, below: 9_000_000_000_000 })
+    == pair(41, 13)
 }
 
 // The example's gears want ratios of 2.925, 1.867, 1.330 and 0.997.
