@@ -52,7 +52,12 @@ test "shafts that make no sense are refused" {
   expect refusal(`"tolerance_mm": 1`, `"tolerance_mm": 2`) == "accepted"
   expect refusal(`"tolerance_mm": 1`, `"tolerance_mm": 2.001`).contains("more than the module")
   expect refusal("54", "999") == "accepted"
-  expect refusal("54", "999.001").contains("over 999 teeth")
+  expect refusal("54", "1000").contains("over 999 teeth")
+}
+
+// With the tolerance of 1, a pair has up to 1,000 teeth, so its larger gear has up to 999.
+test "shafts with room for a gear of just 999 teeth are accepted" {
+  expect refusal("54", each("999.001", "999.5", "999.999")) == "accepted"
 }
 
 test "the final drive's ranges must be in order, and hold the current one" {
