@@ -1,10 +1,12 @@
 import ./samples { scooter, scooter_json }
 
-// Returns the message for the example, once `from` is replaced by `to`.
-fn refusal(from: Str, to: Str) -> Text {
-  _ = parse(scooter_json.replace(from, to)) catch e { return "{e}" }
+fn refusal_in(source: Str) -> Text {
+  _ = parse(source) catch e { return "{e}" }
   "accepted"
 }
+
+// Returns the message for the example, once `from` is replaced by `to`.
+fn refusal(from: Str, to: Str) -> Text { refusal_in(scooter_json.replace(from, to)) }
 
 test "the example is read" {
   brief = scooter()
@@ -58,6 +60,33 @@ test "shafts that make no sense are refused" {
 // With the tolerance of 1, a pair has up to 1,000 teeth, so its larger gear has up to 999.
 test "shafts with room for a gear of just 999 teeth are accepted" {
   expect refusal("54", each("999.001", "999.5", "999.999")) == "accepted"
+}
+
+type ModuleUnits = Int where 1 <= it <= 15_000
+type Eighths = Int where 0 <= it <= 8
+type Nudge = Int where -1 <= it <= 1
+
+// The shafts reach from where 1:999 meshes to where 1:1001 does, give or take a micrometer.
+test "shafts are refused exactly when a gear of 1,000 teeth has room" (
+  module: ModuleUnits,
+  tolerance_eighths: Eighths,
+  reach_eighths: Eighths,
+  nudge: Nudge,
+) {
+  tolerance = module * tolerance_eighths / 8
+  reach = 500 * module + module * reach_eighths / 8 + nudge
+  source = scooter_json
+    .replace(`"module_mm": 2`, "\"module_mm\": {Thousandths.units(module)}")
+    .replace(`"tolerance_mm": 1`, "\"tolerance_mm\": {Thousandths.units(tolerance)}")
+    .replace(`"spacing_mm": 54`, "\"spacing_mm\": {Thousandths.units(reach - tolerance)}")
+  outcome = refusal_in(source)
+
+  // The pitch diameters of 1:1000 add up to twice the distance between its centers.
+  if module + 1000 * module <= 2 * reach {
+    expect outcome == `"shafts": there's room for a gear of over 999 teeth`
+  } else {
+    expect outcome == "accepted"
+  }
 }
 
 test "the final drive's ranges must be in order, and hold the current one" {
