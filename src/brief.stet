@@ -33,7 +33,7 @@ fn is_rising(speeds: [Speed]) -> Bool {
 // no tolerance can be wider than that.
 pub data Shafts { spacing_mm: Length, module_mm: Length, tolerance_mm: Tolerance = 0 }
   where tolerance_mm.units <= module_mm.units, "the tolerance can't be more than the module",
-    2 * (spacing_mm.units + tolerance_mm.units) <= (max_teeth + 1) * module_mm.units,
+    2 * (spacing_mm.units + tolerance_mm.units) < (max_teeth + 2) * module_mm.units,
     "there's room for a gear of over 999 teeth"
 
 // Two gears' centers are half a module apart for each tooth that they have between them. This is
