@@ -18,9 +18,8 @@ pub type Tolerance = Thousandths where 0 <= it <= 10_000
 fn is_rising(speeds: [Speed]) -> Bool {
   // There are only so many tenths from 1 to 1,000.
   claim if result { 1 <= speeds.size <= 9991 }
-  claim if result {
-    every gear in 1..speeds.size { speeds[gear - 1] < speeds[gear] }
-  }
+  claim result
+    == (speeds.size > 0 and every gear in 1..speeds.size { speeds[gear - 1] < speeds[gear] })
 
   for gear in 1..speeds.size {
     if speeds[gear - 1] >= speeds[gear] { return false }

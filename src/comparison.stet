@@ -3,7 +3,7 @@ import ./brief { Brief }
 import ./design { Design, Fault }
 import ./formula { exact_score }
 import ./old_module
-import ./rules { is_valid }
+import ./rules { has_preferred_pairs, is_valid }
 import ./score { score_of }
 import ./search { is_shown_or_beaten }
 import ./shortlist { Count, Scored, are_distinct }
@@ -46,6 +46,13 @@ pub fn compare(brief: Brief, count: Count) -> Comparison {
       if is_valid(brief, passed, design) {
         is_shown_or_beaten(brief, result.designs, count, design)
       }
+    }
+  }
+
+  // Of the valid pairs with one ratio, a new design has the closest fit, and then the smaller.
+  claim if succeeds {
+    last old_module.passed_pairs(brief.shafts) returned passed and every entry in result.designs {
+      entry.design == result.old_design?.design or has_preferred_pairs(brief, passed, entry.design)
     }
   }
 

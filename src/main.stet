@@ -48,6 +48,10 @@ fn run(options: Options) {
       and printed == table_text.bytes
   }
 
+  // It only succeeds once that has been written, and it's written once.
+  claim if succeeds { io.write_stdout returned _ }
+  claim io.write_stdout.calls.size <= 1
+
   // Nothing but the search says that there's no design.
   claim if fails Failure { exit: :no_design, .. } { comparison.compare failed _ }
 

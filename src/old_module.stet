@@ -1,6 +1,7 @@
 // The designers' old C module, in legacy/. old_module.c answers the port.
 import ./brief { Brief, Shafts }
 import ./design { Design }
+import ./formula { wanted_speed }
 import ./rules { fits_between }
 import ./teeth { Pair, Teeth, max_teeth }
 
@@ -47,9 +48,31 @@ pub fn passed_pairs(shafts: Shafts) -> List<Pair> {
   passed
 }
 
+// With the current final drive, a pair of this ratio would give exactly the gear's wanted speed.
+spec fn gives_speed(brief: Brief, gear: Int, ratio: Ratio) -> Bool {
+  drive = brief.final_drive.current
+  brief.input_rpm * 60 * brief.wheel_circumference_mm * drive.driver * ratio.below
+    == 100_000 * wanted_speed(brief, gear) * drive.driven * ratio.above
+}
+
 // Designs the gearbox in the old way: the final drive stays as it is, and each gear gets the pair
 // that's nearest to its own ratio. Nothing checks the answer here.
 pub fn old_design(brief: Brief) -> Design? {
+  claim if result is some(design) {
+    design.final_drive == brief.final_drive.current
+      and design.pairs.size == brief.speeds_kmh.size
+      and every gear, pair in design.pairs {
+        any OldModule.nearest_pair(shafts, min_teeth, ratio) returned answer {
+          shafts == brief.shafts
+            and min_teeth == brief.min_teeth
+            and gives_speed(brief, gear, ratio)
+            and answer == pair
+        }
+      }
+  }
+
+  claim if result is none { OldModule.nearest_pair returned none }
+
   final_drive = brief.final_drive.current
   var pairs = List<Pair>()
   for speed in brief.speeds_kmh {

@@ -43,6 +43,16 @@ pub spec fn is_preferred(shafts: Shafts, a: Pair, b: Pair) -> Bool {
       and a.driver <= b.driver)
 }
 
+pub spec fn has_preferred_pairs(brief: Brief, passed: [Pair], design: Design) -> Bool {
+  every pair in design.pairs {
+    every other in passed {
+      if is_valid_pair(brief, passed, other) and is_same_ratio(other, pair) {
+        is_preferred(brief.shafts, pair, other)
+      }
+    }
+  }
+}
+
 // Each `driven / driver` is below the one before it. Multiplying out keeps that exact.
 pub spec fn ratios_fall(pairs: [Pair]) -> Bool {
   every gear in 1..pairs.size {

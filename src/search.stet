@@ -7,8 +7,8 @@ import ./formula { exact_score, same_ratios_score_the_same }
 import ./pairing { are_best_designs, is_chosen_from, is_lower_bound, is_rival }
 import ./parts
 import ./rules {
-  are_same_ratios, falls_between, gears_need_ratios, is_higher_ratio, is_same_ratio, is_valid,
-  ratios_are_ordered, ratios_fall,
+  are_same_ratios, falls_between, gears_need_ratios, has_preferred_pairs, is_higher_ratio,
+  is_same_ratio, is_valid, ratios_are_ordered, ratios_fall,
 }
 import ./score { score_of }
 import ./shortlist { Count, Scored, Shortlist, accounts_for, are_distinct, is_full }
@@ -48,6 +48,12 @@ pub fn best_designs(
   claim if succeeds {
     every design: Design {
       if is_valid(brief, passed, design) { is_shown_or_beaten(brief, result, count, design) }
+    }
+  }
+
+  claim if succeeds {
+    every entry in result {
+      entry.design == old_design or has_preferred_pairs(brief, passed, entry.design)
     }
   }
 
