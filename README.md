@@ -35,7 +35,7 @@ Score                         14.2690          1.7435          2.1831
 
 Teeth are written driver:driven. `-n` says how many designs to print, and is 3 by default. The exit
 code is 1 if no design is possible, 2 for a mistake in the brief or the options, and 3 if the output
-couldn't be written.
+couldn't be written. It's 101 if the C code crashes or gives a tooth count outside 1 to 999.
 
 ## The brief
 It's a JSON file, such as [examples/scooter.json](examples/scooter.json).
@@ -57,16 +57,20 @@ A pair fits if `module × (driver + driven) / 2` is within the tolerance of the 
 module's check agrees.
 
 The **score** adds up the squared percentages by which the speeds miss, and those by which the steps
-miss times `step_weight`. Lower is better. Each miss is first rounded to a millionth.
+miss times `step_weight`. Lower is better. For the score, each miss is first rounded to a millionth.
 
-A real scooter takes well under a second, and so do six gears with the most pairs and final drives
-that a brief can have. With ranges that wide, speeds that are out of reach or a hundred gears can
-take more than a minute, since few final drives can then be ruled out early.
+A real scooter takes well under a second. So do six gears with the most pairs and final drives that
+a brief can have, at the default `step_weight`, but at 100 they take about 8 seconds. With ranges
+that wide, speeds that are out of reach or a hundred gears can take more than a minute, since few
+final drives can then be ruled out early.
+
+`-n` is meant for a few designs. Its time grows with the square of the count, so the example takes
+2 seconds for 10,000 and 15 for 30,000. With the widest ranges, each design takes over a megabyte.
 
 ## What's proved
 These hold for every brief, with any number of gears, and whatever the C code answers. They're
-claims on `compare` in src/comparison.stet and on what it calls. Their terms are in src/rules.stet
-and src/formula.stet, and the longer arguments are in src/proofs/.
+claims on `run` in src/main.stet, on `compare` in src/comparison.stet and on what that calls. Their
+terms are in src/rules.stet and src/formula.stet, and the longer arguments are in src/proofs/.
 - Every new design is valid: it has a pair for each gear, each pair fits the spacing and has passed
   the old module's check, the sprockets are within their ranges, nothing has fewer teeth than the
   minimum, and the ratios fall strictly, as exact fractions.
@@ -75,11 +79,15 @@ and src/formula.stet, and the longer arguments are in src/proofs/.
   its ratios is there, or if the list is full of designs that score no worse.
 - It only says that there's no design if there's none. No pair that fits is overlooked, unless the
   old module's check has refused it.
+- The old design keeps the current final drive. Each of its pairs is the old module's answer for the
+  brief's shafts and minimum, and for the exact ratio that gives that gear's speed.
 - The old design is found faulty exactly when it isn't valid. If it's valid, there's a leading
   design, and that scores no worse.
 - Each design's score follows the formula above, and working it out can't overflow.
-- Of the pairs with one ratio, the search is given the closest to the spacing, and then the smaller.
+- Of the valid pairs with one ratio, a design has the closest to the spacing, and then the smaller,
+  unless it's the old design.
 - The table is made from that comparison, for the brief that was read and the count in the options.
+  `run` only succeeds once it has written the table.
 
 The proofs start at the brief and the options once they've been read, and stop at the designs that
 are handed to the table. They're about a search that finishes, and say nothing of how long it takes.
@@ -91,7 +99,7 @@ are handed to the table. They're about a search that finishes, and say nothing o
 - Which of several designs that tie comes first, that a valid old design keeps its own teeth, and
   which of the final drives with one ratio is used.
 - Which fault of the old design is named, and which reason is given if there's no design.
-- The C code, and the ratios that it's asked for to make the old design.
+- The C code, including that it picks the nearest pair.
 
 ## What's checked as it runs
 The C code runs in a sandbox, and its tooth counts are checked for their range on every call. The
