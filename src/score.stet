@@ -38,7 +38,7 @@ pub fn speed_miss(brief: Brief, final_drive: Pair, gear: Size, pair: Pair) -> Mi
 
 // The step is the factor by which the speed grows from `gear`, which has the pair `lower`, to the
 // next gear, which has `upper`. The final drive makes no difference to it.
-pub fn step_miss(brief: Brief, gear: Size, lower: Pair, upper: Pair) -> Miss {
+fn step_miss(brief: Brief, gear: Size, lower: Pair, upper: Pair) -> Miss {
   claim result == exact_step_miss(brief, gear, lower, upper)
 
   miss(
