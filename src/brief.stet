@@ -1,6 +1,7 @@
 // What the designer asks for. Every number's range is checked here, as the brief is read. The
 // ranges are far wider than any scooter needs, and keep a score within an i128.
 import json { Json }
+import ./demands { Demands }
 import ./teeth { Pair, Teeth, max_teeth }
 
 pub type Tenths = Decimal(1)
@@ -69,6 +70,7 @@ pub data Brief {
   min_teeth: Teeth,
   final_drive: FinalDrive,
   step_weight: Weight = 1,
+  demands: Demands = Demands {},
 }
 
 Brief is Json
@@ -77,4 +79,8 @@ Brief is Json
 pub fn Brief.direct_speed(self) -> Int { @input_rpm * 60 * @wheel_circumference_mm }
 
 // A misspelled name is refused, since it would otherwise leave a default in force.
-pub fn parse(source: [u8]) -> Brief { json.decode_strict<Brief>(source) }
+pub fn parse(source: [u8]) -> Brief {
+  brief = json.decode_strict<Brief>(source)
+  brief.demands.check(brief.speeds_kmh.size)
+  brief
+}

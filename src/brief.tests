@@ -1,4 +1,5 @@
-import ./samples { scooter, scooter_json }
+import ./demands { GearDemands }
+import ./samples { demanding, demanding_json, pair, scooter, scooter_json }
 
 fn refusal_in(source: Str) -> Text {
   _ = parse(source) catch e { return "{e}" }
@@ -97,4 +98,57 @@ test "the final drive's ranges must be in order, and hold the current one" {
 
 test "a misspelled name doesn't leave a default in force" {
   expect refusal("tolerance_mm", "tolerence_mm").contains("tolerence_mm")
+}
+
+test "demands are read, and each of them is optional" {
+  expect demanding(each(`{}`, `{"hunting": false, "gears": []}`, `{"keep_final_drive": null}`))
+    == scooter()
+
+  source = `{"hunting": true, "keep_final_drive": {"driver": 14, "driven": 35}, "gears": [`
+    + `{"gear": 4, "min_kmh": 85, "max_kmh": 88.5}, {"gear": 2},`
+    + `{"gear": 1, "keep": {"driver": 14, "driven": 41}}]}`
+  expect demanding(source).demands == Demands {
+    hunting: true,
+    keep_final_drive: pair(14, 35),
+    gears: [
+      GearDemands { gear: 4, min_kmh: 85, max_kmh: 88.5 },
+      GearDemands { gear: 2 },
+      GearDemands { gear: 1, keep: pair(14, 41) },
+    ],
+  }
+}
+
+fn refusal_of_gears(entries: Str) -> Text {
+  refusal_in(demanding_json("\{\"gears\": [{entries}]}"))
+}
+
+test "a demand on a gear that doesn't exist is refused, with its number" {
+  gear = each(-1, 0, 5, Int.max_value(), Int.min_value())
+  expect refusal_of_gears("\{\"gear\": {gear}}") == "\"demands.gears\": there's no gear {gear}"
+}
+
+test "a gear can't be listed twice" {
+  expect refusal_of_gears(`{"gear": 4, "min_kmh": 85}, {"gear": 1}, {"gear": 4}`)
+    == `"demands.gears": gear 4 is listed twice`
+}
+
+test "a gear's minimum can't be above its maximum" {
+  expect refusal_of_gears(`{"gear": 3, "min_kmh": 60, "max_kmh": 60}`) == "accepted"
+  expect refusal_of_gears(`{"gear": 3, "min_kmh": 60.1, "max_kmh": 60}`)
+    == `"demands.gears": gear 3's min_kmh is above its max_kmh`
+}
+
+test "a speed limit has the range and the precision of a wanted speed" {
+  expect refusal_of_gears(`{"gear": 1, "min_kmh": 1, "max_kmh": 1000}`) == "accepted"
+  name = each("min_kmh", "max_kmh")
+  expect refusal_of_gears("\{\"gear\": 1, \"{name}\": {each("0.9", "1000.1", "30.01")}}")
+    .starts_with("\"demands.gears[0].{name}\"")
+}
+
+test "a misspelled demand is refused, and so is an entry with no gear" {
+  expect refusal_in(demanding_json(`{"huntng": true}`)).contains("huntng")
+  expect refusal_of_gears(`{"gear": 1, "max_kph": 30}`).contains("max_kph")
+  expect refusal_of_gears(`{"gear": 1, "keep": {"driver": 14, "driven": 41, "idler": 9}}`)
+    .starts_with(`"demands.gears[0].keep"`)
+  expect refusal_of_gears(`{"max_kmh": 30}`).starts_with(`"demands.gears[0]`)
 }

@@ -4,7 +4,7 @@ import server/scenarios { CommandResult, run_command }
 import ./brief { Circumference, FinalDrive, Rpm, Shafts, Speeds, TeethRange }
 import ./design { Design }
 import ./model { Few, SmallBrief, all_scores, final_ratios, model_score, scores_up_to }
-import ./samples { pair, scooter, scooter_json }
+import ./samples { demanding_json, pair, scooter, scooter_json }
 import ./teeth { Pair }
 
 // Runs the command on a machine where brief.json holds `source`.
@@ -143,5 +143,13 @@ test "a mistake in the brief is reported with its place" with scenarios {
   expect run_on(scooter_json.replace("2600", "0")) == CommandResult {
     exit_code: 2,
     stderr: "teeth: brief.json: \"input_rpm\": must be 1 to 30000\n",
+  }
+}
+
+test "a mistake in the demands is reported with its gear" with scenarios {
+  source = demanding_json(`{"gears": [{"gear": 4, "min_kmh": 85}, {"gear": 4, "max_kmh": 88}]}`)
+  expect run_on(source) == CommandResult {
+    exit_code: 2,
+    stderr: "teeth: brief.json: \"demands.gears\": gear 4 is listed twice\n",
   }
 }

@@ -7,3 +7,10 @@ pub const scooter_json: Str = embed "../examples/scooter.json"
 pub fn scooter() -> Brief { brief.parse(scooter_json) }
 
 pub fn pair(driver: Teeth, driven: Teeth) -> Pair { Pair { driver, driven } }
+
+// The example, with this JSON as its demands.
+pub fn demanding_json(demands: Str) -> Text {
+  scooter_json.replace(`"min_teeth"`, "\"demands\": {demands}, \"min_teeth\"")
+}
+
+pub fn demanding(demands: Str) -> Brief { brief.parse(demanding_json(demands)) }

@@ -1,0 +1,42 @@
+// What a designer may insist on. The score is only a preference, but a design that misses one of
+// these isn't valid.
+import ./brief { Speed }
+import ./teeth { Pair }
+
+pub data GearDemands {
+  gear: Int,  // counted from 1, as the designer does
+  keep: Pair? = none,
+  min_kmh: Speed? = none,
+  max_kmh: Speed? = none,
+}
+
+pub data Demands {
+  hunting: Bool = false,  // a pair's two counts share no factor, unless it's kept
+  keep_final_drive: Pair? = none,
+  gears: List<GearDemands> = [],  // in any order
+}
+
+// Each holds the gear as the designer wrote it.
+pub type Mistake = no_such_gear(Int) | listed_twice(Int) | min_above_max(Int)
+
+pub Mistake is Shown {
+  fn text(self) -> LogLine {
+    match self {
+      :no_such_gear(gear) => "\"demands.gears\": there's no gear {gear}"
+      :listed_twice(gear) => "\"demands.gears\": gear {gear} is listed twice"
+      :min_above_max(gear) => "\"demands.gears\": gear {gear}'s min_kmh is above its max_kmh"
+    }
+  }
+}
+
+// Fails with the first mistake, in the order of the entries.
+pub fn Demands.check(self, gears: Size) {
+  for at, entry in @gears {
+    gear = entry.gear
+    if not (1 <= gear <= gears) { fail Mistake.no_such_gear(gear) }
+    if @gears[..at].any(earlier => earlier.gear == gear) { fail Mistake.listed_twice(gear) }
+    if entry.min_kmh is some(low) and entry.max_kmh is some(high) and low > high {
+      fail Mistake.min_above_max(gear)
+    }
+  }
+}
