@@ -78,6 +78,13 @@ Brief is Json
 // The road speed in millimeters an hour, if the wheel turned as fast as the input shaft.
 pub fn Brief.direct_speed(self) -> Int { @input_rpm * 60 * @wheel_circumference_mm }
 
+// Positive if these teeth give more than `speed`, negative if less, and 0 only if they give just
+// that.
+pub fn Brief.speed_over(self, final_drive: Pair, pair: Pair, speed: Speed) -> Int {
+  @direct_speed() * final_drive.driver * pair.driver
+    - 100_000 * speed.units * final_drive.driven * pair.driven
+}
+
 // A misspelled name is refused, since it would otherwise leave a default in force.
 pub fn parse(source: [u8]) -> Brief {
   brief = json.decode_strict<Brief>(source)

@@ -16,6 +16,11 @@ pub data Demands {
   gears: List<GearDemands> = [],  // in any order
 }
 
+// Here `gear` is counted from 0, as it is in the rest of the program.
+pub fn Demands.on(self, gear: Size) -> GearDemands {
+  @gears.first_where(entry => entry.gear == gear + 1) else GearDemands { gear: gear + 1 }
+}
+
 // Each holds the gear as the designer wrote it.
 pub type Mistake = no_such_gear(Int) | listed_twice(Int) | min_above_max(Int)
 

@@ -1,6 +1,6 @@
 // A choice of tooth counts, and what can be wrong with one.
 import ./brief { Brief }
-import ./rules { are_same_ratios, is_valid }
+import ./rules { are_same_ratios, is_valid, meets_demands }
 import ./teeth { Pair }
 
 pub data Design {
@@ -26,6 +26,11 @@ pub type Fault =
   | too_few_teeth(gear: Size)
   | does_not_fit(gear: Size)
   | no_faster_than_last(gear: Size)
+  | not_kept_final_drive
+  | not_kept_pair(gear: Size)
+  | shares_factor(gear: Size)
+  | too_slow(gear: Size)
+  | too_fast(gear: Size)
 
 // Returns the first fault, or none if the design is valid. `passed` lists the pairs that have
 // passed the old module's check.
@@ -41,6 +46,33 @@ pub fn Design.fault(self, brief: Brief, passed: [Pair]) -> Fault? {
     if not (brief.shafts.fits(pair) and passed.has(pair)) { return :does_not_fit(gear) }
     if gear > 0 and not @pairs[gear - 1].has_higher_ratio(pair) {
       return :no_faster_than_last(gear)
+    }
+  }
+
+  @missed_demand(brief)
+}
+
+fn Design.missed_demand(self, brief: Brief) -> Fault? {
+  claim (result is none) == meets_demands(brief, self)
+
+  if brief.demands.keep_final_drive is some(kept) and @final_drive != kept {
+    return :not_kept_final_drive
+  }
+
+  for gear, pair in @pairs {
+    demanded = brief.demands.on(gear)
+    if demanded.keep is some(kept) {
+      if pair != kept { return :not_kept_pair(gear) }
+    } else if brief.demands.hunting and not pair.is_hunting() {
+      return :shares_factor(gear)
+    }
+
+    if demanded.min_kmh is some(low) and brief.speed_over(@final_drive, pair, low) < 0 {
+      return :too_slow(gear)
+    }
+
+    if demanded.max_kmh is some(high) and brief.speed_over(@final_drive, pair, high) > 0 {
+      return :too_fast(gear)
     }
   }
 

@@ -1,3 +1,4 @@
+import ./demands { Demands, GearDemands }
 import ./samples { pair, scooter }
 
 // Judges a two-speed design whose pairs have all passed the old module's check.
@@ -33,4 +34,52 @@ test "of several faults, the one that's highest in the table is given" {
 test "a pair that the old module refuses doesn't fit" {
   design = Design { final_drive: pair(15, 36), pairs: [pair(20, 34)] }
   expect design.fault(Brief { ..scooter(), speeds_kmh: [30] }, []) == :does_not_fit(0)
+}
+
+// First gear gives exactly 35.1 km/h, and second gives 70.2. Neither pair is a hunting one.
+fn fault_under(take demands: Demands, second: Pair = pair(27, 27)) -> Fault? {
+  brief = Brief { ..scooter(), speeds_kmh: [30, 50], input_rpm: 2080, demands }
+  design = Design { final_drive: pair(15, 36), pairs: [pair(18, 36), second] }
+  design.fault(brief, design.pairs)
+}
+
+fn fault_in_second(entry: GearDemands) -> Fault? { fault_under(Demands { gears: [entry] }) }
+
+test "a kept part has to have just those teeth, and not only their ratio" {
+  expect fault_under(Demands { keep_final_drive: pair(15, 36) }) is none
+  expect fault_under(Demands { keep_final_drive: pair(10, 24) }) == :not_kept_final_drive
+  expect fault_in_second(GearDemands { gear: 2, keep: pair(27, 27) }) is none
+  expect fault_in_second(GearDemands { gear: 2, keep: pair(26, 26) }) == :not_kept_pair(1)
+}
+
+test "the final drive and kept pairs are exempt from hunting" {
+  demands = Demands { hunting: true, gears: [GearDemands { gear: 1, keep: pair(18, 36) }] }
+  expect fault_under(demands, pair(27, 28)) is none
+  expect fault_under(demands) == :shares_factor(1)
+}
+
+test "a speed limit includes its end" {
+  expect fault_in_second(GearDemands { gear: 2, min_kmh: 70.2, max_kmh: 70.2 }) is none
+  expect fault_in_second(GearDemands { gear: 2, min_kmh: 70.3 }) == :too_slow(1)
+  expect fault_in_second(GearDemands { gear: 2, max_kmh: 70.1 }) == :too_fast(1)
+}
+
+test "a limit is on the exact speed, and not the printed one" {
+  demands = Demands { gears: [GearDemands { gear: 2, min_kmh: 67.7 }] }
+  expect fault_under(demands, pair(27, 28)) == :too_slow(1)  // That's 67.693 km/h.
+}
+
+test "the older rules come first, then the final drive, and then each gear's demands in turn" {
+  second = GearDemands { gear: 2, keep: pair(26, 27), min_kmh: 99 }
+  demands = Demands {
+    hunting: true,
+    keep_final_drive: pair(14, 35),
+    gears: [second, GearDemands { gear: 1, max_kmh: 30 }],
+  }
+
+  expect fault_under(demands, pair(27, 29)) == :does_not_fit(1)
+  expect fault_under(demands) == :not_kept_final_drive
+  expect fault_under(Demands { ..demands, keep_final_drive: none }) == :shares_factor(0)
+  expect fault_under(Demands { gears: demands.gears }) == :too_fast(0)
+  expect fault_in_second(second) == :not_kept_pair(1)
 }

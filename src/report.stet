@@ -124,5 +124,10 @@ fn describe(fault: Fault) -> Text {
     :too_few_teeth(gear) => "gear {gear + 1} has too few teeth"
     :does_not_fit(gear) => "gear {gear + 1} doesn't fit the shafts"
     :no_faster_than_last(gear) => "gear {gear + 1} is no faster than gear {gear}"
+    :not_kept_final_drive => "its final drive isn't the kept one"
+    :not_kept_pair(gear) => "gear {gear + 1} isn't the kept pair"
+    :shares_factor(gear) => "gear {gear + 1}'s teeth share a factor"
+    :too_slow(gear) => "gear {gear + 1} is too slow"
+    :too_fast(gear) => "gear {gear + 1} is too fast"
   }
 }

@@ -47,6 +47,11 @@ test describe {
   :too_few_teeth(0)       => "gear 1 has too few teeth"
   :does_not_fit(4)        => "gear 5 doesn't fit the shafts"
   :no_faster_than_last(1) => "gear 2 is no faster than gear 1"
+  :not_kept_final_drive   => "its final drive isn't the kept one"
+  :not_kept_pair(1)       => "gear 2 isn't the kept pair"
+  :shares_factor(1)       => "gear 2's teeth share a factor"
+  :too_slow(1)            => "gear 2 is too slow"
+  :too_fast(1)            => "gear 2 is too fast"
 }
 
 test "without an old design, there's no column for it" {

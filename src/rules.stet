@@ -1,6 +1,7 @@
 // What makes a design valid, in the spec's words. Only claims use this, and it calls none of the
 // code that they judge.
 import ./brief { Brief, Shafts }
+import ./demands { GearDemands }
 import ./design { Design }
 import ./teeth { Pair }
 
@@ -60,11 +61,46 @@ pub spec fn ratios_fall(pairs: [Pair]) -> Bool {
   }
 }
 
-pub spec fn is_valid(brief: Brief, passed: [Pair], design: Design) -> Bool {
+// These rules hold whatever the brief demands.
+pub spec fn is_buildable(brief: Brief, passed: [Pair], design: Design) -> Bool {
   design.pairs.size == brief.speeds_kmh.size
     and is_valid_final_drive(brief, design.final_drive)
     and every pair in design.pairs { is_valid_pair(brief, passed, pair) }
     and ratios_fall(design.pairs)
+}
+
+// The brief counts its gears from 1, and these rules count them from 0.
+pub spec fn entry_for(brief: Brief, gear: Int) -> GearDemands? {
+  brief.demands.gears.first_where(entry => entry.gear == gear + 1)
+}
+
+pub spec fn is_demanded_final_drive(brief: Brief, sprockets: Pair) -> Bool {
+  brief.demands.keep_final_drive is none or brief.demands.keep_final_drive == sprockets
+}
+
+// A kept pair has to have just those teeth, and is exempt from hunting.
+pub spec fn has_demanded_teeth(brief: Brief, gear: Int, pair: Pair) -> Bool {
+  if entry_for(brief, gear)?.keep is some(kept) { return pair == kept }
+  not brief.demands.hunting or pair.driver.gcd(pair.driven) == 1
+}
+
+// The speed is `travel / turns` tenths of a km/h. Multiplying out keeps that exact.
+pub spec fn is_within_limits(brief: Brief, final_drive: Pair, gear: Int, pair: Pair) -> Bool {
+  travel = brief.input_rpm * 60 * brief.wheel_circumference_mm * final_drive.driver * pair.driver
+  turns = 100_000 * final_drive.driven * pair.driven
+  (if entry_for(brief, gear)?.min_kmh is some(low) { low.units * turns <= travel })
+    and (if entry_for(brief, gear)?.max_kmh is some(high) { travel <= high.units * turns })
+}
+
+pub spec fn meets_demands(brief: Brief, design: Design) -> Bool {
+  is_demanded_final_drive(brief, design.final_drive) and every gear, pair in design.pairs {
+    has_demanded_teeth(brief, gear, pair)
+      and is_within_limits(brief, design.final_drive, gear, pair)
+  }
+}
+
+pub spec fn is_valid(brief: Brief, passed: [Pair], design: Design) -> Bool {
+  is_buildable(brief, passed, design) and meets_demands(brief, design)
 }
 
 // The two designs give the same ratio in the final drive and in each gear, whatever their teeth.

@@ -18,3 +18,6 @@ pub fn Pair.has_same_ratio(self, other: Pair) -> Bool {
 }
 
 pub fn Pair.meets(self, min_teeth: Teeth) -> Bool { @driver >= min_teeth and @driven >= min_teeth }
+
+// Each tooth of one gear meets every tooth of the other in turn, so they wear evenly.
+pub fn Pair.is_hunting(self) -> Bool { @driver.gcd(@driven) == 1 }
