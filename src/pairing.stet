@@ -20,20 +20,32 @@ data Choice { pair: Pair, speed_cost: Score, least: Score }
 // The pairs of the lowest gears, what they cost, and the best score of a design that starts so.
 data Start { pairs: List<Pair>, cost: Score, least: Score }
 
-// `chosen` has one of the pairs for each of so many gears, and its ratios fall.
-pub spec fn is_chosen_from(pairs: [Pair], chosen: [Pair], gears: Int) -> Bool {
-  chosen.size == gears and ratios_fall(chosen) and every pair in chosen { pairs.has(pair) }
+// The pairs that a gear may have.
+pub spec fn offer_for(offers: [[Pair]], gear: Int) -> [Pair] {
+  if 0 <= gear < offers.size { offers[gear] } else { [] }
+}
+
+// Each gear's pairs go from the highest ratio to the lowest.
+pub spec fn are_in_order(offers: [[Pair]]) -> Bool {
+  every pairs in offers { ratios_fall(pairs) }
+}
+
+// `chosen` has one of its own pairs for each of so many gears, and its ratios fall.
+pub spec fn is_chosen_from(offers: [[Pair]], chosen: [Pair], gears: Int) -> Bool {
+  chosen.size == gears
+    and ratios_fall(chosen)
+    and every gear, pair in chosen { offer_for(offers, gear).has(pair) }
 }
 
 // A rival is any way to choose the pairs that beats the cutoff.
 pub spec fn is_rival(
   brief: Brief,
   final_drive: Pair,
-  pairs: [Pair],
+  offers: [[Pair]],
   cutoff: Int,
   rival: [Pair],
 ) -> Bool {
-  is_chosen_from(pairs, rival, brief.speeds_kmh.size)
+  is_chosen_from(offers, rival, brief.speeds_kmh.size)
     and exact_cost(brief, final_drive, rival) < cutoff
 }
 
@@ -41,7 +53,7 @@ pub spec fn is_rival(
 pub spec fn are_best_designs(
   brief: Brief,
   final_drive: Pair,
-  pairs: [Pair],
+  offers: [[Pair]],
   count: Int,
   cutoff: Int,
   designs: [Design],
@@ -49,10 +61,10 @@ pub spec fn are_best_designs(
   designs.all_distinct(design => design.pairs)
     and every design in designs {
       design.final_drive == final_drive
-        and is_chosen_from(pairs, design.pairs, brief.speeds_kmh.size)
+        and is_chosen_from(offers, design.pairs, brief.speeds_kmh.size)
     }
     and every rival: List<Pair> {
-      if is_rival(brief, final_drive, pairs, cutoff, rival) {
+      if is_rival(brief, final_drive, offers, cutoff, rival) {
         (any design in designs { design.pairs == rival })
           or (designs.size == count and every design in designs {
             exact_cost(brief, final_drive, design.pairs) <= exact_cost(brief, final_drive, rival)
@@ -62,41 +74,42 @@ pub spec fn are_best_designs(
 }
 
 // No way to choose the pairs costs less than `least`.
-pub spec fn is_lower_bound(brief: Brief, final_drive: Pair, pairs: [Pair], least: Int) -> Bool {
+pub spec fn is_lower_bound(brief: Brief, final_drive: Pair, offers: [[Pair]], least: Int) -> Bool {
   opaque
   every rival: List<Pair> {
-    if is_chosen_from(pairs, rival, brief.speeds_kmh.size) {
+    if is_chosen_from(offers, rival, brief.speeds_kmh.size) {
       least <= exact_cost(brief, final_drive, rival)
     }
   }
 }
 
-// Returns the `count` best designs that score less than `cutoff`, best first. `pairs` goes from
-// the highest ratio to the lowest.
+// Returns the `count` best designs that score less than `cutoff`, best first. `offers` lists
+// the pairs that each gear may have.
 pub fn best_designs(
   brief: Brief,
   final_drive: Pair,
-  pairs: [Pair],
+  offers: [[Pair]],
   count: Count,
   cutoff: Score,
 ) -> List<Design> {
-  require not pairs.is_empty()
-  proved require ratios_fall(pairs)
+  require offers.size == brief.speeds_kmh.size
+  proved require are_in_order(offers)
   claim every design in result {
-    design.final_drive == final_drive and is_chosen_from(pairs, design.pairs, brief.speeds_kmh.size)
+    design.final_drive == final_drive
+      and is_chosen_from(offers, design.pairs, brief.speeds_kmh.size)
   }
 
-  claim are_best_designs(brief, final_drive, pairs, count, cutoff, result)
+  claim are_best_designs(brief, final_drive, offers, count, cutoff, result)
 
-  by_gear = choices_by_gear(brief, final_drive, pairs, cutoff)
+  by_gear = choices_by_gear(brief, final_drive, offers, cutoff)
   var starts: List<Start> = [Start { pairs: [], cost: 0, least: 0 }]
   for gear, choices in by_gear {
     // Each start has a pair for every gear so far, and knows what they cost.
-    invariant every start in starts { is_start(brief, final_drive, gear, pairs, start) }
+    invariant every start in starts { is_start(brief, final_drive, gear, offers, start) }
 
     // No rival has been lost, unless `count` starts lead to designs that are as good.
     invariant every rival: List<Pair> {
-      if is_rival(brief, final_drive, pairs, cutoff, rival) {
+      if is_rival(brief, final_drive, offers, cutoff, rival) {
         is_allowed_for(brief, final_drive, gear, starts, count, rival)
       }
     }
@@ -105,14 +118,14 @@ pub fn best_designs(
     // the others can be better than all of those.
     longer = best_longer(brief, starts, choices, count, cutoff)
     prove every next in longer {
-      is_start(brief, final_drive, gear + 1, pairs, next)
+      is_start(brief, final_drive, gear + 1, offers, next)
         and can_go_on(brief, next, gear_above(by_gear, gear), cutoff)
     } by {
       longer_is_sound(
         brief,
         final_drive,
         gear,
-        pairs,
+        offers,
         starts,
         choices,
         gear_above(by_gear, gear),
@@ -122,12 +135,12 @@ pub fn best_designs(
     }
 
     prove every rival: List<Pair> {
-      if is_rival(brief, final_drive, pairs, cutoff, rival) {
+      if is_rival(brief, final_drive, offers, cutoff, rival) {
         is_allowed_for(brief, final_drive, gear + 1, longer, count, rival)
       }
     } by {
       rival_stays_allowed_for(
-        brief, final_drive, gear, pairs, starts, choices, longer, count, cutoff, rival,
+        brief, final_drive, gear, offers, starts, choices, longer, count, cutoff, rival,
       )
     }
 
@@ -207,28 +220,28 @@ fn Start.followed_by(self, brief: Brief, choice: Choice, cutoff: Score) -> Start
 fn choices_by_gear(
   brief: Brief,
   final_drive: Pair,
-  pairs: [Pair],
+  offers: [[Pair]],
   cutoff: Score,
 ) -> List<List<Choice>> {
-  proved require ratios_fall(pairs)
+  proved require are_in_order(offers)
   claim result.size == brief.speeds_kmh.size
   claim every gear, choices in result {
-    are_sound(brief, final_drive, gear, pairs, choices, gear_above(result, gear))
-      and are_enough(brief, final_drive, gear, pairs, choices, cutoff)
+    are_sound(brief, final_drive, gear, offer_for(offers, gear), choices, gear_above(result, gear))
+      and are_enough(brief, final_drive, gear, offers, choices, cutoff)
   }
 
   gears = brief.speeds_kmh.size
   var by_gear = List.filled(gears, List<Choice>())
 
   // The budget is what's left of the cutoff if every lower gear costs as little as it can.
-  var budget = cutoff - least_score(brief, final_drive, pairs)
+  var budget = cutoff - least_score(brief, final_drive, offers)
   for gear in reverse 0..gears {
-    invariant budget == cutoff - cheapest_below(brief, final_drive, gear, pairs)
+    invariant budget == cutoff - cheapest_below(brief, final_drive, gear, offers)
 
-    budget += least_speed_cost(brief, final_drive, gear, pairs)
+    budget += least_speed_cost(brief, final_drive, gear, offers[gear])
     next_gear: [Choice] = if gear + 1 < gears { by_gear[gear + 1] } else { [] }
-    choices = choices_for(brief, final_drive, gear, pairs, next_gear, budget)
-    proof budget_is_enough(brief, final_drive, gear, pairs, choices, next_gear, cutoff)
+    choices = choices_for(brief, final_drive, gear, offers[gear], next_gear, budget)
+    proof budget_is_enough(brief, final_drive, gear, offers, choices, next_gear, cutoff)
     by_gear[gear] = choices
   }
 
@@ -302,15 +315,15 @@ fn least_above(brief: Brief, gear: Size, pair: Pair, next_gear: [Choice], limit:
 }
 
 // No design with this final drive scores less. It's quick, because it ignores the steps.
-pub fn least_score(brief: Brief, final_drive: Pair, pairs: [Pair]) -> Score {
-  require not pairs.is_empty()
-  proved require ratios_fall(pairs)
-  claim result == cheapest_below(brief, final_drive, brief.speeds_kmh.size, pairs)
-  claim is_lower_bound(brief, final_drive, pairs, result)
+pub fn least_score(brief: Brief, final_drive: Pair, offers: [[Pair]]) -> Score {
+  require offers.size == brief.speeds_kmh.size
+  proved require are_in_order(offers)
+  claim result == cheapest_below(brief, final_drive, brief.speeds_kmh.size, offers)
+  claim is_lower_bound(brief, final_drive, offers, result)
 
   var total: Score = 0
   for gear in 0..brief.speeds_kmh.size {
-    total += least_speed_cost(brief, final_drive, gear, pairs)
+    total += least_speed_cost(brief, final_drive, gear, offers[gear])
   }
 
   total

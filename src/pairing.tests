@@ -4,6 +4,10 @@ import ./old_module { passed_pairs }
 import ./parts { gear_pairs }
 import ./samples { pair, scooter }
 
+fn same_for_all(brief: Brief, pairs: [Pair]) -> List<[Pair]> {
+  List.filled(brief.speeds_kmh.size, pairs)
+}
+
 test "one final drive's best designs are those that trying them all finds" (
   small: SmallBrief,
   more: Few,
@@ -19,15 +23,16 @@ test "one final drive's best designs are those that trying them all finds" (
   }
 
   cutoff = expected.get(cutoff_place else expected.size) else i128.max_value()
-  found = best_designs(brief, final_drive, pairs, 1 + more, cutoff)
+  offers = same_for_all(brief, pairs)
+  found = best_designs(brief, final_drive, offers, 1 + more, cutoff)
   expect found.map(design => model_score(brief, final_drive, design.pairs))
     == expected.filter(score => score < cutoff).first_items(1 + more)
-  expect expected.all(score => score >= least_score(brief, final_drive, pairs))
+  expect expected.all(score => score >= least_score(brief, final_drive, offers))
 }
 
 fn best_pairs(brief: Brief) -> List<Pair> {
   pairs = gear_pairs(brief, passed_pairs(brief.shafts))
-  best_designs(brief, pair(15, 36), pairs, 1, i128.max_value())[0].pairs
+  best_designs(brief, pair(15, 36), same_for_all(brief, pairs), 1, i128.max_value())[0].pairs
 }
 
 // With these shafts, 26:28 gives 81.5 km/h, 27:27 gives 87.8, and 28:26 gives 94.5.
@@ -44,4 +49,13 @@ test "a gear gives up its nearest pair to keep a step" {
   brief = Brief { ..exact_shafts(), speeds_kmh: [84, 91.5] }
   expect best_pairs(Brief { ..brief, step_weight: 0 }) == [pair(26, 28), pair(28, 26)]
   expect best_pairs(brief) == [pair(26, 28), pair(27, 27)]
+}
+
+test "each gear gets one of its own pairs" {
+  brief = Brief { ..exact_shafts(), speeds_kmh: [81.5, 94.5] }
+  first = [pair(25, 29), pair(27, 27)]
+  second = [pair(26, 28), pair(27, 27)]
+  found = best_designs(brief, pair(15, 36), [first[..], second[..]], 9, i128.max_value())
+  expect found.map(design => design.pairs)
+    == [[pair(25, 29), pair(27, 27)], [pair(25, 29), pair(26, 28)]]
 }

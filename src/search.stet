@@ -3,15 +3,16 @@ part proofs/search
 
 import ./brief { Brief }
 import ./design { Design }
-import ./formula { exact_score, same_ratios_score_the_same }
-import ./pairing { are_best_designs, is_chosen_from, is_lower_bound, is_rival }
+import ./formula { exact_cost, exact_score, same_ratios_score_the_same }
+import ./pairing { are_best_designs, are_in_order, is_chosen_from, offer_for }
 import ./parts
 import ./rules {
   are_same_ratios, falls_between, gears_need_ratios, has_preferred_pairs, is_higher_ratio,
   is_same_ratio, is_valid, ratios_are_ordered, ratios_fall,
 }
-import ./score { score_of }
+import ./score { Score, score_of }
 import ./shortlist { Count, Scored, Shortlist, accounts_for, are_distinct, is_full }
+import ./stock { Stock, is_made_from, pairs_in }
 import ./teeth { Pair }
 
 // Why there's no valid design at all.
@@ -87,11 +88,12 @@ pub fn best_designs(
     best.offer(Scored { design, score: score_of(brief, design) })
   }
 
-  search_final_drives(edit best, brief, final_drives, pairs)
+  stock = Stock.new(brief, passed, final_drives)
+  search_final_drives(edit best, brief, stock)
   prove every design: Design {
     if is_valid(brief, passed, design) { is_shown_or_beaten(brief, best.entries, count, design) }
   } by {
-    twin_stands_in(brief, final_drives, pairs, best.entries, count, design)
+    twin_stands_in(brief, stock, best.entries, count, design)
   }
 
   prove if old_design is some(design) and is_valid(brief, passed, design) {
@@ -104,38 +106,40 @@ pub fn best_designs(
 }
 
 // Offers each final drive's best designs, unless it has none that could get on the list.
-fn search_final_drives(edit best: Shortlist, brief: Brief, final_drives: [Pair], pairs: [Pair]) {
-  proved require ratios_fall(pairs), has_true_scores(brief, best.entries)
+fn search_final_drives(edit best: Shortlist, brief: Brief, stock: Stock) {
+  proved require has_true_scores(brief, best.entries)
   claim best.room == old best.room and has_true_scores(brief, best.entries)
   claim every entry in best.entries {
     (old best.entries).has(entry)
-      or (final_drives.has(entry.design.final_drive)
-        and is_chosen_from(pairs, entry.design.pairs, brief.speeds_kmh.size))
+      or (stock.final_drives.has(entry.design.final_drive)
+        and is_made_from(brief, stock, entry.design.final_drive, entry.design.pairs))
   }
 
-  claim every drive in final_drives { is_searched(brief, drive, pairs, best.entries, best.room) }
+  claim every drive in stock.final_drives {
+    is_searched(brief, drive, stock, best.entries, best.room)
+  }
 
   // The most promising go first, which soon lowers the cutoff and rules out the rest.
-  var promising = final_drives.map(drive => (pairing.least_score(brief, drive, pairs), drive))
+  var promising = stock.final_drives.map(drive => (least_score(brief, stock, drive), drive))
   prove every bound in promising {
-    is_lower_bound(brief, bound.1, pairs, bound.0) and final_drives.has(bound.1)
+    is_never_beaten(brief, bound.1, stock, bound.0) and stock.final_drives.has(bound.1)
   }
 
   promising.sort_by(((least, _)) => least)
   for at, (least, final_drive) in promising {
     invariant every done in 0..at {
-      is_searched(brief, promising[done].1, pairs, best.entries, best.room)
+      is_searched(brief, promising[done].1, stock, best.entries, best.room)
     }
 
     cutoff = best.cutoff()
     if least >= cutoff {
       prove every rest in at..promising.size {
-        is_searched(brief, promising[rest].1, pairs, best.entries, best.room)
+        is_searched(brief, promising[rest].1, stock, best.entries, best.room)
       } by {
         bound_rules_out(
           brief,
           promising[rest].1,
-          pairs,
+          stock,
           best.entries,
           best.room,
           cutoff,
@@ -147,12 +151,19 @@ fn search_final_drives(edit best: Shortlist, brief: Brief, final_drives: [Pair],
     }
 
     spec earlier = best.entries
-    found = pairing.best_designs(brief, final_drive, pairs, best.room, cutoff)
+    offers = stock.offers(brief, final_drive)
+    found = pairing.best_designs(brief, final_drive, offers, best.room, cutoff)
     offer_all(edit best, brief, found)
     proof offers_are_enough(
-      brief, final_drive, pairs, found, earlier, best.entries, best.room, cutoff,
+      brief, final_drive, stock, offers, found, earlier, best.entries, best.room, cutoff,
     )
   }
+}
+
+fn least_score(brief: Brief, stock: Stock, final_drive: Pair) -> Score {
+  claim is_never_beaten(brief, final_drive, stock, result)
+
+  pairing.least_score(brief, final_drive, stock.offers(brief, final_drive))
 }
 
 fn offer_all(edit best: Shortlist, brief: Brief, designs: [Design]) {

@@ -15,21 +15,21 @@ spec fn cheapest(brief: Brief, final_drive: Pair, gear: Int, pairs: [Pair]) -> I
 }
 
 // The least that so many of the lowest gears cost, if each could have its cheapest pair.
-spec fn cheapest_below(brief: Brief, final_drive: Pair, gears: Int, pairs: [Pair]) -> Int {
+spec fn cheapest_below(brief: Brief, final_drive: Pair, gears: Int, offers: [[Pair]]) -> Int {
   claim result >= 0
 
   if gears <= 0 { return 0 }
-  cheapest_below(brief, final_drive, gears - 1, pairs)
-    + cheapest(brief, final_drive, gears - 1, pairs)
+  cheapest_below(brief, final_drive, gears - 1, offers)
+    + cheapest(brief, final_drive, gears - 1, offer_for(offers, gears - 1))
 }
 
-proof fn none_is_cheaper(brief: Brief, final_drive: Pair, pairs: [Pair], chosen: [Pair]) {
-  require every pair in chosen { pairs.has(pair) }
-  claim cheapest_below(brief, final_drive, chosen.size, pairs)
+proof fn none_is_cheaper(brief: Brief, final_drive: Pair, offers: [[Pair]], chosen: [Pair]) {
+  require every gear, pair in chosen { offer_for(offers, gear).has(pair) }
+  claim cheapest_below(brief, final_drive, chosen.size, offers)
     <= exact_cost(brief, final_drive, chosen)
 
   if not chosen.is_empty() {
-    none_is_cheaper(brief, final_drive, pairs, chosen[..chosen.size - 1])
+    none_is_cheaper(brief, final_drive, offers, chosen[..chosen.size - 1])
   }
 }
 
@@ -147,13 +147,13 @@ spec fn are_enough(
   brief: Brief,
   final_drive: Pair,
   gear: Int,
-  pairs: [Pair],
+  offers: [[Pair]],
   choices: [Choice],
   cutoff: Int,
 ) -> Bool {
   opaque
   every rival: List<Pair> {
-    if is_rival(brief, final_drive, pairs, cutoff, rival) and 0 <= gear < rival.size {
+    if is_rival(brief, final_drive, offers, cutoff, rival) and 0 <= gear < rival.size {
       has_choice(choices, rival[gear], cost_from(brief, final_drive, rival, gear))
     }
   }
@@ -164,15 +164,15 @@ proof fn budget_is_enough(
   brief: Brief,
   final_drive: Pair,
   gear: Int,
-  pairs: [Pair],
+  offers: [[Pair]],
   choices: [Choice],
   next_gear: [Choice],
   cutoff: Int,
 ) {
   require 0 <= gear < brief.speeds_kmh.size
   require gear + 1 == brief.speeds_kmh.size
-    or are_enough(brief, final_drive, gear + 1, pairs, next_gear, cutoff)
-  require every pair in pairs {
+    or are_enough(brief, final_drive, gear + 1, offers, next_gear, cutoff)
+  require every pair in offer_for(offers, gear) {
     is_listed(
       brief,
       final_drive,
@@ -180,18 +180,18 @@ proof fn budget_is_enough(
       pair,
       choices,
       next_gear,
-      cutoff - cheapest_below(brief, final_drive, gear, pairs),
+      cutoff - cheapest_below(brief, final_drive, gear, offers),
     )
   }
 
-  claim are_enough(brief, final_drive, gear, pairs, choices, cutoff)
+  claim are_enough(brief, final_drive, gear, offers, choices, cutoff)
 
   prove every rival: List<Pair> {
-    if is_rival(brief, final_drive, pairs, cutoff, rival) {
+    if is_rival(brief, final_drive, offers, cutoff, rival) {
       has_choice(choices, rival[gear], cost_from(brief, final_drive, rival, gear))
     }
   } by {
-    none_is_cheaper(brief, final_drive, pairs, rival[..gear])
+    none_is_cheaper(brief, final_drive, offers, rival[..gear])
     one_more_gear(brief, final_drive, rival, gear)
   }
 }

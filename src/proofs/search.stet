@@ -5,19 +5,28 @@ spec fn has_true_scores(brief: Brief, entries: [Scored]) -> Bool {
   every entry in entries { entry.score == exact_score(brief, entry.design) }
 }
 
-// Every design that's made of this final drive and these pairs is accounted for.
+// Every design that's made of this final drive and the stock's pairs is accounted for.
 spec fn is_searched(
   brief: Brief,
   final_drive: Pair,
-  pairs: [Pair],
+  stock: Stock,
   entries: [Scored],
   count: Int,
 ) -> Bool {
   opaque
   every design: Design {
-    if design.final_drive == final_drive
-        and is_chosen_from(pairs, design.pairs, brief.speeds_kmh.size) {
+    if design.final_drive == final_drive and is_made_from(brief, stock, final_drive, design.pairs) {
       is_shown_or_beaten(brief, entries, count, design)
+    }
+  }
+}
+
+// No design that's made of this final drive and the stock's pairs scores less than `least`.
+spec fn is_never_beaten(brief: Brief, final_drive: Pair, stock: Stock, least: Int) -> Bool {
+  opaque
+  every chosen: List<Pair> {
+    if is_made_from(brief, stock, final_drive, chosen) {
+      least <= exact_cost(brief, final_drive, chosen)
     }
   }
 }
@@ -53,44 +62,49 @@ proof fn offer_keeps_up(brief: Brief, earlier: [Scored], later: [Scored], count:
 proof fn bound_rules_out(
   brief: Brief,
   final_drive: Pair,
-  pairs: [Pair],
+  stock: Stock,
   entries: [Scored],
   count: Int,
   cutoff: Int,
   least: Int,
 ) {
   require cutoff == i128.max_value() or is_full(entries, count, cutoff)
-  require is_lower_bound(brief, final_drive, pairs, least), least >= cutoff
-  claim is_searched(brief, final_drive, pairs, entries, count)
+  require is_never_beaten(brief, final_drive, stock, least), least >= cutoff
+  claim is_searched(brief, final_drive, stock, entries, count)
 }
 
 // A final drive is searched once its best designs have been offered.
 proof fn offers_are_enough(
   brief: Brief,
   final_drive: Pair,
-  pairs: [Pair],
+  stock: Stock,
+  offers: [[Pair]],
   found: [Design],
   earlier: [Scored],
   later: [Scored],
   count: Int,
   cutoff: Int,
 ) {
-  require ratios_fall(pairs), count >= 1, later.size <= count, has_true_scores(brief, later)
+  require are_in_order(offers), count >= 1, later.size <= count, has_true_scores(brief, later)
   require cutoff == i128.max_value() or is_full(earlier, count, cutoff)
-  require are_best_designs(brief, final_drive, pairs, count, cutoff, found)
+  require every chosen: List<Pair> {
+    is_chosen_from(offers, chosen, brief.speeds_kmh.size)
+      == is_made_from(brief, stock, final_drive, chosen)
+  }
+
+  require are_best_designs(brief, final_drive, offers, count, cutoff, found)
   require keeps_up(brief, earlier, later, count)
   require every design in found { is_shown_or_beaten(brief, later, count, design) }
-  claim is_searched(brief, final_drive, pairs, later, count)
+  claim is_searched(brief, final_drive, stock, later, count)
 
   prove every j in 0..found.size {
     every i in 0..j { not are_same_ratios(found[i], found[j]) }
   } by {
-    one_design_for_each(pairs, found[i], found[j])
+    one_design_for_each(offers, found[i], found[j])
   }
 
   prove every design: Design {
-    if design.final_drive == final_drive
-        and is_chosen_from(pairs, design.pairs, brief.speeds_kmh.size) {
+    if design.final_drive == final_drive and is_made_from(brief, stock, final_drive, design.pairs) {
       is_shown_or_beaten(brief, later, count, design)
     }
   } by {
@@ -100,14 +114,28 @@ proof fn offers_are_enough(
   }
 }
 
-// The pairs have different ratios, so two designs that are made of them do too.
-proof fn one_design_for_each(pairs: [Pair], a: Design, b: Design) {
-  require ratios_fall(pairs)
-  require every pair in a.pairs { pairs.has(pair) }, every pair in b.pairs { pairs.has(pair) }
+// A gear's pairs have different ratios, so two designs that are made of them do too.
+proof fn one_design_for_each(offers: [[Pair]], a: Design, b: Design) {
+  require are_in_order(offers)
+  require every gear, pair in a.pairs { offer_for(offers, gear).has(pair) }
+  require every gear, pair in b.pairs { offer_for(offers, gear).has(pair) }
   claim if are_same_ratios(a, b) { a.pairs == b.pairs }
+
+  if are_same_ratios(a, b) {
+    prove every gear in 0..a.pairs.size { a.pairs[gear] == b.pairs[gear] } by {
+      one_pair_for_each(offer_for(offers, gear), a.pairs[gear], b.pairs[gear])
+    }
+  }
+}
+
+proof fn one_pair_for_each(pairs: [Pair], a: Pair, b: Pair) {
+  require ratios_fall(pairs), pairs.has(a), pairs.has(b), is_same_ratio(a, b)
+  claim a == b
 
   prove every upper in 0..pairs.size {
     every lower in 0..upper { not is_same_ratio(pairs[lower], pairs[upper]) }
+  } by {
+    falls_between(pairs, lower, upper)
   }
 }
 
@@ -164,30 +192,24 @@ spec fn with_ratio_of(pair: Pair, offered: [Pair]) -> Pair {
 }
 
 // A valid design has a twin with the same ratios, which is made of the parts that were searched.
-proof fn twin_stands_in(
-  brief: Brief,
-  final_drives: [Pair],
-  pairs: [Pair],
-  entries: [Scored],
-  count: Int,
-  design: Design,
-) {
+proof fn twin_stands_in(brief: Brief, stock: Stock, entries: [Scored], count: Int, design: Design) {
   require design.pairs.size == brief.speeds_kmh.size, ratios_fall(design.pairs)
-  require any drive in final_drives { is_same_ratio(design.final_drive, drive) }
-  require every pair in design.pairs {
-    any other in pairs { is_same_ratio(pair, other) }
+  require any drive in stock.final_drives { is_same_ratio(design.final_drive, drive) }
+  require every gear, pair in design.pairs {
+    any other in pairs_in(stock, gear) { is_same_ratio(pair, other) }
   }
 
-  require every drive in final_drives { is_searched(brief, drive, pairs, entries, count) }
+  require every drive in stock.final_drives { is_searched(brief, drive, stock, entries, count) }
   claim is_shown_or_beaten(brief, entries, count, design)
 
   twin = Design {
-    final_drive: with_ratio_of(design.final_drive, final_drives),
-    pairs: design.pairs.map(pair => with_ratio_of(pair, pairs)),
+    final_drive: with_ratio_of(design.final_drive, stock.final_drives),
+    pairs: range_list(0, design.pairs.size)
+      .map(gear => with_ratio_of(design.pairs[gear], pairs_in(stock, gear))),
   }
 
   prove are_same_ratios(twin, design)
-  prove is_chosen_from(pairs, twin.pairs, brief.speeds_kmh.size)
+  prove is_made_from(brief, stock, twin.final_drive, twin.pairs)
   same_ratios_score_the_same(brief, twin, design)
   if entries.first_where(entry => are_same_ratios(entry.design, twin)) is some(entry) {
     same_ratios_chain(entry.design, twin, design)

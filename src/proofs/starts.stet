@@ -1,8 +1,14 @@
 // Why the pass back up can keep just the best few starts.
 part of pairing
 
-spec fn is_start(brief: Brief, final_drive: Pair, gears: Int, pairs: [Pair], start: Start) -> Bool {
-  is_chosen_from(pairs, start.pairs, gears)
+spec fn is_start(
+  brief: Brief,
+  final_drive: Pair,
+  gears: Int,
+  offers: [[Pair]],
+  start: Start,
+) -> Bool {
+  is_chosen_from(offers, start.pairs, gears)
     and start.cost == exact_cost(brief, final_drive, start.pairs)
 }
 
@@ -99,17 +105,17 @@ proof fn longer_is_sound(
   brief: Brief,
   final_drive: Pair,
   gear: Int,
-  pairs: [Pair],
+  offers: [[Pair]],
   starts: [Start],
   choices: [Choice],
   next_gear: [Choice],
   cutoff: Int,
   next: Start,
 ) {
-  require every start in starts { is_start(brief, final_drive, gear, pairs, start) }
-  require are_sound(brief, final_drive, gear, pairs, choices, next_gear)
+  require every start in starts { is_start(brief, final_drive, gear, offers, start) }
+  require are_sound(brief, final_drive, gear, offer_for(offers, gear), choices, next_gear)
   require comes_from(brief, starts, choices, cutoff, next)
-  claim is_start(brief, final_drive, gear + 1, pairs, next)
+  claim is_start(brief, final_drive, gear + 1, offers, next)
     and can_go_on(brief, next, next_gear, cutoff)
 }
 
@@ -117,7 +123,7 @@ proof fn rival_stays_allowed_for(
   brief: Brief,
   final_drive: Pair,
   gear: Int,
-  pairs: [Pair],
+  offers: [[Pair]],
   starts: [Start],
   choices: [Choice],
   longer: [Start],
@@ -125,11 +131,11 @@ proof fn rival_stays_allowed_for(
   cutoff: Int,
   rival: List<Pair>,
 ) {
-  require 0 <= gear < brief.speeds_kmh.size, is_rival(brief, final_drive, pairs, cutoff, rival)
+  require 0 <= gear < brief.speeds_kmh.size, is_rival(brief, final_drive, offers, cutoff, rival)
   require starts.all_distinct(start => start.pairs)
-  require every start in starts { is_start(brief, final_drive, gear, pairs, start) }
+  require every start in starts { is_start(brief, final_drive, gear, offers, start) }
   require gear == 0 or every start in starts { can_go_on(brief, start, choices, cutoff) }
-  require are_enough(brief, final_drive, gear, pairs, choices, cutoff)
+  require are_enough(brief, final_drive, gear, offers, choices, cutoff)
   require are_best(brief, starts, choices, count, cutoff, longer)
   require is_allowed_for(brief, final_drive, gear, starts, count, rival)
   claim is_allowed_for(brief, final_drive, gear + 1, longer, count, rival)
