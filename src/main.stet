@@ -36,6 +36,7 @@ fn describe(reason: NoDesign) -> Text {
     :no_final_drive => "no final drive in the ranges meets the minimum tooth count"
     :too_few_ratios(0, _) => "no pair both fits the shafts and meets the minimum tooth count"
     :too_few_ratios(ratios, gears) => "there are {gears} gears, but the pairs that fit give only {ratios.with_noun("ratio", "ratios")}"
+    :demands_unmet => "the demands can't all be met"
   }
 }
 

@@ -1,5 +1,6 @@
 // A slow, plain model that tries every design. It shares only its types with the real code.
 import ./brief { Brief, FinalDrive, Hundredths, Shafts, Speed, TeethRange, Tenths, Thousandths }
+import ./demands { Demands, GearDemands }
 import ./design { Design }
 import ./teeth { Pair }
 
@@ -14,33 +15,39 @@ pub fn ratios_of(design: Design) -> Design {
 
 pub fn ratio(pair: Pair) -> F64 { F64(pair.driven) / F64(pair.driver) }
 
-// From the highest ratio to the lowest.
-fn gear_ratios(brief: Brief) -> List<Pair> {
+fn fitting_pairs(brief: Brief) -> List<Pair> {
   shafts = brief.shafts
-  var ratios = Set<Pair>()
+  var pairs = List<Pair>()
   for driver in brief.min_teeth..=99 {
     for driven in brief.min_teeth..=99 {
       centers = F64(shafts.module_mm.units * (driver + driven)) / 2.0
       if (centers - F64(shafts.spacing_mm.units)).abs() <= F64(shafts.tolerance_mm.units) {
-        ratios.add(lowest_terms(Pair { driver, driven }))
+        pairs.push(Pair { driver, driven })
       }
     }
   }
 
-  ratios.keys().sorted_by(pair => -ratio(pair))
+  pairs
+}
+
+// From the highest ratio to the lowest.
+fn gear_ratios(brief: Brief) -> List<Pair> {
+  Set.of(fitting_pairs(brief).map(lowest_terms)).keys().sorted_by(pair => -ratio(pair))
+}
+
+fn all_sprockets(brief: Brief) -> List<Pair> {
+  var drives = List<Pair>()
+  for driver in brief.final_drive.driver.from..=brief.final_drive.driver.to {
+    for driven in brief.final_drive.driven.from..=brief.final_drive.driven.to {
+      if min(driver, driven) >= brief.min_teeth { drives.push(Pair { driver, driven }) }
+    }
+  }
+
+  drives
 }
 
 pub fn final_ratios(brief: Brief) -> List<Pair> {
-  var ratios = Set<Pair>()
-  for driver in brief.final_drive.driver.from..=brief.final_drive.driver.to {
-    for driven in brief.final_drive.driven.from..=brief.final_drive.driven.to {
-      if min(driver, driven) >= brief.min_teeth {
-        ratios.add(lowest_terms(Pair { driver, driven }))
-      }
-    }
-  }
-
-  ratios.keys()
+  Set.of(all_sprockets(brief).map(lowest_terms)).keys()
 }
 
 // Every way to pick `count` of the items, in their order.
@@ -186,3 +193,119 @@ pub fn LongBrief.brief(self) -> Brief {
     step_weight: Hundredths.units([0, 25, 100, 10_000][@weight]),
   }
 }
+
+// Here `gear` is counted from 1.
+fn meets_gear_demands(brief: Brief, final_drive: Pair, gear: Int, pair: Pair) -> Bool {
+  turns = brief.input_rpm * 60 * pair.driver * final_drive.driver
+  tenths =
+    F64(turns * brief.wheel_circumference_mm) / F64(100_000 * pair.driven * final_drive.driven)
+
+  var is_exempt = not brief.demands.hunting
+  for entry in brief.demands.gears.filter(entry => entry.gear == gear) {
+    if entry.min_kmh is some(low) and tenths < F64(low.units) { return false }
+    if entry.max_kmh is some(high) and tenths > F64(high.units) { return false }
+    if entry.keep is some(kept) {
+      if pair != kept { return false }
+      is_exempt = true
+    }
+  }
+
+  is_exempt or lowest_terms(pair) == pair
+}
+
+// Every design that meets the demands, with every choice of teeth.
+pub fn demanded_designs(brief: Brief) -> List<Design> {
+  fitting = fitting_pairs(brief)
+  var designs = List<Design>()
+  for final_drive in all_sprockets(brief) {
+    if brief.demands.keep_final_drive is some(kept) and kept != final_drive { continue }
+
+    var starts: List<List<Pair>> = [[]]
+    for gear in 1..=brief.speeds_kmh.size {
+      allowed = fitting.filter(pair => meets_gear_demands(brief, final_drive, gear, pair))
+      starts = starts.flat_map(
+        lower => allowed.filter(next => can_follow(lower, next)).map(next => lower + [next])
+      )
+    }
+
+    designs.append(starts.map(pairs => Design { final_drive, pairs }))
+  }
+
+  designs
+}
+
+// One score for each set of ratios among the designs, best first.
+pub fn scores_of(brief: Brief, designs: [Design]) -> List<i128> {
+  Set.of(designs.map(ratios_of))
+    .map(design => model_score(brief, design.final_drive, design.pairs))
+    .sorted()
+}
+
+// A limit is so many tenths of the wanted speed, so the wanted one may be outside it.
+pub type Share = Int where 5 <= it <= 20
+
+pub type GearDraw =
+  | nothing
+  | keep(Few, Few)
+  | at_least(Share)
+  | at_most(Share)
+  | within(Share, Few)
+  | all_three(Few, Share)
+
+// A small brief with demands. Its kept parts are usually valid, but not always.
+pub data DemandingBrief {
+  small: SmallBrief,
+  hunting: Bool,
+  keep_final_drive: (Few, Few)?,
+  gears: (GearDraw, GearDraw, GearDraw, GearDraw),
+}
+
+pub fn DemandingBrief.brief(self) -> Brief {
+  plain = @small.brief()
+  draws = [@gears.0, @gears.1, @gears.2, @gears.3]
+  ranges = plain.final_drive
+  Brief {
+    ..plain,
+    demands: Demands {
+      hunting: @hunting,
+      keep_final_drive: @keep_final_drive.map(((driver, driven)) => Pair {
+        driver: ranges.driver.to - driver / 2,
+        driven: ranges.driven.to - driven / 2,
+      }),
+      gears: List
+        .filled_by(plain.speeds_kmh.size, gear => draws[gear].entry(plain, gear))
+        .reversed(),
+    },
+  }
+}
+
+fn GearDraw.entry(self, brief: Brief, gear: Size) -> GearDemands {
+  wanted = brief.speeds_kmh[gear]
+  entry = GearDemands { gear: gear + 1 }
+  match self {
+    :nothing => entry
+    :keep(driver, spare) => GearDemands {
+      ..entry,
+      keep: kept_pair(brief, gear + driver, spare / 3),
+    }
+    :at_least(share) => GearDemands { ..entry, min_kmh: share_of(wanted, share) }
+    :at_most(share) => GearDemands { ..entry, max_kmh: share_of(wanted, share) }
+    :within(share, more) => GearDemands {
+      ..entry,
+      min_kmh: share_of(wanted, share),
+      max_kmh: share_of(wanted, share + more),
+    }
+    :all_three(driver, share) => GearDemands {
+      ..entry,
+      keep: kept_pair(brief, gear + driver, 0),
+      min_kmh: share_of(wanted, share),
+      max_kmh: share_of(wanted, 2 * share),
+    }
+  }
+}
+
+fn kept_pair(brief: Brief, place: Int, spare_teeth: Int) -> Pair {
+  Pair { driver: 2 + place, driven: brief.shafts.spacing_mm.units / 1000 + spare_teeth - 2 - place }
+}
+
+fn share_of(wanted: Speed, tenths: Int) -> Speed { Tenths.units(wanted.units * tenths / 10) }

@@ -101,6 +101,8 @@ pub fn best_designs(
 
   claim are_best_designs(brief, final_drive, offers, count, cutoff, result)
 
+  if slowest(offers) is none { return [] }  // This is far quicker than finding that out below.
+
   by_gear = choices_by_gear(brief, final_drive, offers, cutoff)
   var starts: List<Start> = [Start { pairs: [], cost: 0, least: 0 }]
   for gear, choices in by_gear {
@@ -148,6 +150,23 @@ pub fn best_designs(
   }
 
   starts.map(start => Design { final_drive, pairs: start.pairs })
+}
+
+// Gives each gear the slowest of its pairs that's faster than the gear below. That leaves the most
+// room for the gears above, so this only returns none if there's no way to choose the pairs.
+pub fn slowest(offers: [[Pair]]) -> List<Pair>? {
+  var chosen = List<Pair>()
+  for pairs in offers {
+    too_slow = if chosen.last() is some(lower) {
+      pairs.partition_point(pair => not lower.has_higher_ratio(pair))
+    } else {
+      0
+    }
+
+    chosen.push(try pairs.get(too_slow))
+  }
+
+  chosen
 }
 
 // Adds a gear to the starts in every way, and keeps the best `count`.
@@ -331,9 +350,10 @@ pub fn least_score(brief: Brief, final_drive: Pair, offers: [[Pair]]) -> Score {
 
 // The nearest speed comes from the last pair that's too slow, or from the one after it.
 fn least_speed_cost(brief: Brief, final_drive: Pair, gear: Size, pairs: [Pair]) -> Score {
-  require not pairs.is_empty()
   proved require ratios_fall(pairs), gear < brief.speeds_kmh.size
   claim result == cheapest(brief, final_drive, gear, pairs)
+
+  if pairs.is_empty() { return 0 }  // Then there's no design, and any bound is true.
 
   too_slow = pairs.partition_point(pair => speed_miss(brief, final_drive, gear, pair) < 0)
   prove if too_slow > 0 {

@@ -59,3 +59,11 @@ test "each gear gets one of its own pairs" {
   expect found.map(design => design.pairs)
     == [[pair(25, 29), pair(27, 27)], [pair(25, 29), pair(26, 28)]]
 }
+
+test "the slowest pairs are found whenever the ratios can fall" {
+  low = [pair(25, 29), pair(27, 27)]
+  high = [pair(26, 26), pair(28, 26)]
+  expect slowest([low[..], low[..], high[..]]) == [pair(25, 29), pair(27, 27), pair(28, 26)]
+  expect slowest([high[..], low[..]]) is none
+  expect slowest([low[..], high[..0]]) is none
+}

@@ -44,10 +44,13 @@ pub spec fn is_preferred(shafts: Shafts, a: Pair, b: Pair) -> Bool {
       and a.driver <= b.driver)
 }
 
+// Only pairs that meet the gear's demands compete. Those with one ratio give the same speed.
 pub spec fn has_preferred_pairs(brief: Brief, passed: [Pair], design: Design) -> Bool {
-  every pair in design.pairs {
+  every gear, pair in design.pairs {
     every other in passed {
-      if is_valid_pair(brief, passed, other) and is_same_ratio(other, pair) {
+      if is_valid_pair(brief, passed, other)
+          and has_demanded_teeth(brief, gear, other)
+          and is_same_ratio(other, pair) {
         is_preferred(brief.shafts, pair, other)
       }
     }

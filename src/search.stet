@@ -16,7 +16,7 @@ import ./stock { Stock, is_made_from, pairs_in }
 import ./teeth { Pair }
 
 // Why there's no valid design at all.
-pub type NoDesign = no_final_drive | too_few_ratios(ratios: Size, gears: Size)
+pub type NoDesign = no_final_drive | too_few_ratios(ratios: Size, gears: Size) | demands_unmet
 
 // A design with these ratios is shown, or else `count` are shown and none of them scores worse.
 pub spec fn is_shown_or_beaten(brief: Brief, shown: [Scored], count: Int, design: Design) -> Bool {
@@ -83,12 +83,14 @@ pub fn best_designs(
 
   if pairs.size < gears { fail NoDesign.too_few_ratios(pairs.size, gears) }
 
+  stock = Stock.new(brief, passed, final_drives)
+  if stock.any_design(brief) is none { fail NoDesign.demands_unmet }
+
   var best = Shortlist.new(count)
   if old_design is some(design) and design.fault(brief, passed) is none {
     best.offer(Scored { design, score: score_of(brief, design) })
   }
 
-  stock = Stock.new(brief, passed, final_drives)
   search_final_drives(edit best, brief, stock)
   prove every design: Design {
     if is_valid(brief, passed, design) { is_shown_or_beaten(brief, best.entries, count, design) }

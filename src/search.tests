@@ -1,9 +1,11 @@
 import ./brief { FinalDrive, Shafts, Speeds, TeethRange }
+import ./demands { Demands, GearDemands }
 import ./model {
-  Few, LongBrief, SmallBrief, all_scores, final_ratios, model_score, ratios_of, scores_up_to,
+  DemandingBrief, Few, LongBrief, SmallBrief, all_scores, demanded_designs, final_ratios,
+  model_score, ratios_of, scores_of, scores_up_to,
 }
 import ./old_module { passed_pairs }
-import ./samples { pair, scooter }
+import ./samples { demanding, pair, scooter }
 
 fn search(brief: Brief, count: Count) -> List<Scored> {
   best_designs(brief, passed_pairs(brief.shafts), old_module.old_design(brief), count)
@@ -97,4 +99,49 @@ test "a valid old design keeps its own teeth, though the search prefers others w
   brief = Brief { ..scooter(), speeds_kmh: [35.1], input_rpm: 1040, shafts }
   expect parts.gear_pairs(brief, passed_pairs(shafts)).has(pair(28, 28))
   expect search(brief, 3)[0].design == Design { final_drive: pair(15, 36), pairs: [pair(27, 27)] }
+}
+
+test "with demands, the designs are the best of those that meet them" (
+  drawn: DemandingBrief,
+  more: Few,
+) {
+  brief = drawn.brief()
+  count = 1 + 3 * more
+  valid = demanded_designs(brief)
+  found = search(brief, count) catch _ {
+    expect valid.is_empty()
+    return
+  }
+
+  expect not found.is_empty() and found.all(entry => valid.has(entry.design))
+  expect found.map(entry => entry.score) == scores_of(brief, valid).first_items(count)
+}
+
+test "a kept final drive is used, though another with its ratio is preferred" {
+  brief = demanding(`{"keep_final_drive": {"driver": 16, "driven": 40}}`)
+  expect parts.final_drives(brief).has(pair(14, 35))
+  expect search(brief, 5).all(entry => entry.design.final_drive == pair(16, 40))
+}
+
+// 2:4 is closer to this spacing than 1:2 is. Both give 43.9 km/h.
+test "a hunting pair is used, though another with its ratio is preferred" {
+  only = FinalDrive {
+    driver: TeethRange { from: 15, to: 15 },
+    driven: TeethRange { from: 36, to: 36 },
+    current: pair(15, 36),
+  }
+
+  shafts = Shafts { spacing_mm: 5, module_mm: 2, tolerance_mm: 2 }
+  brief = Brief { ..scooter(), speeds_kmh: [43.9], shafts, min_teeth: 1, final_drive: only }
+  passed = passed_pairs(shafts)
+  expect best_designs(brief, passed, none, 1)[0].design.pairs == [pair(2, 4)]
+
+  hunting = Brief { ..brief, demands: Demands { hunting: true } }
+  expect best_designs(hunting, passed, none, 1)[0].design.pairs == [pair(1, 2)]
+}
+
+test "a speed that's exactly at both of its limits is allowed" {
+  demands = Demands { gears: [GearDemands { gear: 1, min_kmh: 210.6, max_kmh: 210.6 }] }
+  found = search(Brief { ..three_ratios(), speeds_kmh: [30], demands }, 5)
+  expect found.map(entry => entry.design.pairs) == [[pair(27, 27)]]
 }
