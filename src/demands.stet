@@ -21,6 +21,46 @@ pub fn Demands.on(self, gear: Size) -> GearDemands {
   @gears.first_where(entry => entry.gear == gear + 1) else GearDemands { gear: gear + 1 }
 }
 
+// One thing that a designer could give up. Gears are counted from 0.
+pub type Demand =
+  | hunting
+  | keep_final_drive
+  | keep(gear: Size)
+  | min_kmh(gear: Size)
+  | max_kmh(gear: Size)
+
+// Lists the demands that are made, from the lowest gear up.
+pub fn Demands.listed(self, gears: Size) -> List<Demand> {
+  var listed = List<Demand>()
+  if @hunting { listed.push(:hunting) }
+  if @keep_final_drive is not none { listed.push(:keep_final_drive) }
+  for gear in 0..gears {
+    entry = @on(gear)
+    if entry.keep is not none { listed.push(:keep(gear)) }
+    if entry.min_kmh is not none { listed.push(:min_kmh(gear)) }
+    if entry.max_kmh is not none { listed.push(:max_kmh(gear)) }
+  }
+
+  listed
+}
+
+pub fn Demands.without(self, dropped: Demand) -> Demands {
+  Demands {
+    hunting: @hunting and dropped is not :hunting,
+    keep_final_drive: if dropped is :keep_final_drive { none } else { @keep_final_drive },
+    gears: @gears.map(entry => entry.without(dropped)),
+  }
+}
+
+fn GearDemands.without(self, dropped: Demand) -> GearDemands {
+  match dropped {
+    :keep(gear) if @gear == gear + 1 => GearDemands { ..self, keep: none }
+    :min_kmh(gear) if @gear == gear + 1 => GearDemands { ..self, min_kmh: none }
+    :max_kmh(gear) if @gear == gear + 1 => GearDemands { ..self, max_kmh: none }
+    else => self
+  }
+}
+
 // Each holds the gear as the designer wrote it.
 pub type Mistake = no_such_gear(Int) | listed_twice(Int) | min_above_max(Int)
 

@@ -2,8 +2,12 @@
 import json
 import server/scenarios { CommandResult, run_command }
 import ./brief { Circumference, FinalDrive, Rpm, Shafts, Speeds, TeethRange }
+import ./demands { Demands }
 import ./design { Design }
-import ./model { Few, SmallBrief, all_scores, final_ratios, model_score, scores_up_to }
+import ./model {
+  DemandingBrief, Few, SmallBrief, all_scores, bad_kept_part, demanded_designs, eased_briefs,
+  final_ratios, model_score, scores_up_to,
+}
 import ./samples { demanding_json, pair, scooter, scooter_json }
 import ./teeth { Pair }
 
@@ -151,5 +155,79 @@ test "a mistake in the demands is reported with its gear" with scenarios {
   expect run_on(source) == CommandResult {
     exit_code: 2,
     stderr: "teeth: brief.json: \"demands.gears\": gear 4 is listed twice\n",
+  }
+}
+
+fn run_demanding(demands: Str) -> CommandResult { run_on(demanding_json(demands)) }
+
+test "a brief that has no design even without its demands gets the older reason" with scenarios {
+  source = demanding_json(`{"hunting": true, "keep_final_drive": {"driver": 1, "driven": 1}}`)
+  expect run_on(source.replace(`"min_teeth": 13`, `"min_teeth": 18`))
+    == no_design("no final drive in the ranges meets the minimum tooth count")
+  expect run_on(source.replace("54", "26"))
+    == no_design("there are 4 gears, but the pairs that fit give only 3 ratios")
+}
+
+test "a kept part that breaks an older rule is named, the final drive first" with scenarios {
+  gears = `"gears": [{"gear": 3, "keep": {"driver": 12, "driven": 42}},`
+    + ` {"gear": 2, "keep": {"driver": 19, "driven": 38}}]}`
+  expect run_demanding(`{"keep_final_drive": {"driver": 12, "driven": 36}, ` + gears)
+    == no_design("a sprocket of the kept final drive has too few teeth")
+  expect run_demanding(`{"keep_final_drive": {"driver": 18, "driven": 36}, ` + gears)
+    == no_design("a sprocket of the kept final drive is outside its range")
+  expect run_demanding(`{` + gears) == no_design("gear 2's kept pair doesn't fit the shafts")
+  expect run_demanding(`{` + gears.replace("38", "35"))
+    == no_design("gear 3's kept pair has too few teeth")
+}
+
+test "each demand that could be dropped is listed" with scenarios {
+  demands = `{"hunting": true, "keep_final_drive": {"driver": 15, "driven": 36}, "gears": [`
+    + `{"gear": 1, "keep": {"driver": 14, "driven": 41}}, {"gear": 4, "min_kmh": 87, "max_kmh": 88}]}`
+  expect run_demanding(demands) == no_design(
+    "drop one of these demands: hunting, keep_final_drive, gear 4 min_kmh, gear 4 max_kmh"
+  )
+}
+
+test "two kept pairs with one ratio can't both stay" with scenarios {
+  demands = `{"gears": [{"gear": 3, "keep": {"driver": 27, "driven": 27}},`
+    + ` {"gear": 2, "keep": {"driver": 27, "driven": 27}}]}`
+  expect run_demanding(demands) == no_design("drop one of these demands: gear 2 keep, gear 3 keep")
+}
+
+test "it says when dropping one demand wouldn't be enough" with scenarios {
+  expect run_demanding(`{"gears": [{"gear": 1, "max_kmh": 1}, {"gear": 4, "min_kmh": 1000}]}`)
+    == no_design("drop more than one demand")
+}
+
+// Only 27:27 is within these limits, and without `keep` its teeth would have to hunt.
+test "a kept pair isn't listed if hunting would then rule out its replacement" with scenarios {
+  demands = `{"hunting": true, "keep_final_drive": {"driver": 15, "driven": 36}, "gears": [`
+    + `{"gear": 4, "keep": {"driver": 26, "driven": 27}, "min_kmh": 87, "max_kmh": 88}]}`
+  expect run_demanding(demands)
+    == no_design("drop one of these demands: keep_final_drive, gear 4 min_kmh")
+}
+
+test "the reason for no design is the one that trying every design gives" (drawn: DemandingBrief)
+    with scenarios {
+  wanted = drawn.brief()
+  plain = Brief { ..wanted, demands: Demands {} }
+  outcome = run_on(json.encode(wanted))
+  if not demanded_designs(wanted).is_empty() {
+    expect outcome.exit_code == 0
+  } else if demanded_designs(plain).is_empty() {
+    expect outcome.exit_code == 1 and outcome == run_on(json.encode(plain))
+  } else if bad_kept_part(wanted) is some(name) {
+    expect outcome.exit_code == 1 and outcome.stdout == "" and outcome.stderr.contains(name)
+  } else {
+    names = eased_briefs(wanted)
+      .filter(((_, eased)) => not demanded_designs(eased).is_empty())
+      .map(((name, _)) => name)
+    expect outcome == no_design(
+      if names.is_empty() {
+        "drop more than one demand"
+      } else {
+        "drop one of these demands: {names.join(", ")}"
+      }
+    )
   }
 }

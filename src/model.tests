@@ -309,3 +309,40 @@ fn kept_pair(brief: Brief, place: Int, spare_teeth: Int) -> Pair {
 }
 
 fn share_of(wanted: Speed, tenths: Int) -> Speed { Tenths.units(wanted.units * tenths / 10) }
+
+// The brief without each of its demands in turn, under the name that the command gives that demand.
+pub fn eased_briefs(brief: Brief) -> List<(Text, Brief)> {
+  made = brief.demands
+  var eased: List<(Text, Demands)> = [
+    ("hunting", Demands { ..made, hunting: false }),
+    ("keep_final_drive", Demands { ..made, keep_final_drive: none }),
+  ]
+
+  for entry in made.gears.sorted_by(entry => entry.gear) {
+    others = made.gears.filter(other => other != entry)
+    for (name, rest) in [
+      ("keep", GearDemands { ..entry, keep: none }),
+      ("min_kmh", GearDemands { ..entry, min_kmh: none }),
+      ("max_kmh", GearDemands { ..entry, max_kmh: none }),
+    ] {
+      eased.push(("gear {entry.gear} {name}", Demands { ..made, gears: others + [rest] }))
+    }
+  }
+
+  eased.map(((name, demands)) => (name, Brief { ..brief, demands }))
+}
+
+// Names the first kept part that no design could have, if there's one.
+pub fn bad_kept_part(brief: Brief) -> Text? {
+  if brief.demands.keep_final_drive is some(kept) and not all_sprockets(brief).has(kept) {
+    return "the kept final drive"
+  }
+
+  for entry in brief.demands.gears.sorted_by(entry => entry.gear) {
+    if entry.keep is some(kept) and not fitting_pairs(brief).has(kept) {
+      return "gear {entry.gear}'s kept pair"
+    }
+  }
+
+  none
+}

@@ -4,6 +4,7 @@ part proofs/search
 import ./brief { Brief }
 import ./design { Design }
 import ./formula { exact_cost, exact_score, same_ratios_score_the_same }
+import ./obstacle { Obstacle }
 import ./pairing { are_best_designs, are_in_order, is_chosen_from, offer_for }
 import ./parts
 import ./rules {
@@ -16,7 +17,10 @@ import ./stock { Stock, is_made_from, pairs_in }
 import ./teeth { Pair }
 
 // Why there's no valid design at all.
-pub type NoDesign = no_final_drive | too_few_ratios(ratios: Size, gears: Size) | demands_unmet
+pub type NoDesign =
+  | no_final_drive
+  | too_few_ratios(ratios: Size, gears: Size)
+  | demands_unmet(Obstacle)
 
 // A design with these ratios is shown, or else `count` are shown and none of them scores worse.
 pub spec fn is_shown_or_beaten(brief: Brief, shown: [Scored], count: Int, design: Design) -> Bool {
@@ -84,7 +88,9 @@ pub fn best_designs(
   if pairs.size < gears { fail NoDesign.too_few_ratios(pairs.size, gears) }
 
   stock = Stock.new(brief, passed, final_drives)
-  if stock.any_design(brief) is none { fail NoDesign.demands_unmet }
+  if stock.any_design(brief) is none {
+    fail NoDesign.demands_unmet(obstacle.find(brief, passed, final_drives))
+  }
 
   var best = Shortlist.new(count)
   if old_design is some(design) and design.fault(brief, passed) is none {
