@@ -1,17 +1,20 @@
 // The new designs, and the old module's design to set beside them.
 import ./brief { Brief }
+import ./demands { Demands }
 import ./design { Design, Fault }
 import ./formula { exact_score }
 import ./old_module
 import ./rules { has_preferred_pairs, is_valid }
-import ./score { score_of }
+import ./score { Score, score_of }
 import ./search { is_shown_or_beaten }
 import ./shortlist { Count, Scored, are_distinct }
+import ./teeth { Pair }
 
 pub data Comparison {
   old_design: Scored?,  // none if the old module found no pair
   old_fault: Fault?,
-  designs: List<Scored>,  // best first
+  designs: List<Scored>,          // best first
+  score_without_demands: Score?,  // none unless that's better than the leading design's
 }
 
 pub fn compare(brief: Brief, count: Count) -> Comparison {
@@ -76,9 +79,19 @@ pub fn compare(brief: Brief, count: Count) -> Comparison {
 
   passed = old_module.passed_pairs(brief.shafts)
   old_design = old_module.old_design(brief)
+  designs = search.best_designs(brief, passed, old_design, count)
   Comparison {
     old_design: old_design.map(design => Scored { design, score: score_of(brief, design) }),
     old_fault: if old_design is some(design) { design.fault(brief, passed) } else { none },
-    designs: search.best_designs(brief, passed, old_design, count),
+    designs,
+    score_without_demands: better_without_demands(brief, passed, designs[0].score),
   }
+}
+
+// Returns the best score that there would be with no demands, if that's better than `leading`.
+fn better_without_demands(brief: Brief, passed: [Pair], leading: Score) -> Score? {
+  if brief.demands == Demands {} { return none }
+
+  best = search.best_designs(Brief { ..brief, demands: Demands {} }, passed, none, 1)[0].score
+  if best < leading { best } else { none }
 }

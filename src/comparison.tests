@@ -1,5 +1,6 @@
+import ./model { DemandingBrief, all_scores, demanded_designs, final_ratios, scores_of }
 import ./old_module { OldModule }
-import ./samples { pair, scooter }
+import ./samples { demanding, pair, scooter }
 
 test "the example's leading design beats its old one" {
   comparison = compare(scooter(), 3)
@@ -22,4 +23,26 @@ test "there are new designs even if the old module has none" {
   OldModule.nearest_pair.answer_next(none)
   comparison = compare(scooter(), 3)
   expect comparison.old_design is none and comparison.designs.size == 3
+}
+
+test "demands that the best design meets anyway have no price" {
+  comparison = compare(demanding(each(`{"hunting": true}`, `{"gears": [{"gear": 1}]}`)), 1)
+  expect comparison.designs == compare(scooter(), 1).designs
+  expect comparison.score_without_demands is none
+}
+
+test "the price and the old design's validity are those that trying every design gives" (
+  drawn: DemandingBrief,
+) {
+  brief = drawn.brief()
+  valid = demanded_designs(brief)
+  if valid.is_empty() { return }
+
+  comparison = compare(brief, 1)
+  best = all_scores(brief, final_ratios(brief))[0]
+  expect comparison.score_without_demands
+    == if best < scores_of(brief, valid)[0] { best } else { none }
+
+  old_design = comparison.old_design else panic("a pair fits")
+  expect (comparison.old_fault is none) == valid.has(old_design.design)
 }

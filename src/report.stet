@@ -21,7 +21,7 @@ pub fn text(brief: Brief, comparison: Comparison) -> Text {
 
   rows = [heading] + body(brief, columns)
   alignments = List.filled_by(heading.size, at => if at == 0 { Align.left } else { Align.right })
-  unicode.format_table(rows, alignments) + (note(comparison).map(line => "\n{line}\n") else "")
+  unicode.format_table(rows, alignments) + footnotes(comparison)
 }
 
 fn body(brief: Brief, columns: [Scored]) -> List<List<Text>> {
@@ -109,7 +109,17 @@ fn points(score: Score) -> Text {
   "{rounded / 10_000}.{Int(rounded % 10_000).zero_pad(4)}"
 }
 
-fn note(comparison: Comparison) -> Text? {
+fn footnotes(comparison: Comparison) -> Text {
+  var lines = List<Text>()
+  if old_design_note(comparison) is some(line) { lines.push(line) }
+  if comparison.score_without_demands is some(best) {
+    lines.push("Without the demands, the best score is {points(best)}.")
+  }
+
+  if lines.is_empty() { "" } else { "\n{lines.join("\n")}\n" }
+}
+
+fn old_design_note(comparison: Comparison) -> Text? {
   old_design = comparison.old_design else return "The old module found no design."
   if comparison.old_fault is some(fault) { return "The old design isn't valid: {describe(fault)}." }
 

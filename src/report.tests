@@ -60,6 +60,14 @@ test "without an old design, there's no column for it" {
   expect report.ends_with("\nThe old module found no design.\n")
 }
 
+test "the best score without the demands follows the old design's line, or else a blank one" {
+  compared = Comparison { ..compare(scooter(), 1), score_without_demands: 15_000_000_000 }
+  price = "Without the demands, the best score is 1.5000.\n"
+  expect text(scooter(), compared).ends_with("1.7435\n\n{price}")
+  expect text(scooter(), Comparison { ..compared, old_design: none })
+    .ends_with("\n\nThe old module found no design.\n{price}")
+}
+
 test "speeds and ratios are rounded to the nearest, and a half goes up" {
   expect factor(17, 16) == "1.063" and factor(1, 3) == "0.333" and factor(2, 3) == "0.667"
 
