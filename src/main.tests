@@ -231,3 +231,159 @@ test "the reason for no design is the one that trying every design gives" (drawn
     )
   }
 }
+
+// Runs the command on the example with these demands, once `changes` have been made to it.
+fn output_for(demands: Str, count: Int, changes: [(Str, Str)] = []) -> Text {
+  var source = demanding_json(demands)
+  for (from, to) in changes { source = source.replace(from, to) }
+
+  outcome = run_on(source, "-n {count} brief.json")
+  expect outcome.exit_code == 0 and outcome.stderr == ""
+  outcome.stdout
+}
+
+test "hunting can cost nothing, and still rule out the old design" with scenarios {
+  demands = `{"hunting": true}`
+  expected = """
+                   Wanted  Old (not valid)        Design 1        Design 2        Design 3
+    Teeth (ratio)
+      Final drive            15:36 (2.400)   13:36 (2.769)   17:39 (2.294)   17:39 (2.294)
+      Gear 1                 14:41 (2.929)   15:38 (2.533)   13:40 (3.077)   13:40 (3.077)
+      Gear 2                 19:35 (1.842)   21:34 (1.619)   18:35 (1.944)   18:35 (1.944)
+      Gear 3                 23:31 (1.348)   25:29 (1.160)   23:32 (1.391)   23:32 (1.391)
+      Gear 4                 27:27 (1.000)   29:25 (0.862)   26:27 (1.038)   27:28 (1.037)
+    Speed in km/h
+      Gear 1         30.0    30.0 (-0.12%)   30.0 (+0.07%)   29.8 (-0.55%)   29.8 (-0.55%)
+      Gear 2         47.0    47.6 (+1.35%)   47.0 (-0.06%)   47.2 (+0.45%)   47.2 (+0.45%)
+      Gear 3         66.0    65.1 (-1.36%)   65.6 (-0.67%)   66.0 (-0.03%)   66.0 (-0.03%)
+      Gear 4         88.0    87.8 (-0.28%)   88.2 (+0.25%)   88.4 (+0.45%)   88.5 (+0.59%)
+    Step
+      1 to 2        1.567   1.590 (+1.48%)  1.565 (-0.13%)  1.582 (+1.01%)  1.582 (+1.01%)
+      2 to 3        1.404   1.367 (-2.67%)  1.396 (-0.61%)  1.398 (-0.48%)  1.398 (-0.48%)
+      3 to 4        1.333   1.348 (+1.09%)  1.346 (+0.92%)  1.340 (+0.48%)  1.342 (+0.62%)
+    Score                          14.2690          1.7435          2.1831          2.4799
+
+    The old design isn't valid: gear 4's teeth share a factor.
+    """
+
+  expect output_for(demands, 3) == "{expected}\n"
+}
+
+test "a minimum speed rules out a design whose printed speed reaches it" with scenarios {
+  demands = `{"gears": [{"gear": 2, "min_kmh": 47}]}`
+  expected = """
+                   Wanted             Old        Design 1        Design 2
+    Teeth (ratio)
+      Final drive           15:36 (2.400)   17:39 (2.294)   17:39 (2.294)
+      Gear 1                14:41 (2.929)   13:40 (3.077)   13:40 (3.077)
+      Gear 2                19:35 (1.842)   18:35 (1.944)   18:35 (1.944)
+      Gear 3                23:31 (1.348)   23:32 (1.391)   23:32 (1.391)
+      Gear 4                27:27 (1.000)   26:27 (1.038)   27:28 (1.037)
+    Speed in km/h
+      Gear 1         30.0   30.0 (-0.12%)   29.8 (-0.55%)   29.8 (-0.55%)
+      Gear 2         47.0   47.6 (+1.35%)   47.2 (+0.45%)   47.2 (+0.45%)
+      Gear 3         66.0   65.1 (-1.36%)   66.0 (-0.03%)   66.0 (-0.03%)
+      Gear 4         88.0   87.8 (-0.28%)   88.4 (+0.45%)   88.5 (+0.59%)
+    Step
+      1 to 2        1.567  1.590 (+1.48%)  1.582 (+1.01%)  1.582 (+1.01%)
+      2 to 3        1.404  1.367 (-2.67%)  1.398 (-0.48%)  1.398 (-0.48%)
+      3 to 4        1.333  1.348 (+1.09%)  1.340 (+0.48%)  1.342 (+0.62%)
+    Score                         14.2690          2.1831          2.4799
+
+    Without the demands, the best score is 1.7435.
+    """
+
+  expect output_for(demands, 2) == "{expected}\n"
+}
+
+test "a kept final drive has its own teeth, and a limit includes its end" with scenarios {
+  demands = `{"keep_final_drive": {"driver": 14, "driven": 35},`
+    + ` "gears": [{"gear": 3, "min_kmh": 57.6, "max_kmh": 57.6}]}`
+  changes: [(Str, Str)] = [
+    ("30, 47, 66, 88", "25, 40, 60"),
+    ("2600", "2500"),
+    ("1350", "1200"),
+    (`"driver": 15, "driven": 36`, `"driver": 16, "driven": 40`),
+  ]
+
+  expected = """
+                   Wanted  Old (not valid)        Design 1        Design 2
+    Teeth (ratio)
+      Final drive            16:40 (2.500)   14:35 (2.500)   14:35 (2.500)
+      Gear 1                 14:40 (2.857)   14:41 (2.929)   14:40 (2.857)
+      Gear 2                 19:34 (1.789)   19:35 (1.842)   19:35 (1.842)
+      Gear 3                 25:30 (1.200)   24:30 (1.250)   24:30 (1.250)
+    Speed in km/h
+      Gear 1         25.0    25.2 (+0.80%)   24.6 (-1.66%)   25.2 (+0.80%)
+      Gear 2         40.0    40.2 (+0.59%)   39.1 (-2.29%)   39.1 (-2.29%)
+      Gear 3         60.0    60.0 (+0.00%)   57.6 (-4.00%)   57.6 (-4.00%)
+    Step
+      1 to 2        1.600   1.597 (-0.21%)  1.590 (-0.64%)  1.551 (-3.06%)
+      2 to 3        1.500   1.491 (-0.58%)  1.474 (-1.75%)  1.474 (-1.75%)
+    Score                           1.3721         27.4598         34.3133
+
+    The old design isn't valid: its final drive isn't the kept one.
+    Without the demands, the best score is 0.2864.
+    """
+
+  expect output_for(demands, 2, changes) == "{expected}\n"
+}
+
+test "a kept pair has its own teeth, and needn't hunt" with scenarios {
+  demands = `{"hunting": true, "gears": [{"gear": 4, "keep": {"driver": 26, "driven": 26}}]}`
+  expected = """
+                   Wanted  Old (not valid)        Design 1        Design 2
+    Teeth (ratio)
+      Final drive            15:36 (2.400)   13:31 (2.385)   16:38 (2.375)
+      Gear 1                 14:41 (2.929)   14:41 (2.929)   14:41 (2.929)
+      Gear 2                 18:34 (1.889)   19:36 (1.895)   19:36 (1.895)
+      Gear 3                 24:32 (1.333)   23:31 (1.348)   23:31 (1.348)
+      Gear 4                 26:26 (1.000)   26:26 (1.000)   26:26 (1.000)
+    Speed in km/h
+      Gear 1         30.0    30.0 (-0.12%)   30.2 (+0.52%)   30.3 (+0.93%)
+      Gear 2         47.0    46.5 (-1.16%)   46.6 (-0.83%)   46.8 (-0.43%)
+      Gear 3         66.0    65.8 (-0.28%)   65.5 (-0.72%)   65.8 (-0.32%)
+      Gear 4         88.0    87.8 (-0.28%)   88.3 (+0.36%)   88.7 (+0.77%)
+    Step
+      1 to 2        1.567   1.550 (-1.04%)  1.546 (-1.34%)  1.546 (-1.34%)
+      2 to 3        1.404   1.417 (+0.88%)  1.406 (+0.11%)  1.406 (+0.11%)
+      3 to 4        1.333   1.333 (+0.00%)  1.348 (+1.09%)  1.348 (+1.09%)
+    Score                           3.3731          4.5997          4.7276
+
+    The old design isn't valid: gear 2's teeth share a factor.
+    Without the demands, the best score is 0.1507.
+    """
+
+  expect output_for(demands, 2, [(`"tolerance_mm": 1`, `"tolerance_mm": 2`)]) == "{expected}\n"
+}
+
+test "an old design that meets the demands competes with the new ones" with scenarios {
+  demands = `{"keep_final_drive": {"driver": 15, "driven": 36},`
+    + ` "gears": [{"gear": 4, "keep": {"driver": 27, "driven": 27}},`
+    + ` {"gear": 1, "keep": {"driver": 14, "driven": 41}}, {"gear": 3},`
+    + ` {"gear": 2, "keep": {"driver": 19, "driven": 35}}]}`
+  expected = """
+                   Wanted             Old        Design 1        Design 2        Design 3
+    Teeth (ratio)
+      Final drive           15:36 (2.400)   15:36 (2.400)   15:36 (2.400)   15:36 (2.400)
+      Gear 1                14:41 (2.929)   14:41 (2.929)   14:41 (2.929)   14:41 (2.929)
+      Gear 2                19:35 (1.842)   19:35 (1.842)   19:35 (1.842)   19:35 (1.842)
+      Gear 3                23:31 (1.348)   23:30 (1.304)   23:31 (1.348)   24:31 (1.292)
+      Gear 4                27:27 (1.000)   27:27 (1.000)   27:27 (1.000)   27:27 (1.000)
+    Speed in km/h
+      Gear 1         30.0   30.0 (-0.12%)   30.0 (-0.12%)   30.0 (-0.12%)   30.0 (-0.12%)
+      Gear 2         47.0   47.6 (+1.35%)   47.6 (+1.35%)   47.6 (+1.35%)   47.6 (+1.35%)
+      Gear 3         66.0   65.1 (-1.36%)   67.3 (+1.93%)   65.1 (-1.36%)   67.9 (+2.93%)
+      Gear 4         88.0   87.8 (-0.28%)   87.8 (-0.28%)   87.8 (-0.28%)   87.8 (-0.28%)
+    Step
+      1 to 2        1.567  1.590 (+1.48%)  1.590 (+1.48%)  1.590 (+1.48%)  1.590 (+1.48%)
+      2 to 3        1.404  1.367 (-2.67%)  1.412 (+0.57%)  1.367 (-2.67%)  1.426 (+1.56%)
+      3 to 4        1.333  1.348 (+1.09%)  1.304 (-2.17%)  1.348 (+1.09%)  1.292 (-3.13%)
+    Score                         14.2690         12.8889         14.2690         24.9005
+
+    Design 2 is the old design.
+    Without the demands, the best score is 1.7435.
+    """
+
+  expect output_for(demands, 3) == "{expected}\n"
+}
