@@ -101,8 +101,6 @@ pub fn best_designs(
 
   claim are_best_designs(brief, final_drive, offers, count, cutoff, result)
 
-  if slowest(offers) is none { return [] }  // This is far quicker than finding that out below.
-
   by_gear = choices_by_gear(brief, final_drive, offers, cutoff)
   var starts: List<Start> = [Start { pairs: [], cost: 0, least: 0 }]
   for gear, choices in by_gear {
@@ -152,21 +150,22 @@ pub fn best_designs(
   starts.map(start => Design { final_drive, pairs: start.pairs })
 }
 
-// Gives each gear the slowest of its pairs that's faster than the gear below. That leaves the most
-// room for the gears above, so this only returns none if there's no way to choose the pairs.
-pub fn slowest(offers: [[Pair]]) -> List<Pair>? {
-  var chosen = List<Pair>()
+// Leaves out each gear's pairs that are no faster than the slowest left to the gear below, since no
+// design has them. Each gear's first pair then makes a design. Returns none if there's no design.
+pub fn reachable(offers: [[Pair]]) -> List<[Pair]>? {
+  var reached = List<[Pair]>()
   for pairs in offers {
-    too_slow = if chosen.last() is some(lower) {
-      pairs.partition_point(pair => not lower.has_higher_ratio(pair))
+    too_slow = if reached.last() is some(lower) {
+      pairs.partition_point(pair => not lower[0].has_higher_ratio(pair))
     } else {
       0
     }
 
-    chosen.push(try pairs.get(too_slow))
+    if too_slow == pairs.size { return none }
+    reached.push(pairs[too_slow..])
   }
 
-  chosen
+  reached
 }
 
 // Adds a gear to the starts in every way, and keeps the best `count`.

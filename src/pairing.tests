@@ -60,10 +60,11 @@ test "each gear gets one of its own pairs" {
     == [[pair(25, 29), pair(27, 27)], [pair(25, 29), pair(26, 28)]]
 }
 
-test "the slowest pairs are found whenever the ratios can fall" {
+test "a gear's pairs are cut to those that can follow the gear below" {
   low = [pair(25, 29), pair(27, 27)]
   high = [pair(26, 26), pair(28, 26)]
-  expect slowest([low[..], low[..], high[..]]) == [pair(25, 29), pair(27, 27), pair(28, 26)]
-  expect slowest([high[..], low[..]]) is none
-  expect slowest([low[..], high[..0]]) is none
+  expect reachable([low[..], low[..], high[..]])?.map(pairs => copy pairs)
+    == [[pair(25, 29), pair(27, 27)], [pair(27, 27)], [pair(28, 26)]]
+  expect reachable([high[..], low[..]]) is none
+  expect reachable([low[..], high[..0]]) is none
 }

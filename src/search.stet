@@ -159,7 +159,7 @@ fn search_final_drives(edit best: Shortlist, brief: Brief, stock: Stock) {
     }
 
     spec earlier = best.entries
-    offers = stock.offers(brief, final_drive)
+    offers = pairing.reachable(stock.offers(brief, final_drive)) else continue
     found = pairing.best_designs(brief, final_drive, offers, best.room, cutoff)
     offer_all(edit best, brief, found)
     proof offers_are_enough(

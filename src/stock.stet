@@ -49,6 +49,7 @@ pub fn Stock.new(brief: Brief, passed: [Pair], final_drives: [Pair]) -> Stock {
 // Lists the pairs that each gear may have with this final drive.
 pub fn Stock.offers(self, brief: Brief, final_drive: Pair) -> List<[Pair]> {
   var offers = List<[Pair]>()
+  offers.reserve(@by_gear.size)
   for gear, pairs in @by_gear {
     offers.push(within_limits(brief, final_drive, gear, pairs.value))
   }
@@ -77,8 +78,8 @@ fn within_limits(brief: Brief, final_drive: Pair, gear: Size, pairs: [Pair]) -> 
 // Returns a design that's made from the stock, if there is one. It's quick, as it scores nothing.
 pub fn Stock.any_design(self, brief: Brief) -> Design? {
   for final_drive in @final_drives {
-    if pairing.slowest(@offers(brief, final_drive)) is some(pairs) {
-      return Design { final_drive, pairs }
+    if pairing.reachable(@offers(brief, final_drive)) is some(offers) {
+      return Design { final_drive, pairs: offers.map(pairs => pairs[0]) }
     }
   }
 
