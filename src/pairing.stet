@@ -10,7 +10,7 @@ import ./formula {
   exact_cost, exact_speed_cost, exact_speed_miss, exact_step_cost, higher_is_slower,
 }
 import ./rules { falls_between, is_higher_ratio, ratios_fall }
-import ./score { Score, speed_cost, speed_miss, step_cost }
+import ./score { Score, speed_cost, step_cost }
 import ./shortlist { Count }
 import ./teeth { Pair }
 
@@ -354,12 +354,16 @@ fn least_speed_cost(brief: Brief, final_drive: Pair, gear: Size, pairs: [Pair]) 
 
   if pairs.is_empty() { return 0 }  // Then there's no design, and any bound is true.
 
-  too_slow = pairs.partition_point(pair => speed_miss(brief, final_drive, gear, pair) < 0)
+  wanted = brief.speeds_kmh[gear]
+  too_slow = pairs.partition_point(pair => brief.speed_over(final_drive, pair, wanted) < 0)
   prove if too_slow > 0 {
-    speed_miss(brief, final_drive, gear, pairs[too_slow - 1]) < 0
+    exact_speed_miss(brief, final_drive, gear, pairs[too_slow - 1]) <= 0
   }
 
-  prove if too_slow < pairs.size { speed_miss(brief, final_drive, gear, pairs[too_slow]) >= 0 }
+  prove if too_slow < pairs.size {
+    exact_speed_miss(brief, final_drive, gear, pairs[too_slow]) >= 0
+  }
+
   prove every at in 0..too_slow {
     exact_speed_cost(brief, final_drive, gear, pairs[too_slow - 1])
       <= exact_speed_cost(brief, final_drive, gear, pairs[at])

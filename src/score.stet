@@ -26,7 +26,7 @@ fn miss(actual_millionths: Int, wanted: Int) -> Miss {
   (2 * actual_millionths + wanted) / (2 * wanted) - million
 }
 
-pub fn speed_miss(brief: Brief, final_drive: Pair, gear: Size, pair: Pair) -> Miss {
+fn speed_miss(brief: Brief, final_drive: Pair, gear: Size, pair: Pair) -> Miss {
   claim result == exact_speed_miss(brief, final_drive, gear, pair)
 
   // A millimeter an hour is ten millionths of a Speed's unit, which is 0.1 km/h.

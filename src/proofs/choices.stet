@@ -43,7 +43,7 @@ proof fn further_costs_more(
   faster: Int,
 ) {
   require ratios_fall(pairs), 0 <= slower <= faster < pairs.size
-  claim if exact_speed_miss(brief, final_drive, gear, pairs[faster]) < 0 {
+  claim if exact_speed_miss(brief, final_drive, gear, pairs[faster]) <= 0 {
     exact_speed_cost(brief, final_drive, gear, pairs[faster])
       <= exact_speed_cost(brief, final_drive, gear, pairs[slower])
   }
