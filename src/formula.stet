@@ -4,7 +4,7 @@ part proofs/formula
 
 import ./brief { Brief }
 import ./design { Design }
-import ./rules { are_same_ratios, is_higher_ratio, is_same_ratio }
+import ./rules { are_same_ratios, is_at_least, is_higher_ratio, is_same_ratio }
 import ./teeth { Pair }
 
 // No speed or step costs more than this, however far off it is.

@@ -1,7 +1,7 @@
 // Why a brief's demands leave no design, when there would be one without them.
 import ./brief { Brief }
 import ./demands { Demand }
-import ./stock { Stock }
+import ./stock { Stock, are_final_drives }
 import ./teeth { Pair }
 
 // Gears are counted from 0.
@@ -14,6 +14,8 @@ pub type Obstacle =
 
 // `passed` and `final_drives` are the parts that there would be without demands.
 pub fn find(brief: Brief, passed: [Pair], final_drives: [Pair]) -> Obstacle {
+  proved require are_final_drives(brief, final_drives)
+
   bad_kept_part(brief, passed) else :conflict(droppable(brief, passed, final_drives))
 }
 
@@ -35,8 +37,10 @@ fn bad_kept_part(brief: Brief, passed: [Pair]) -> Obstacle? {
 // Lists each demand whose removal alone would allow a design. Each try starts from a new stock,
 // because a gear that gives up its kept pair loses its exemption from hunting too.
 fn droppable(brief: Brief, passed: [Pair], final_drives: [Pair]) -> List<Demand> {
+  proved require are_final_drives(brief, final_drives)
+
   brief.demands.listed(brief.speeds_kmh.size).filter(demand => {
     eased = Brief { ..brief, demands: brief.demands.without(demand) }
-    Stock.new(eased, passed, final_drives).any_design(eased) is not none
+    Stock.new(eased, passed, final_drives).has_design(eased)
   })
 }

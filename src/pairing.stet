@@ -2,14 +2,15 @@
 //
 // A gear's cost depends only on its own pair and its neighbors'. So a pass from top gear down finds
 // the least that each choice can lead to, and a pass back up follows the best few choices.
-part proofs/choices, proofs/starts
+part proofs/choices, proofs/reachable, proofs/starts
 
 import ./brief { Brief }
 import ./design { Design }
 import ./formula {
   exact_cost, exact_speed_cost, exact_speed_miss, exact_step_cost, higher_is_slower,
+  miss_keeps_its_side,
 }
-import ./rules { falls_between, is_higher_ratio, ratios_fall }
+import ./rules { falls_between, is_higher_ratio, ratios_are_ordered, ratios_fall }
 import ./score { Score, speed_cost, step_cost }
 import ./shortlist { Count }
 import ./teeth { Pair }
@@ -35,6 +36,12 @@ pub spec fn is_chosen_from(offers: [[Pair]], chosen: [Pair], gears: Int) -> Bool
   chosen.size == gears
     and ratios_fall(chosen)
     and every gear, pair in chosen { offer_for(offers, gear).has(pair) }
+}
+
+// Each gear has a pair, and the ratios of their first pairs fall.
+pub spec fn have_falling_firsts(offers: [[Pair]]) -> Bool {
+  (every pairs in offers { not pairs.is_empty() })
+    and every gear in 1..offers.size { is_higher_ratio(offers[gear - 1][0], offers[gear][0]) }
 }
 
 // A rival is any way to choose the pairs that beats the cutoff.
@@ -153,14 +160,30 @@ pub fn best_designs(
 // Leaves out each gear's pairs that are no faster than the slowest left to the gear below, since no
 // design has them. Each gear's first pair then makes a design. Returns none if there's no design.
 pub fn reachable(offers: [[Pair]]) -> List<[Pair]>? {
+  proved require are_in_order(offers)
+  claim if result is some(reached) {
+    reached.size == offers.size
+      and are_in_order(reached)
+      and have_falling_firsts(reached)
+      and every chosen: List<Pair> {
+        is_chosen_from(reached, chosen, offers.size) == is_chosen_from(offers, chosen, offers.size)
+      }
+  } else {
+    every chosen: List<Pair> { not is_chosen_from(offers, chosen, offers.size) }
+  }
+
   var reached = List<[Pair]>()
-  for pairs in offers {
+  for gear, pairs in offers {
+    invariant reached.size == gear and are_in_order(reached) and have_falling_firsts(reached)
+    invariant every lower in 0..gear { is_cut_from(offers, lower, reached[lower]) }
+
     too_slow = if reached.last() is some(lower) {
       pairs.partition_point(pair => not lower[0].has_higher_ratio(pair))
     } else {
       0
     }
 
+    proof cut_loses_nothing(offers, reached, too_slow)
     if too_slow == pairs.size { return none }
     reached.push(pairs[too_slow..])
   }
@@ -358,10 +381,14 @@ fn least_speed_cost(brief: Brief, final_drive: Pair, gear: Size, pairs: [Pair]) 
   too_slow = pairs.partition_point(pair => brief.speed_over(final_drive, pair, wanted) < 0)
   prove if too_slow > 0 {
     exact_speed_miss(brief, final_drive, gear, pairs[too_slow - 1]) <= 0
+  } by {
+    miss_keeps_its_side(brief, final_drive, gear, pairs[too_slow - 1])
   }
 
   prove if too_slow < pairs.size {
     exact_speed_miss(brief, final_drive, gear, pairs[too_slow]) >= 0
+  } by {
+    miss_keeps_its_side(brief, final_drive, gear, pairs[too_slow])
   }
 
   prove every at in 0..too_slow {

@@ -1,7 +1,7 @@
 // What makes a design valid, in the spec's words. Only claims use this, and it calls none of the
 // code that they judge.
-import ./brief { Brief, Shafts }
-import ./demands { GearDemands }
+import ./brief { Brief, Shafts, Speed }
+import ./demands { Demand, GearDemands }
 import ./design { Design }
 import ./teeth { Pair }
 
@@ -82,17 +82,30 @@ pub spec fn is_demanded_final_drive(brief: Brief, sprockets: Pair) -> Bool {
 }
 
 // A kept pair has to have just those teeth, and is exempt from hunting.
-pub spec fn has_demanded_teeth(brief: Brief, gear: Int, pair: Pair) -> Bool {
-  if entry_for(brief, gear)?.keep is some(kept) { return pair == kept }
-  not brief.demands.hunting or pair.driver.gcd(pair.driven) == 1
+pub spec fn has_teeth(hunting: Bool, keep: Pair?, pair: Pair) -> Bool {
+  if keep is some(kept) { pair == kept } else { not hunting or pair.driver.gcd(pair.driven) == 1 }
 }
 
-// The speed is `travel / turns` tenths of a km/h. Multiplying out keeps that exact.
+pub spec fn has_demanded_teeth(brief: Brief, gear: Int, pair: Pair) -> Bool {
+  has_teeth(brief.demands.hunting, entry_for(brief, gear)?.keep, pair)
+}
+
+// Both speeds are in millimeters an hour, times the teeth of the two driven wheels.
+pub spec fn is_at_least(brief: Brief, final_drive: Pair, pair: Pair, limit: Speed?) -> Bool {
+  low = limit else return true
+  brief.input_rpm * 60 * brief.wheel_circumference_mm * final_drive.driver * pair.driver
+    >= 100_000 * low.units * final_drive.driven * pair.driven
+}
+
+pub spec fn is_at_most(brief: Brief, final_drive: Pair, pair: Pair, limit: Speed?) -> Bool {
+  high = limit else return true
+  brief.input_rpm * 60 * brief.wheel_circumference_mm * final_drive.driver * pair.driver
+    <= 100_000 * high.units * final_drive.driven * pair.driven
+}
+
 pub spec fn is_within_limits(brief: Brief, final_drive: Pair, gear: Int, pair: Pair) -> Bool {
-  travel = brief.input_rpm * 60 * brief.wheel_circumference_mm * final_drive.driver * pair.driver
-  turns = 100_000 * final_drive.driven * pair.driven
-  (if entry_for(brief, gear)?.min_kmh is some(low) { low.units * turns <= travel })
-    and (if entry_for(brief, gear)?.max_kmh is some(high) { travel <= high.units * turns })
+  is_at_least(brief, final_drive, pair, entry_for(brief, gear)?.min_kmh)
+    and is_at_most(brief, final_drive, pair, entry_for(brief, gear)?.max_kmh)
 }
 
 pub spec fn meets_demands(brief: Brief, design: Design) -> Bool {
@@ -146,4 +159,38 @@ pub proof fn falls_between(gears: [Pair], lower: Int, upper: Int) {
   claim gears[upper].driven * gears[lower].driver < gears[lower].driven * gears[upper].driver
 
   if lower + 1 < upper { falls_between(gears, lower, upper - 1) }
+}
+
+// A higher ratio is slower, and the sprockets only matter by their ratio.
+pub proof fn limits_follow_ratios(
+  brief: Brief,
+  drive: Pair,
+  slower: Pair,
+  other_drive: Pair,
+  faster: Pair,
+  limit: Speed?,
+) {
+  require is_same_ratio(drive, other_drive), not is_higher_ratio(faster, slower)
+  claim if is_at_least(brief, drive, slower, limit) {
+    is_at_least(brief, other_drive, faster, limit)
+  }
+
+  claim if is_at_most(brief, other_drive, faster, limit) { is_at_most(brief, drive, slower, limit) }
+
+  if limit is some(speed) {
+    fractions_keep_order(
+      brief.input_rpm * 60 * brief.wheel_circumference_mm,
+      100_000 * speed.units,
+      drive.driver * slower.driver,
+      drive.driven * slower.driven,
+      other_drive.driver * faster.driver,
+      other_drive.driven * faster.driven,
+    )
+  }
+}
+
+proof fn fractions_keep_order(direct: Int, limit: Int, a: Int, b: Int, c: Int, d: Int) {
+  require direct > 0, limit > 0, a > 0, b > 0, c > 0, d > 0, a * d <= c * b
+  claim if direct * a >= limit * b { direct * c >= limit * d }
+  claim if direct * c <= limit * d { direct * a <= limit * b }
 }

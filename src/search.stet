@@ -13,7 +13,10 @@ import ./rules {
 }
 import ./score { Score, score_of }
 import ./shortlist { Count, Scored, Shortlist, accounts_for, are_distinct, is_full }
-import ./stock { Stock, is_made_from, pairs_in }
+import ./stock {
+  Stock, is_in_order, is_in_stock, is_made_from, is_stock_for, stock_has_any_design, stock_is_valid,
+  twin_is_in_stock, twin_of,
+}
 import ./teeth { Pair }
 
 // Why there's no valid design at all.
@@ -88,7 +91,8 @@ pub fn best_designs(
   if pairs.size < gears { fail NoDesign.too_few_ratios(pairs.size, gears) }
 
   stock = Stock.new(brief, passed, final_drives)
-  if stock.any_design(brief) is none {
+  proof stock_has_any_design(brief, passed, stock)
+  if not stock.has_design(brief) {
     fail NoDesign.demands_unmet(obstacle.find(brief, passed, final_drives))
   }
 
@@ -98,10 +102,18 @@ pub fn best_designs(
   }
 
   search_final_drives(edit best, brief, stock)
+  prove every entry in best.entries {
+    if is_in_stock(brief, stock, entry.design) {
+      is_valid(brief, passed, entry.design) and has_preferred_pairs(brief, passed, entry.design)
+    }
+  } by {
+    stock_is_valid(brief, passed, stock, entry.design)
+  }
+
   prove every design: Design {
     if is_valid(brief, passed, design) { is_shown_or_beaten(brief, best.entries, count, design) }
   } by {
-    twin_stands_in(brief, stock, best.entries, count, design)
+    twin_stands_in(brief, passed, stock, best.entries, count, design)
   }
 
   prove if old_design is some(design) and is_valid(brief, passed, design) {
@@ -115,12 +127,10 @@ pub fn best_designs(
 
 // Offers each final drive's best designs, unless it has none that could get on the list.
 fn search_final_drives(edit best: Shortlist, brief: Brief, stock: Stock) {
-  proved require has_true_scores(brief, best.entries)
+  proved require is_in_order(brief, stock), has_true_scores(brief, best.entries)
   claim best.room == old best.room and has_true_scores(brief, best.entries)
   claim every entry in best.entries {
-    (old best.entries).has(entry)
-      or (stock.final_drives.has(entry.design.final_drive)
-        and is_made_from(brief, stock, entry.design.final_drive, entry.design.pairs))
+    (old best.entries).has(entry) or is_in_stock(brief, stock, entry.design)
   }
 
   claim every drive in stock.final_drives {
@@ -169,6 +179,7 @@ fn search_final_drives(edit best: Shortlist, brief: Brief, stock: Stock) {
 }
 
 fn least_score(brief: Brief, stock: Stock, final_drive: Pair) -> Score {
+  proved require is_in_order(brief, stock)
   claim is_never_beaten(brief, final_drive, stock, result)
 
   pairing.least_score(brief, final_drive, stock.offers(brief, final_drive))

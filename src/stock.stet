@@ -1,10 +1,16 @@
 // The parts that the search may use: the final drives, and each gear's own pairs. This is where
 // the demands take effect, so that the search never sees a design that misses one.
-import ./brief { Brief }
+part proofs/stock
+
+import ./brief { Brief, Speed }
 import ./design { Design }
-import ./pairing
+import ./pairing { are_in_order, is_chosen_from }
 import ./parts
-import ./rules { is_within_limits, ratios_fall }
+import ./rules {
+  are_same_ratios, falls_between, has_demanded_teeth, has_preferred_pairs, has_teeth, is_at_least,
+  is_at_most, is_demanded_final_drive, is_preferred, is_same_ratio, is_valid, is_valid_final_drive,
+  is_valid_pair, is_within_limits, entry_for, limits_follow_ratios, ratios_fall,
+}
 import ./teeth { Pair }
 
 // Each list has one part for each ratio, from the highest ratio to the lowest.
@@ -24,33 +30,98 @@ pub spec fn is_made_from(brief: Brief, stock: Stock, final_drive: Pair, chosen: 
   }
 }
 
-// `final_drives` lists those that there would be without demands. Pairs are ruled out before one
-// is picked for each ratio, since the preferred one may be the one that misses a demand.
-pub fn Stock.new(brief: Brief, passed: [Pair], final_drives: [Pair]) -> Stock {
-  demands = brief.demands
-  free = Frozen.of(
-    parts.gear_pairs(brief, passed.filter(pair => not demands.hunting or pair.is_hunting()))
-  )
+pub spec fn is_in_stock(brief: Brief, stock: Stock, design: Design) -> Bool {
+  stock.final_drives.has(design.final_drive)
+    and is_made_from(brief, stock, design.final_drive, design.pairs)
+}
 
-  var by_gear = List<Frozen<List<Pair>>>()
-  for gear in 0..brief.speeds_kmh.size {
-    if demands.on(gear).keep is some(kept) {
-      by_gear.push(Frozen.of(parts.gear_pairs(brief, passed.filter(pair => pair == kept))))
-    } else {
-      by_gear.push(free)
+// These are valid, and have the ratio of every final drive that's valid, whatever the demands.
+pub spec fn are_final_drives(brief: Brief, final_drives: [Pair]) -> Bool {
+  (every drive in final_drives { is_valid_final_drive(brief, drive) }) and every sprockets: Pair {
+    if is_valid_final_drive(brief, sprockets) {
+      any drive in final_drives { is_same_ratio(sprockets, drive) }
     }
   }
+}
 
-  kept = demands.keep_final_drive else return Stock { final_drives, by_gear }
-  is_usable = kept.meets(brief.min_teeth) and brief.final_drive.allows(kept)
-  Stock { final_drives: if is_usable { [kept] } else { [] }, by_gear }
+// The stock has a part for each ratio that the rules and the demands on teeth allow, and no others.
+pub spec fn is_stock_for(brief: Brief, passed: [Pair], stock: Stock) -> Bool {
+  stock.by_gear.size == brief.speeds_kmh.size
+    and are_demanded_drives(brief, stock.final_drives)
+    and every gear in 0..brief.speeds_kmh.size {
+      ratios_fall(pairs_in(stock, gear))
+        and are_suited(brief, passed, entry_for(brief, gear)?.keep, pairs_in(stock, gear))
+    }
+}
+
+pub spec fn is_in_order(brief: Brief, stock: Stock) -> Bool {
+  stock.by_gear.size == brief.speeds_kmh.size
+    and every gear in 0..stock.by_gear.size { ratios_fall(pairs_in(stock, gear)) }
+}
+
+// `final_drives` lists those that there would be without demands.
+pub fn Stock.new(brief: Brief, passed: [Pair], final_drives: [Pair]) -> Stock {
+  proved require are_final_drives(brief, final_drives)
+  claim is_stock_for(brief, passed, result)
+
+  free = Frozen.of(suited_pairs(brief, passed, none))
+  var by_gear = List<Frozen<List<Pair>>>()
+  for gear in 0..brief.speeds_kmh.size {
+    invariant by_gear.size == gear and every lower in 0..gear {
+      ratios_fall(by_gear[lower].value)
+        and are_suited(brief, passed, entry_for(brief, lower)?.keep, by_gear[lower].value)
+    }
+
+    keep = brief.demands.on(gear).keep
+    by_gear.push(if keep is none { free } else { Frozen.of(suited_pairs(brief, passed, keep)) })
+  }
+
+  Stock { final_drives: demanded_drives(brief, final_drives), by_gear }
+}
+
+fn demanded_drives(brief: Brief, final_drives: [Pair]) -> List<Pair> {
+  proved require are_final_drives(brief, final_drives)
+  claim are_demanded_drives(brief, result)
+
+  kept = brief.demands.keep_final_drive else return final_drives
+  if kept.meets(brief.min_teeth) and brief.final_drive.allows(kept) { [kept] } else { [] }
+}
+
+// Pairs are ruled out before one is picked for each ratio, since the one that's preferred may be
+// the one that misses a demand.
+fn suited_pairs(brief: Brief, passed: [Pair], keep: Pair?) -> List<Pair> {
+  claim ratios_fall(result) and are_suited(brief, passed, keep, result)
+
+  suited = passed.filter(pair => if keep is some(kept) {
+    pair == kept
+  } else {
+    not brief.demands.hunting or pair.is_hunting()
+  })
+
+  prove every pair: Pair {
+    suited.has(pair) == (passed.has(pair) and has_teeth(brief.demands.hunting, keep, pair))
+  }
+
+  parts.gear_pairs(brief, suited)
 }
 
 // Lists the pairs that each gear may have with this final drive.
 pub fn Stock.offers(self, brief: Brief, final_drive: Pair) -> List<[Pair]> {
+  proved require is_in_order(brief, self)
+  claim result.size == brief.speeds_kmh.size and are_in_order(result)
+  claim every chosen: List<Pair> {
+    is_chosen_from(result, chosen, brief.speeds_kmh.size)
+      == is_made_from(brief, self, final_drive, chosen)
+  }
+
   var offers = List<[Pair]>()
   offers.reserve(@by_gear.size)
   for gear, pairs in @by_gear {
+    invariant offers.size == gear and every lower in 0..gear {
+      ratios_fall(offers[lower])
+        and are_within_limits(brief, final_drive, lower, pairs_in(self, lower), offers[lower])
+    }
+
     offers.push(within_limits(brief, final_drive, gear, pairs.value))
   }
 
@@ -60,28 +131,45 @@ pub fn Stock.offers(self, brief: Brief, final_drive: Pair) -> List<[Pair]> {
 // The pairs go from slowest to fastest, so those that are within the limits are side by side.
 fn within_limits(brief: Brief, final_drive: Pair, gear: Size, pairs: [Pair]) -> [Pair] {
   from pairs
+  proved require ratios_fall(pairs)
+  claim ratios_fall(result) and are_within_limits(brief, final_drive, gear, pairs, result)
 
   demanded = brief.demands.on(gear)
   var within = pairs
   if demanded.min_kmh is some(low) {
-    within = within[within.partition_point(pair => brief.speed_over(final_drive, pair, low) < 0)..]
+    too_slow = within.partition_point(pair => brief.speed_over(final_drive, pair, low) < 0)
+    proof minimum_cuts_at(brief, final_drive, within, low, too_slow)
+    within = within[too_slow..]
   }
 
   if demanded.max_kmh is some(high) {
-    within =
-      within[..within.partition_point(pair => brief.speed_over(final_drive, pair, high) <= 0)]
+    slow_enough = within.partition_point(pair => brief.speed_over(final_drive, pair, high) <= 0)
+    proof maximum_cuts_at(brief, final_drive, within, high, slow_enough)
+    within = within[..slow_enough]
   }
 
   within
 }
 
-// Returns a design that's made from the stock, if there is one. It's quick, as it scores nothing.
-pub fn Stock.any_design(self, brief: Brief) -> Design? {
-  for final_drive in @final_drives {
+// Says whether any design is made from the stock. It's quick, as it scores nothing.
+pub fn Stock.has_design(self, brief: Brief) -> Bool {
+  proved require is_in_order(brief, self)
+  claim result == any design: Design { is_in_stock(brief, self, design) }
+
+  for at, final_drive in @final_drives {
+    invariant every design: Design {
+      if @final_drives[..at].has(design.final_drive) {
+        not is_made_from(brief, self, design.final_drive, design.pairs)
+      }
+    }
+
     if pairing.reachable(@offers(brief, final_drive)) is some(offers) {
-      return Design { final_drive, pairs: offers.map(pairs => pairs[0]) }
+      spec firsts = offers.map(pairs => pairs[0])
+      prove is_chosen_from(offers, firsts, brief.speeds_kmh.size)
+      prove is_in_stock(brief, self, Design { final_drive, pairs: firsts })
+      return true
     }
   }
 
-  none
+  false
 }

@@ -24,6 +24,24 @@ pub proof fn higher_is_slower(
   )
 }
 
+// Rounding never takes a miss to the other side of the wanted speed.
+pub proof fn miss_keeps_its_side(brief: Brief, drive: Pair, gear: Int, pair: Pair) {
+  require 0 <= gear < brief.speeds_kmh.size
+  claim if is_at_least(brief, drive, pair, brief.speeds_kmh[gear]) {
+    exact_speed_miss(brief, drive, gear, pair) >= 0
+  } else {
+    exact_speed_miss(brief, drive, gear, pair) <= 0
+  }
+
+  actual = brief.input_rpm * 60 * brief.wheel_circumference_mm * drive.driver * pair.driver
+  wanted = 100_000 * wanted_speed(brief, gear) * drive.driven * pair.driven
+  if actual >= wanted {
+    misses_keep_order(1, 1, actual, wanted)
+  } else {
+    misses_keep_order(actual, wanted, 1, 1)
+  }
+}
+
 // Rounding keeps two fractions in their order, so equal ones have the same miss.
 proof fn misses_keep_order(a: Int, a_wanted: Int, b: Int, b_wanted: Int) {
   require a >= 0, b >= 0, a_wanted > 0, b_wanted > 0, a * b_wanted <= b * a_wanted

@@ -184,32 +184,21 @@ proof fn same_ratios_chain(a: Design, shared: Design, b: Design) {
   }
 }
 
-spec fn with_ratio_of(pair: Pair, offered: [Pair]) -> Pair {
-  claim if any other in offered { is_same_ratio(pair, other) } { offered.has(result) }
-  claim is_same_ratio(pair, result)
-
-  offered.first_where(other => is_same_ratio(pair, other)) else pair
-}
-
 // A valid design has a twin with the same ratios, which is made of the parts that were searched.
-proof fn twin_stands_in(brief: Brief, stock: Stock, entries: [Scored], count: Int, design: Design) {
-  require design.pairs.size == brief.speeds_kmh.size, ratios_fall(design.pairs)
-  require any drive in stock.final_drives { is_same_ratio(design.final_drive, drive) }
-  require every gear, pair in design.pairs {
-    any other in pairs_in(stock, gear) { is_same_ratio(pair, other) }
-  }
-
+proof fn twin_stands_in(
+  brief: Brief,
+  passed: [Pair],
+  stock: Stock,
+  entries: [Scored],
+  count: Int,
+  design: Design,
+) {
+  require is_stock_for(brief, passed, stock), is_valid(brief, passed, design)
   require every drive in stock.final_drives { is_searched(brief, drive, stock, entries, count) }
   claim is_shown_or_beaten(brief, entries, count, design)
 
-  twin = Design {
-    final_drive: with_ratio_of(design.final_drive, stock.final_drives),
-    pairs: range_list(0, design.pairs.size)
-      .map(gear => with_ratio_of(design.pairs[gear], pairs_in(stock, gear))),
-  }
-
-  prove are_same_ratios(twin, design)
-  prove is_made_from(brief, stock, twin.final_drive, twin.pairs)
+  twin = twin_of(stock, design)
+  twin_is_in_stock(brief, passed, stock, design)
   same_ratios_score_the_same(brief, twin, design)
   if entries.first_where(entry => are_same_ratios(entry.design, twin)) is some(entry) {
     same_ratios_chain(entry.design, twin, design)
