@@ -3,10 +3,11 @@ import ./brief { Brief }
 import ./demands { Demands }
 import ./design { Design, Fault }
 import ./formula { exact_score }
+import ./obstacle { is_obstacle }
 import ./old_module
 import ./rules { has_preferred_pairs, is_valid }
 import ./score { Score, score_of }
-import ./search { is_shown_or_beaten }
+import ./search { NoDesign, is_shown_or_beaten }
 import ./shortlist { Count, Scored, are_distinct }
 import ./teeth { Pair }
 
@@ -65,6 +66,11 @@ pub fn compare(brief: Brief, count: Count) -> Comparison {
       and every design: Design { not is_valid(brief, passed, design) }
   }
 
+  // If the demands are to blame, one is listed exactly when dropping it alone would allow a design.
+  claim if fails NoDesign.demands_unmet(found) {
+    last old_module.passed_pairs(brief.shafts) returned passed and is_obstacle(brief, passed, found)
+  }
+
   // Each design has its own score beside it.
   claim if succeeds {
     every entry in result.designs { entry.score == exact_score(brief, entry.design) }
@@ -90,6 +96,9 @@ pub fn compare(brief: Brief, count: Count) -> Comparison {
 
 // Returns the best score that there would be with no demands, if that's better than `leading`.
 fn better_without_demands(brief: Brief, passed: [Pair], leading: Score) -> Score? {
+  proved require any design: Design { is_valid(brief, passed, design) }
+  claim succeeds
+
   if brief.demands == Demands {} { return none }
 
   best = search.best_designs(Brief { ..brief, demands: Demands {} }, passed, none, 1)[0].score

@@ -29,12 +29,26 @@ pub type Demand =
   | min_kmh(gear: Size)
   | max_kmh(gear: Size)
 
+pub spec fn is_made(demands: Demands, gears: Int, demand: Demand) -> Bool {
+  match demand {
+    :hunting => demands.hunting
+    :keep_final_drive => demands.keep_final_drive is not none
+    :keep(gear) => gear < gears and demands.on(gear).keep is not none
+    :min_kmh(gear) => gear < gears and demands.on(gear).min_kmh is not none
+    :max_kmh(gear) => gear < gears and demands.on(gear).max_kmh is not none
+  }
+}
+
 // Lists the demands that are made, from the lowest gear up.
 pub fn Demands.listed(self, gears: Size) -> List<Demand> {
+  claim every demand: Demand { result.has(demand) == is_made(self, gears, demand) }
+
   var listed = List<Demand>()
   if @hunting { listed.push(:hunting) }
   if @keep_final_drive is not none { listed.push(:keep_final_drive) }
   for gear in 0..gears {
+    invariant every demand: Demand { listed.has(demand) == is_made(self, gear, demand) }
+
     entry = @on(gear)
     if entry.keep is not none { listed.push(:keep(gear)) }
     if entry.min_kmh is not none { listed.push(:min_kmh(gear)) }

@@ -1,7 +1,9 @@
 // Why a brief's demands leave no design, when there would be one without them.
 import ./brief { Brief }
-import ./demands { Demand }
-import ./stock { Stock, are_final_drives }
+import ./demands { Demand, is_made }
+import ./design { Design }
+import ./rules { are_kept_parts_valid, entry_for, is_valid, is_valid_without }
+import ./stock { Stock, are_final_drives, stock_has_any_design }
 import ./teeth { Pair }
 
 // Gears are counted from 0.
@@ -12,14 +14,38 @@ pub type Obstacle =
   | does_not_fit(gear: Size)
   | conflict(droppable: List<Demand>)  // No kept part breaks a rule by itself.
 
+// Dropping this demand alone would allow a design.
+pub spec fn is_droppable(brief: Brief, passed: [Pair], demand: Demand) -> Bool {
+  opaque
+  any design: Design { is_valid_without(brief, passed, demand, design) }
+}
+
+pub spec fn are_droppable(brief: Brief, passed: [Pair], listed: [Demand]) -> Bool {
+  every demand: Demand { listed.has(demand) == is_droppable(brief, passed, demand) }
+}
+
+// Demands are listed unless a kept part is at fault.
+pub spec fn is_obstacle(brief: Brief, passed: [Pair], found: Obstacle) -> Bool {
+  if found is :conflict(listed) {
+    are_kept_parts_valid(brief, passed) and are_droppable(brief, passed, listed)
+  } else {
+    not are_kept_parts_valid(brief, passed)
+  }
+}
+
 // `passed` and `final_drives` are the parts that there would be without demands.
 pub fn find(brief: Brief, passed: [Pair], final_drives: [Pair]) -> Obstacle {
   proved require are_final_drives(brief, final_drives)
+  proved require every design: Design { not is_valid(brief, passed, design) }
+  claim is_obstacle(brief, passed, result)
 
   bad_kept_part(brief, passed) else :conflict(droppable(brief, passed, final_drives))
 }
 
 fn bad_kept_part(brief: Brief, passed: [Pair]) -> Obstacle? {
+  claim (result is none) == are_kept_parts_valid(brief, passed)
+  claim result is not some(:conflict(_))
+
   if brief.demands.keep_final_drive is some(kept) {
     if not kept.meets(brief.min_teeth) { return :small_sprocket }
     if not brief.final_drive.allows(kept) { return :sprocket_out_of_range }
@@ -34,13 +60,76 @@ fn bad_kept_part(brief: Brief, passed: [Pair]) -> Obstacle? {
   none
 }
 
-// Lists each demand whose removal alone would allow a design. Each try starts from a new stock,
-// because a gear that gives up its kept pair loses its exemption from hunting too.
 fn droppable(brief: Brief, passed: [Pair], final_drives: [Pair]) -> List<Demand> {
   proved require are_final_drives(brief, final_drives)
+  proved require every design: Design { not is_valid(brief, passed, design) }
+  claim are_droppable(brief, passed, result)
 
-  brief.demands.listed(brief.speeds_kmh.size).filter(demand => {
-    eased = Brief { ..brief, demands: brief.demands.without(demand) }
-    Stock.new(eased, passed, final_drives).has_design(eased)
-  })
+  // Dropping a demand that isn't made changes nothing.
+  prove every demand: Demand {
+    every design: Design {
+      if is_valid_without(brief, passed, demand, design) {
+        is_made(brief.demands, brief.speeds_kmh.size, demand)
+      }
+    }
+  } by {
+    only_made_demands_matter(brief, passed, demand, design)
+  }
+
+  prove every demand: Demand {
+    if is_droppable(brief, passed, demand) { is_made(brief.demands, brief.speeds_kmh.size, demand) }
+  }
+
+  made = brief.demands.listed(brief.speeds_kmh.size)
+  var listed = List<Demand>()
+  for at, demand in made {
+    invariant every tried: Demand {
+      listed.has(tried) == (made[..at].has(tried) and is_droppable(brief, passed, tried))
+    }
+
+    if has_design_without(brief, passed, final_drives, demand) { listed.push(demand) }
+  }
+
+  listed
+}
+
+proof fn only_made_demands_matter(brief: Brief, passed: [Pair], demand: Demand, design: Design) {
+  require is_valid_without(brief, passed, demand, design)
+  claim is_made(brief.demands, brief.speeds_kmh.size, demand)
+      or is_valid(brief, passed, design) by {
+    cases demand
+  }
+}
+
+// This starts from a new stock, because a gear that gives up its kept pair loses its exemption from
+// hunting too.
+fn has_design_without(brief: Brief, passed: [Pair], final_drives: [Pair], dropped: Demand) -> Bool {
+  proved require are_final_drives(brief, final_drives)
+  claim result == is_droppable(brief, passed, dropped)
+
+  eased = Brief { ..brief, demands: brief.demands.without(dropped) }
+  prove every gear: Int {
+    entry_for(eased, gear)?.keep
+        == (if dropped is :keep(at) and at == gear { none } else { entry_for(brief, gear)?.keep })
+      and entry_for(eased, gear)?.min_kmh
+        == (if dropped is :min_kmh(at) and at == gear {
+          none
+        } else {
+          entry_for(brief, gear)?.min_kmh
+        })
+      and entry_for(eased, gear)?.max_kmh
+        == (if dropped is :max_kmh(at) and at == gear {
+          none
+        } else {
+          entry_for(brief, gear)?.max_kmh
+        })
+  }
+
+  prove every design: Design {
+    is_valid(eased, passed, design) == is_valid_without(brief, passed, dropped, design)
+  }
+
+  stock = Stock.new(eased, passed, final_drives)
+  proof stock_has_any_design(eased, passed, stock)
+  stock.has_design(eased)
 }

@@ -119,6 +119,34 @@ pub spec fn is_valid(brief: Brief, passed: [Pair], design: Design) -> Bool {
   is_buildable(brief, passed, design) and meets_demands(brief, design)
 }
 
+// The design would be valid if the brief made all of its demands but this one.
+pub spec fn is_valid_without(
+  brief: Brief,
+  passed: [Pair],
+  dropped: Demand,
+  design: Design,
+) -> Bool {
+  is_buildable(brief, passed, design)
+    and (dropped is :keep_final_drive or is_demanded_final_drive(brief, design.final_drive))
+    and every gear, pair in design.pairs {
+      entry = entry_for(brief, gear)
+      keep = if dropped is :keep(at) and at == gear { none } else { entry?.keep }
+      low = if dropped is :min_kmh(at) and at == gear { none } else { entry?.min_kmh }
+      high = if dropped is :max_kmh(at) and at == gear { none } else { entry?.max_kmh }
+      has_teeth(brief.demands.hunting and dropped is not :hunting, keep, pair)
+        and is_at_least(brief, design.final_drive, pair, low)
+        and is_at_most(brief, design.final_drive, pair, high)
+    }
+}
+
+// No kept part breaks an older rule by itself.
+pub spec fn are_kept_parts_valid(brief: Brief, passed: [Pair]) -> Bool {
+  (if brief.demands.keep_final_drive is some(kept) { is_valid_final_drive(brief, kept) })
+    and every gear in 0..brief.speeds_kmh.size {
+      if entry_for(brief, gear)?.keep is some(kept) { is_valid_pair(brief, passed, kept) }
+    }
+}
+
 // The two designs give the same ratio in the final drive and in each gear, whatever their teeth.
 pub spec fn are_same_ratios(a: Design, b: Design) -> Bool {
   is_same_ratio(a.final_drive, b.final_drive)

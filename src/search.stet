@@ -4,12 +4,12 @@ part proofs/search
 import ./brief { Brief }
 import ./design { Design }
 import ./formula { exact_cost, exact_score, same_ratios_score_the_same }
-import ./obstacle { Obstacle }
+import ./obstacle { Obstacle, is_obstacle }
 import ./pairing { are_best_designs, are_in_order, is_chosen_from, offer_for }
 import ./parts
 import ./rules {
-  are_same_ratios, falls_between, gears_need_ratios, has_preferred_pairs, is_higher_ratio,
-  is_same_ratio, is_valid, ratios_are_ordered, ratios_fall,
+  are_same_ratios, falls_between, gears_need_ratios, has_preferred_pairs, is_buildable,
+  is_higher_ratio, is_same_ratio, is_valid, ratios_are_ordered, ratios_fall,
 }
 import ./score { Score, score_of }
 import ./shortlist { Count, Scored, Shortlist, accounts_for, are_distinct, is_full }
@@ -75,6 +75,11 @@ pub fn best_designs(
     every design: Design { not is_valid(brief, passed, design) }
   }
 
+  claim if fails NoDesign.demands_unmet(found) { is_obstacle(brief, passed, found) }
+  claim if fails NoDesign.no_final_drive | NoDesign.too_few_ratios(_, _) {
+    every design: Design { not is_buildable(brief, passed, design) }
+  }
+
   final_drives = parts.final_drives(brief)
   if final_drives.is_empty() { fail NoDesign.no_final_drive }
 
@@ -83,9 +88,9 @@ pub fn best_designs(
 
   // So the refusal below never turns away a brief that has a design.
   prove every design: Design {
-    if is_valid(brief, passed, design) { gears <= pairs.size }
+    if is_buildable(brief, passed, design) { gears <= pairs.size }
   } by {
-    if is_valid(brief, passed, design) { gears_need_ratios(design.pairs, pairs) }
+    if is_buildable(brief, passed, design) { gears_need_ratios(design.pairs, pairs) }
   }
 
   if pairs.size < gears { fail NoDesign.too_few_ratios(pairs.size, gears) }
