@@ -2,6 +2,7 @@
 // ranges are far wider than any scooter needs, and keep a score within an i128.
 import json { Json }
 import ./demands { Demands }
+import ./rules { entry_for }
 import ./teeth { Pair, Teeth, max_teeth }
 
 pub type Tenths = Decimal(1)
@@ -87,6 +88,13 @@ pub fn Brief.speed_over(self, final_drive: Pair, pair: Pair, speed: Speed) -> In
 
 // A misspelled name is refused, since it would otherwise leave a default in force.
 pub fn parse(source: [u8]) -> Brief {
+  // No entry is overlooked, by being for a gear that doesn't exist or behind another for its gear.
+  claim if succeeds {
+    every entry in result.demands.gears {
+      1 <= entry.gear <= result.speeds_kmh.size and entry_for(result, entry.gear - 1) == entry
+    }
+  }
+
   brief = json.decode_strict<Brief>(source)
   brief.demands.check(brief.speeds_kmh.size)
   brief

@@ -2,12 +2,12 @@
 import ./brief { Brief }
 import ./demands { Demands }
 import ./design { Design, Fault }
-import ./formula { exact_score }
+import ./formula { demands_leave_costs_alone, exact_score }
 import ./obstacle { is_obstacle }
 import ./old_module
-import ./rules { has_preferred_pairs, is_valid }
+import ./rules { has_preferred_pairs, is_buildable, is_valid }
 import ./score { Score, score_of }
-import ./search { NoDesign, is_shown_or_beaten }
+import ./search { NoDesign, is_shown_or_beaten, leader_is_best }
 import ./shortlist { Count, Scored, are_distinct }
 import ./teeth { Pair }
 
@@ -16,6 +16,16 @@ pub data Comparison {
   old_fault: Fault?,
   designs: List<Scored>,          // best first
   score_without_demands: Score?,  // none unless that's better than the leading design's
+}
+
+// `best` is the best score of all the designs that there would be without demands.
+pub spec fn is_best_without_demands(brief: Brief, passed: [Pair], best: Int) -> Bool {
+  (any design: Design {
+    is_buildable(brief, passed, design) and exact_score(brief, design) == best
+  })
+    and every design: Design {
+      if is_buildable(brief, passed, design) { best <= exact_score(brief, design) }
+    }
 }
 
 pub fn compare(brief: Brief, count: Count) -> Comparison {
@@ -71,6 +81,18 @@ pub fn compare(brief: Brief, count: Count) -> Comparison {
     last old_module.passed_pairs(brief.shafts) returned passed and is_obstacle(brief, passed, found)
   }
 
+  // The score without demands is given exactly when it's better than the leading design's.
+  claim if succeeds {
+    last old_module.passed_pairs(brief.shafts) returned passed
+      and result.designs.size > 0
+      and result.score_without_demands != result.designs[0].score
+      and is_best_without_demands(
+        brief,
+        passed,
+        result.score_without_demands else result.designs[0].score,
+      )
+  }
+
   // Each design has its own score beside it.
   claim if succeeds {
     every entry in result.designs { entry.score == exact_score(brief, entry.design) }
@@ -86,21 +108,48 @@ pub fn compare(brief: Brief, count: Count) -> Comparison {
   passed = old_module.passed_pairs(brief.shafts)
   old_design = old_module.old_design(brief)
   designs = search.best_designs(brief, passed, old_design, count)
+  prove every design: Design {
+    if is_valid(brief, passed, design) { designs[0].score <= exact_score(brief, design) }
+  } by {
+    leader_is_best(brief, designs, count, design)
+  }
+
   Comparison {
     old_design: old_design.map(design => Scored { design, score: score_of(brief, design) }),
     old_fault: if old_design is some(design) { design.fault(brief, passed) } else { none },
     designs,
-    score_without_demands: better_without_demands(brief, passed, designs[0].score),
+    score_without_demands: better_without_demands(brief, passed, designs[0]),
   }
 }
 
-// Returns the best score that there would be with no demands, if that's better than `leading`.
-fn better_without_demands(brief: Brief, passed: [Pair], leading: Score) -> Score? {
-  proved require any design: Design { is_valid(brief, passed, design) }
+// Returns the best score that there would be with no demands, if that's better than the leader's.
+fn better_without_demands(brief: Brief, passed: [Pair], leader: Scored) -> Score? {
+  proved require is_valid(brief, passed, leader.design),
+    leader.score == exact_score(brief, leader.design)
+  proved require every design: Design {
+    if is_valid(brief, passed, design) { leader.score <= exact_score(brief, design) }
+  }
+
   claim succeeds
+    and result != leader.score
+    and is_best_without_demands(brief, passed, result else leader.score)
 
   if brief.demands == Demands {} { return none }
 
-  best = search.best_designs(Brief { ..brief, demands: Demands {} }, passed, none, 1)[0].score
-  if best < leading { best } else { none }
+  plain = Brief { ..brief, demands: Demands {} }
+  prove every design: Design {
+    is_valid(plain, passed, design) == is_buildable(brief, passed, design)
+      and exact_score(plain, design) == exact_score(brief, design)
+  } by {
+    demands_leave_costs_alone(brief, plain, design.final_drive, design.pairs)
+  }
+
+  found = search.best_designs(plain, passed, none, 1)
+  prove every design: Design {
+    if is_buildable(brief, passed, design) { found[0].score <= exact_score(brief, design) }
+  } by {
+    leader_is_best(plain, found, 1, design)
+  }
+
+  if found[0].score < leader.score { found[0].score } else { none }
 }

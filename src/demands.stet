@@ -90,6 +90,12 @@ pub Mistake is Shown {
 
 // Fails with the first mistake, in the order of the entries.
 pub fn Demands.check(self, gears: Size) {
+  claim succeeds == every at, entry in @gears {
+    1 <= entry.gear <= gears
+      and (every earlier in 0..at { @gears[earlier].gear != entry.gear })
+      and if entry.min_kmh is some(low) and entry.max_kmh is some(high) { low <= high }
+  }
+
   for at, entry in @gears {
     gear = entry.gear
     if not (1 <= gear <= gears) { fail Mistake.no_such_gear(gear) }

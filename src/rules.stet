@@ -217,6 +217,30 @@ pub proof fn limits_follow_ratios(
   }
 }
 
+// A scooter whose top gear has a legal limit can't pass it in any gear.
+pub proof fn no_gear_passes_the_top_speed(brief: Brief, passed: [Pair], design: Design) {
+  require is_valid(brief, passed, design)
+  claim every pair in design.pairs {
+    is_at_most(brief, design.final_drive, pair, entry_for(brief, design.pairs.size - 1)?.max_kmh)
+  }
+
+  top = design.pairs.size - 1
+  limit = entry_for(brief, top)?.max_kmh
+  prove every gear in 0..top {
+    is_at_most(brief, design.final_drive, design.pairs[gear], limit)
+  } by {
+    falls_between(design.pairs, gear, top)
+    limits_follow_ratios(
+      brief,
+      design.final_drive,
+      design.pairs[gear],
+      design.final_drive,
+      design.pairs[top],
+      limit,
+    )
+  }
+}
+
 proof fn fractions_keep_order(direct: Int, limit: Int, a: Int, b: Int, c: Int, d: Int) {
   require direct > 0, limit > 0, a > 0, b > 0, c > 0, d > 0, a * d <= c * b
   claim if direct * a >= limit * b { direct * c >= limit * d }

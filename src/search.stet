@@ -51,6 +51,8 @@ pub fn best_designs(
     every place in 1..result.size { result[place - 1].score <= result[place].score }
   }
 
+  claim if succeeds { result.size > 0 }
+
   // The designs are the best there are, and no two have the same ratios.
   claim if succeeds { result.size <= count and are_distinct(result) }
   claim if succeeds {

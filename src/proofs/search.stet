@@ -205,7 +205,7 @@ proof fn twin_stands_in(
   }
 }
 
-proof fn leader_is_best(brief: Brief, entries: [Scored], count: Int, design: Design) {
+pub proof fn leader_is_best(brief: Brief, entries: [Scored], count: Int, design: Design) {
   require count >= 1,
     has_true_scores(brief, entries),
     is_shown_or_beaten(brief, entries, count, design)
