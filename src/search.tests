@@ -145,3 +145,9 @@ test "a speed that's exactly at both of its limits is allowed" {
   found = search(Brief { ..three_ratios(), speeds_kmh: [30], demands }, 5)
   expect found.map(entry => entry.design.pairs) == [[pair(27, 27)]]
 }
+
+test "a kept pair isn't excused from the old module's check" {
+  brief = demanding(`{"gears": [{"gear": 1, "keep": {"driver": 14, "driven": 41}}]}`)
+  passed = passed_pairs(brief.shafts).filter(other => other != pair(14, 41))
+  expect best_designs(brief, passed, none, 1) fails NoDesign.demands_unmet(:does_not_fit(0))
+}

@@ -7,9 +7,9 @@ import ./design { Design }
 import ./pairing { are_in_order, is_chosen_from }
 import ./parts
 import ./rules {
-  are_same_ratios, falls_between, has_demanded_teeth, has_preferred_pairs, has_teeth, is_at_least,
+  are_same_ratios, entry_for, falls_between, has_preferred_pairs, has_teeth, is_at_least,
   is_at_most, is_demanded_final_drive, is_preferred, is_same_ratio, is_valid, is_valid_final_drive,
-  is_valid_pair, is_within_limits, entry_for, limits_follow_ratios, ratios_fall,
+  is_valid_pair, is_within_limits, limits_follow_ratios, ratios_fall,
 }
 import ./teeth { Pair }
 

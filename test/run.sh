@@ -2,7 +2,7 @@
 # Runs the built program, $PROGRAM, with its C module, on a real scooter and on the largest briefs.
 set -eu
 
-# brief SPEEDS SPACING TOLERANCE MIN_TEETH DRIVER_FROM DRIVER_TO DRIVEN_FROM DRIVEN_TO
+# brief SPEEDS SPACING TOLERANCE MIN_TEETH DRIVER_FROM DRIVER_TO DRIVEN_FROM DRIVEN_TO [DEMANDS]
 brief() {
   cat > brief.json <<END
 {
@@ -10,7 +10,7 @@ brief() {
   "input_rpm": 2600,
   "wheel_circumference_mm": 1350,
   "shafts": { "spacing_mm": $2, "module_mm": 2, "tolerance_mm": $3 },
-  "min_teeth": $4,
+  "min_teeth": $4,${9:+ \"demands\": $9,}
   "final_drive": {
     "driver": { "from": $5, "to": $6 },
     "driven": { "from": $7, "to": $8 },
@@ -50,6 +50,20 @@ test $code = 3
 brief "30, 47, 66, 88, 105, 120" 998 2 1 1 999 1 999
 "$PROGRAM" brief.json > table.txt
 check_teeth 6 996 1000 1
+
+# The same with demands, and then with ones that have every final drive tried for each of them.
+brief "30, 47, 66, 88, 105, 120" 998 2 1 1 999 1 999 \
+  '{"hunting": true, "gears": [{"gear": 2, "min_kmh": 47, "max_kmh": 47}]}'
+"$PROGRAM" brief.json > table.txt
+check_teeth 6 996 1000 1
+test "$(grep -o ' 47.0 (+0.00%)' table.txt | wc -l)" = 3
+
+brief "30, 47, 66, 88, 105, 120" 998 2 1 1 999 1 999 \
+  '{"hunting": true, "gears": [{"gear": 5, "max_kmh": 90}, {"gear": 2, "min_kmh": 90}]}'
+code=0
+"$PROGRAM" brief.json 2> error.txt || code=$?
+test $code = 1
+grep -q "drop one of these demands: gear 2 min_kmh, gear 5 max_kmh$" error.txt
 
 # Far more gears than any gearbox has.
 brief "$(seq -s, 10 209)" 998 0 1 15 15 36 36
