@@ -2,7 +2,7 @@
 import ./brief { Brief }
 import ./demands { Demands }
 import ./design { Design, Fault }
-import ./formula { demands_leave_costs_alone, exact_score }
+import ./formula { exact_score }
 import ./obstacle { is_obstacle }
 import ./old_module
 import ./rules { has_preferred_pairs, is_buildable, is_valid }
@@ -140,8 +140,6 @@ fn better_without_demands(brief: Brief, passed: [Pair], leader: Scored) -> Score
   prove every design: Design {
     is_valid(plain, passed, design) == is_buildable(brief, passed, design)
       and exact_score(plain, design) == exact_score(brief, design)
-  } by {
-    demands_leave_costs_alone(brief, plain, design.final_drive, design.pairs)
   }
 
   found = search.best_designs(plain, passed, none, 1)

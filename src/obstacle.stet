@@ -72,12 +72,6 @@ fn droppable(brief: Brief, passed: [Pair], final_drives: [Pair]) -> List<Demand>
         is_made(brief.demands, brief.speeds_kmh.size, demand)
       }
     }
-  } by {
-    only_made_demands_matter(brief, passed, demand, design)
-  }
-
-  prove every demand: Demand {
-    if is_droppable(brief, passed, demand) { is_made(brief.demands, brief.speeds_kmh.size, demand) }
   }
 
   made = brief.demands.listed(brief.speeds_kmh.size)
@@ -91,14 +85,6 @@ fn droppable(brief: Brief, passed: [Pair], final_drives: [Pair]) -> List<Demand>
   }
 
   listed
-}
-
-proof fn only_made_demands_matter(brief: Brief, passed: [Pair], demand: Demand, design: Design) {
-  require is_valid_without(brief, passed, demand, design)
-  claim is_made(brief.demands, brief.speeds_kmh.size, demand)
-      or is_valid(brief, passed, design) by {
-    cases demand
-  }
 }
 
 // This starts from a new stock, because a gear that gives up its kept pair loses its exemption from

@@ -385,6 +385,7 @@ fn least_speed_cost(brief: Brief, final_drive: Pair, gear: Size, pairs: [Pair]) 
     miss_keeps_its_side(brief, final_drive, gear, pairs[too_slow - 1])
   }
 
+  // The pair after it is on the other side of the wanted speed, or right on it.
   prove if too_slow < pairs.size {
     exact_speed_miss(brief, final_drive, gear, pairs[too_slow]) >= 0
   } by {

@@ -204,17 +204,6 @@ pub proof fn limits_follow_ratios(
   }
 
   claim if is_at_most(brief, other_drive, faster, limit) { is_at_most(brief, drive, slower, limit) }
-
-  if limit is some(speed) {
-    fractions_keep_order(
-      brief.input_rpm * 60 * brief.wheel_circumference_mm,
-      100_000 * speed.units,
-      drive.driver * slower.driver,
-      drive.driven * slower.driven,
-      other_drive.driver * faster.driver,
-      other_drive.driven * faster.driven,
-    )
-  }
 }
 
 // A scooter whose top gear has a legal limit can't pass it in any gear.
@@ -239,10 +228,4 @@ pub proof fn no_gear_passes_the_top_speed(brief: Brief, passed: [Pair], design: 
       limit,
     )
   }
-}
-
-proof fn fractions_keep_order(direct: Int, limit: Int, a: Int, b: Int, c: Int, d: Int) {
-  require direct > 0, limit > 0, a > 0, b > 0, c > 0, d > 0, a * d <= c * b
-  claim if direct * a >= limit * b { direct * c >= limit * d }
-  claim if direct * c <= limit * d { direct * a <= limit * b }
 }

@@ -146,10 +146,6 @@ fn search_final_drives(edit best: Shortlist, brief: Brief, stock: Stock) {
 
   // The most promising go first, which soon lowers the cutoff and rules out the rest.
   var promising = stock.final_drives.map(drive => (least_score(brief, stock, drive), drive))
-  prove every bound in promising {
-    is_never_beaten(brief, bound.1, stock, bound.0) and stock.final_drives.has(bound.1)
-  }
-
   promising.sort_by(((least, _)) => least)
   for at, (least, final_drive) in promising {
     invariant every done in 0..at {

@@ -98,10 +98,6 @@ fn suited_pairs(brief: Brief, passed: [Pair], keep: Pair?) -> List<Pair> {
     not brief.demands.hunting or pair.is_hunting()
   })
 
-  prove every pair: Pair {
-    suited.has(pair) == (passed.has(pair) and has_teeth(brief.demands.hunting, keep, pair))
-  }
-
   parts.gear_pairs(brief, suited)
 }
 
@@ -156,17 +152,10 @@ pub fn Stock.has_design(self, brief: Brief) -> Bool {
   proved require is_in_order(brief, self)
   claim result == any design: Design { is_in_stock(brief, self, design) }
 
-  for at, final_drive in @final_drives {
-    invariant every design: Design {
-      if @final_drives[..at].has(design.final_drive) {
-        not is_made_from(brief, self, design.final_drive, design.pairs)
-      }
-    }
-
+  for final_drive in @final_drives {
     if pairing.reachable(@offers(brief, final_drive)) is some(offers) {
       spec firsts = offers.map(pairs => pairs[0])
       prove is_chosen_from(offers, firsts, brief.speeds_kmh.size)
-      prove is_in_stock(brief, self, Design { final_drive, pairs: firsts })
       return true
     }
   }

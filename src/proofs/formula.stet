@@ -110,12 +110,3 @@ proof fn same_ratios_step_the_same(
   misses_keep_order(a, a_wanted, b, b_wanted)
   misses_keep_order(b, b_wanted, a, a_wanted)
 }
-
-pub proof fn demands_leave_costs_alone(brief: Brief, other: Brief, drive: Pair, pairs: [Pair]) {
-  require other == Brief { ..brief, demands: other.demands }
-  claim exact_cost(brief, drive, pairs) == exact_cost(other, drive, pairs)
-
-  if not pairs.is_empty() {
-    demands_leave_costs_alone(brief, other, drive, pairs[..pairs.size - 1])
-  }
-}

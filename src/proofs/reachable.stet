@@ -41,6 +41,7 @@ proof fn is_past_the_cut(below: [Pair], lower: Pair, pairs: [Pair], upper: Pair,
   claim pairs[too_slow..].has(upper)
 
   if below.find(lower) is some(place) and pairs.find(upper) is some(at) {
+    // A pair before the cut is no faster than `below[0]`, which is no faster than `lower`.
     if place > 0 { falls_between(below, 0, place) }
     if at < too_slow - 1 { falls_between(pairs, at, too_slow - 1) }
     ratios_are_ordered(lower, below[0], upper)

@@ -122,20 +122,7 @@ proof fn one_design_for_each(offers: [[Pair]], a: Design, b: Design) {
   claim if are_same_ratios(a, b) { a.pairs == b.pairs }
 
   if are_same_ratios(a, b) {
-    prove every gear in 0..a.pairs.size { a.pairs[gear] == b.pairs[gear] } by {
-      one_pair_for_each(offer_for(offers, gear), a.pairs[gear], b.pairs[gear])
-    }
-  }
-}
-
-proof fn one_pair_for_each(pairs: [Pair], a: Pair, b: Pair) {
-  require ratios_fall(pairs), pairs.has(a), pairs.has(b), is_same_ratio(a, b)
-  claim a == b
-
-  prove every upper in 0..pairs.size {
-    every lower in 0..upper { not is_same_ratio(pairs[lower], pairs[upper]) }
-  } by {
-    falls_between(pairs, lower, upper)
+    prove every gear in 0..a.pairs.size { a.pairs[gear] == b.pairs[gear] }
   }
 }
 

@@ -92,7 +92,6 @@ proof fn later_is_faster(
     is_at_most(brief, drive, pairs[slower], limit)
   }
 
-  if slower < faster { falls_between(pairs, slower, faster) }
   limits_follow_ratios(brief, drive, pairs[slower], drive, pairs[faster], limit)
 }
 
@@ -150,6 +149,8 @@ pub proof fn twin_is_in_stock(brief: Brief, passed: [Pair], stock: Stock, design
       pair,
       entry_for(brief, gear)?.min_kmh,
     )
+
+    // The ratios are equal, so the same holds the other way around, for the maximum.
     limits_follow_ratios(
       brief,
       twin.final_drive,
@@ -159,20 +160,12 @@ pub proof fn twin_is_in_stock(brief: Brief, passed: [Pair], stock: Stock, design
       entry_for(brief, gear)?.max_kmh,
     )
   }
-
-  prove ratios_fall(twin.pairs)
 }
 
 pub proof fn stock_has_any_design(brief: Brief, passed: [Pair], stock: Stock) {
   require is_stock_for(brief, passed, stock)
   claim (any design: Design { is_in_stock(brief, stock, design) })
     == any design: Design { is_valid(brief, passed, design) }
-
-  prove every design: Design {
-    if is_in_stock(brief, stock, design) { is_valid(brief, passed, design) }
-  } by {
-    stock_is_valid(brief, passed, stock, design)
-  }
 
   prove every design: Design {
     if is_valid(brief, passed, design) { is_in_stock(brief, stock, twin_of(stock, design)) }
