@@ -52,6 +52,7 @@ It's a JSON file, such as [examples/scooter.json](examples/scooter.json).
 | `final_drive.driver`, `.driven` | The sprockets to choose from, as `from` and `to` | 1 to 999 |
 | `final_drive.current` | The final drive that the old design keeps | Within those ranges |
 | `step_weight` | How much a step counts, where a speed counts 1 | 0 to 100, and 1 by default |
+| `demands` | What every new design has to meet | Optional, and described below |
 
 A pair fits if `module × (driver + driven) / 2` is within the tolerance of the spacing, and the old
 module's check agrees.
@@ -67,38 +68,85 @@ final drives can then be ruled out early.
 `-n` is meant for a few designs. Its time grows with the square of the count, so the example takes
 2 seconds for 10,000 and 15 for 30,000. With the widest ranges, each design takes over a megabyte.
 
+## Demands
+A brief may insist on some things. A design that misses one isn't valid, and scores are unchanged.
+
+```json
+"demands": {
+  "hunting": true,
+  "keep_final_drive": { "driver": 14, "driven": 35 },
+  "gears": [
+    { "gear": 1, "keep": { "driver": 14, "driven": 41 } },
+    { "gear": 4, "min_kmh": 85, "max_kmh": 88 }
+  ]
+}
+```
+
+| Field | Meaning |
+|-|-|
+| `hunting` | Each pair's two counts share no factor above 1. The final drive and kept pairs are exempt. It's false by default. |
+| `keep_final_drive`, `keep` | Exactly those teeth, and never others with that ratio. They're excused from no other rule. |
+| `min_kmh`, `max_kmh` | Limits on that gear's exact speed, which include their ends. They're from 1 to 1,000, in tenths. |
+
+All are optional. The entries of `gears` come in any order, and need only `gear`, counted from 1. A
+gear that doesn't exist, one that's listed twice, or a minimum above its maximum is a mistake in the
+brief.
+
+The old design ignores the demands, and is marked as not valid if it misses one. If the demands make
+the leading design's score worse, the last line gives the best score without them.
+
+If there's no design, the reason is the first of these that applies:
+1. There's none even without the demands.
+2. A kept part breaks a rule by itself, as in "gear 2's kept pair doesn't fit the shafts".
+3. The demands conflict. Each one whose removal alone would allow a design is listed, as in "drop
+   one of these demands: hunting, gear 4 max_kmh". If none would, it says "drop more than one demand".
+
+A six-gear scooter still takes well under a second, whether or not its demands can be met. Demands
+that keep a gear far from its wanted speed slow the search as speeds that are out of reach do. With
+800 pairs and 2,500 final drives, they took up to half a second, or 2.5 s at a `step_weight` of 100.
+With the widest ranges they can take more than a minute, and finding that demands can't be met takes
+a few seconds.
+
 ## What's proved
 These hold for every brief, with any number of gears, and whatever the C code answers. They're
 claims on `run` in src/main.stet, on `compare` in src/comparison.stet and on what that calls. Their
 terms are in src/rules.stet and src/formula.stet, and the longer arguments are in src/proofs/.
 - Every new design is valid: it has a pair for each gear, each pair fits the spacing and has passed
   the old module's check, the sprockets are within their ranges, nothing has fewer teeth than the
-  minimum, and the ratios fall strictly, as exact fractions.
+  minimum, and the ratios fall strictly, as exact fractions. It also meets every demand, so if top
+  gear has a maximum speed, no gear passes it.
 - The designs are the best there are, best first, and no two have the same ratios. There are as many
   as you asked for, or all of them if there are fewer. A valid design is only left out if one with
   its ratios is there, or if the list is full of designs that score no worse.
 - It only says that there's no design if there's none. No pair that fits is overlooked, unless the
   old module's check has refused it.
+- When it lists the demands to drop, one is listed exactly when dropping it alone would allow a
+  design. It only blames a kept part if one breaks a rule by itself, and then it lists none.
+- The best score without the demands is handed to the table exactly when it's better than the
+  leading design's.
 - The old design keeps the current final drive. Each of its pairs is the old module's answer for the
   brief's shafts and minimum, and for the exact ratio that gives that gear's speed.
 - The old design is found faulty exactly when it isn't valid. If it's valid, there's a leading
   design, and that scores no worse.
 - Each design's score follows the formula above, and working it out can't overflow.
-- Of the valid pairs with one ratio, a design has the closest to the spacing, and then the smaller,
-  unless it's the old design.
+- Of the valid pairs with one ratio that meet a gear's demands, a design has the closest to the
+  spacing, and then the smaller, unless it's the old design.
 - The table is made from that comparison, for the brief that was read and the count in the options.
   `run` only succeeds once it has written the table.
 
 The proofs start at the brief and the options once they've been read, and stop at the designs that
-are handed to the table. They're about a search that finishes, and say nothing of how long it takes.
+are handed to the table, or the reason that's handed to the message. Of reading, it's proved that
+each entry of `gears` is for a gear that exists, and isn't hidden by another. The proofs are about a
+search that finishes, and say nothing of how long it takes.
 
 ## What's only tested
 - Reading the brief and the options, the messages and the exit codes.
-- Printing the table and the line below it. Tests read the teeth back from the command's output and
+- Printing the table and the lines below it. Tests read the teeth back from the command's output and
   compare them with a model that tries every design, and work out the cells again in floats.
 - Which of several designs that tie comes first, that a valid old design keeps its own teeth, and
   which of the final drives with one ratio is used.
-- Which fault of the old design is named, and which reason is given if there's no design.
+- Which fault of the old design is named, which reason is given if there's no design, which kept
+  part and rule it names, and the order of the demands to drop.
 - The C code, including that it picks the nearest pair.
 
 ## What's checked as it runs
