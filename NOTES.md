@@ -1,7 +1,7 @@
 # Notes
 
 ## Open questions
-None.
+- **What should the table show when a valid old design beats every other?** "Don't print the old design twice" would make the runner-up Design 1, but SPEC.md says that the leading design never scores worse than a valid old one (rule 5). The rule wins for now: in just that case the old design is still repeated as Design 1, with the line "Design 1 is the old design.", and `-n` others follow it. To lose that repeat too, either let Design 1 score worse than the old design, or give the two one column, headed as both.
 
 ## Rules that must always hold
 1. Every pair in a new design fits the one shaft spacing, and has passed the old module's check.
@@ -9,8 +9,9 @@ None.
 3. Ratios fall strictly from first gear to top, as exact fractions, so shifting up always goes faster.
 4. Every new design meets every demand of the brief. A kept part is excused from no other rule but hunting.
 5. The leading design never scores worse than a valid old one. An old design that misses a demand isn't valid.
-6. The designs shown are the best valid ones there are, best first, and no two have the same ratios. It only says that there's no design if there's none.
+6. The designs shown are the best valid ones there are, best first. Besides the old one, there are as many as were asked for, if there are that many, and none is passed over for a worse one. It only says that there's no design if there's none.
 7. When the reason for no design is the demands to drop, one is listed exactly when dropping it alone would allow a design.
+8. No two columns show the same design: no two numbered designs have the same ratios, and none has a valid old design's, even on other teeth. The one exception is the Design 1 that rule 5 needs, when the old design beats every other.
 
 ## Other rules
 - A pair has to be within the brief's tolerance as well as pass the old module's check. So if the real module allows more, as for profile-shifted gears, those pairs still won't be used.
@@ -19,9 +20,11 @@ None.
 - The old design is made without regard to the demands. It's printed and scored even if it isn't valid, with its first fault below the table. Its score may then be lower than the leading design's.
 - The old design's faults under the older rules, in any gear, come before any demand that it misses. Then comes the kept final drive, and then for each gear from first up its kept pair, hunting, its minimum speed and its maximum.
 - If two pairs are equally near to a gear's ratio, the stand-in gives the old design the one with the smaller driver.
-- A valid old design competes with the new ones, and stays ahead of any that ties with it. If it's among those shown, a line below the table says so.
+- An old design that isn't valid has no repeats, so a valid design with its ratios is shown like any other.
+- If the best of the other designs ties with the old one, that design leads and the old one isn't repeated. Scores are compared exactly, and not as they're printed.
+- If the old design is the only valid one, the table has just its column, and the exit code is 0.
 - Of new pairs with the same ratio that meet the demands, the one closest to the spacing is used, and then the smaller. Of final drives with the same ratio, the kept one is used, or else the current one, or else the smallest.
-- The best score without the demands is given even if it's better by too little to show in four places.
+- The best score without the demands is given if it beats every valid design, the old one included, even by too little to show in four places.
 - If no design is possible, only the reason is printed, and not the old design. A kept part that breaks two rules is refused for having too few teeth.
 - A kept pair is only exempt from hunting in its own gear, and only while it's kept. So "gear 2 keep" is only listed as a demand to drop if some design has a hunting pair there.
 - A brief with a field that isn't known is refused. So is a kept part with a count outside 1 to 999, as a mistake in the brief. A kept part or a speed limit that's `null` isn't demanded.
