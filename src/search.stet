@@ -11,7 +11,7 @@ import ./rules {
   are_same_ratios, falls_between, gears_need_ratios, has_preferred_pairs, is_buildable,
   is_higher_ratio, is_same_ratio, is_valid, ratios_are_ordered, ratios_fall,
 }
-import ./score { Score, score_of }
+import ./score { Score, one_point, score_of }
 import ./shortlist { Count, Scored, Shortlist, accounts_for, are_distinct, is_full }
 import ./stock {
   Stock, is_in_order, is_in_stock, is_made_from, is_stock_for, stock_has_any_design, stock_is_valid,
@@ -171,13 +171,28 @@ fn search_final_drives(edit best: Shortlist, brief: Brief, stock: Stock) {
       break
     }
 
-    spec earlier = best.entries
     offers = pairing.reachable(stock.offers(brief, final_drive)) else continue
-    found = pairing.best_designs(brief, final_drive, offers, best.room, cutoff)
+    fill_last_place(edit best, brief, final_drive, offers)
+
+    spec earlier = best.entries
+    limit = best.cutoff()
+    found = pairing.best_designs(brief, final_drive, offers, best.room, limit)
     offer_all(edit best, brief, found)
     proof offers_are_enough(
-      brief, final_drive, stock, offers, found, earlier, best.entries, best.room, cutoff,
+      brief, final_drive, stock, offers, found, earlier, best.entries, best.room, limit,
     )
+  }
+}
+
+// A list has no cutoff until it's full, and pairing is far slower without one. If there's one place
+// left, as when the old design is waiting for a single rival, a quick look for designs that are
+// nearly as good usually fills it. Those would be offered first anyway, so this only saves time.
+fn fill_last_place(edit best: Shortlist, brief: Brief, final_drive: Pair, offers: [[Pair]]) {
+  proved require are_in_order(offers), has_true_scores(brief, best.entries)
+
+  if best.entries.size + 1 == best.room and best.entries.last() is some(worst) {
+    near = pairing.best_designs(brief, final_drive, offers, best.room, worst.score + one_point)
+    offer_all(edit best, brief, near)
   }
 }
 

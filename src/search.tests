@@ -151,3 +151,14 @@ test "a kept pair isn't excused from the old module's check" {
   passed = passed_pairs(brief.shafts).filter(other => other != pair(14, 41))
   expect best_designs(brief, passed, none, 1) fails NoDesign.demands_unmet(:does_not_fit(0))
 }
+
+// Whether the last place is filled early depends on the count, so this would show if that mattered.
+test "asking for one more design leaves the others as they were, ties and all" (
+  small: SmallBrief,
+  more: Few,
+) {
+  brief = small.brief()
+  count = 1 + more
+  found = search(brief, count) catch _ { return }
+  expect search(brief, count + 1).first_items(count) == found
+}
