@@ -14,8 +14,8 @@ import ./teeth { Pair }
 pub data Comparison {
   old_design: Scored?,  // none if the old module found no pair
   old_fault: Fault?,
-  designs: List<Scored>,          // best first
-  score_without_demands: Score?,  // none unless that's better than the leading design's
+  designs: List<Scored>,          // the numbered ones, best first
+  score_without_demands: Score?,  // none unless that's better than every valid design's
 }
 
 // `best` is the best score of all the designs that there would be without demands.
@@ -107,19 +107,38 @@ pub fn compare(brief: Brief, count: Count) -> Comparison {
 
   passed = old_module.passed_pairs(brief.shafts)
   old_design = old_module.old_design(brief)
-  designs = search.best_designs(brief, passed, old_design, count)
+  old_entry = old_design.map(design => Scored { design, score: score_of(brief, design) })
+  old_fault = if old_design is some(design) { design.fault(brief, passed) } else { none }
+  valid_old = if old_fault is none { old_entry } else { none }
+
+  // A valid old design may take one of the places. No list is as long as the largest count.
+  places: Count = if valid_old is none or count == Int.max_value() { count } else { count + 1 }
+  ranked = search.best_designs(brief, passed, old_design, places)
   prove every design: Design {
-    if is_valid(brief, passed, design) { designs[0].score <= exact_score(brief, design) }
+    if is_valid(brief, passed, design) { ranked[0].score <= exact_score(brief, design) }
   } by {
-    leader_is_best(brief, designs, count, design)
+    leader_is_best(brief, ranked, places, design)
   }
 
   Comparison {
-    old_design: old_design.map(design => Scored { design, score: score_of(brief, design) }),
-    old_fault: if old_design is some(design) { design.fault(brief, passed) } else { none },
-    designs,
-    score_without_demands: better_without_demands(brief, passed, designs[0]),
+    old_design: old_entry,
+    old_fault,
+    designs: if valid_old is some(entry) { numbered_beside(entry, ranked, count) } else { ranked },
+    score_without_demands: better_without_demands(brief, passed, ranked[0]),
   }
+}
+
+// Returns the first `count` designs that don't repeat a valid old one. The leading design may never
+// score worse than that one, so if they all do, it's repeated ahead of them.
+fn numbered_beside(old_entry: Scored, ranked: [Scored], count: Count) -> List<Scored> {
+  var others = copy ranked
+  if ranked.find_where(entry => entry.design.has_same_ratios(old_entry.design)) is some(repeat) {
+    _ = others.remove(repeat)
+  }
+
+  others.truncate(count)
+  if others.first() is some(best) and best.score > old_entry.score { others.insert(0, old_entry) }
+  others
 }
 
 // Returns the best score that there would be with no demands, if that's better than the leader's.

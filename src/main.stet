@@ -15,7 +15,7 @@ import ./shortlist { Count }
 // Chooses tooth counts for a gearbox and its final drive.
 data Options {
   brief: cli.File,     // a JSON file with the wanted speeds, the shafts and the final drive
-  designs: Count = 3,  // how many new designs to print
+  designs: Count = 3,  // how many designs to print besides the old one
 }
 
 Options is cli.Cli { brief as "BRIEF", designs as "-n --designs COUNT" }

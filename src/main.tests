@@ -6,7 +6,7 @@ import ./demands { Demands }
 import ./design { Design }
 import ./model {
   DemandingBrief, Few, SmallBrief, all_scores, bad_kept_part, demanded_designs, eased_briefs,
-  final_ratios, model_score, scores_up_to,
+  final_ratios, model_score, numbered_scores, scores_up_to,
 }
 import ./samples { demanding_json, pair, scooter, scooter_json }
 import ./teeth { Pair }
@@ -56,19 +56,24 @@ fn pair_in(word: Str) -> Pair? {
   pair(try driver.to_int(), try (try driven).to_int())
 }
 
-// Reads the new designs back from the table's rows of teeth, where they come last.
+// Reads the designs back from the table's rows of teeth. The old one comes first.
 fn printed_designs(table_text: Str) -> List<Design> {
   lines = table_text.lines()
-  count = lines[0].count("Design")
   rows = lines.map(line => line.words().filter_map(pair_in)).filter(row => not row.is_empty())
-  List.filled_by(count, place => {
-    column = rows.map(row => row.last_items(count)[place])
+  List.filled_by(1 + lines[0].count("Design"), place => {
+    column = rows.map(row => row[place])
     Design { final_drive: column[0], pairs: copy column[1..] }
   })
 }
 
+// The scores of the numbered designs.
 fn printed_scores(wanted: Brief, table_text: Str) -> List<i128> {
-  printed_designs(table_text).map(shown => model_score(wanted, shown.final_drive, shown.pairs))
+  printed_designs(table_text)[1..].map(shown => model_score(wanted, shown.final_drive, shown.pairs))
+}
+
+fn expect_the_best(wanted: Brief, table_text: Str, count: Int) {
+  old_design = printed_designs(table_text)[0]
+  expect printed_scores(wanted, table_text) == numbered_scores(wanted, old_design, count)
 }
 
 test "as many of the example's best designs are printed as were asked for" with scenarios {
@@ -82,13 +87,12 @@ test "the teeth that are printed are those of the best designs" (small: SmallBri
     with scenarios {
   wanted = small.brief()
   count = 1 + 3 * more
-  expected = all_scores(wanted, final_ratios(wanted))
   outcome = run_on(json.encode(wanted), "--designs {count} brief.json")
-  if expected.is_empty() {
+  if all_scores(wanted, final_ratios(wanted)).is_empty() {
     expect outcome.exit_code == 1 and outcome.stdout == ""
   } else {
     expect outcome.exit_code == 0
-    expect printed_scores(wanted, outcome.stdout) == expected.first_items(count)
+    expect_the_best(wanted, outcome.stdout, count)
   }
 }
 
@@ -114,7 +118,7 @@ test "a brief at the ends of its ranges gets its best designs too" with scenario
 
   outcome = run_on(json.encode(wanted))
   expect outcome.exit_code == 0
-  expect printed_scores(wanted, outcome.stdout) == all_scores(wanted, [drive]).first_items(3)
+  expect_the_best(wanted, outcome.stdout, 3)
 }
 
 fn no_design(reason: Str) -> CommandResult {
@@ -357,7 +361,7 @@ test "a kept pair has its own teeth, and needn't hunt" with scenarios {
   expect output_for(demands, 2, [(`"tolerance_mm": 1`, `"tolerance_mm": 2`)]) == "{expected}\n"
 }
 
-test "an old design that meets the demands competes with the new ones" with scenarios {
+test "an old design that meets the demands is printed once" with scenarios {
   demands = `{"keep_final_drive": {"driver": 15, "driven": 36},`
     + ` "gears": [{"gear": 4, "keep": {"driver": 27, "driven": 27}},`
     + ` {"gear": 1, "keep": {"driver": 14, "driven": 41}}, {"gear": 3},`
@@ -368,20 +372,19 @@ test "an old design that meets the demands competes with the new ones" with scen
       Final drive           15:36 (2.400)   15:36 (2.400)   15:36 (2.400)   15:36 (2.400)
       Gear 1                14:41 (2.929)   14:41 (2.929)   14:41 (2.929)   14:41 (2.929)
       Gear 2                19:35 (1.842)   19:35 (1.842)   19:35 (1.842)   19:35 (1.842)
-      Gear 3                23:31 (1.348)   23:30 (1.304)   23:31 (1.348)   24:31 (1.292)
+      Gear 3                23:31 (1.348)   23:30 (1.304)   24:31 (1.292)   23:32 (1.391)
       Gear 4                27:27 (1.000)   27:27 (1.000)   27:27 (1.000)   27:27 (1.000)
     Speed in km/h
       Gear 1         30.0   30.0 (-0.12%)   30.0 (-0.12%)   30.0 (-0.12%)   30.0 (-0.12%)
       Gear 2         47.0   47.6 (+1.35%)   47.6 (+1.35%)   47.6 (+1.35%)   47.6 (+1.35%)
-      Gear 3         66.0   65.1 (-1.36%)   67.3 (+1.93%)   65.1 (-1.36%)   67.9 (+2.93%)
+      Gear 3         66.0   65.1 (-1.36%)   67.3 (+1.93%)   67.9 (+2.93%)   63.1 (-4.44%)
       Gear 4         88.0   87.8 (-0.28%)   87.8 (-0.28%)   87.8 (-0.28%)   87.8 (-0.28%)
     Step
       1 to 2        1.567  1.590 (+1.48%)  1.590 (+1.48%)  1.590 (+1.48%)  1.590 (+1.48%)
-      2 to 3        1.404  1.367 (-2.67%)  1.412 (+0.57%)  1.367 (-2.67%)  1.426 (+1.56%)
-      3 to 4        1.333  1.348 (+1.09%)  1.304 (-2.17%)  1.348 (+1.09%)  1.292 (-3.13%)
-    Score                         14.2690         12.8889         14.2690         24.9005
+      2 to 3        1.404  1.367 (-2.67%)  1.412 (+0.57%)  1.426 (+1.56%)  1.324 (-5.71%)
+      3 to 4        1.333  1.348 (+1.09%)  1.304 (-2.17%)  1.292 (-3.13%)  1.391 (+4.35%)
+    Score                         14.2690         12.8889         24.9005         75.3639
 
-    Design 2 is the old design.
     Without the demands, the best score is 1.7435.
     """
 

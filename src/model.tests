@@ -241,6 +241,18 @@ pub fn scores_of(brief: Brief, designs: [Design]) -> List<i128> {
     .sorted()
 }
 
+// The scores of the numbered designs: `count` that don't have a valid old design's ratios. If it
+// beats them all, it has to lead them.
+pub fn numbered_scores(brief: Brief, old_design: Design, count: Int) -> List<i128> {
+  valid = demanded_designs(brief)
+  if not valid.has(old_design) { return copy scores_of(brief, valid).first_items(count) }
+
+  others = scores_of(brief, valid.filter(design => ratios_of(design) != ratios_of(old_design)))
+  own = model_score(brief, old_design.final_drive, old_design.pairs)
+  leader: List<i128> = if others.min() is some(best) and own < best { [own] } else { [] }
+  leader + others.first_items(count)
+}
+
 // A limit is so many tenths of the wanted speed, so the wanted one may be outside it.
 pub type Share = Int where 5 <= it <= 20
 

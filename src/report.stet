@@ -123,8 +123,7 @@ fn old_design_note(comparison: Comparison) -> Text? {
   old_design = comparison.old_design else return "The old module found no design."
   if comparison.old_fault is some(fault) { return "The old design isn't valid: {describe(fault)}." }
 
-  place = try comparison.designs.find(old_design)
-  "Design {place + 1} is the old design."
+  if comparison.designs.first() == old_design { "Design 1 is the old design." } else { none }
 }
 
 fn describe(fault: Fault) -> Text {

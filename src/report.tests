@@ -13,32 +13,38 @@ test "an old design that isn't valid is marked, with the reason" {
   expect lines.last() == "The old design isn't valid: gear 3 is no faster than gear 2."
 }
 
-test "it says when the old design is among the best" {
+test "an old design that ties for the lead isn't repeated" {
   expect lines_for(Brief { ..scooter(), speeds_kmh: [35.1], input_rpm: 1040 }) == [
     "Wanted Old Design 1",
     "Teeth (ratio)",
-    "Final drive 15:36 (2.400) 15:36 (2.400)",
-    "Gear 1 27:27 (1.000) 27:27 (1.000)",
+    "Final drive 15:36 (2.400) 13:39 (3.000)",
+    "Gear 1 27:27 (1.000) 30:24 (0.800)",
     "Speed in km/h",
     "Gear 1 35.1 35.1 (+0.00%) 35.1 (+0.00%)",
     "Score 0.0000 0.0000",
-    "",
-    "Design 1 is the old design.",
   ]
 }
 
-test "the line names the old design's own place, and is left out if it has none" {
+test "an old design that beats every other still leads, ahead of as many as were asked for" {
+  lines = lines_for(Brief { ..scooter(), speeds_kmh: [30, 49, 65, 88] }, 2)
+  expect lines[0] == "Wanted Old Design 1 Design 2 Design 3"
+  expect lines.last_items(3)
+    == ["Score 0.3713 0.3713 1.4866 1.8175", "", "Design 1 is the old design."]
+}
+
+test "a line says that the old design leads, and is left out if it doesn't" {
   compared = compare(scooter(), 4)
-  place = each(0..4)
-  expect text(scooter(), Comparison { ..compared, old_design: compared.designs[place] })
-    .ends_with("\n\nDesign {place + 1} is the old design.\n")
+  expect text(scooter(), Comparison { ..compared, old_design: compared.designs[0] })
+    .ends_with("\n\nDesign 1 is the old design.\n")
   expect not text(scooter(), compared).contains("is the old design")
 }
 
-test "an old design that others beat is named where the search has put it" {
+// The old design is the third best here.
+test "an old design that others beat gives its place to the next, and has no line" {
   brief = Brief { ..scooter(), speeds_kmh: [30, 88] }
-  expect lines_for(brief, each(3, 8)).last() == "Design 3 is the old design."
-  expect lines_for(brief, 2).last()?.starts_with("Score") == true
+  expect lines_for(brief, 2).last() == "Score 0.1219 0.0533 0.0987"
+  expect lines_for(brief, 3).last() == "Score 0.1219 0.0533 0.0987 0.4283"
+  expect lines_for(brief, 8).last()?.starts_with("Score 0.1219 0.0533 0.0987 0.4283 ") == true
 }
 
 test describe {
