@@ -390,3 +390,197 @@ test "an old design that meets the demands is printed once" with scenarios {
 
   expect output_for(demands, 3) == "{expected}\n"
 }
+
+test "the old design's column goes to the next best design" with scenarios {
+  expected = """
+                   Wanted             Old        Design 1        Design 2        Design 3
+    Teeth (ratio)
+      Final drive           15:36 (2.400)   15:36 (2.400)   17:41 (2.412)   17:41 (2.412)
+      Gear 1                14:41 (2.929)   14:41 (2.929)   14:41 (2.929)   14:41 (2.929)
+      Gear 2                19:34 (1.789)   19:34 (1.789)   19:34 (1.789)   19:34 (1.789)
+      Gear 3                23:31 (1.348)   23:31 (1.348)   23:31 (1.348)   23:31 (1.348)
+      Gear 4                28:27 (0.964)   27:26 (0.963)   27:26 (0.963)   28:27 (0.964)
+    Speed in km/h
+      Gear 1         30.0   30.0 (-0.12%)   30.0 (-0.12%)   29.8 (-0.61%)   29.8 (-0.61%)
+      Gear 2         49.0   49.0 (+0.08%)   49.0 (+0.08%)   48.8 (-0.41%)   48.8 (-0.41%)
+      Gear 3         65.0   65.1 (+0.16%)   65.1 (+0.16%)   64.8 (-0.33%)   64.8 (-0.33%)
+      Gear 4         91.0   91.0 (+0.00%)   91.1 (+0.14%)   90.7 (-0.35%)   90.6 (-0.49%)
+    Step
+      1 to 2        1.633  1.637 (+0.20%)  1.637 (+0.20%)  1.637 (+0.20%)  1.637 (+0.20%)
+      2 to 3        1.327  1.328 (+0.09%)  1.328 (+0.09%)  1.328 (+0.09%)  1.328 (+0.09%)
+      3 to 4        1.400  1.398 (-0.16%)  1.400 (-0.02%)  1.400 (-0.02%)  1.398 (-0.16%)
+    Score                          0.1188          0.1123          0.8191          0.9591
+    """
+
+  expect output_for(`{}`, 3, [("30, 47, 66, 88", "30, 49, 65, 91")]) == "{expected}\n"
+}
+
+test "an old design in the last place gives it up too" with scenarios {
+  expected = """
+                   Wanted             Old        Design 1        Design 2        Design 3
+    Teeth (ratio)
+      Final drive           15:36 (2.400)   13:36 (2.769)   17:39 (2.294)   17:39 (2.294)
+      Gear 1                15:40 (2.667)   16:37 (2.313)   14:39 (2.786)   14:39 (2.786)
+      Gear 2                20:35 (1.750)   21:32 (1.524)   19:35 (1.842)   19:35 (1.842)
+      Gear 3                23:32 (1.391)   24:29 (1.208)   22:32 (1.455)   22:32 (1.455)
+      Gear 4                27:27 (1.000)   29:25 (0.862)   26:27 (1.038)   27:28 (1.037)
+    Speed in km/h
+      Gear 1         33.0   32.9 (-0.28%)   32.9 (-0.34%)   33.0 (-0.14%)   33.0 (-0.14%)
+      Gear 2         50.0   50.1 (+0.29%)   49.9 (-0.18%)   49.8 (-0.33%)   49.8 (-0.33%)
+      Gear 3         63.0   63.1 (+0.11%)   62.9 (-0.10%)   63.1 (+0.18%)   63.1 (+0.18%)
+      Gear 4         88.0   87.8 (-0.28%)   88.2 (+0.25%)   88.4 (+0.45%)   88.5 (+0.59%)
+    Step
+      1 to 2        1.515  1.524 (+0.57%)  1.518 (+0.16%)  1.512 (-0.19%)  1.512 (-0.19%)
+      2 to 3        1.260  1.258 (-0.17%)  1.261 (+0.09%)  1.266 (+0.51%)  1.266 (+0.51%)
+      3 to 4        1.397  1.391 (-0.40%)  1.402 (+0.35%)  1.401 (+0.28%)  1.403 (+0.41%)
+    Score                          0.7684          0.3766          0.7424          0.9817
+    """
+
+  expect output_for(`{}`, 3, [("30, 47, 66, 88", "33, 50, 63, 88")]) == "{expected}\n"
+}
+
+test "a table with no room for a repeat is as long as was asked for" with scenarios {
+  expected = """
+                   Wanted             Old        Design 1
+    Teeth (ratio)
+      Final drive           15:36 (2.400)   15:36 (2.400)
+      Gear 1                14:41 (2.929)   14:41 (2.929)
+      Gear 2                19:34 (1.789)   19:34 (1.789)
+      Gear 3                23:31 (1.348)   23:31 (1.348)
+      Gear 4                28:27 (0.964)   27:26 (0.963)
+    Speed in km/h
+      Gear 1         30.0   30.0 (-0.12%)   30.0 (-0.12%)
+      Gear 2         49.0   49.0 (+0.08%)   49.0 (+0.08%)
+      Gear 3         65.0   65.1 (+0.16%)   65.1 (+0.16%)
+      Gear 4         91.0   91.0 (+0.00%)   91.1 (+0.14%)
+    Step
+      1 to 2        1.633  1.637 (+0.20%)  1.637 (+0.20%)
+      2 to 3        1.327  1.328 (+0.09%)  1.328 (+0.09%)
+      3 to 4        1.400  1.398 (-0.16%)  1.400 (-0.02%)
+    Score                          0.1188          0.1123
+    """
+
+  expect output_for(`{}`, 1, [("30, 47, 66, 88", "30, 49, 65, 91")]) == "{expected}\n"
+}
+
+test "the old design's ratios on other teeth don't get its column" with scenarios {
+  changes: [(Str, Str)] = [
+    ("30, 47, 66, 88", "33, 44, 68, 88"),
+    (`"tolerance_mm": 1`, `"tolerance_mm": 2`),
+  ]
+  expected = """
+                   Wanted             Old        Design 1        Design 2
+    Teeth (ratio)
+      Final drive           15:36 (2.400)   15:31 (2.067)   15:32 (2.133)
+      Gear 1                15:40 (2.667)   13:40 (3.077)   13:39 (3.000)
+      Gear 2                18:36 (2.000)   16:37 (2.313)   16:36 (2.250)
+      Gear 3                24:31 (1.292)   22:33 (1.500)   22:32 (1.455)
+      Gear 4                26:26 (1.000)   25:29 (1.160)   25:28 (1.120)
+    Speed in km/h
+      Gear 1         33.0   32.9 (-0.28%)   33.1 (+0.36%)   32.9 (-0.28%)
+      Gear 2         44.0   43.9 (-0.28%)   44.1 (+0.15%)   43.9 (-0.28%)
+      Gear 3         68.0   67.9 (-0.09%)   67.9 (-0.09%)   67.9 (-0.19%)
+      Gear 4         88.0   87.8 (-0.28%)   87.8 (-0.17%)   88.1 (+0.16%)
+    Step
+      1 to 2        1.333  1.333 (+0.00%)  1.331 (-0.21%)  1.333 (+0.00%)
+      2 to 3        1.545  1.548 (+0.19%)  1.542 (-0.25%)  1.547 (+0.09%)
+      3 to 4        1.294  1.292 (-0.19%)  1.293 (-0.08%)  1.299 (+0.35%)
+    Score                          0.3230          0.3002          0.3583
+    """
+
+  expect output_for(`{}`, 2, changes) == "{expected}\n"
+}
+
+test "an old design that isn't valid has no repeats" with scenarios {
+  demands = `{"keep_final_drive": {"driver": 14, "driven": 35}}`
+  changes: [(Str, Str)] = [(`"driver": 15, "driven": 36`, `"driver": 16, "driven": 40`)]
+  expected = """
+                   Wanted  Old (not valid)        Design 1        Design 2        Design 3
+    Teeth (ratio)
+      Final drive            16:40 (2.500)   14:35 (2.500)   14:35 (2.500)   14:35 (2.500)
+      Gear 1                 14:39 (2.786)   14:39 (2.786)   14:39 (2.786)   14:40 (2.857)
+      Gear 2                 19:34 (1.789)   19:34 (1.789)   19:34 (1.789)   19:34 (1.789)
+      Gear 3                 24:31 (1.292)   24:31 (1.292)   24:31 (1.292)   24:31 (1.292)
+      Gear 4                 27:26 (0.963)   27:26 (0.963)   28:27 (0.964)   27:26 (0.963)
+    Speed in km/h
+      Gear 1         30.0    30.2 (+0.80%)   30.2 (+0.80%)   30.2 (+0.80%)   29.5 (-1.72%)
+      Gear 2         47.0    47.1 (+0.16%)   47.1 (+0.16%)   47.1 (+0.16%)   47.1 (+0.16%)
+      Gear 3         66.0    65.2 (-1.18%)   65.2 (-1.18%)   65.2 (-1.18%)   65.2 (-1.18%)
+      Gear 4         88.0    87.5 (-0.59%)   87.5 (-0.59%)   87.4 (-0.73%)   87.5 (-0.59%)
+    Step
+      1 to 2        1.567   1.557 (-0.63%)  1.557 (-0.63%)  1.557 (-0.63%)  1.597 (+1.91%)
+      2 to 3        1.404   1.385 (-1.34%)  1.385 (-1.34%)  1.385 (-1.34%)  1.385 (-1.34%)
+      3 to 4        1.333   1.341 (+0.60%)  1.341 (+0.60%)  1.340 (+0.46%)  1.341 (+0.60%)
+    Score                           4.9857          4.9857          5.0187         10.5612
+
+    The old design isn't valid: its final drive isn't the kept one.
+    Without the demands, the best score is 1.7435.
+    """
+
+  expect output_for(demands, 3, changes) == "{expected}\n"
+}
+
+// The example's old design is kept, but for third gear, whose speed has these limits.
+fn only_third_gear_free(min_kmh: Int, max_kmh: Int) -> Text {
+  `{"keep_final_drive": {"driver": 15, "driven": 36},`
+    + ` "gears": [{"gear": 1, "keep": {"driver": 14, "driven": 41}},`
+    + ` {"gear": 2, "keep": {"driver": 19, "driven": 35}},`
+    + " \{\"gear\": 3, \"min_kmh\": {min_kmh}, \"max_kmh\": {max_kmh}},"
+    + ` {"gear": 4, "keep": {"driver": 27, "driven": 27}}]}`
+}
+
+test "if there are too few designs besides the old one, they're all printed" with scenarios {
+  expected = """
+                   Wanted             Old        Design 1        Design 2        Design 3        Design 4
+    Teeth (ratio)
+      Final drive           15:36 (2.400)   15:36 (2.400)   15:36 (2.400)   15:36 (2.400)   15:36 (2.400)
+      Gear 1                14:41 (2.929)   14:41 (2.929)   14:41 (2.929)   14:41 (2.929)   14:41 (2.929)
+      Gear 2                19:35 (1.842)   19:35 (1.842)   19:35 (1.842)   19:35 (1.842)   19:35 (1.842)
+      Gear 3                23:31 (1.348)   23:30 (1.304)   24:31 (1.292)   23:32 (1.391)   22:31 (1.409)
+      Gear 4                27:27 (1.000)   27:27 (1.000)   27:27 (1.000)   27:27 (1.000)   27:27 (1.000)
+    Speed in km/h
+      Gear 1         30.0   30.0 (-0.12%)   30.0 (-0.12%)   30.0 (-0.12%)   30.0 (-0.12%)   30.0 (-0.12%)
+      Gear 2         47.0   47.6 (+1.35%)   47.6 (+1.35%)   47.6 (+1.35%)   47.6 (+1.35%)   47.6 (+1.35%)
+      Gear 3         66.0   65.1 (-1.36%)   67.3 (+1.93%)   67.9 (+2.93%)   63.1 (-4.44%)   62.3 (-5.65%)
+      Gear 4         88.0   87.8 (-0.28%)   87.8 (-0.28%)   87.8 (-0.28%)   87.8 (-0.28%)   87.8 (-0.28%)
+    Step
+      1 to 2        1.567  1.590 (+1.48%)  1.590 (+1.48%)  1.590 (+1.48%)  1.590 (+1.48%)  1.590 (+1.48%)
+      2 to 3        1.404  1.367 (-2.67%)  1.412 (+0.57%)  1.426 (+1.56%)  1.324 (-5.71%)  1.307 (-6.90%)
+      3 to 4        1.333  1.348 (+1.09%)  1.304 (-2.17%)  1.292 (-3.13%)  1.391 (+4.35%)  1.409 (+5.68%)
+    Score                         14.2690         12.8889         24.9005         75.3639        115.9265
+
+    Without the demands, the best score is 1.7435.
+    """
+
+  expect output_for(only_third_gear_free(62, 68), each(4, 5, 10, Int.max_value())) == "{expected}\n"
+}
+
+test "an old design that's the only one is printed alone" with scenarios {
+  lines = output_for(only_third_gear_free(65, 66), each(1, 3)).lines()
+  expect lines[0].words().list() == ["Wanted", "Old"]
+  expect lines[lines.size - 3].words().list() == ["Score", "14.2690"]
+  expect lines.last_items(2) == ["", "Without the demands, the best score is 1.7435."]
+}
+
+test "the best score without the demands comes after the line on a leading old design"
+    with scenarios {
+  expect output_for(only_third_gear_free(62, 66), 1)
+    .ends_with("\n\nDesign 1 is the old design.\nWithout the demands, the best score is 1.7435.\n")
+}
+
+test "demands have no price if the old design is the best without them too" with scenarios {
+  demands = `{"keep_final_drive": {"driver": 15, "driven": 36}}`
+  expect output_for(demands, 1, [("30, 47, 66, 88", "30, 49, 65, 88")])
+    .ends_with("11.0054\n\nDesign 1 is the old design.\n")
+}
+
+test "with demands too, the numbered designs are the best besides the old one" (
+  drawn: DemandingBrief,
+  more: Few,
+) with scenarios {
+  wanted = drawn.brief()
+  if demanded_designs(wanted).is_empty() { return }
+
+  count = 1 + more
+  expect_the_best(wanted, run_on(json.encode(wanted), "-n {count} brief.json").stdout, count)
+}
