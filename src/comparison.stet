@@ -1,14 +1,16 @@
 // The new designs, and the old module's design to set beside them.
+part proofs/comparison
+
 import ./brief { Brief }
 import ./demands { Demands }
 import ./design { Design, Fault }
-import ./formula { exact_score }
+import ./formula { exact_score, same_ratios_score_the_same }
 import ./obstacle { is_obstacle }
 import ./old_module
-import ./rules { has_preferred_pairs, is_buildable, is_valid }
+import ./rules { are_same_ratios, has_preferred_pairs, is_buildable, is_valid }
 import ./score { Score, score_of }
-import ./search { NoDesign, is_shown_or_beaten, leader_is_best }
-import ./shortlist { Count, Scored, are_distinct }
+import ./search { NoDesign, is_shown_or_beaten, leader_is_best, same_ratios_chain }
+import ./shortlist { Count, Scored, are_distinct, is_full, scores_rise }
 import ./teeth { Pair }
 
 pub data Comparison {
@@ -28,6 +30,18 @@ pub spec fn is_best_without_demands(brief: Brief, passed: [Pair], best: Int) -> 
     }
 }
 
+// The design has the ratios of a valid old one, whatever its teeth.
+pub spec fn is_repeat(compared: Comparison, design: Design) -> Bool {
+  compared.old_fault is none
+    and compared.old_design is some(entry)
+    and are_same_ratios(entry.design, design)
+}
+
+// The numbered designs, without the first if that's the old design itself.
+pub spec fn besides(old_design: Scored?, designs: [Scored]) -> [Scored] {
+  if designs.size > 0 and designs[0] == old_design { designs[1..] } else { designs }
+}
+
 pub fn compare(brief: Brief, count: Count) -> Comparison {
   // The old design is the old module's own, for this brief.
   claim if succeeds {
@@ -45,20 +59,30 @@ pub fn compare(brief: Brief, count: Count) -> Comparison {
 
   // The leading design never scores worse than a valid old one.
   claim if succeeds and result.old_design is some(entry) and result.old_fault is none {
-    result.designs.size > 0
-      and exact_score(brief, result.designs[0].design) <= exact_score(brief, entry.design)
+    if result.designs.first() is some(leader) {
+      exact_score(brief, leader.design) <= exact_score(brief, entry.design)
+    }
   }
 
-  // The designs are the best there are. There are `count` of them, unless that's more than there
-  // are, and no two have the same ratios.
+  // No two columns show the same design, except that an old one leads if all the others are worse.
   claim if succeeds {
-    result.designs.size <= count and are_distinct(result.designs)
+    are_distinct(result.designs) and every entry in besides(result.old_design, result.designs) {
+      not is_repeat(result, entry.design)
+    }
   }
+
+  claim if succeeds and result.designs.first() is some(leader) and leader == result.old_design {
+    result.designs.size > 1 and leader.score < result.designs[1].score
+  }
+
+  // The designs besides the old one are the best there are. There are `count` of them, unless
+  // that's more than there are.
+  claim if succeeds { besides(result.old_design, result.designs).size <= count }
 
   claim if succeeds {
     last old_module.passed_pairs(brief.shafts) returned passed and every design: Design {
-      if is_valid(brief, passed, design) {
-        is_shown_or_beaten(brief, result.designs, count, design)
+      if is_valid(brief, passed, design) and not is_repeat(result, design) {
+        is_shown_or_beaten(brief, besides(result.old_design, result.designs), count, design)
       }
     }
   }
@@ -81,16 +105,18 @@ pub fn compare(brief: Brief, count: Count) -> Comparison {
     last old_module.passed_pairs(brief.shafts) returned passed and is_obstacle(brief, passed, found)
   }
 
-  // The score without demands is given exactly when it's better than the leading design's.
+  // The table has a valid design. If none is numbered, that's the old one.
+  claim if succeeds and result.designs.is_empty() {
+    result.old_design is not none and result.old_fault is none
+  }
+
+  // The score without demands is given exactly when it's better than the leading design's, or than
+  // that of an old design that stands alone.
   claim if succeeds {
     last old_module.passed_pairs(brief.shafts) returned passed
-      and result.designs.size > 0
-      and result.score_without_demands != result.designs[0].score
-      and is_best_without_demands(
-        brief,
-        passed,
-        result.score_without_demands else result.designs[0].score,
-      )
+      and (result.designs.first() else result.old_design) is some(best)
+      and result.score_without_demands != best.score
+      and is_best_without_demands(brief, passed, result.score_without_demands else best.score)
   }
 
   // Each design has its own score beside it.
@@ -120,10 +146,31 @@ pub fn compare(brief: Brief, count: Count) -> Comparison {
     leader_is_best(brief, ranked, places, design)
   }
 
+  prove if valid_old is some(entry) and are_same_ratios(ranked[0].design, entry.design) {
+    ranked[0].score == entry.score
+  } by {
+    if valid_old is some(entry) {
+      same_ratios_score_the_same(brief, ranked[0].design, entry.design)
+    }
+  }
+
+  designs = if valid_old is some(entry) { numbered_beside(entry, ranked, count) } else { ranked }
+  prove every design: Design {
+    if valid_old is some(entry)
+        and is_valid(brief, passed, design)
+        and not are_same_ratios(entry.design, design) {
+      is_shown_or_beaten(brief, besides(entry, designs), count, design)
+    }
+  } by {
+    if valid_old is some(entry) {
+      none_is_passed_over(brief, entry.design, ranked, besides(entry, designs), count, design)
+    }
+  }
+
   Comparison {
     old_design: old_entry,
     old_fault,
-    designs: if valid_old is some(entry) { numbered_beside(entry, ranked, count) } else { ranked },
+    designs,
     score_without_demands: better_without_demands(brief, passed, ranked[0]),
   }
 }
@@ -131,12 +178,35 @@ pub fn compare(brief: Brief, count: Count) -> Comparison {
 // Returns the first `count` designs that don't repeat a valid old one. The leading design may never
 // score worse than that one, so if they all do, it's repeated ahead of them.
 fn numbered_beside(old_entry: Scored, ranked: [Scored], count: Count) -> List<Scored> {
+  proved require are_distinct(ranked),
+    every place in 1..ranked.size { ranked[place - 1].score <= ranked[place].score }
+  proved require ranked.size > 0, ranked[0].score <= old_entry.score
+  proved require if are_same_ratios(ranked[0].design, old_entry.design) {
+    ranked[0].score == old_entry.score
+  }
+
+  claim are_distinct(result) and every entry in result { entry == old_entry or ranked.has(entry) }
+  claim every place in 1..result.size { result[place - 1].score <= result[place].score }
+  claim (result.first() else old_entry).score == ranked[0].score
+  claim if result.first() == old_entry { result.size > 1 and old_entry.score < result[1].score }
+  claim besides(old_entry, result).size <= count
+    and are_best_others(old_entry.design, ranked, count, besides(old_entry, result))
+
   var others = copy ranked
   if ranked.find_where(entry => entry.design.has_same_ratios(old_entry.design)) is some(repeat) {
     _ = others.remove(repeat)
   }
 
+  proof scores_rise(ranked)
+  prove every entry in others { not are_same_ratios(old_entry.design, entry.design) } by {
+    if ranked.first_where(first => are_same_ratios(first.design, old_entry.design)) is some(first) {
+      same_ratios_chain(first.design, old_entry.design, entry.design)
+    }
+  }
+
   others.truncate(count)
+  prove are_distinct(others)
+  prove are_best_others(old_entry.design, ranked, count, others)
   if others.first() is some(best) and best.score > old_entry.score { others.insert(0, old_entry) }
   others
 }

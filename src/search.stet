@@ -189,6 +189,13 @@ fn search_final_drives(edit best: Shortlist, brief: Brief, stock: Stock) {
 // nearly as good usually fills it. Those would be offered first anyway, so this only saves time.
 fn fill_last_place(edit best: Shortlist, brief: Brief, final_drive: Pair, offers: [[Pair]]) {
   proved require are_in_order(offers), has_true_scores(brief, best.entries)
+  claim best.room == old best.room and has_true_scores(brief, best.entries)
+  claim keeps_up(brief, old best.entries, best.entries, best.room)
+  claim every entry in best.entries {
+    (old best.entries).has(entry)
+      or (entry.design.final_drive == final_drive
+        and is_chosen_from(offers, entry.design.pairs, brief.speeds_kmh.size))
+  }
 
   if best.entries.size + 1 == best.room and best.entries.last() is some(worst) {
     near = pairing.best_designs(brief, final_drive, offers, best.room, worst.score + one_point)

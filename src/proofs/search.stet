@@ -165,7 +165,7 @@ spec fn place_in(entries: [Scored], design: Design) -> Int {
   entries.find_where(entry => are_same_ratios(entry.design, design)) else entries.size
 }
 
-proof fn same_ratios_chain(a: Design, shared: Design, b: Design) {
+pub proof fn same_ratios_chain(a: Design, shared: Design, b: Design) {
   claim if are_same_ratios(shared, a) and are_same_ratios(shared, b) {
     are_same_ratios(a, b) and are_same_ratios(b, a)
   }
