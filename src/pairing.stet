@@ -382,6 +382,7 @@ fn least_speed_cost(brief: Brief, final_drive: Pair, gear: Size, pairs: [Pair]) 
   prove if too_slow > 0 {
     exact_speed_miss(brief, final_drive, gear, pairs[too_slow - 1]) <= 0
   } by {
+    // That pair is too slow, and rounding can't take it past the wanted speed.
     miss_keeps_its_side(brief, final_drive, gear, pairs[too_slow - 1])
   }
 

@@ -157,6 +157,7 @@ fn search_final_drives(edit best: Shortlist, brief: Brief, stock: Stock) {
       prove every rest in at..promising.size {
         is_searched(brief, promising[rest].1, stock, best.entries, best.room)
       } by {
+        // The rest have bounds that are no lower, so the cutoff rules them out too.
         bound_rules_out(
           brief,
           promising[rest].1,

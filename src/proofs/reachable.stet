@@ -44,6 +44,8 @@ proof fn is_past_the_cut(below: [Pair], lower: Pair, pairs: [Pair], upper: Pair,
     // A pair before the cut is no faster than `below[0]`, which is no faster than `lower`.
     if place > 0 { falls_between(below, 0, place) }
     if at < too_slow - 1 { falls_between(pairs, at, too_slow - 1) }
+
+    // So `upper`, which is faster than `lower`, is faster than `below[0]` too.
     ratios_are_ordered(lower, below[0], upper)
     ratios_are_ordered(below[0], pairs[too_slow - 1], upper)
   }

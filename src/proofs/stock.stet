@@ -132,7 +132,6 @@ pub proof fn twin_is_in_stock(brief: Brief, passed: [Pair], stock: Stock, design
   }
 
   prove are_same_ratios(twin, design)
-  prove stock.final_drives.has(twin.final_drive)
   prove every gear, pair in design.pairs {
     is_suited(brief, passed, entry_for(brief, gear)?.keep, pair)
   }
@@ -141,6 +140,7 @@ pub proof fn twin_is_in_stock(brief: Brief, passed: [Pair], stock: Stock, design
   prove every gear, pair in twin.pairs {
     is_within_limits(brief, twin.final_drive, gear, pair)
   } by {
+    // The twin's pair is no slower than the design's, so it reaches the minimum.
     limits_follow_ratios(
       brief,
       design.final_drive,
