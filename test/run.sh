@@ -51,7 +51,13 @@ brief "30, 47, 66, 88, 105, 120" 998 2 1 1 999 1 999
 "$PROGRAM" brief.json > table.txt
 check_teeth 6 996 1000 1
 
-# The same with demands, and then with ones that have every final drive tried for each of them.
+# With the final drive kept, the old design beats every other. It leads, and one more follows.
+brief "30, 47, 66, 88, 105, 120" 998 2 1 1 999 1 999 \
+  '{"keep_final_drive": {"driver": 15, "driven": 36}}'
+"$PROGRAM" -n 1 brief.json > table.txt
+test "$(grep Score table.txt | tr -s ' ')" = "Score 0.0259 0.0259 0.0261"
+
+# The same with other demands, and then with ones that have every final drive tried for each of them.
 brief "30, 47, 66, 88, 105, 120" 998 2 1 1 999 1 999 \
   '{"hunting": true, "gears": [{"gear": 2, "min_kmh": 47, "max_kmh": 47}]}'
 "$PROGRAM" brief.json > table.txt
