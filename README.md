@@ -33,9 +33,17 @@ Step
 Score                         14.2690          1.7435          2.1831
 ```
 
-Teeth are written driver:driven. `-n` says how many designs to print, and is 3 by default. The exit
-code is 1 if no design is possible, 2 for a mistake in the brief or the options, and 3 if the output
-couldn't be written. It's 101 if the C code crashes or gives a tooth count outside 1 to 999.
+Teeth are written driver:driven. `-n` says how many designs to print besides the old one, and is 3
+by default. If there are fewer, they're all printed.
+
+A valid old design is printed once, so no numbered design has its ratios, even on other teeth. There
+is one exception, because the leading design may never score worse than a valid old one. If there
+are other designs and the old one beats them all, it's Design 1 as well, a line below the table says
+so, and the `-n` others follow it.
+
+The exit code is 1 if no design is possible, 2 for a mistake in the brief or the options, and 3 if
+the output couldn't be written. It's 101 if the C code crashes or gives a tooth count outside 1 to
+999.
 
 ## The brief
 It's a JSON file, such as [examples/scooter.json](examples/scooter.json).
@@ -93,7 +101,7 @@ gear that doesn't exist, one that's listed twice, or a minimum above its maximum
 brief.
 
 The old design ignores the demands, and is marked as not valid if it misses one. If the demands make
-the leading design's score worse, the last line gives the best score without them.
+the best valid design's score worse, the last line gives the best score without them.
 
 If there's no design, the reason is the first of these that applies:
 1. There's none even without the demands.
@@ -115,19 +123,22 @@ terms are in src/rules.stet and src/formula.stet, and the longer arguments are i
   the old module's check, the sprockets are within their ranges, nothing has fewer teeth than the
   minimum, and the ratios fall strictly, as exact fractions. It also meets every demand, so if top
   gear has a maximum speed, no gear passes it.
-- The designs are the best there are, best first, and no two have the same ratios. There are as many
-  as you asked for, or all of them if there are fewer. A valid design is only left out if one with
-  its ratios is there, or if the list is full of designs that score no worse.
+- No two numbered designs have the same ratios, and none has those of a valid old design. The one
+  exception is a Design 1 that's the old design itself, and then another follows it and all the
+  others score worse.
+- The designs are the best there are, best first. Besides the old one, there are as many as you
+  asked for, or all of them if there are fewer. A valid design is only left out if a valid one with
+  its ratios is there, or if you have as many as you asked for and none of them scores worse.
 - It only says that there's no design if there's none. No pair that fits is overlooked, unless the
   old module's check has refused it.
 - When it lists the demands to drop, one is listed exactly when dropping it alone would allow a
   design. It only blames a kept part if one breaks a rule by itself, and then it lists none.
 - The best score without the demands is handed to the table exactly when it's better than the
-  leading design's.
+  leading design's, or than the old design's if that's the only valid one.
 - The old design keeps the current final drive. Each of its pairs is the old module's answer for the
   brief's shafts and minimum, and for the exact ratio that gives that gear's speed.
-- The old design is found faulty exactly when it isn't valid. If it's valid, there's a leading
-  design, and that scores no worse.
+- The old design is found faulty exactly when it isn't valid. If it's valid, the leading design
+  scores no worse. There's a leading design unless every valid one has the old design's ratios.
 - Each design's score follows the formula above, and working it out can't overflow.
 - Of the valid pairs with one ratio that meet a gear's demands, a design has the closest to the
   spacing, and then the smaller, unless it's the old design.
@@ -143,8 +154,8 @@ search that finishes, and say nothing of how long it takes.
 - Reading the brief and the options, the messages and the exit codes.
 - Printing the table and the lines below it. Tests read the teeth back from the command's output and
   compare them with a model that tries every design, and work out the cells again in floats.
-- Which of several designs that tie comes first, that a valid old design keeps its own teeth, and
-  which of the final drives with one ratio is used.
+- Which of several designs that tie comes first, and which of the final drives with one ratio is
+  used.
 - Which fault of the old design is named, which reason is given if there's no design, which kept
   part and rule it names, and the order of the demands to drop.
 - The C code, including that it picks the nearest pair.
