@@ -116,39 +116,51 @@ With the widest ranges they can take more than a minute, and finding that demand
 a few seconds.
 
 ## What's proved
-These hold for every brief, with any number of gears, and whatever the C code answers. They're
-claims on `run` in src/main.stet, on `compare` in src/comparison.stet and on what that calls. Their
-terms are in src/rules.stet and src/formula.stet, and the longer arguments are in src/proofs/.
-- Every new design is valid: it has a pair for each gear, each pair fits the spacing and has passed
+These hold for every brief, with any number of gears, and whatever the C code answers.
+
+**The new designs**
+- Every new design is valid. It has a pair for each gear, each pair fits the spacing and has passed
   the old module's check, the sprockets are within their ranges, nothing has fewer teeth than the
   minimum, and the ratios fall strictly, as exact fractions. It also meets every demand, so if top
   gear has a maximum speed, no gear passes it.
+- The designs are the best there are, best first. You get as many as you asked for besides the old
+  one, or all of them if there are fewer, and none is passed over for a worse one. Designs with the
+  same ratios count as one. Every pair that fits is considered, unless the old module refuses it.
 - No two numbered designs have the same ratios, and none has those of a valid old design. The one
-  exception is a Design 1 that's the old design itself, and then another follows it and all the
-  others score worse.
-- The designs are the best there are, best first. Besides the old one, there are as many as you
-  asked for, or all of them if there are fewer. A valid design is only left out if a valid one with
-  its ratios is there, or if you have as many as you asked for and none of them scores worse.
-- It only says that there's no design if there's none. No pair that fits is overlooked, unless the
-  old module's check has refused it.
-- When it lists the demands to drop, one is listed exactly when dropping it alone would allow a
-  design. It only blames a kept part if one breaks a rule by itself, and then it lists none.
-- The best score without the demands is handed to the table exactly when it's better than the
-  leading design's, or than the old design's if that's the only valid one.
-- The old design keeps the current final drive. Each of its pairs is the old module's answer for the
-  brief's shafts and minimum, and for the exact ratio that gives that gear's speed.
-- The old design is found faulty exactly when it isn't valid. If it's valid, the leading design
-  scores no worse. There's a leading design unless every valid one has the old design's ratios.
-- Each design's score follows the formula above, and working it out can't overflow.
-- Of the valid pairs with one ratio that meet a gear's demands, a design has the closest to the
-  spacing, and then the smaller, unless it's the old design.
-- The table is made from that comparison, for the brief that was read and the count in the options.
-  `run` only succeeds once it has written the table.
+  exception is that the old design is also Design 1 when there are others and it beats them all.
+- If a gear could have several pairs with the same ratio, a new design has the one that's closest to
+  the spacing, and then the smaller.
 
-The proofs start at the brief and the options once they've been read, and stop at the designs that
-are handed to the table, or the reason that's handed to the message. Of reading, it's proved that
-each entry of `gears` is for a gear that exists, and isn't hidden by another. The proofs are about a
-search that finishes, and say nothing of how long it takes.
+**The old design**
+- It keeps the current final drive. Each of its pairs is the old module's answer for the brief's
+  shafts and minimum, and for the exact ratio that gives that gear's speed.
+- It's found faulty exactly when it isn't valid.
+- If it's valid, Design 1 scores no worse. It only stands alone if no valid design has other ratios.
+
+**The scores**
+- Each design's score follows the formula above, and working it out can't overflow.
+- The best score without the demands is right. It's given exactly when it beats every valid
+  design's.
+
+**When there's no design**
+- The command only says that there's no design if there's none.
+- When it lists the demands to drop, one is listed exactly when dropping it alone would allow a
+  design.
+- It only blames a kept part if some kept part breaks a rule by itself. It then lists no demands.
+
+**The brief and the table**
+- No entry of `gears` is overlooked by being for a gear that doesn't exist, or for one that an
+  earlier entry has.
+- The table is made from the designs that were found for the brief and the `-n` that were read. A
+  run only succeeds once the table has been written.
+
+These rules are about what the command works out. Apart from the last two, the proofs don't cover
+reading the brief or printing the answer. Nor do they say that a search finishes, or how long it
+takes.
+
+The claims are on `run` in src/main.stet, on `compare` in src/comparison.stet and on what those
+call. Their terms are in src/rules.stet and src/formula.stet, and the longer arguments are in
+src/proofs/.
 
 ## What's only tested
 - Reading the brief and the options, the messages and the exit codes.
