@@ -42,3 +42,37 @@ examples/scooter.json.
    in gear 1. The old design shows "30.0 (-0.12%)" above "gear 1 is too slow". The verdict is right,
    and only the percentage shows why.
 5. **A large `-n` has no limit on memory.** On the widest brief, `-n 1000` took 1.2 GB and 10 s.
+
+## 2027-01-09, at e2840a3
+**No bug was found.** This review looked where the one above didn't, and its five items still stand.
+It used the build from `stet release`, and `stet build` for the copies with other C code.
+
+### What was tried
+- 1,200 briefs of 7 to 18 gears, at `-n` up to 40, against a new model that rules nothing out early.
+  The old design, the best scores, each design's validity, the speeds and steps, and the exit code
+  all agreed. So did 1,000 more, in a copy whose C check refuses a quarter of the pairs that fit.
+- 4,000 briefs with small teeth and round speeds, so that many designs tie or score 0. They agreed
+  with the model too. A larger `-n` only added columns, and scaling the shafts or reordering the
+  demands changed nothing. The 3,311 with no repeat gave the same bytes as before the last ticket.
+- 900 scooters with low speed limits, tight limits or a kept pair written backwards, and sprockets
+  of up to 150 teeth. The slowest took 0.8 s. On 300 large briefs at `-n` up to 50, the last ticket
+  added at most 0.06 s.
+- Ctrl-C and other signals during the C calls and the search, a pause of 35 s, and killing the C
+  code's process. None gave part of a table or a wrong one, and the signals left no process behind.
+- A brief from a slow pipe, a FIFO or a link, with CRLF or an odd file name, or inside another. A
+  slow reader, closed input or errors, an empty environment, one core, and 64 runs at once.
+- In a copy, C code that prints, exits, hangs, opens a file, refuses every pair, or finds no pair
+  for just one gear. What it prints goes to standard error, and stays out of the table.
+
+### For the owner to decide
+1. **A speed limit needn't be far from the wanted speed to slow the search, though README.md only
+   warns of those that are.** The widest brief in test/run.sh wants 120 in gear 6, and takes 0.4 s.
+   A `max_kmh` of 119.5 there took 32 s, one of 119 took 44 s, and a `min_kmh` of 121 took 44 s. In
+   item 2 above, a limit of 114 in place of 45, at a `step_weight` of 1, took 2.7 s against 0.3 s.
+   It isn't counted as a bug, since it needs sprocket ranges that no scooter has. With drivers up to
+   60 and driven sprockets up to 150, a limit of 119 took under a second even on the largest shafts.
+2. **When the real module arrives, check whether it reads files or can get stuck.** The sandbox
+   hides the designer's files from it, and nothing says so when it runs. In a copy whose check
+   refuses a pair if it can't open a file in the project, the example got "no pair both fits the
+   shafts and meets the minimum tooth count" and code 1, as if the brief were at fault. A module
+   that never answers leaves the command waiting, with no message. The stand-in does neither.
