@@ -562,6 +562,91 @@ test "an old design that's the only one is printed alone" with scenarios {
   expect lines.last_items(2) == ["", "Without the demands, the best score is 1.7435."]
 }
 
+test "an old design that beats every other has one column, headed as both" with scenarios {
+  demands = `{"keep_final_drive": {"driver": 15, "driven": 36}}`
+  expected = """
+                   Wanted  Old = Design 1        Design 2
+    Teeth (ratio)
+      Final drive           15:36 (2.400)   15:36 (2.400)
+      Gear 1                14:41 (2.929)   14:41 (2.929)
+      Gear 2                19:35 (1.842)   19:34 (1.789)
+      Gear 3                23:31 (1.348)   23:31 (1.348)
+      Gear 4                27:27 (1.000)   27:27 (1.000)
+    Speed in km/h
+      Gear 1         30.0   30.0 (-0.12%)   30.0 (-0.12%)
+      Gear 2         48.0   47.6 (-0.76%)   49.0 (+2.16%)
+      Gear 3         65.0   65.1 (+0.16%)   65.1 (+0.16%)
+      Gear 4         88.0   87.8 (-0.28%)   87.8 (-0.28%)
+    Step
+      1 to 2        1.600  1.590 (-0.64%)  1.637 (+2.28%)
+      2 to 3        1.354  1.367 (+0.93%)  1.328 (-1.96%)
+      3 to 4        1.354  1.348 (-0.44%)  1.348 (-0.44%)
+    Score                          2.1620         14.0319
+
+    Design 1 is the old design.
+    Without the demands, the best score is 1.4648.
+    """
+
+  expect output_for(demands, 1, [("30, 47, 66, 88", "30, 48, 65, 88")]) == "{expected}\n"
+}
+
+test "as many designs as were asked for follow an old design that leads" with scenarios {
+  expected = """
+                   Wanted  Old = Design 1        Design 2        Design 3        Design 4
+    Teeth (ratio)
+      Final drive           15:36 (2.400)   15:36 (2.400)   13:42 (3.231)   13:42 (3.231)
+      Gear 1                14:41 (2.929)   14:41 (2.929)   17:37 (2.176)   17:37 (2.176)
+      Gear 2                18:35 (1.944)   18:35 (1.944)   22:32 (1.455)   22:32 (1.455)
+      Gear 3                23:32 (1.391)   23:32 (1.391)   27:28 (1.037)   26:27 (1.038)
+      Gear 4                28:27 (0.964)   27:26 (0.963)   32:23 (0.719)   32:23 (0.719)
+    Speed in km/h
+      Gear 1         30.0   30.0 (-0.12%)   30.0 (-0.12%)   30.0 (-0.17%)   30.0 (-0.17%)
+      Gear 2         45.0   45.1 (+0.29%)   45.1 (+0.29%)   44.8 (-0.41%)   44.8 (-0.41%)
+      Gear 3         63.0   63.1 (+0.11%)   63.1 (+0.11%)   62.9 (-0.23%)   62.8 (-0.36%)
+      Gear 4         91.0   91.0 (+0.00%)   91.1 (+0.14%)   90.7 (-0.34%)   90.7 (-0.34%)
+    Step
+      1 to 2        1.500  1.506 (+0.41%)  1.506 (+0.41%)  1.496 (-0.25%)  1.496 (-0.25%)
+      2 to 3        1.400  1.398 (-0.17%)  1.398 (-0.17%)  1.403 (+0.19%)  1.401 (+0.05%)
+      3 to 4        1.444  1.443 (-0.11%)  1.445 (+0.03%)  1.443 (-0.11%)  1.445 (+0.03%)
+    Score                          0.3182          0.3253          0.4679          0.5046
+
+    Design 1 is the old design.
+    """
+
+  expect output_for(`{}`, 3, [("30, 47, 66, 88", "30, 45, 63, 91")]) == "{expected}\n"
+}
+
+test "an old design with all of its parts kept stands alone, and isn't Design 1" with scenarios {
+  demands = `{"keep_final_drive": {"driver": 15, "driven": 36},`
+    + ` "gears": [{"gear": 1, "keep": {"driver": 14, "driven": 41}},`
+    + ` {"gear": 2, "keep": {"driver": 19, "driven": 35}},`
+    + ` {"gear": 3, "keep": {"driver": 23, "driven": 31}},`
+    + ` {"gear": 4, "keep": {"driver": 27, "driven": 27}}]}`
+  expected = """
+                   Wanted             Old
+    Teeth (ratio)
+      Final drive           15:36 (2.400)
+      Gear 1                14:41 (2.929)
+      Gear 2                19:35 (1.842)
+      Gear 3                23:31 (1.348)
+      Gear 4                27:27 (1.000)
+    Speed in km/h
+      Gear 1         30.0   30.0 (-0.12%)
+      Gear 2         47.0   47.6 (+1.35%)
+      Gear 3         66.0   65.1 (-1.36%)
+      Gear 4         88.0   87.8 (-0.28%)
+    Step
+      1 to 2        1.567  1.590 (+1.48%)
+      2 to 3        1.404  1.367 (-2.67%)
+      3 to 4        1.333  1.348 (+1.09%)
+    Score                         14.2690
+
+    Without the demands, the best score is 1.7435.
+    """
+
+  expect output_for(demands, 3) == "{expected}\n"
+}
+
 test "the best score without the demands comes after the line on a leading old design"
     with scenarios {
   expect output_for(only_third_gear_free(62, 66), 1)
