@@ -64,11 +64,10 @@ pub fn compare(brief: Brief, count: Count) -> Comparison {
     }
   }
 
-  // No two columns show the same design, except that an old one leads if all the others are worse.
+  // No two columns show the same design.
   claim if succeeds {
-    are_distinct(result.designs) and every entry in besides(result.old_design, result.designs) {
-      not is_repeat(result, entry.design)
-    }
+    are_distinct(result.designs)
+      and every entry in result.designs { not is_repeat(result, entry.design) }
   }
 
   claim if succeeds and result.designs.first() is some(leader) and leader == result.old_design {

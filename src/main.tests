@@ -6,7 +6,7 @@ import ./demands { Demands }
 import ./design { Design }
 import ./model {
   DemandingBrief, Few, SmallBrief, all_scores, bad_kept_part, demanded_designs, eased_briefs,
-  final_ratios, model_score, numbered_scores, scores_up_to,
+  final_ratios, model_score, numbered_scores, ratios_of, scores_up_to,
 }
 import ./samples { demanding_json, pair, scooter, scooter_json }
 import ./teeth { Pair }
@@ -60,7 +60,7 @@ fn pair_in(word: Str) -> Pair? {
 fn printed_designs(table_text: Str) -> List<Design> {
   lines = table_text.lines()
   rows = lines.map(line => line.words().filter_map(pair_in)).filter(row => not row.is_empty())
-  List.filled_by(1 + lines[0].count("Design"), place => {
+  List.filled_by(rows[0].size, place => {
     column = rows.map(row => row[place])
     Design { final_drive: column[0], pairs: copy column[1..] }
   })
@@ -668,4 +668,23 @@ test "with demands too, the numbered designs are the best besides the old one" (
 
   count = 1 + more
   expect_the_best(wanted, run_on(json.encode(wanted), "-n {count} brief.json").stdout, count)
+}
+
+// The old design leads in many of these, and is beaten in the rest.
+test "no two columns show the same design, and none that's ahead scores worse" (
+  nudges: (Few, Few, Few, Few),
+  keeps_final_drive: Bool,
+  more: Few,
+) with scenarios {
+  speeds = "{29 + nudges.0}, {46 + nudges.1}, {63 + nudges.2}, {88 + nudges.3}"
+  kept = if keeps_final_drive { `{"driver": 15, "driven": 36}` } else { "null" }
+  demands = "\{\"keep_final_drive\": {kept}}"
+  table_text = output_for(demands, 1 + more, [("30, 47, 66, 88", speeds[..])])
+  columns = printed_designs(table_text)
+  expect Set.of(columns.map(ratios_of)).size == columns.size
+
+  wanted = brief.parse(scooter_json.replace("30, 47, 66, 88", speeds))
+  scores = columns.map(shown => model_score(wanted, shown.final_drive, shown.pairs))
+  leader = if table_text.lines()[0].contains("Old = Design 1") { 0 } else { 1 }
+  expect scores[leader..].is_sorted() and scores[leader] <= scores[0]
 }
