@@ -1,7 +1,7 @@
 # Notes
 
 ## Open questions
-- **What should the table show when a valid old design beats every other?** "Don't print the old design twice" would make the runner-up Design 1, but SPEC.md says that the leading design never scores worse than a valid old one (rule 5). The rule wins for now: in just that case the old design is still repeated as Design 1, with the line "Design 1 is the old design.", and `-n` others follow it. To lose that repeat too, either let Design 1 score worse than the old design, or give the two one column, headed as both.
+None.
 
 ## Rules that must always hold
 1. Every pair in a new design fits the one shaft spacing, and has passed the old module's check.
@@ -11,7 +11,7 @@
 5. The leading design never scores worse than a valid old one. An old design that misses a demand isn't valid.
 6. The designs shown are the best valid ones there are, best first. Besides the old one, there are as many as were asked for, if there are that many, and none is passed over for a worse one. It only says that there's no design if there's none.
 7. When the reason for no design is the demands to drop, one is listed exactly when dropping it alone would allow a design.
-8. No two columns show the same design: no two numbered designs have the same ratios, and none has a valid old design's, even on other teeth. The one exception is the Design 1 that rule 5 needs, when the old design beats every other.
+8. No two columns show the same design: no two new designs have the same ratios, and none has a valid old design's, even on other teeth.
 
 ## Other rules
 - A pair has to be within the brief's tolerance as well as pass the old module's check. So if the real module allows more, as for profile-shifted gears, those pairs still won't be used.
@@ -21,7 +21,7 @@
 - The old design's faults under the older rules, in any gear, come before any demand that it misses. Then comes the kept final drive, and then for each gear from first up its kept pair, hunting, its minimum speed and its maximum.
 - If two pairs are equally near to a gear's ratio, the stand-in gives the old design the one with the smaller driver.
 - An old design that isn't valid has no repeats, so a valid design with its ratios is shown like any other.
-- If the best of the other designs ties with the old one, that design leads and the old one isn't repeated. Scores are compared exactly, and not as they're printed.
+- If the best of the other designs ties with the old one, that design is Design 1, and the old one is headed "Old". Scores are compared exactly, and not as they're printed.
 - If the old design is the only valid one, the table has just its column, and the exit code is 0.
 - Of new pairs with the same ratio that meet the demands, the one closest to the spacing is used, and then the smaller. Of final drives with the same ratio, the kept one is used, or else the current one, or else the smallest.
 - The best score without the demands is given if it beats every valid design, the old one included, even by too little to show in four places.

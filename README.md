@@ -36,10 +36,9 @@ Score                         14.2690          1.7435          2.1831
 Teeth are written driver:driven. `-n` says how many designs to print besides the old one, and is 3
 by default. If there are fewer, they're all printed.
 
-A valid old design is printed once, so no numbered design has its ratios, even on other teeth. There
-is one exception, because the leading design may never score worse than a valid old one. If there
-are other designs and the old one beats them all, it's Design 1 as well, a line below the table says
-so, and the `-n` others follow it.
+A valid old design is printed once, so no new design has its ratios, even on other teeth. If there
+are other designs and it beats them all, its column is headed "Old = Design 1", a line below the
+table says so, and the `-n` others follow it, numbered from 2.
 
 The exit code is 1 if no design is possible, 2 for a mistake in the brief or the options, and 3 if
 the output couldn't be written. It's 101 if the C code crashes or gives a tooth count outside 1 to
@@ -126,8 +125,7 @@ These hold for every brief, with any number of gears, and whatever the C code an
 - The designs are the best there are, best first. You get as many as you asked for besides the old
   one, or all of them if there are fewer, and none is passed over for a worse one. Designs with the
   same ratios count as one. Every pair that fits is considered, unless the old module refuses it.
-- No two numbered designs have the same ratios, and none has those of a valid old design. The one
-  exception is that the old design is also Design 1 when there are others and it beats them all.
+- No two new designs have the same ratios, and none has those of a valid old design.
 - If a gear could have several pairs with the same ratio, a new design has the one that's closest to
   the spacing, and then the smaller.
 
@@ -135,7 +133,8 @@ These hold for every brief, with any number of gears, and whatever the C code an
 - It keeps the current final drive. Each of its pairs is the old module's answer for the brief's
   shafts and minimum, and for the exact ratio that gives that gear's speed.
 - It's found faulty exactly when it isn't valid.
-- If it's valid, Design 1 scores no worse. It only stands alone if no valid design has other ratios.
+- If it's valid, Design 1 scores no worse. It's Design 1 itself exactly when there are others and it
+  beats them all. It only stands alone if no valid design has other ratios.
 
 **The scores**
 - Each design's score follows the formula above, and working it out can't overflow.

@@ -16,7 +16,8 @@ import ./teeth { Pair }
 pub data Comparison {
   old_design: Scored?,  // none if the old module found no pair
   old_fault: Fault?,
-  designs: List<Scored>,          // the numbered ones, best first
+  designs: List<Scored>,  // the new ones, best first
+  is_old_leading: Bool,  // The old design is Design 1, and the new ones are numbered from 2.
   score_without_demands: Score?,  // none unless that's better than every valid design's
 }
 
@@ -37,9 +38,10 @@ pub spec fn is_repeat(compared: Comparison, design: Design) -> Bool {
     and are_same_ratios(entry.design, design)
 }
 
-// The numbered designs, without the first if that's the old design itself.
-pub spec fn besides(old_design: Scored?, designs: [Scored]) -> [Scored] {
-  if designs.size > 0 and designs[0] == old_design { designs[1..] } else { designs }
+// Design 1, or else the old design if it stands alone.
+pub spec fn leader_of(compared: Comparison) -> Scored? {
+  if compared.is_old_leading { return compared.old_design }
+  compared.designs.first() else compared.old_design
 }
 
 pub fn compare(brief: Brief, count: Count) -> Comparison {
@@ -59,9 +61,8 @@ pub fn compare(brief: Brief, count: Count) -> Comparison {
 
   // The leading design never scores worse than a valid old one.
   claim if succeeds and result.old_design is some(entry) and result.old_fault is none {
-    if result.designs.first() is some(leader) {
-      exact_score(brief, leader.design) <= exact_score(brief, entry.design)
-    }
+    leader_of(result) is some(leader)
+      and exact_score(brief, leader.design) <= exact_score(brief, entry.design)
   }
 
   // No two columns show the same design.
@@ -70,27 +71,31 @@ pub fn compare(brief: Brief, count: Count) -> Comparison {
       and every entry in result.designs { not is_repeat(result, entry.design) }
   }
 
-  claim if succeeds and result.designs.first() is some(leader) and leader == result.old_design {
-    result.designs.size > 1 and leader.score < result.designs[1].score
+  // The old design is Design 1 exactly when it's valid, and there are others and it beats them all.
+  claim if succeeds {
+    result.is_old_leading
+      == (result.old_fault is none
+        and result.old_design is some(old_entry)
+        and result.designs.size > 0
+        and every entry in result.designs { old_entry.score < entry.score })
   }
 
-  // The designs besides the old one are the best there are. There are `count` of them, unless
-  // that's more than there are.
-  claim if succeeds { besides(result.old_design, result.designs).size <= count }
+  // The new designs are the best there are. There are `count` of them, unless that's more than
+  // there are.
+  claim if succeeds { result.designs.size <= count }
 
   claim if succeeds {
     last old_module.passed_pairs(brief.shafts) returned passed and every design: Design {
       if is_valid(brief, passed, design) and not is_repeat(result, design) {
-        is_shown_or_beaten(brief, besides(result.old_design, result.designs), count, design)
+        is_shown_or_beaten(brief, result.designs, count, design)
       }
     }
   }
 
   // Of the valid pairs with one ratio, a new design has the closest fit, and then the smaller.
   claim if succeeds {
-    last old_module.passed_pairs(brief.shafts) returned passed and every entry in result.designs {
-      entry.design == result.old_design?.design or has_preferred_pairs(brief, passed, entry.design)
-    }
+    last old_module.passed_pairs(brief.shafts) returned passed
+      and every entry in result.designs { has_preferred_pairs(brief, passed, entry.design) }
   }
 
   // It only says that there's no design if there's none.
@@ -113,7 +118,7 @@ pub fn compare(brief: Brief, count: Count) -> Comparison {
   // that of an old design that stands alone.
   claim if succeeds {
     last old_module.passed_pairs(brief.shafts) returned passed
-      and (result.designs.first() else result.old_design) is some(best)
+      and leader_of(result) is some(best)
       and result.score_without_demands != best.score
       and is_best_without_demands(brief, passed, result.score_without_demands else best.score)
   }
@@ -153,30 +158,32 @@ pub fn compare(brief: Brief, count: Count) -> Comparison {
     }
   }
 
-  designs = if valid_old is some(entry) { numbered_beside(entry, ranked, count) } else { ranked }
+  designs = if valid_old is some(entry) { others_than(entry, ranked, count) } else { ranked }
   prove every design: Design {
     if valid_old is some(entry)
         and is_valid(brief, passed, design)
         and not are_same_ratios(entry.design, design) {
-      is_shown_or_beaten(brief, besides(entry, designs), count, design)
+      is_shown_or_beaten(brief, designs, count, design)
     }
   } by {
     if valid_old is some(entry) {
-      none_is_passed_over(brief, entry.design, ranked, besides(entry, designs), count, design)
+      none_is_passed_over(brief, entry.design, ranked, designs, count, design)
     }
   }
 
+  is_old_leading =
+    valid_old is some(entry) and designs.first() is some(best) and entry.score < best.score
   Comparison {
     old_design: old_entry,
     old_fault,
     designs,
+    is_old_leading,
     score_without_demands: better_without_demands(brief, passed, ranked[0]),
   }
 }
 
-// Returns the first `count` designs that don't repeat a valid old one. The leading design may never
-// score worse than that one, so if they all do, it's repeated ahead of them.
-fn numbered_beside(old_entry: Scored, ranked: [Scored], count: Count) -> List<Scored> {
+// Returns the first `count` designs that don't repeat a valid old one.
+fn others_than(old_entry: Scored, ranked: [Scored], count: Count) -> List<Scored> {
   proved require are_distinct(ranked),
     every place in 1..ranked.size { ranked[place - 1].score <= ranked[place].score }
   proved require ranked.size > 0, ranked[0].score <= old_entry.score
@@ -184,12 +191,10 @@ fn numbered_beside(old_entry: Scored, ranked: [Scored], count: Count) -> List<Sc
     ranked[0].score == old_entry.score
   }
 
-  claim are_distinct(result) and every entry in result { entry == old_entry or ranked.has(entry) }
+  claim are_distinct(result) and every entry in result { ranked.has(entry) }
   claim every place in 1..result.size { result[place - 1].score <= result[place].score }
-  claim (result.first() else old_entry).score == ranked[0].score
-  claim if result.first() == old_entry { result.size > 1 and old_entry.score < result[1].score }
-  claim besides(old_entry, result).size <= count
-    and are_best_others(old_entry.design, ranked, count, besides(old_entry, result))
+  claim min((result.first() else old_entry).score, old_entry.score) == ranked[0].score
+  claim result.size <= count and are_best_others(old_entry.design, ranked, count, result)
 
   var others = copy ranked
   if ranked.find_where(entry => entry.design.has_same_ratios(old_entry.design)) is some(repeat) {
@@ -204,9 +209,6 @@ fn numbered_beside(old_entry: Scored, ranked: [Scored], count: Count) -> List<Sc
   }
 
   others.truncate(count)
-  prove are_distinct(others)
-  prove are_best_others(old_entry.design, ranked, count, others)
-  if others.first() is some(best) and best.score > old_entry.score { others.insert(0, old_entry) }
   others
 }
 

@@ -68,7 +68,9 @@ fn printed_designs(table_text: Str) -> List<Design> {
 
 // The scores of the numbered designs.
 fn printed_scores(wanted: Brief, table_text: Str) -> List<i128> {
-  printed_designs(table_text)[1..].map(shown => model_score(wanted, shown.final_drive, shown.pairs))
+  first = if table_text.lines()[0].contains("Old = Design 1") { 0 } else { 1 }
+  printed_designs(table_text)[first..]
+    .map(shown => model_score(wanted, shown.final_drive, shown.pairs))
 }
 
 fn expect_the_best(wanted: Brief, table_text: Str, count: Int) {
@@ -684,7 +686,7 @@ test "no two columns show the same design, and none that's ahead scores worse" (
   expect Set.of(columns.map(ratios_of)).size == columns.size
 
   wanted = brief.parse(scooter_json.replace("30, 47, 66, 88", speeds))
-  scores = columns.map(shown => model_score(wanted, shown.final_drive, shown.pairs))
-  leader = if table_text.lines()[0].contains("Old = Design 1") { 0 } else { 1 }
-  expect scores[leader..].is_sorted() and scores[leader] <= scores[0]
+  numbered = printed_scores(wanted, table_text)
+  expect numbered.is_sorted()
+  expect numbered[0] <= model_score(wanted, columns[0].final_drive, columns[0].pairs)
 }

@@ -11,17 +11,23 @@ pub fn text(brief: Brief, comparison: Comparison) -> Text {
   var columns = List<Scored>(), heading: List<Text> = ["", "Wanted"]
   if comparison.old_design is some(old_design) {
     columns.push(old_design)
-    heading.push(if comparison.old_fault is none { "Old" } else { "Old (not valid)" })
+    heading.push(old_heading(comparison))
   }
 
+  first_number = if comparison.is_old_leading { 2 } else { 1 }
   for place, entry in comparison.designs {
     columns.push(entry)
-    heading.push("Design {place + 1}")
+    heading.push("Design {first_number + place}")
   }
 
   rows = [heading] + body(brief, columns)
   alignments = List.filled_by(heading.size, at => if at == 0 { Align.left } else { Align.right })
   unicode.format_table(rows, alignments) + footnotes(comparison)
+}
+
+fn old_heading(comparison: Comparison) -> Str {
+  if comparison.old_fault is not none { return "Old (not valid)" }
+  if comparison.is_old_leading { "Old = Design 1" } else { "Old" }
 }
 
 fn body(brief: Brief, columns: [Scored]) -> List<List<Text>> {
@@ -120,10 +126,10 @@ fn footnotes(comparison: Comparison) -> Text {
 }
 
 fn old_design_note(comparison: Comparison) -> Text? {
-  old_design = comparison.old_design else return "The old module found no design."
+  if comparison.old_design is none { return "The old module found no design." }
   if comparison.old_fault is some(fault) { return "The old design isn't valid: {describe(fault)}." }
 
-  if comparison.designs.first() == old_design { "Design 1 is the old design." } else { none }
+  if comparison.is_old_leading { "Design 1 is the old design." } else { none }
 }
 
 fn describe(fault: Fault) -> Text {

@@ -27,14 +27,13 @@ test "an old design that ties for the lead isn't repeated" {
 
 test "an old design that beats every other still leads, ahead of as many as were asked for" {
   lines = lines_for(Brief { ..scooter(), speeds_kmh: [30, 49, 65, 88] }, 2)
-  expect lines[0] == "Wanted Old Design 1 Design 2 Design 3"
-  expect lines.last_items(3)
-    == ["Score 0.3713 0.3713 1.4866 1.8175", "", "Design 1 is the old design."]
+  expect lines[0] == "Wanted Old = Design 1 Design 2 Design 3"
+  expect lines.last_items(3) == ["Score 0.3713 1.4866 1.8175", "", "Design 1 is the old design."]
 }
 
 test "a line says that the old design leads, and is left out if it doesn't" {
   compared = compare(scooter(), 4)
-  expect text(scooter(), Comparison { ..compared, old_design: compared.designs[0] })
+  expect text(scooter(), Comparison { ..compared, is_old_leading: true })
     .ends_with("\n\nDesign 1 is the old design.\n")
   expect not text(scooter(), compared).contains("is the old design")
 }

@@ -55,7 +55,7 @@ check_teeth 6 996 1000 1
 brief "30, 47, 66, 88, 105, 120" 998 2 1 1 999 1 999 \
   '{"keep_final_drive": {"driver": 15, "driven": 36}}'
 "$PROGRAM" -n 1 brief.json > table.txt
-test "$(grep Score table.txt | tr -s ' ')" = "Score 0.0259 0.0259 0.0261"
+test "$(grep Score table.txt | tr -s ' ')" = "Score 0.0259 0.0261"
 
 # The same with other demands, and then with ones that have every final drive tried for each of them.
 brief "30, 47, 66, 88, 105, 120" 998 2 1 1 999 1 999 \
