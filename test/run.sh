@@ -1,24 +1,7 @@
 #!/bin/sh
 # Runs the built program, $PROGRAM, with its C module, on a real scooter and on the largest briefs.
 set -eu
-
-# brief SPEEDS SPACING TOLERANCE MIN_TEETH DRIVER_FROM DRIVER_TO DRIVEN_FROM DRIVEN_TO [DEMANDS]
-brief() {
-  cat > brief.json <<END
-{
-  "speeds_kmh": [$1],
-  "input_rpm": 2600,
-  "wheel_circumference_mm": 1350,
-  "shafts": { "spacing_mm": $2, "module_mm": 2, "tolerance_mm": $3 },
-  "min_teeth": $4,${9:+ \"demands\": $9,}
-  "final_drive": {
-    "driver": { "from": $5, "to": $6 },
-    "driven": { "from": $7, "to": $8 },
-    "current": { "driver": 15, "driven": 36 }
-  }
-}
-END
-}
+. "$(dirname "$0")/brief.sh"
 
 # Checks the printed teeth of all three new designs: GEARS LEAST_SUM MOST_SUM MIN_TEETH
 check_teeth() {

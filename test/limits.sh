@@ -1,0 +1,43 @@
+#!/bin/sh
+# Checks that a speed limit doesn't make the built program, $PROGRAM, very much slower. Each run is
+# held to a multiple of the CPU time that its brief takes with no limit, so any machine will do.
+set -eu
+. "$(dirname "$0")/brief.sh"
+
+# widest [DEMANDS]
+widest() { brief "30, 47, 66, 88, 105, 120" 998 2 1 1 999 1 999 "$@"; }
+
+# small_shafts [DEMANDS]
+small_shafts() { (module=1; brief "30, 47, 66, 88, 105, 120" 54 1 13 1 999 1 999 "$@"); }
+
+# allow BRIEF FACTOR: gives the runs that follow so many times as long as that brief takes.
+allow() {
+  shape=$1
+  $shape
+  ("$PROGRAM" brief.json > table.txt; times > times.txt)
+  seconds=$(awk -F '[ms ]+' -v factor="$2" '
+    NR == 2 { print int(factor * (60 * ($1 + $3) + $2 + $4)) + 1 }' times.txt)
+}
+
+# run_with GEAR FIELD SPEED
+run_with() {
+  $shape "{\"gears\": [{\"gear\": $1, \"$2\": $3}]}"
+  (ulimit -t "$seconds"; "$PROGRAM" brief.json > table.txt) || {
+    echo "$shape with a $2 of $3 in gear $1 failed, or took over $seconds s" >&2
+    exit 1
+  }
+}
+
+expect_scores() { test "$(grep Score table.txt | tr -s ' ')" = "Score $1"; }
+
+# That's 3 s where the brief alone takes 0.4 s.
+allow widest 7.5
+run_with 6 max_kmh 119.5
+expect_scores "0.0259 0.2821 0.2823 0.2824"
+run_with 6 min_kmh 121
+expect_scores "0.0259 1.1225 1.1227 1.1231"
+
+# That's 10 s where the brief alone takes 0.3 s.
+allow small_shafts 33
+run_with 6 max_kmh 45
+expect_scores "1.0144 12433.0875 12433.0945 12433.1712"
