@@ -37,7 +37,23 @@ expect_scores "0.0259 0.2821 0.2823 0.2824"
 run_with 6 min_kmh 121
 expect_scores "0.0259 1.1225 1.1227 1.1231"
 
+# Each gear is kept just below its wanted speed, and then just above it.
+gear=0
+for limits in 29.8/30.2 46.7/47.3 65.6/66.4 87.5/88.5 104.3/105.7 119.2/120.8; do
+  gear=$((gear + 1))
+  run_with $gear max_kmh "${limits%/*}"
+  run_with $gear min_kmh "${limits#*/}"
+done
+
 # That's 10 s where the brief alone takes 0.3 s.
 allow small_shafts 33
 run_with 6 max_kmh 45
 expect_scores "1.0144 12433.0875 12433.0945 12433.1712"
+
+# Each gear is kept to about half of its wanted speed, and then to twice it.
+gear=0
+for wanted in 30 47 66 88 105 120; do
+  gear=$((gear + 1))
+  run_with $gear max_kmh $((wanted / 2))
+  run_with $gear min_kmh $((wanted * 2))
+done
