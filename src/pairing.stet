@@ -10,7 +10,7 @@ import ./formula {
   exact_cost, exact_speed_cost, exact_speed_miss, exact_step_cost, higher_is_slower,
   miss_keeps_its_side,
 }
-import ./rules { falls_between, is_higher_ratio, ratios_are_ordered, ratios_fall }
+import ./rules { falls_between, is_at_least, is_higher_ratio, ratios_are_ordered, ratios_fall }
 import ./score { Score, speed_cost, step_cost }
 import ./shortlist { Count }
 import ./teeth { Pair }
@@ -298,31 +298,39 @@ fn choices_for(
   next_gear: [Choice],
   budget: Score,
 ) -> List<Choice> {
-  proved require ratios_fall(pairs), is_cheapest_first(next_gear)
+  proved require ratios_fall(pairs), is_cheapest_first(next_gear), gear < brief.speeds_kmh.size
   claim is_cheapest_first(result)
   claim are_sound(brief, final_drive, gear, pairs, result, next_gear)
   claim every pair in pairs {
     is_listed(brief, final_drive, gear, pair, result, next_gear, budget)
   }
 
-  proof falling_pairs_differ(pairs)
+  is_top = gear + 1 == brief.speeds_kmh.size
+  if not is_top and next_gear.is_empty() { return [] }
+
+  set_aside = if is_top { 0 } else { next_gear[0].least }
+  near = cheaper_than(brief, final_drive, gear, pairs, budget - set_aside)
+  proof falling_pairs_differ(near)
 
   var choices = List<Choice>()
-  for at, pair in pairs {
-    invariant every done in pairs[..at] {
+  for at, pair in near {
+    invariant choices.all_distinct(choice => choice.pair)
+    invariant every choice in choices { near[..at].has(choice.pair) }
+    invariant every done in near[..at] {
       is_listed(brief, final_drive, gear, done, choices, next_gear, budget)
     }
 
     own = speed_cost(brief, final_drive, gear, pair)
-    above = if gear + 1 == brief.speeds_kmh.size {
-      0
-    } else {
-      least_above(brief, gear, pair, next_gear, budget - own)
-    }
-
+    above = if is_top { 0 } else { least_above(brief, gear, pair, next_gear, budget - own) }
     if above < budget - own {
       choices.push(Choice { pair, speed_cost: own, least: own + above })
     }
+  }
+
+  prove every pair in pairs {
+    is_listed(brief, final_drive, gear, pair, choices, next_gear, budget)
+  } by {
+    cases near.has(pair)
   }
 
   choices.sort_by(choice => choice.least)
@@ -377,38 +385,48 @@ fn least_speed_cost(brief: Brief, final_drive: Pair, gear: Size, pairs: [Pair]) 
 
   if pairs.is_empty() { return 0 }  // Then there's no design, and any bound is true.
 
-  wanted = brief.speeds_kmh[gear]
-  too_slow = pairs.partition_point(pair => brief.speed_over(final_drive, pair, wanted) < 0)
-  prove if too_slow > 0 {
-    exact_speed_miss(brief, final_drive, gear, pairs[too_slow - 1]) <= 0
-  } by {
-    // That pair is too slow, and rounding can't take it past the wanted speed.
-    miss_keeps_its_side(brief, final_drive, gear, pairs[too_slow - 1])
-  }
-
-  // The pair after it is on the other side of the wanted speed, or right on it.
-  prove if too_slow < pairs.size {
-    exact_speed_miss(brief, final_drive, gear, pairs[too_slow]) >= 0
-  } by {
-    miss_keeps_its_side(brief, final_drive, gear, pairs[too_slow])
-  }
-
-  prove every at in 0..too_slow {
-    exact_speed_cost(brief, final_drive, gear, pairs[too_slow - 1])
-      <= exact_speed_cost(brief, final_drive, gear, pairs[at])
-  } by {
-    further_costs_more(brief, final_drive, gear, pairs, at, too_slow - 1)
-  }
-
-  prove every at in too_slow..pairs.size {
-    exact_speed_cost(brief, final_drive, gear, pairs[too_slow])
-      <= exact_speed_cost(brief, final_drive, gear, pairs[at])
-  } by {
-    further_costs_more(brief, final_drive, gear, pairs, too_slow, at)
-  }
-
+  too_slow = count_too_slow(brief, final_drive, gear, pairs)
   min(
     speed_cost(brief, final_drive, gear, pairs[max(too_slow - 1, 0)]),
     speed_cost(brief, final_drive, gear, pairs[min(too_slow, pairs.size - 1)]),
   )
+}
+
+// Returns the pairs whose speed costs less than `limit`, which are side by side.
+fn cheaper_than(
+  brief: Brief,
+  final_drive: Pair,
+  gear: Size,
+  pairs: [Pair],
+  limit: Score,
+) -> [Pair] {
+  from pairs
+  proved require ratios_fall(pairs), gear < brief.speeds_kmh.size
+  claim ratios_fall(result) and every pair in result { pairs.has(pair) }
+  claim every pair in pairs {
+    result.has(pair) or exact_speed_cost(brief, final_drive, gear, pair) >= limit
+  }
+
+  too_slow = count_too_slow(brief, final_drive, gear, pairs)
+  start =
+    pairs[..too_slow].partition_point(pair => speed_cost(brief, final_drive, gear, pair) >= limit)
+  faster =
+    pairs[too_slow..].partition_point(pair => speed_cost(brief, final_drive, gear, pair) < limit)
+  end = too_slow + faster
+  prove start == 0 or speed_cost(brief, final_drive, gear, pairs[..too_slow][start - 1]) >= limit
+  prove end == pairs.size
+    or speed_cost(brief, final_drive, gear, pairs[too_slow..][faster]) >= limit
+  proof only_costly_are_cut(brief, final_drive, gear, pairs, start, too_slow, end, limit)
+  pairs[start..end]
+}
+
+// Counts the pairs that don't reach the wanted speed. Costs rise on both sides of that place.
+fn count_too_slow(brief: Brief, final_drive: Pair, gear: Size, pairs: [Pair]) -> Size {
+  proved require ratios_fall(pairs), gear < brief.speeds_kmh.size
+  claim result <= pairs.size and costs_rise_from(brief, final_drive, gear, pairs, result)
+
+  wanted = brief.speeds_kmh[gear]
+  too_slow = pairs.partition_point(pair => brief.speed_over(final_drive, pair, wanted) < 0)
+  proof costs_turn_at(brief, final_drive, gear, pairs, too_slow)
+  too_slow
 }

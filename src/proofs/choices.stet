@@ -43,6 +43,8 @@ proof fn further_costs_more(
   faster: Int,
 ) {
   require ratios_fall(pairs), 0 <= slower <= faster < pairs.size
+  claim exact_speed_miss(brief, final_drive, gear, pairs[slower])
+    <= exact_speed_miss(brief, final_drive, gear, pairs[faster])
   claim if exact_speed_miss(brief, final_drive, gear, pairs[faster]) <= 0 {
     exact_speed_cost(brief, final_drive, gear, pairs[faster])
       <= exact_speed_cost(brief, final_drive, gear, pairs[slower])
@@ -54,6 +56,74 @@ proof fn further_costs_more(
   }
 
   higher_is_slower(brief, gear, final_drive, pairs[slower], final_drive, pairs[faster])
+}
+
+// The further a pair is from `turn`, on either side, the more its speed costs.
+spec fn costs_rise_from(
+  brief: Brief,
+  final_drive: Pair,
+  gear: Int,
+  pairs: [Pair],
+  turn: Int,
+) -> Bool {
+  every faster in 0..pairs.size {
+    every slower in 0..faster {
+      slower_cost = exact_speed_cost(brief, final_drive, gear, pairs[slower])
+      faster_cost = exact_speed_cost(brief, final_drive, gear, pairs[faster])
+      (faster >= turn or faster_cost <= slower_cost)
+        and (slower < turn or slower_cost <= faster_cost)
+    }
+  }
+}
+
+proof fn costs_turn_at(brief: Brief, final_drive: Pair, gear: Int, pairs: [Pair], turn: Int) {
+  require ratios_fall(pairs), 0 <= gear < brief.speeds_kmh.size, 0 <= turn <= pairs.size
+  require turn == 0 or not is_at_least(brief, final_drive, pairs[turn - 1], brief.speeds_kmh[gear])
+  require turn == pairs.size or is_at_least(brief, final_drive, pairs[turn], brief.speeds_kmh[gear])
+  claim costs_rise_from(brief, final_drive, gear, pairs, turn)
+
+  // Rounding can't take a pair past the wanted speed.
+  prove every at in 0..turn { exact_speed_miss(brief, final_drive, gear, pairs[at]) <= 0 } by {
+    miss_keeps_its_side(brief, final_drive, gear, pairs[turn - 1])
+    further_costs_more(brief, final_drive, gear, pairs, at, turn - 1)
+  }
+
+  prove every at in turn..pairs.size {
+    exact_speed_miss(brief, final_drive, gear, pairs[at]) >= 0
+  } by {
+    miss_keeps_its_side(brief, final_drive, gear, pairs[turn])
+    further_costs_more(brief, final_drive, gear, pairs, turn, at)
+  }
+
+  prove every faster in 0..pairs.size {
+    every slower in 0..faster {
+      slower_cost = exact_speed_cost(brief, final_drive, gear, pairs[slower])
+      faster_cost = exact_speed_cost(brief, final_drive, gear, pairs[faster])
+      (faster >= turn or faster_cost <= slower_cost)
+        and (slower < turn or slower_cost <= faster_cost)
+    }
+  } by {
+    further_costs_more(brief, final_drive, gear, pairs, slower, faster)
+  }
+}
+
+proof fn only_costly_are_cut(
+  brief: Brief,
+  final_drive: Pair,
+  gear: Int,
+  pairs: [Pair],
+  start: Int,
+  turn: Int,
+  end: Int,
+  limit: Int,
+) {
+  require 0 <= start <= turn <= end <= pairs.size,
+    costs_rise_from(brief, final_drive, gear, pairs, turn)
+  require start == 0 or exact_speed_cost(brief, final_drive, gear, pairs[start - 1]) >= limit
+  require end == pairs.size or exact_speed_cost(brief, final_drive, gear, pairs[end]) >= limit
+  claim every pair in pairs {
+    pairs[start..end].has(pair) or exact_speed_cost(brief, final_drive, gear, pair) >= limit
+  }
 }
 
 proof fn falling_pairs_differ(pairs: [Pair]) {
