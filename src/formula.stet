@@ -5,6 +5,7 @@ part proofs/formula
 import ./brief { Brief }
 import ./design { Design }
 import ./rules { are_same_ratios, is_at_least, is_higher_ratio, is_same_ratio }
+import ./span { Span, covers }
 import ./teeth { Pair }
 
 // No speed or step costs more than this, however far off it is.
@@ -85,4 +86,22 @@ pub spec fn exact_cost(brief: Brief, final_drive: Pair, pairs: [Pair]) -> Int {
 
 pub spec fn exact_score(brief: Brief, design: Design) -> Int {
   exact_cost(brief, design.final_drive, design.pairs)
+}
+
+// The miss nearest to 0 that's between those of the span's two ends.
+pub spec fn exact_span_miss(brief: Brief, span: Span, gear: Int, pair: Pair) -> Int {
+  most = exact_speed_miss(brief, span.fastest, gear, pair)
+  if most <= 0 { most } else { max(exact_speed_miss(brief, span.slowest, gear, pair), 0) }
+}
+
+pub spec fn exact_span_cost(brief: Brief, span: Span, gear: Int, pair: Pair) -> Int {
+  opaque
+
+  claim 0 <= result <= most_cost
+  claim if span.slowest == span.fastest {
+    result == exact_speed_cost(brief, span.slowest, gear, pair)
+  }
+
+  miss = exact_span_miss(brief, span, gear, pair)
+  100 * (miss * miss)
 }

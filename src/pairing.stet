@@ -1,18 +1,20 @@
 // Chooses all of a gearbox's pairs together, for one final drive.
 //
 // A gear's cost depends only on its own pair and its neighbors'. So a pass from top gear down finds
-// the least that each choice can lead to, and a pass back up follows the best few choices.
+// the least that each choice can lead to, and a pass back up follows the best few choices. The
+// first pass also works for a span of final drives, and then gives a bound for all of them.
 part proofs/choices, proofs/reachable, proofs/starts
 
 import ./brief { Brief }
 import ./design { Design }
 import ./formula {
-  exact_cost, exact_speed_cost, exact_speed_miss, exact_step_cost, higher_is_slower,
-  miss_keeps_its_side,
+  exact_cost, exact_span_cost, exact_span_miss, exact_speed_cost, exact_step_cost, higher_is_slower,
+  miss_keeps_its_side, span_costs_no_more,
 }
 import ./rules { falls_between, is_at_least, is_higher_ratio, ratios_are_ordered, ratios_fall }
-import ./score { Score, speed_cost, step_cost }
+import ./score { Score, span_cost, step_cost }
 import ./shortlist { Count }
+import ./span { Span, covers }
 import ./teeth { Pair }
 
 // A pair for one gear. `least` is the least that this gear and those above it can then cost.
@@ -80,12 +82,14 @@ pub spec fn are_best_designs(
     }
 }
 
-// No way to choose the pairs costs less than `least`.
-pub spec fn is_lower_bound(brief: Brief, final_drive: Pair, offers: [[Pair]], least: Int) -> Bool {
+// No way to choose the pairs costs less than `least`, with any final drive in the span.
+pub spec fn is_lower_bound(brief: Brief, span: Span, offers: [[Pair]], least: Int) -> Bool {
   opaque
-  every rival: List<Pair> {
-    if is_chosen_from(offers, rival, brief.speeds_kmh.size) {
-      least <= exact_cost(brief, final_drive, rival)
+  every drive: Pair {
+    every rival: List<Pair> {
+      if covers(span, drive) and is_chosen_from(offers, rival, brief.speeds_kmh.size) {
+        least <= exact_cost(brief, drive, rival)
+      }
     }
   }
 }
@@ -108,7 +112,8 @@ pub fn best_designs(
 
   claim are_best_designs(brief, final_drive, offers, count, cutoff, result)
 
-  by_gear = choices_by_gear(brief, final_drive, offers, cutoff)
+  span = Span.only(final_drive)
+  by_gear = choices_by_gear(brief, span, offers, cutoff)
   var starts: List<Start> = [Start { pairs: [], cost: 0, least: 0 }]
   for gear, choices in by_gear {
     // Each start has a pair for every gear so far, and knows what they cost.
@@ -130,6 +135,7 @@ pub fn best_designs(
     } by {
       longer_is_sound(
         brief,
+        span,
         final_drive,
         gear,
         offers,
@@ -147,7 +153,7 @@ pub fn best_designs(
       }
     } by {
       rival_stays_allowed_for(
-        brief, final_drive, gear, offers, starts, choices, longer, count, cutoff, rival,
+        brief, span, final_drive, gear, offers, starts, choices, longer, count, cutoff, rival,
       )
     }
 
@@ -260,29 +266,30 @@ fn Start.followed_by(self, brief: Brief, choice: Choice, cutoff: Score) -> Start
 // Lists each gear's choices, cheapest first, without those that can't beat the cutoff.
 fn choices_by_gear(
   brief: Brief,
-  final_drive: Pair,
+  span: Span,
   offers: [[Pair]],
   cutoff: Score,
 ) -> List<List<Choice>> {
   proved require are_in_order(offers)
   claim result.size == brief.speeds_kmh.size
   claim every gear, choices in result {
-    are_sound(brief, final_drive, gear, offer_for(offers, gear), choices, gear_above(result, gear))
-      and are_enough(brief, final_drive, gear, offers, choices, cutoff)
+    is_cheapest_first(choices)
+      and are_sound(brief, span, gear, offer_for(offers, gear), choices, gear_above(result, gear))
+      and are_enough(brief, span, gear, offers, choices, cutoff)
   }
 
   gears = brief.speeds_kmh.size
   var by_gear = List.filled(gears, List<Choice>())
 
   // The budget is what's left of the cutoff if every lower gear costs as little as it can.
-  var budget = cutoff - least_score(brief, final_drive, offers)
+  var budget = cutoff - least_score(brief, span, offers)
   for gear in reverse 0..gears {
-    invariant budget == cutoff - cheapest_below(brief, final_drive, gear, offers)
+    invariant budget == cutoff - cheapest_below(brief, span, gear, offers)
 
-    budget += least_speed_cost(brief, final_drive, gear, offers[gear])
+    budget += least_speed_cost(brief, span, gear, offers[gear])
     next_gear: [Choice] = if gear + 1 < gears { by_gear[gear + 1] } else { [] }
-    choices = choices_for(brief, final_drive, gear, offers[gear], next_gear, budget)
-    proof budget_is_enough(brief, final_drive, gear, offers, choices, next_gear, cutoff)
+    choices = choices_for(brief, span, gear, offers[gear], next_gear, budget)
+    proof budget_is_enough(brief, span, gear, offers, choices, next_gear, cutoff)
     by_gear[gear] = choices
   }
 
@@ -292,7 +299,7 @@ fn choices_by_gear(
 // Lists one gear's choices that lead to less than the budget, cheapest first.
 fn choices_for(
   brief: Brief,
-  final_drive: Pair,
+  span: Span,
   gear: Size,
   pairs: [Pair],
   next_gear: [Choice],
@@ -300,16 +307,16 @@ fn choices_for(
 ) -> List<Choice> {
   proved require ratios_fall(pairs), is_cheapest_first(next_gear), gear < brief.speeds_kmh.size
   claim is_cheapest_first(result)
-  claim are_sound(brief, final_drive, gear, pairs, result, next_gear)
+  claim are_sound(brief, span, gear, pairs, result, next_gear)
   claim every pair in pairs {
-    is_listed(brief, final_drive, gear, pair, result, next_gear, budget)
+    is_listed(brief, span, gear, pair, result, next_gear, budget)
   }
 
   is_top = gear + 1 == brief.speeds_kmh.size
   if not is_top and next_gear.is_empty() { return [] }
 
   set_aside = if is_top { 0 } else { next_gear[0].least }
-  near = cheaper_than(brief, final_drive, gear, pairs, budget - set_aside)
+  near = cheaper_than(brief, span, gear, pairs, budget - set_aside)
   proof falling_pairs_differ(near)
 
   var choices = List<Choice>()
@@ -317,10 +324,10 @@ fn choices_for(
     invariant choices.all_distinct(choice => choice.pair)
     invariant every choice in choices { near[..at].has(choice.pair) }
     invariant every done in near[..at] {
-      is_listed(brief, final_drive, gear, done, choices, next_gear, budget)
+      is_listed(brief, span, gear, done, choices, next_gear, budget)
     }
 
-    own = speed_cost(brief, final_drive, gear, pair)
+    own = span_cost(brief, span, gear, pair)
     above = if is_top { 0 } else { least_above(brief, gear, pair, next_gear, budget - own) }
     if above < budget - own {
       choices.push(Choice { pair, speed_cost: own, least: own + above })
@@ -328,7 +335,7 @@ fn choices_for(
   }
 
   prove every pair in pairs {
-    is_listed(brief, final_drive, gear, pair, choices, next_gear, budget)
+    is_listed(brief, span, gear, pair, choices, next_gear, budget)
   } by {
     cases near.has(pair)
   }
@@ -363,70 +370,84 @@ fn least_above(brief: Brief, gear: Size, pair: Pair, next_gear: [Choice], limit:
   least
 }
 
-// No design with this final drive scores less. It's quick, because it ignores the steps.
-pub fn least_score(brief: Brief, final_drive: Pair, offers: [[Pair]]) -> Score {
+// No design with a final drive in the span scores less. This counts the steps, and to save time it
+// looks no higher than the cutoff.
+pub fn least_with_steps(brief: Brief, span: Span, offers: [[Pair]], cutoff: Score) -> Score {
   require offers.size == brief.speeds_kmh.size
   proved require are_in_order(offers)
-  claim result == cheapest_below(brief, final_drive, brief.speeds_kmh.size, offers)
-  claim is_lower_bound(brief, final_drive, offers, result)
+  claim is_lower_bound(brief, span, offers, result)
+
+  by_gear = choices_by_gear(brief, span, offers, cutoff)
+  least = if by_gear[0].first() is some(best) { min(best.least, cutoff) } else { cutoff }
+  proof first_choice_is_a_bound(brief, span, offers, by_gear[0], cutoff, least)
+  least
+}
+
+// No design with a final drive in the span scores less. It's quick, because it ignores the steps.
+pub fn least_score(brief: Brief, span: Span, offers: [[Pair]]) -> Score {
+  require offers.size == brief.speeds_kmh.size
+  proved require are_in_order(offers)
+  claim result == cheapest_below(brief, span, brief.speeds_kmh.size, offers)
+  claim is_lower_bound(brief, span, offers, result)
 
   var total: Score = 0
   for gear in 0..brief.speeds_kmh.size {
-    total += least_speed_cost(brief, final_drive, gear, offers[gear])
+    total += least_speed_cost(brief, span, gear, offers[gear])
+  }
+
+  prove every drive: Pair {
+    every rival: List<Pair> {
+      if covers(span, drive) and is_chosen_from(offers, rival, brief.speeds_kmh.size) {
+        total <= exact_cost(brief, drive, rival)
+      }
+    }
+  } by {
+    none_is_cheaper(brief, span, drive, offers, rival)
   }
 
   total
 }
 
 // The nearest speed comes from the last pair that's too slow, or from the one after it.
-fn least_speed_cost(brief: Brief, final_drive: Pair, gear: Size, pairs: [Pair]) -> Score {
+fn least_speed_cost(brief: Brief, span: Span, gear: Size, pairs: [Pair]) -> Score {
   proved require ratios_fall(pairs), gear < brief.speeds_kmh.size
-  claim result == cheapest(brief, final_drive, gear, pairs)
+  claim result == cheapest(brief, span, gear, pairs)
 
   if pairs.is_empty() { return 0 }  // Then there's no design, and any bound is true.
 
-  too_slow = count_too_slow(brief, final_drive, gear, pairs)
+  too_slow = count_too_slow(brief, span, gear, pairs)
   min(
-    speed_cost(brief, final_drive, gear, pairs[max(too_slow - 1, 0)]),
-    speed_cost(brief, final_drive, gear, pairs[min(too_slow, pairs.size - 1)]),
+    span_cost(brief, span, gear, pairs[max(too_slow - 1, 0)]),
+    span_cost(brief, span, gear, pairs[min(too_slow, pairs.size - 1)]),
   )
 }
 
 // Returns the pairs whose speed costs less than `limit`, which are side by side.
-fn cheaper_than(
-  brief: Brief,
-  final_drive: Pair,
-  gear: Size,
-  pairs: [Pair],
-  limit: Score,
-) -> [Pair] {
+fn cheaper_than(brief: Brief, span: Span, gear: Size, pairs: [Pair], limit: Score) -> [Pair] {
   from pairs
   proved require ratios_fall(pairs), gear < brief.speeds_kmh.size
   claim ratios_fall(result) and every pair in result { pairs.has(pair) }
   claim every pair in pairs {
-    result.has(pair) or exact_speed_cost(brief, final_drive, gear, pair) >= limit
+    result.has(pair) or exact_span_cost(brief, span, gear, pair) >= limit
   }
 
-  too_slow = count_too_slow(brief, final_drive, gear, pairs)
-  start =
-    pairs[..too_slow].partition_point(pair => speed_cost(brief, final_drive, gear, pair) >= limit)
-  faster =
-    pairs[too_slow..].partition_point(pair => speed_cost(brief, final_drive, gear, pair) < limit)
+  too_slow = count_too_slow(brief, span, gear, pairs)
+  start = pairs[..too_slow].partition_point(pair => span_cost(brief, span, gear, pair) >= limit)
+  faster = pairs[too_slow..].partition_point(pair => span_cost(brief, span, gear, pair) < limit)
   end = too_slow + faster
-  prove start == 0 or speed_cost(brief, final_drive, gear, pairs[..too_slow][start - 1]) >= limit
-  prove end == pairs.size
-    or speed_cost(brief, final_drive, gear, pairs[too_slow..][faster]) >= limit
-  proof only_costly_are_cut(brief, final_drive, gear, pairs, start, too_slow, end, limit)
+  prove start == 0 or span_cost(brief, span, gear, pairs[..too_slow][start - 1]) >= limit
+  prove end == pairs.size or span_cost(brief, span, gear, pairs[too_slow..][faster]) >= limit
+  proof only_costly_are_cut(brief, span, gear, pairs, start, too_slow, end, limit)
   pairs[start..end]
 }
 
 // Counts the pairs that don't reach the wanted speed. Costs rise on both sides of that place.
-fn count_too_slow(brief: Brief, final_drive: Pair, gear: Size, pairs: [Pair]) -> Size {
+fn count_too_slow(brief: Brief, span: Span, gear: Size, pairs: [Pair]) -> Size {
   proved require ratios_fall(pairs), gear < brief.speeds_kmh.size
-  claim result <= pairs.size and costs_rise_from(brief, final_drive, gear, pairs, result)
+  claim result <= pairs.size and costs_rise_from(brief, span, gear, pairs, result)
 
   wanted = brief.speeds_kmh[gear]
-  too_slow = pairs.partition_point(pair => brief.speed_over(final_drive, pair, wanted) < 0)
-  proof costs_turn_at(brief, final_drive, gear, pairs, too_slow)
+  too_slow = pairs.partition_point(pair => brief.speed_over(span.fastest, pair, wanted) < 0)
+  proof costs_turn_at(brief, span, gear, pairs, too_slow)
   too_slow
 }

@@ -27,7 +27,25 @@ test "one final drive's best designs are those that trying them all finds" (
   found = best_designs(brief, final_drive, offers, 1 + more, cutoff)
   expect found.map(design => model_score(brief, final_drive, design.pairs))
     == expected.filter(score => score < cutoff).first_items(1 + more)
-  expect expected.all(score => score >= least_score(brief, final_drive, offers))
+  expect expected.all(score => score >= least_score(brief, Span.only(final_drive), offers))
+}
+
+test "a span's bound holds for each of its final drives, and is exact for a single one" (
+  small: SmallBrief,
+) {
+  brief = small.brief()
+  drives = parts.final_drives(brief)
+  scores = all_scores(brief, drives)
+  if scores.is_empty() { return }
+
+  pairs = gear_pairs(brief, passed_pairs(brief.shafts))
+  offers = same_for_all(brief, pairs)
+  span = Span { slowest: drives[0], fastest: drives[drives.size - 1] }
+  least = least_with_steps(brief, span, offers, i128.max_value())
+  expect least_score(brief, span, offers) <= least <= scores[0]
+  expect least_with_steps(brief, span, offers, least / 2) == least / 2
+  expect least_with_steps(brief, Span.only(drives[0]), offers, i128.max_value())
+    == all_scores(brief, [drives[0]])[0]
 }
 
 fn best_pairs(brief: Brief) -> List<Pair> {

@@ -189,7 +189,7 @@ pub proof fn falls_between(gears: [Pair], lower: Int, upper: Int) {
   if lower + 1 < upper { falls_between(gears, lower, upper - 1) }
 }
 
-// A higher ratio is slower, and the sprockets only matter by their ratio.
+// A higher ratio is slower, in a pair or in the final drive.
 pub proof fn limits_follow_ratios(
   brief: Brief,
   drive: Pair,
@@ -198,7 +198,7 @@ pub proof fn limits_follow_ratios(
   faster: Pair,
   limit: Speed?,
 ) {
-  require is_same_ratio(drive, other_drive), not is_higher_ratio(faster, slower)
+  require not is_higher_ratio(other_drive, drive), not is_higher_ratio(faster, slower)
   claim if is_at_least(brief, drive, slower, limit) {
     is_at_least(brief, other_drive, faster, limit)
   }

@@ -5,9 +5,10 @@
 import ./brief { Brief }
 import ./design { Design }
 import ./formula {
-  exact_cost, exact_score, exact_speed_cost, exact_speed_miss, exact_step_cost, exact_step_miss,
-  most_cost,
+  exact_cost, exact_score, exact_span_cost, exact_speed_cost, exact_speed_miss, exact_step_cost,
+  exact_step_miss, most_cost,
 }
+import ./span { Span }
 import ./teeth { Pair }
 
 // The share by which a value is above the wanted one, in millionths. It's negative if it's below.
@@ -47,12 +48,23 @@ fn step_miss(brief: Brief, gear: Size, lower: Pair, upper: Pair) -> Miss {
   )
 }
 
-pub fn speed_cost(brief: Brief, final_drive: Pair, gear: Size, pair: Pair) -> Score {
+fn speed_cost(brief: Brief, final_drive: Pair, gear: Size, pair: Pair) -> Score {
   require gear < brief.speeds_kmh.size
   claim result == exact_speed_cost(brief, final_drive, gear, pair)
   claim never panics
 
   100 * squared(speed_miss(brief, final_drive, gear, pair))
+}
+
+// No final drive in the span gives the pair a speed that costs less. If there's only one, this is
+// just what its speed costs.
+pub fn span_cost(brief: Brief, span: Span, gear: Size, pair: Pair) -> Score {
+  require gear < brief.speeds_kmh.size
+  claim result == exact_span_cost(brief, span, gear, pair)
+  claim never panics
+
+  most = speed_miss(brief, span.fastest, gear, pair)
+  100 * squared(if most <= 0 { most } else { max(speed_miss(brief, span.slowest, gear, pair), 0) })
 }
 
 pub fn step_cost(brief: Brief, gear: Size, lower: Pair, upper: Pair) -> Score {

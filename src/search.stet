@@ -13,6 +13,7 @@ import ./rules {
 }
 import ./score { Score, one_point, score_of }
 import ./shortlist { Count, Scored, Shortlist, accounts_for, are_distinct, is_full }
+import ./span { Span }
 import ./stock {
   Stock, is_in_order, is_in_stock, is_made_from, is_stock_for, stock_has_any_design, stock_is_valid,
   twin_is_in_stock, twin_of,
@@ -172,7 +173,7 @@ fn search_final_drives(edit best: Shortlist, brief: Brief, stock: Stock) {
       break
     }
 
-    offers = pairing.reachable(stock.offers(brief, final_drive)) else continue
+    offers = pairing.reachable(stock.offers(brief, Span.only(final_drive))) else continue
     fill_last_place(edit best, brief, final_drive, offers)
 
     spec earlier = best.entries
@@ -208,7 +209,8 @@ fn least_score(brief: Brief, stock: Stock, final_drive: Pair) -> Score {
   proved require is_in_order(brief, stock)
   claim is_never_beaten(brief, final_drive, stock, result)
 
-  pairing.least_score(brief, final_drive, stock.offers(brief, final_drive))
+  span = Span.only(final_drive)
+  pairing.least_score(brief, span, stock.offers(brief, span))
 }
 
 fn offer_all(edit best: Shortlist, brief: Brief, designs: [Design]) {

@@ -11,6 +11,7 @@ import ./rules {
   is_at_most, is_demanded_final_drive, is_preferred, is_same_ratio, is_valid, is_valid_final_drive,
   is_valid_pair, is_within_limits, limits_follow_ratios, ratios_fall,
 }
+import ./span { Span, covers }
 import ./teeth { Pair }
 
 // Each list has one part for each ratio, from the highest ratio to the lowest.
@@ -101,13 +102,24 @@ fn suited_pairs(brief: Brief, passed: [Pair], keep: Pair?) -> List<Pair> {
   parts.gear_pairs(brief, suited)
 }
 
-// Lists the pairs that each gear may have with this final drive.
-pub fn Stock.offers(self, brief: Brief, final_drive: Pair) -> List<[Pair]> {
+// Lists the pairs that each gear may have with the span's final drives.
+pub fn Stock.offers(self, brief: Brief, span: Span) -> List<[Pair]> {
   proved require is_in_order(brief, self)
   claim result.size == brief.speeds_kmh.size and are_in_order(result)
-  claim every chosen: List<Pair> {
-    is_chosen_from(result, chosen, brief.speeds_kmh.size)
-      == is_made_from(brief, self, final_drive, chosen)
+  claim every drive: Pair {
+    every chosen: List<Pair> {
+      if covers(span, drive) and is_made_from(brief, self, drive, chosen) {
+        is_chosen_from(result, chosen, brief.speeds_kmh.size)
+      }
+    }
+  }
+
+  // For a single final drive, there are no others.
+  claim if span.slowest == span.fastest {
+    every chosen: List<Pair> {
+      is_chosen_from(result, chosen, brief.speeds_kmh.size)
+        == is_made_from(brief, self, span.slowest, chosen)
+    }
   }
 
   var offers = List<[Pair]>()
@@ -115,32 +127,44 @@ pub fn Stock.offers(self, brief: Brief, final_drive: Pair) -> List<[Pair]> {
   for gear, pairs in @by_gear {
     invariant offers.size == gear and every lower in 0..gear {
       ratios_fall(offers[lower])
-        and are_within_limits(brief, final_drive, lower, pairs_in(self, lower), offers[lower])
+        and are_within_limits(brief, span, lower, pairs_in(self, lower), offers[lower])
     }
 
-    offers.push(within_limits(brief, final_drive, gear, pairs.value))
+    offers.push(within_limits(brief, span, gear, pairs.value))
+  }
+
+  prove every drive: Pair {
+    every gear: Int {
+      every pair: Pair {
+        if covers(span, drive) and is_within_limits(brief, drive, gear, pair) {
+          can_meet_limits(brief, span, gear, pair)
+        }
+      }
+    }
+  } by {
+    span_meets_limits(brief, span, drive, gear, pair)
   }
 
   offers
 }
 
 // The pairs go from slowest to fastest, so those that are within the limits are side by side.
-fn within_limits(brief: Brief, final_drive: Pair, gear: Size, pairs: [Pair]) -> [Pair] {
+fn within_limits(brief: Brief, span: Span, gear: Size, pairs: [Pair]) -> [Pair] {
   from pairs
   proved require ratios_fall(pairs)
-  claim ratios_fall(result) and are_within_limits(brief, final_drive, gear, pairs, result)
+  claim ratios_fall(result) and are_within_limits(brief, span, gear, pairs, result)
 
   demanded = brief.demands.on(gear)
   var within = pairs
   if demanded.min_kmh is some(low) {
-    too_slow = within.partition_point(pair => brief.speed_over(final_drive, pair, low) < 0)
-    proof minimum_cuts_at(brief, final_drive, within, low, too_slow)
+    too_slow = within.partition_point(pair => brief.speed_over(span.fastest, pair, low) < 0)
+    proof minimum_cuts_at(brief, span.fastest, within, low, too_slow)
     within = within[too_slow..]
   }
 
   if demanded.max_kmh is some(high) {
-    slow_enough = within.partition_point(pair => brief.speed_over(final_drive, pair, high) <= 0)
-    proof maximum_cuts_at(brief, final_drive, within, high, slow_enough)
+    slow_enough = within.partition_point(pair => brief.speed_over(span.slowest, pair, high) <= 0)
+    proof maximum_cuts_at(brief, span.slowest, within, high, slow_enough)
     within = within[..slow_enough]
   }
 
@@ -153,7 +177,7 @@ pub fn Stock.has_design(self, brief: Brief) -> Bool {
   claim result == any design: Design { is_in_stock(brief, self, design) }
 
   for final_drive in @final_drives {
-    if pairing.reachable(@offers(brief, final_drive)) is some(offers) {
+    if pairing.reachable(@offers(brief, Span.only(final_drive))) is some(offers) {
       spec firsts = offers.map(pairs => pairs[0])
       prove is_chosen_from(offers, firsts, brief.speeds_kmh.size)
       return true

@@ -2,114 +2,108 @@
 part of pairing
 
 // The least that one of the pairs costs in this gear.
-spec fn cheapest(brief: Brief, final_drive: Pair, gear: Int, pairs: [Pair]) -> Int {
+spec fn cheapest(brief: Brief, span: Span, gear: Int, pairs: [Pair]) -> Int {
   claim result >= 0
-  claim every pair in pairs { result <= exact_speed_cost(brief, final_drive, gear, pair) }
-  claim pairs.is_empty()
-    or any pair in pairs { result == exact_speed_cost(brief, final_drive, gear, pair) }
+  claim every pair in pairs { result <= exact_span_cost(brief, span, gear, pair) }
+  claim pairs.is_empty() or any pair in pairs { result == exact_span_cost(brief, span, gear, pair) }
 
   last = pairs.last() else return 0
-  cost = exact_speed_cost(brief, final_drive, gear, last)
+  cost = exact_span_cost(brief, span, gear, last)
   if pairs.size == 1 { return cost }
-  min(cost, cheapest(brief, final_drive, gear, pairs[..pairs.size - 1]))
+  min(cost, cheapest(brief, span, gear, pairs[..pairs.size - 1]))
 }
 
 // The least that so many of the lowest gears cost, if each could have its cheapest pair.
-spec fn cheapest_below(brief: Brief, final_drive: Pair, gears: Int, offers: [[Pair]]) -> Int {
+spec fn cheapest_below(brief: Brief, span: Span, gears: Int, offers: [[Pair]]) -> Int {
   claim result >= 0
 
   if gears <= 0 { return 0 }
-  cheapest_below(brief, final_drive, gears - 1, offers)
-    + cheapest(brief, final_drive, gears - 1, offer_for(offers, gears - 1))
+  cheapest_below(brief, span, gears - 1, offers)
+    + cheapest(brief, span, gears - 1, offer_for(offers, gears - 1))
 }
 
-proof fn none_is_cheaper(brief: Brief, final_drive: Pair, offers: [[Pair]], chosen: [Pair]) {
-  require every gear, pair in chosen { offer_for(offers, gear).has(pair) }
-  claim cheapest_below(brief, final_drive, chosen.size, offers)
-    <= exact_cost(brief, final_drive, chosen)
+proof fn none_is_cheaper(brief: Brief, span: Span, drive: Pair, offers: [[Pair]], chosen: [Pair]) {
+  require covers(span, drive), every gear, pair in chosen { offer_for(offers, gear).has(pair) }
+  claim cheapest_below(brief, span, chosen.size, offers) <= exact_cost(brief, drive, chosen)
 
   if not chosen.is_empty() {
-    none_is_cheaper(brief, final_drive, offers, chosen[..chosen.size - 1])
+    top = chosen.size - 1
+    none_is_cheaper(brief, span, drive, offers, chosen[..top])
+    span_costs_no_more(brief, span, drive, top, chosen[top])
   }
 }
 
 // Of two pairs that miss a speed on the same side, the one that's further out costs more.
 proof fn further_costs_more(
   brief: Brief,
-  final_drive: Pair,
+  span: Span,
   gear: Int,
   pairs: [Pair],
   slower: Int,
   faster: Int,
 ) {
   require ratios_fall(pairs), 0 <= slower <= faster < pairs.size
-  claim exact_speed_miss(brief, final_drive, gear, pairs[slower])
-    <= exact_speed_miss(brief, final_drive, gear, pairs[faster])
-  claim if exact_speed_miss(brief, final_drive, gear, pairs[faster]) <= 0 {
-    exact_speed_cost(brief, final_drive, gear, pairs[faster])
-      <= exact_speed_cost(brief, final_drive, gear, pairs[slower])
+  claim exact_span_miss(brief, span, gear, pairs[slower])
+    <= exact_span_miss(brief, span, gear, pairs[faster])
+  claim if exact_span_miss(brief, span, gear, pairs[faster]) <= 0 {
+    exact_span_cost(brief, span, gear, pairs[faster])
+      <= exact_span_cost(brief, span, gear, pairs[slower])
   }
 
-  claim if exact_speed_miss(brief, final_drive, gear, pairs[slower]) >= 0 {
-    exact_speed_cost(brief, final_drive, gear, pairs[slower])
-      <= exact_speed_cost(brief, final_drive, gear, pairs[faster])
+  claim if exact_span_miss(brief, span, gear, pairs[slower]) >= 0 {
+    exact_span_cost(brief, span, gear, pairs[slower])
+      <= exact_span_cost(brief, span, gear, pairs[faster])
   }
 
-  higher_is_slower(brief, gear, final_drive, pairs[slower], final_drive, pairs[faster])
+  higher_is_slower(brief, gear, span.slowest, pairs[slower], span.slowest, pairs[faster])
+  higher_is_slower(brief, gear, span.fastest, pairs[slower], span.fastest, pairs[faster])
 }
 
 // The further a pair is from `turn`, on either side, the more its speed costs.
-spec fn costs_rise_from(
-  brief: Brief,
-  final_drive: Pair,
-  gear: Int,
-  pairs: [Pair],
-  turn: Int,
-) -> Bool {
+spec fn costs_rise_from(brief: Brief, span: Span, gear: Int, pairs: [Pair], turn: Int) -> Bool {
   every faster in 0..pairs.size {
     every slower in 0..faster {
-      slower_cost = exact_speed_cost(brief, final_drive, gear, pairs[slower])
-      faster_cost = exact_speed_cost(brief, final_drive, gear, pairs[faster])
+      slower_cost = exact_span_cost(brief, span, gear, pairs[slower])
+      faster_cost = exact_span_cost(brief, span, gear, pairs[faster])
       (faster >= turn or faster_cost <= slower_cost)
         and (slower < turn or slower_cost <= faster_cost)
     }
   }
 }
 
-proof fn costs_turn_at(brief: Brief, final_drive: Pair, gear: Int, pairs: [Pair], turn: Int) {
+proof fn costs_turn_at(brief: Brief, span: Span, gear: Int, pairs: [Pair], turn: Int) {
   require ratios_fall(pairs), 0 <= gear < brief.speeds_kmh.size, 0 <= turn <= pairs.size
-  require turn == 0 or not is_at_least(brief, final_drive, pairs[turn - 1], brief.speeds_kmh[gear])
-  require turn == pairs.size or is_at_least(brief, final_drive, pairs[turn], brief.speeds_kmh[gear])
-  claim costs_rise_from(brief, final_drive, gear, pairs, turn)
+  require turn == 0 or not is_at_least(brief, span.fastest, pairs[turn - 1], brief.speeds_kmh[gear])
+  require turn == pairs.size
+    or is_at_least(brief, span.fastest, pairs[turn], brief.speeds_kmh[gear])
+  claim costs_rise_from(brief, span, gear, pairs, turn)
 
   // Rounding can't take a pair past the wanted speed.
-  prove every at in 0..turn { exact_speed_miss(brief, final_drive, gear, pairs[at]) <= 0 } by {
-    miss_keeps_its_side(brief, final_drive, gear, pairs[turn - 1])
-    further_costs_more(brief, final_drive, gear, pairs, at, turn - 1)
+  prove every at in 0..turn { exact_span_miss(brief, span, gear, pairs[at]) <= 0 } by {
+    miss_keeps_its_side(brief, span.fastest, gear, pairs[turn - 1])
+    further_costs_more(brief, span, gear, pairs, at, turn - 1)
   }
 
-  prove every at in turn..pairs.size {
-    exact_speed_miss(brief, final_drive, gear, pairs[at]) >= 0
-  } by {
-    miss_keeps_its_side(brief, final_drive, gear, pairs[turn])
-    further_costs_more(brief, final_drive, gear, pairs, turn, at)
+  prove every at in turn..pairs.size { exact_span_miss(brief, span, gear, pairs[at]) >= 0 } by {
+    miss_keeps_its_side(brief, span.fastest, gear, pairs[turn])
+    further_costs_more(brief, span, gear, pairs, turn, at)
   }
 
   prove every faster in 0..pairs.size {
     every slower in 0..faster {
-      slower_cost = exact_speed_cost(brief, final_drive, gear, pairs[slower])
-      faster_cost = exact_speed_cost(brief, final_drive, gear, pairs[faster])
+      slower_cost = exact_span_cost(brief, span, gear, pairs[slower])
+      faster_cost = exact_span_cost(brief, span, gear, pairs[faster])
       (faster >= turn or faster_cost <= slower_cost)
         and (slower < turn or slower_cost <= faster_cost)
     }
   } by {
-    further_costs_more(brief, final_drive, gear, pairs, slower, faster)
+    further_costs_more(brief, span, gear, pairs, slower, faster)
   }
 }
 
 proof fn only_costly_are_cut(
   brief: Brief,
-  final_drive: Pair,
+  span: Span,
   gear: Int,
   pairs: [Pair],
   start: Int,
@@ -117,12 +111,11 @@ proof fn only_costly_are_cut(
   end: Int,
   limit: Int,
 ) {
-  require 0 <= start <= turn <= end <= pairs.size,
-    costs_rise_from(brief, final_drive, gear, pairs, turn)
-  require start == 0 or exact_speed_cost(brief, final_drive, gear, pairs[start - 1]) >= limit
-  require end == pairs.size or exact_speed_cost(brief, final_drive, gear, pairs[end]) >= limit
+  require 0 <= start <= turn <= end <= pairs.size, costs_rise_from(brief, span, gear, pairs, turn)
+  require start == 0 or exact_span_cost(brief, span, gear, pairs[start - 1]) >= limit
+  require end == pairs.size or exact_span_cost(brief, span, gear, pairs[end]) >= limit
   claim every pair in pairs {
-    pairs[start..end].has(pair) or exact_speed_cost(brief, final_drive, gear, pair) >= limit
+    pairs[start..end].has(pair) or exact_span_cost(brief, span, gear, pair) >= limit
   }
 }
 
@@ -148,14 +141,8 @@ spec fn gear_above(by_gear: [List<Choice>], gear: Int) -> [Choice] {
 }
 
 // A choice's `least` isn't too low: one of the next gear's choices leads to it.
-spec fn is_sound(
-  brief: Brief,
-  final_drive: Pair,
-  gear: Int,
-  choice: Choice,
-  next_gear: [Choice],
-) -> Bool {
-  choice.speed_cost == exact_speed_cost(brief, final_drive, gear, choice.pair)
+spec fn is_sound(brief: Brief, span: Span, gear: Int, choice: Choice, next_gear: [Choice]) -> Bool {
+  choice.speed_cost == exact_span_cost(brief, span, gear, choice.pair)
     and if gear + 1 == brief.speeds_kmh.size {
       choice.least == choice.speed_cost
     } else {
@@ -169,7 +156,7 @@ spec fn is_sound(
 
 spec fn are_sound(
   brief: Brief,
-  final_drive: Pair,
+  span: Span,
   gear: Int,
   pairs: [Pair],
   choices: [Choice],
@@ -177,7 +164,7 @@ spec fn are_sound(
 ) -> Bool {
   opaque
   choices.all_distinct(choice => choice.pair) and every choice in choices {
-    pairs.has(choice.pair) and is_sound(brief, final_drive, gear, choice, next_gear)
+    pairs.has(choice.pair) and is_sound(brief, span, gear, choice, next_gear)
   }
 }
 
@@ -188,14 +175,14 @@ spec fn has_choice(choices: [Choice], pair: Pair, cost: Int) -> Bool {
 // The pair is a choice if it can lead to less than the budget, and its `least` isn't too high.
 spec fn is_listed(
   brief: Brief,
-  final_drive: Pair,
+  span: Span,
   gear: Int,
   pair: Pair,
   choices: [Choice],
   next_gear: [Choice],
   budget: Int,
 ) -> Bool {
-  own = exact_speed_cost(brief, final_drive, gear, pair)
+  own = exact_span_cost(brief, span, gear, pair)
   if gear + 1 == brief.speeds_kmh.size { return own >= budget or has_choice(choices, pair, own) }
 
   every next in next_gear {
@@ -212,19 +199,24 @@ spec fn cost_from(brief: Brief, final_drive: Pair, rival: [Pair], gear: Int) -> 
     + exact_speed_cost(brief, final_drive, gear, rival[gear])
 }
 
-// Every rival's pair for this gear is a choice, whose `least` is no more than it costs the rival.
+// With any final drive in the span, every rival's pair for this gear is a choice, whose `least` is
+// no more than it costs the rival.
 spec fn are_enough(
   brief: Brief,
-  final_drive: Pair,
+  span: Span,
   gear: Int,
   offers: [[Pair]],
   choices: [Choice],
   cutoff: Int,
 ) -> Bool {
   opaque
-  every rival: List<Pair> {
-    if is_rival(brief, final_drive, offers, cutoff, rival) and 0 <= gear < rival.size {
-      has_choice(choices, rival[gear], cost_from(brief, final_drive, rival, gear))
+  every drive: Pair {
+    every rival: List<Pair> {
+      if covers(span, drive)
+          and is_rival(brief, drive, offers, cutoff, rival)
+          and 0 <= gear < rival.size {
+        has_choice(choices, rival[gear], cost_from(brief, drive, rival, gear))
+      }
     }
   }
 }
@@ -232,7 +224,7 @@ spec fn are_enough(
 // The lower gears cost a rival at least what the budget has set aside for them.
 proof fn budget_is_enough(
   brief: Brief,
-  final_drive: Pair,
+  span: Span,
   gear: Int,
   offers: [[Pair]],
   choices: [Choice],
@@ -241,28 +233,55 @@ proof fn budget_is_enough(
 ) {
   require 0 <= gear < brief.speeds_kmh.size
   require gear + 1 == brief.speeds_kmh.size
-    or are_enough(brief, final_drive, gear + 1, offers, next_gear, cutoff)
+    or are_enough(brief, span, gear + 1, offers, next_gear, cutoff)
   require every pair in offer_for(offers, gear) {
     is_listed(
       brief,
-      final_drive,
+      span,
       gear,
       pair,
       choices,
       next_gear,
-      cutoff - cheapest_below(brief, final_drive, gear, offers),
+      cutoff - cheapest_below(brief, span, gear, offers),
     )
   }
 
-  claim are_enough(brief, final_drive, gear, offers, choices, cutoff)
+  claim are_enough(brief, span, gear, offers, choices, cutoff)
 
-  prove every rival: List<Pair> {
-    if is_rival(brief, final_drive, offers, cutoff, rival) {
-      has_choice(choices, rival[gear], cost_from(brief, final_drive, rival, gear))
+  prove every drive: Pair {
+    every rival: List<Pair> {
+      if covers(span, drive) and is_rival(brief, drive, offers, cutoff, rival) {
+        has_choice(choices, rival[gear], cost_from(brief, drive, rival, gear))
+      }
     }
   } by {
-    none_is_cheaper(brief, final_drive, offers, rival[..gear])
-    one_more_gear(brief, final_drive, rival, gear)
+    none_is_cheaper(brief, span, drive, offers, rival[..gear])
+    one_more_gear(brief, drive, rival, gear)
+    span_costs_no_more(brief, span, drive, gear, rival[gear])
+  }
+}
+
+// What a rival costs from first gear up is all that it costs.
+proof fn first_choice_is_a_bound(
+  brief: Brief,
+  span: Span,
+  offers: [[Pair]],
+  choices: [Choice],
+  cutoff: Int,
+  least: Int,
+) {
+  require are_enough(brief, span, 0, offers, choices, cutoff)
+  require least <= cutoff, every choice in choices { least <= choice.least }
+  claim is_lower_bound(brief, span, offers, least)
+
+  prove every drive: Pair {
+    every rival: List<Pair> {
+      if covers(span, drive) and is_chosen_from(offers, rival, brief.speeds_kmh.size) {
+        least <= exact_cost(brief, drive, rival)
+      }
+    }
+  } by {
+    one_more_gear(brief, drive, rival, 0)
   }
 }
 

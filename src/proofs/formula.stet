@@ -1,7 +1,7 @@
 // How the score depends on the ratios.
 part of formula
 
-// A higher ratio is slower, and the sprockets only matter by their ratio.
+// A higher ratio is slower, in a pair or in the final drive.
 pub proof fn higher_is_slower(
   brief: Brief,
   gear: Int,
@@ -10,7 +10,7 @@ pub proof fn higher_is_slower(
   other_drive: Pair,
   other: Pair,
 ) {
-  require is_same_ratio(drive, other_drive), not is_higher_ratio(other, pair)
+  require not is_higher_ratio(other_drive, drive), not is_higher_ratio(other, pair)
   claim exact_speed_miss(brief, drive, gear, pair)
     <= exact_speed_miss(brief, other_drive, gear, other)
 
@@ -22,6 +22,15 @@ pub proof fn higher_is_slower(
     direct * other_drive.driver * other.driver,
     wanted * other_drive.driven * other.driven,
   )
+}
+
+// No final drive in a span comes nearer to the wanted speed than the span does.
+pub proof fn span_costs_no_more(brief: Brief, span: Span, drive: Pair, gear: Int, pair: Pair) {
+  require covers(span, drive)
+  claim exact_span_cost(brief, span, gear, pair) <= exact_speed_cost(brief, drive, gear, pair)
+
+  higher_is_slower(brief, gear, span.slowest, pair, drive, pair)
+  higher_is_slower(brief, gear, drive, pair, span.fastest, pair)
 }
 
 // Rounding never takes a miss to the other side of the wanted speed.

@@ -103,6 +103,7 @@ spec fn is_allowed_for(
 
 proof fn longer_is_sound(
   brief: Brief,
+  span: Span,
   final_drive: Pair,
   gear: Int,
   offers: [[Pair]],
@@ -113,7 +114,8 @@ proof fn longer_is_sound(
   next: Start,
 ) {
   require every start in starts { is_start(brief, final_drive, gear, offers, start) }
-  require are_sound(brief, final_drive, gear, offer_for(offers, gear), choices, next_gear)
+  require span.slowest == final_drive, span.fastest == final_drive
+  require are_sound(brief, span, gear, offer_for(offers, gear), choices, next_gear)
   require comes_from(brief, starts, choices, cutoff, next)
   claim is_start(brief, final_drive, gear + 1, offers, next)
     and can_go_on(brief, next, next_gear, cutoff)
@@ -121,6 +123,7 @@ proof fn longer_is_sound(
 
 proof fn rival_stays_allowed_for(
   brief: Brief,
+  span: Span,
   final_drive: Pair,
   gear: Int,
   offers: [[Pair]],
@@ -135,7 +138,7 @@ proof fn rival_stays_allowed_for(
   require starts.all_distinct(start => start.pairs)
   require every start in starts { is_start(brief, final_drive, gear, offers, start) }
   require gear == 0 or every start in starts { can_go_on(brief, start, choices, cutoff) }
-  require are_enough(brief, final_drive, gear, offers, choices, cutoff)
+  require covers(span, final_drive), are_enough(brief, span, gear, offers, choices, cutoff)
   require are_best(brief, starts, choices, count, cutoff, longer)
   require is_allowed_for(brief, final_drive, gear, starts, count, rival)
   claim is_allowed_for(brief, final_drive, gear + 1, longer, count, rival)

@@ -29,15 +29,29 @@ spec fn are_suited(brief: Brief, passed: [Pair], keep: Pair?, pairs: [Pair]) -> 
   }
 }
 
+// The span's fastest end reaches the gear's minimum, and its slowest end keeps to the maximum.
+spec fn can_meet_limits(brief: Brief, span: Span, gear: Int, pair: Pair) -> Bool {
+  is_at_least(brief, span.fastest, pair, entry_for(brief, gear)?.min_kmh)
+    and is_at_most(brief, span.slowest, pair, entry_for(brief, gear)?.max_kmh)
+}
+
+proof fn span_meets_limits(brief: Brief, span: Span, drive: Pair, gear: Int, pair: Pair) {
+  require covers(span, drive), is_within_limits(brief, drive, gear, pair)
+  claim can_meet_limits(brief, span, gear, pair)
+
+  limits_follow_ratios(brief, drive, pair, span.fastest, pair, entry_for(brief, gear)?.min_kmh)
+  limits_follow_ratios(brief, span.slowest, pair, drive, pair, entry_for(brief, gear)?.max_kmh)
+}
+
 spec fn are_within_limits(
   brief: Brief,
-  final_drive: Pair,
+  span: Span,
   gear: Int,
   pairs: [Pair],
   within: [Pair],
 ) -> Bool {
   every pair: Pair {
-    within.has(pair) == (pairs.has(pair) and is_within_limits(brief, final_drive, gear, pair))
+    within.has(pair) == (pairs.has(pair) and can_meet_limits(brief, span, gear, pair))
   }
 }
 
