@@ -47,6 +47,8 @@ pub fn final_drives(brief: Brief) -> List<Pair> {
     }
   }
 
+  claim ratios_fall(result)
+
   ranges = brief.final_drive
   var drives = List<Pair>()
   if ranges.current.meets(brief.min_teeth) { drives.push(ranges.current) }

@@ -13,7 +13,7 @@ import ./rules {
 }
 import ./score { Score, one_point, score_of }
 import ./shortlist { Count, Scored, Shortlist, accounts_for, are_distinct, is_full }
-import ./span { Span }
+import ./span { Span, covers }
 import ./stock {
   Stock, is_in_order, is_in_stock, is_made_from, is_stock_for, stock_has_any_design, stock_is_valid,
   twin_is_in_stock, twin_of,
@@ -135,7 +135,8 @@ pub fn best_designs(
 
 // Offers each final drive's best designs, unless it has none that could get on the list.
 fn search_final_drives(edit best: Shortlist, brief: Brief, stock: Stock) {
-  proved require is_in_order(brief, stock), has_true_scores(brief, best.entries)
+  proved require is_in_order(brief, stock), ratios_fall(stock.final_drives)
+  proved require has_true_scores(brief, best.entries)
   claim best.room == old best.room and has_true_scores(brief, best.entries)
   claim every entry in best.entries {
     (old best.entries).has(entry) or is_in_stock(brief, stock, entry.design)
@@ -146,22 +147,27 @@ fn search_final_drives(edit best: Shortlist, brief: Brief, stock: Stock) {
   }
 
   // The most promising go first, which soon lowers the cutoff and rules out the rest.
-  var promising = stock.final_drives.map(drive => (least_score(brief, stock, drive), drive))
+  drives = stock.final_drives
+  var promising =
+    List.filled_by(drives.size, place => (least_score(brief, stock, drives[place]), place))
   promising.sort_by(((least, _)) => least)
-  for at, (least, final_drive) in promising {
+  var span_bounds = Map<Span, Score>()
+  for at, (least, place) in promising {
+    invariant are_span_bounds(brief, stock, span_bounds)
     invariant every done in 0..at {
-      is_searched(brief, promising[done].1, stock, best.entries, best.room)
+      is_searched(brief, drives[promising[done].1], stock, best.entries, best.room)
     }
 
+    final_drive = drives[place]
     cutoff = best.cutoff()
     if least >= cutoff {
       prove every rest in at..promising.size {
-        is_searched(brief, promising[rest].1, stock, best.entries, best.room)
+        is_searched(brief, drives[promising[rest].1], stock, best.entries, best.room)
       } by {
         // The rest have bounds that are no lower, so the cutoff rules them out too.
         bound_rules_out(
           brief,
-          promising[rest].1,
+          drives[promising[rest].1],
           stock,
           best.entries,
           best.room,
@@ -171,6 +177,12 @@ fn search_final_drives(edit best: Shortlist, brief: Brief, stock: Stock) {
       }
 
       break
+    }
+
+    if best.entries.size == best.room
+        and is_ruled_out(edit span_bounds, brief, stock, place, cutoff) {
+      proof bound_rules_out(brief, final_drive, stock, best.entries, best.room, cutoff, cutoff)
+      continue
     }
 
     offers = pairing.reachable(stock.offers(brief, Span.only(final_drive))) else continue
@@ -184,6 +196,47 @@ fn search_final_drives(edit best: Shortlist, brief: Brief, stock: Stock) {
       brief, final_drive, stock, offers, found, earlier, best.entries, best.room, limit,
     )
   }
+}
+
+// How many neighboring final drives to try to rule out at once. Any sizes give the same designs.
+const span_sizes = [512, 64, 8]
+
+// Says whether a span around this final drive has no design that beats the cutoff.
+//
+// A speed that's kept from the wanted one spoils the steps too. `least_score` ignores those, and
+// then rules out hardly anything. Counting them is slow, so neighbors share the work.
+fn is_ruled_out(
+  edit known: Map<Span, Score>,
+  brief: Brief,
+  stock: Stock,
+  place: Size,
+  cutoff: Score,
+) -> Bool {
+  proved require is_in_order(brief, stock), ratios_fall(stock.final_drives)
+  proved require place < stock.final_drives.size, are_span_bounds(brief, stock, known)
+  claim are_span_bounds(brief, stock, known)
+  claim if result {
+    is_never_beaten(brief, stock.final_drives[place], stock, cutoff)
+  }
+
+  for size in span_sizes {
+    // A wide span would leave many pairs to try, and seldom be ruled out.
+    span = Span.around(stock.final_drives, place, size)
+    if not span.is_narrow() { continue }
+
+    if not known.has(span) { known[span] = least_in_span(brief, stock, span, cutoff) }
+    if known[span] >= cutoff { return true }
+  }
+
+  false
+}
+
+fn least_in_span(brief: Brief, stock: Stock, span: Span, cutoff: Score) -> Score {
+  proved require is_in_order(brief, stock)
+  claim is_span_bound(brief, stock, span, result)
+
+  offers = pairing.reachable(stock.offers(brief, span)) else return cutoff
+  pairing.least_with_steps(brief, span, offers, cutoff)
 }
 
 // A list has no cutoff until it's full, and pairing is far slower without one. If there's one place

@@ -162,3 +162,19 @@ test "asking for one more design leaves the others as they were, ties and all" (
   found = search(brief, count) catch _ { return }
   expect search(brief, count + 1).first_items(count) == found
 }
+
+// Spans are only used where final drives are within 1% of each other, as these are.
+test "crowded final drives give the best designs too" (drawn: DemandingBrief, more: Few) {
+  crowded = FinalDrive {
+    driver: TeethRange { from: 500, to: 503 },
+    driven: TeethRange { from: 800, to: 802 },
+    current: pair(500, 800),
+  }
+
+  given = drawn.brief()
+  demands = Demands { ..given.demands, keep_final_drive: none }
+  brief = Brief { ..given, final_drive: crowded, demands }
+  expected = scores_of(brief, demanded_designs(brief))
+  found = search(brief, 1 + more) catch _ { [] }
+  expect found.map(entry => entry.score) == expected.first_items(1 + more)
+}

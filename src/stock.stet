@@ -36,18 +36,22 @@ pub spec fn is_in_stock(brief: Brief, stock: Stock, design: Design) -> Bool {
     and is_made_from(brief, stock, design.final_drive, design.pairs)
 }
 
-// These are valid, and have the ratio of every final drive that's valid, whatever the demands.
+// These are valid and in order, and have the ratio of every final drive that's valid, whatever the
+// demands.
 pub spec fn are_final_drives(brief: Brief, final_drives: [Pair]) -> Bool {
-  (every drive in final_drives { is_valid_final_drive(brief, drive) }) and every sprockets: Pair {
-    if is_valid_final_drive(brief, sprockets) {
-      any drive in final_drives { is_same_ratio(sprockets, drive) }
+  ratios_fall(final_drives)
+    and (every drive in final_drives { is_valid_final_drive(brief, drive) })
+    and every sprockets: Pair {
+      if is_valid_final_drive(brief, sprockets) {
+        any drive in final_drives { is_same_ratio(sprockets, drive) }
+      }
     }
-  }
 }
 
 // The stock has a part for each ratio that the rules and the demands on teeth allow, and no others.
 pub spec fn is_stock_for(brief: Brief, passed: [Pair], stock: Stock) -> Bool {
   stock.by_gear.size == brief.speeds_kmh.size
+    and ratios_fall(stock.final_drives)
     and are_demanded_drives(brief, stock.final_drives)
     and every gear in 0..brief.speeds_kmh.size {
       ratios_fall(pairs_in(stock, gear))
@@ -82,7 +86,7 @@ pub fn Stock.new(brief: Brief, passed: [Pair], final_drives: [Pair]) -> Stock {
 
 fn demanded_drives(brief: Brief, final_drives: [Pair]) -> List<Pair> {
   proved require are_final_drives(brief, final_drives)
-  claim are_demanded_drives(brief, result)
+  claim ratios_fall(result) and are_demanded_drives(brief, result)
 
   kept = brief.demands.keep_final_drive else return final_drives
   if kept.meets(brief.min_teeth) and brief.final_drive.allows(kept) { [kept] } else { [] }

@@ -31,6 +31,18 @@ spec fn is_never_beaten(brief: Brief, final_drive: Pair, stock: Stock, least: In
   }
 }
 
+// The same holds for each final drive in the span.
+spec fn is_span_bound(brief: Brief, stock: Stock, span: Span, least: Int) -> Bool {
+  opaque
+  every drive: Pair {
+    if covers(span, drive) { is_never_beaten(brief, drive, stock, least) }
+  }
+}
+
+spec fn are_span_bounds(brief: Brief, stock: Stock, known: Map<Span, Score>) -> Bool {
+  every span, least in known { is_span_bound(brief, stock, span, least) }
+}
+
 // All that the earlier list accounted for, the later one does too.
 spec fn keeps_up(brief: Brief, earlier: [Scored], later: [Scored], count: Int) -> Bool {
   opaque
