@@ -302,6 +302,87 @@ test "a minimum speed rules out a design whose printed speed reaches it" with sc
   expect output_for(demands, 2) == "{expected}\n"
 }
 
+test "a missed minimum is given beside the speed, which the table rounds up to it" with scenarios {
+  expected = """
+                   Wanted  Old (not valid)        Design 1
+    Teeth (ratio)
+      Final drive            15:36 (2.400)   13:36 (2.769)
+      Gear 1                 14:41 (2.929)   15:38 (2.533)
+      Gear 2                 19:35 (1.842)   21:34 (1.619)
+      Gear 3                 23:31 (1.348)   25:29 (1.160)
+      Gear 4                 27:27 (1.000)   29:25 (0.862)
+    Speed in km/h
+      Gear 1         30.0    30.0 (-0.12%)   30.0 (+0.07%)
+      Gear 2         47.0    47.6 (+1.35%)   47.0 (-0.06%)
+      Gear 3         66.0    65.1 (-1.36%)   65.6 (-0.67%)
+      Gear 4         88.0    87.8 (-0.28%)   88.2 (+0.25%)
+    Step
+      1 to 2        1.567   1.590 (+1.48%)  1.565 (-0.13%)
+      2 to 3        1.404   1.367 (-2.67%)  1.396 (-0.61%)
+      3 to 4        1.333   1.348 (+1.09%)  1.346 (+0.92%)
+    Score                          14.2690          1.7435
+
+    The old design isn't valid: gear 1 is too slow, at 29.963 km/h against a minimum of 30.0.
+    """
+
+  expect output_for(`{"gears": [{"gear": 1, "min_kmh": 30}]}`, 1) == "{expected}\n"
+}
+
+test "a speed that's too slow is rounded down" with scenarios {
+  demands = `{"gears": [{"gear": 2, "min_kmh": 46.5}]}`
+  expected = """
+                   Wanted  Old (not valid)        Design 1
+    Teeth (ratio)
+      Final drive            15:36 (2.400)   13:42 (3.231)
+      Gear 1                 14:40 (2.857)   17:36 (2.118)
+      Gear 2                 19:35 (1.842)   23:31 (1.348)
+      Gear 3                 24:31 (1.292)   27:26 (0.963)
+      Gear 4                 28:27 (0.964)   32:23 (0.719)
+    Speed in km/h
+      Gear 1         30.0    30.0 (-0.07%)   30.0 (+0.16%)
+      Gear 2         47.0    46.5 (-1.06%)   47.2 (+0.45%)
+      Gear 3         66.0    66.3 (+0.48%)   66.1 (+0.12%)
+      Gear 4         88.0    88.8 (+0.94%)   88.5 (+0.60%)
+    Step
+      1 to 2        1.567   1.551 (-1.00%)  1.571 (+0.29%)
+      2 to 3        1.404   1.426 (+1.56%)  1.400 (-0.33%)
+      3 to 4        1.333   1.340 (+0.46%)  1.340 (+0.48%)
+    Score                           5.8972          1.0259
+
+    The old design isn't valid: gear 2 is too slow, at 46.499 km/h against a minimum of 46.5.
+    """
+
+  expect output_for(demands, 1, [("2600", "2538")]) == "{expected}\n"
+}
+
+test "a speed that's too fast is rounded up" with scenarios {
+  demands = `{"gears": [{"gear": 3, "max_kmh": 65.8}]}`
+  expected = """
+                   Wanted  Old (not valid)        Design 1
+    Teeth (ratio)
+      Final drive            15:36 (2.400)   14:38 (2.714)
+      Gear 1                 14:40 (2.857)   15:38 (2.533)
+      Gear 2                 19:35 (1.842)   21:34 (1.619)
+      Gear 3                 23:30 (1.304)   25:29 (1.160)
+      Gear 4                 28:27 (0.964)   29:25 (0.862)
+    Speed in km/h
+      Gear 1         30.0    30.0 (+0.13%)   30.0 (-0.15%)
+      Gear 2         47.0    46.6 (-0.87%)   46.9 (-0.27%)
+      Gear 3         66.0    65.8 (-0.30%)   65.4 (-0.88%)
+      Gear 4         88.0    89.0 (+1.14%)   88.0 (+0.03%)
+    Step
+      1 to 2        1.567   1.551 (-1.00%)  1.565 (-0.13%)
+      2 to 3        1.404   1.412 (+0.57%)  1.396 (-0.61%)
+      3 to 4        1.333   1.353 (+1.45%)  1.346 (+0.92%)
+    Score                           5.5932          2.0965
+
+    The old design isn't valid: gear 3 is too fast, at 65.801 km/h against a maximum of 65.8.
+    Without the demands, the best score is 1.7085.
+    """
+
+  expect output_for(demands, 1, [("2600", "2543")]) == "{expected}\n"
+}
+
 test "a kept final drive has its own teeth, and a limit includes its end" with scenarios {
   demands = `{"keep_final_drive": {"driver": 14, "driven": 35},`
     + ` "gears": [{"gear": 3, "min_kmh": 57.6, "max_kmh": 57.6}]}`

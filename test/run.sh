@@ -40,6 +40,38 @@ brief "30, 47, 66, 88, 105, 120" 998 2 1 1 999 1 999 \
 "$PROGRAM" -n 1 brief.json > table.txt
 test "$(grep Score table.txt | tr -s ' ')" = "Score 0.0259 0.0261"
 
+# A limit just under the wanted speed rules out the old design.
+brief "30, 47, 66, 88, 105, 120" 998 2 1 1 999 1 999 '{"gears": [{"gear": 6, "max_kmh": 119.5}]}'
+"$PROGRAM" -n 1 brief.json > table.txt
+diff - table.txt <<END
+               Wanted  Old (not valid)         Design 1
+Teeth (ratio)
+  Final drive            15:36 (2.400)  697:878 (1.260)
+  Gear 1               254:743 (2.925)  152:847 (5.572)
+  Gear 2               348:650 (1.868)  219:779 (3.557)
+  Gear 3               428:569 (1.329)  283:717 (2.534)
+  Gear 4               499:498 (0.998)  344:654 (1.901)
+  Gear 5               543:454 (0.836)  385:614 (1.595)
+  Gear 6               577:422 (0.731)  416:582 (1.399)
+Speed in km/h
+  Gear 1         30.0    30.0 (-0.01%)    30.0 (+0.01%)
+  Gear 2         47.0    47.0 (-0.04%)    47.0 (+0.00%)
+  Gear 3         66.0    66.0 (+0.01%)    66.0 (-0.02%)
+  Gear 4         88.0    87.9 (-0.08%)    87.9 (-0.07%)
+  Gear 5        105.0   105.0 (-0.05%)   104.8 (-0.16%)
+  Gear 6        120.0   120.0 (-0.02%)   119.5 (-0.42%)
+Step
+  1 to 2        1.567   1.566 (-0.04%)   1.567 (-0.01%)
+  2 to 3        1.404   1.405 (+0.05%)   1.404 (-0.02%)
+  3 to 4        1.333   1.332 (-0.09%)   1.333 (-0.05%)
+  4 to 5        1.193   1.194 (+0.04%)   1.192 (-0.09%)
+  5 to 6        1.143   1.143 (+0.03%)   1.140 (-0.26%)
+Score                           0.0259           0.2821
+
+The old design isn't valid: gear 6 is too fast, at 119.981 km/h against a maximum of 119.5.
+Without the demands, the best score is 0.0001.
+END
+
 # The same with other demands, and then with ones that have every final drive tried for each of them.
 brief "30, 47, 66, 88, 105, 120" 998 2 1 1 999 1 999 \
   '{"hunting": true, "gears": [{"gear": 2, "min_kmh": 47, "max_kmh": 47}]}'
