@@ -1,8 +1,8 @@
 // These tests run the real main on a simulated machine.
 import json
 import server/scenarios { CommandResult, run_command }
-import ./brief { Circumference, FinalDrive, Rpm, Shafts, Speeds, TeethRange }
-import ./demands { Demands }
+import ./brief { Circumference, FinalDrive, Rpm, Shafts, Speeds, TeethRange, Tenths }
+import ./demands { Demands, GearDemands }
 import ./design { Design }
 import ./model {
   DemandingBrief, Few, SmallBrief, all_scores, bad_kept_part, demanded_designs, eased_briefs,
@@ -770,4 +770,35 @@ test "no two columns show the same design, and none that's ahead scores worse" (
   numbered = printed_scores(wanted, table_text)
   expect numbered.is_sorted()
   expect numbered[0] <= model_score(wanted, columns[0].final_drive, columns[0].pairs)
+}
+
+type Revs = Int where 2000 <= it <= 3000
+
+// The limit is the nearest that the old design misses, so rounding could well hide the difference.
+test "the speed that's given for a missed limit is visibly on the wrong side of it" (
+  input_rpm: Revs,
+  gear: Few,
+  is_minimum: Bool,
+) with scenarios {
+  plain = Brief { ..scooter(), input_rpm }
+  teeth = printed_designs(run_on(json.encode(plain)).stdout)[0].pairs[gear]
+
+  // The exact speed is `above / below` meters an hour, and a limit's unit is 100 of those.
+  above = input_rpm * 60 * 1350 * 15 * teeth.driver
+  below = 1000 * 36 * teeth.driven
+  limit = if is_minimum { above / (100 * below) + 1 } else { above.ceil_div(100 * below) - 1 }
+  entry = if is_minimum {
+    GearDemands { gear: gear + 1, min_kmh: Tenths.units(limit) }
+  } else {
+    GearDemands { gear: gear + 1, max_kmh: Tenths.units(limit) }
+  }
+
+  outcome = run_on(json.encode(Brief { ..plain, demands: Demands { gears: [entry] } }))
+  line = outcome.stdout.lines().first_where(line => line.starts_with("The old design")) else ""
+  figures = line.words().filter(word => word.contains(".")).map(word => word.trim_suffix("."))
+  expect figures.size == 2 and figures[1] == "{limit / 10}.{limit % 10}"
+
+  shown = figures[0].replace(".", "").to_int() else panic("the speed is a number")
+  expect if is_minimum { shown < 100 * limit } else { shown > 100 * limit }
+  expect shown == if is_minimum { above / below } else { above.ceil_div(below) }
 }
