@@ -12,6 +12,7 @@ None.
 6. The designs shown are the best valid ones there are, best first. Besides the old one, there are as many as were asked for, if there are that many, and none is passed over for a worse one. It only says that there's no design if there's none.
 7. When the reason for no design is the demands to drop, one is listed exactly when dropping it alone would allow a design.
 8. No two columns show the same design: no two new designs have the same ratios, and none has a valid old design's, even on other teeth.
+9. The speed that's given for a missed limit is visibly on the wrong side of it.
 
 ## Other rules
 - A pair has to be within the brief's tolerance as well as pass the old module's check. So if the real module allows more, as for profile-shifted gears, those pairs still won't be used.

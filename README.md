@@ -99,8 +99,12 @@ All are optional. The entries of `gears` come in any order, and need only `gear`
 gear that doesn't exist, one that's listed twice, or a minimum above its maximum is a mistake in the
 brief.
 
-The old design ignores the demands, and is marked as not valid if it misses one. If the demands make
-the best valid design's score worse, the last line gives the best score without them.
+The old design ignores the demands, and is marked as not valid if it misses one. A missed limit has
+both figures, as in "gear 1 is too slow, at 29.963 km/h against a minimum of 30.0". That speed is
+rounded down if it's too slow, and up if it's too fast.
+
+If the demands make the best valid design's score worse, the last line gives the best score without
+them.
 
 If there's no design, the reason is the first of these that applies:
 1. There's none even without the demands.
@@ -133,6 +137,8 @@ These hold for every brief, with any number of gears, and whatever the C code an
 - It keeps the current final drive. Each of its pairs is the old module's answer for the brief's
   shafts and minimum, and for the exact ratio that gives that gear's speed.
 - It's found faulty exactly when it isn't valid.
+- If its fault is a missed limit, the figures are that gear's limit, and its speed to within a
+  thousandth of a km/h. That figure is on the wrong side of the limit, and never equal to it.
 - If it's valid, Design 1 scores no worse. It's Design 1 itself exactly when there are others and it
   beats them all. It only stands alone if no valid design has other ratios.
 

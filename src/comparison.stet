@@ -7,7 +7,7 @@ import ./design { Design, Fault }
 import ./formula { exact_score, same_ratios_score_the_same }
 import ./obstacle { is_obstacle }
 import ./old_module
-import ./rules { are_same_ratios, has_preferred_pairs, is_buildable, is_valid }
+import ./rules { are_same_ratios, has_preferred_pairs, has_true_figures, is_buildable, is_valid }
 import ./score { Score, score_of }
 import ./search { NoDesign, is_shown_or_beaten, leader_is_best, same_ratios_chain }
 import ./shortlist { Count, Scored, are_distinct, is_full, scores_rise }
@@ -57,6 +57,11 @@ pub fn compare(brief: Brief, count: Count) -> Comparison {
       and if result.old_design is some(entry) {
         is_valid(brief, passed, entry.design) == (result.old_fault is none)
       }
+  }
+
+  // The speed that's given for a limit that it misses is visibly on the wrong side of that limit.
+  claim if succeeds and result.old_design is some(entry) {
+    has_true_figures(brief, entry.design, result.old_fault)
   }
 
   // The leading design never scores worse than a valid old one.

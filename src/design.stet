@@ -1,6 +1,6 @@
 // A choice of tooth counts, and what can be wrong with one.
-import ./brief { Brief }
-import ./rules { are_same_ratios, is_valid, meets_demands }
+import ./brief { Brief, Speed, Thousandths }
+import ./rules { are_same_ratios, has_true_figures, is_valid, meets_demands }
 import ./teeth { Pair }
 
 pub data Design {
@@ -29,14 +29,15 @@ pub type Fault =
   | not_kept_final_drive
   | not_kept_pair(gear: Size)
   | shares_factor(gear: Size)
-  | too_slow(gear: Size)
-  | too_fast(gear: Size)
+  | too_slow(gear: Size, kmh: Thousandths, minimum: Speed)
+  | too_fast(gear: Size, kmh: Thousandths, maximum: Speed)
 
 // Returns the first fault, or none if the design is valid. `passed` lists the pairs that have
 // passed the old module's check.
 pub fn Design.fault(self, brief: Brief, passed: [Pair]) -> Fault? {
   require @pairs.size == brief.speeds_kmh.size
   claim (result is none) == is_valid(brief, passed, self)
+  claim has_true_figures(brief, self, result)
 
   if not @final_drive.meets(brief.min_teeth) { return :small_sprocket }
   if not brief.final_drive.allows(@final_drive) { return :sprocket_out_of_range }
@@ -54,6 +55,7 @@ pub fn Design.fault(self, brief: Brief, passed: [Pair]) -> Fault? {
 
 fn Design.missed_demand(self, brief: Brief) -> Fault? {
   claim (result is none) == meets_demands(brief, self)
+  claim has_true_figures(brief, self, result)
 
   if brief.demands.keep_final_drive is some(kept) and @final_drive != kept {
     return :not_kept_final_drive
@@ -67,12 +69,13 @@ fn Design.missed_demand(self, brief: Brief) -> Fault? {
       return :shares_factor(gear)
     }
 
+    // The speed is rounded away from the limit, so that it never seems to meet it.
     if demanded.min_kmh is some(low) and brief.speed_over(@final_drive, pair, low) < 0 {
-      return :too_slow(gear)
+      return :too_slow(gear, brief.kmh(@final_drive, pair, :floor), low)
     }
 
     if demanded.max_kmh is some(high) and brief.speed_over(@final_drive, pair, high) > 0 {
-      return :too_fast(gear)
+      return :too_fast(gear, brief.kmh(@final_drive, pair, :ceiling), high)
     }
   }
 

@@ -60,13 +60,13 @@ test "the final drive and kept pairs are exempt from hunting" {
 
 test "a speed limit includes its end" {
   expect fault_in_second(GearDemands { gear: 2, min_kmh: 70.2, max_kmh: 70.2 }) is none
-  expect fault_in_second(GearDemands { gear: 2, min_kmh: 70.3 }) == :too_slow(1)
-  expect fault_in_second(GearDemands { gear: 2, max_kmh: 70.1 }) == :too_fast(1)
+  expect fault_in_second(GearDemands { gear: 2, min_kmh: 70.3 }) == :too_slow(1, 70.2, 70.3)
+  expect fault_in_second(GearDemands { gear: 2, max_kmh: 70.1 }) == :too_fast(1, 70.2, 70.1)
 }
 
 test "a limit is on the exact speed, and not the printed one" {
   demands = Demands { gears: [GearDemands { gear: 2, min_kmh: 67.7 }] }
-  expect fault_under(demands, pair(27, 28)) == :too_slow(1)  // That's 67.693 km/h.
+  expect fault_under(demands, pair(27, 28)) == :too_slow(1, 67.692, 67.7)
 }
 
 test "the older rules come first, then the final drive, and then each gear's demands in turn" {
@@ -80,6 +80,6 @@ test "the older rules come first, then the final drive, and then each gear's dem
   expect fault_under(demands, pair(27, 29)) == :does_not_fit(1)
   expect fault_under(demands) == :not_kept_final_drive
   expect fault_under(Demands { ..demands, keep_final_drive: none }) == :shares_factor(0)
-  expect fault_under(Demands { gears: demands.gears }) == :too_fast(0)
+  expect fault_under(Demands { gears: demands.gears }) == :too_fast(0, 35.1, 30)
   expect fault_in_second(second) == :not_kept_pair(1)
 }

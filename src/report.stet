@@ -78,9 +78,7 @@ fn speed_cell(brief: Brief, design: Design, gear: Size) -> Text {
   // The speed is `above / below` millimeters an hour, and a Speed's unit is 100,000 of those.
   above = brief.direct_speed() * design.final_drive.driver * pair.driver
   below = design.final_drive.driven * pair.driven
-  kmh = Tenths.from_ratio(above, 1_000_000 * below, :half_up)
-    else panic("a speed is under ten billion km/h")
-
+  kmh: Tenths = brief.kmh(design.final_drive, pair, :half_up)
   "{kmh} ({miss(above, below * 100_000 * brief.speeds_kmh[gear].units)})"
 }
 
@@ -142,7 +140,9 @@ fn describe(fault: Fault) -> Text {
     :not_kept_final_drive => "its final drive isn't the kept one"
     :not_kept_pair(gear) => "gear {gear + 1} isn't the kept pair"
     :shares_factor(gear) => "gear {gear + 1}'s teeth share a factor"
-    :too_slow(gear) => "gear {gear + 1} is too slow"
-    :too_fast(gear) => "gear {gear + 1} is too fast"
+    :too_slow(gear, kmh, minimum) =>
+      "gear {gear + 1} is too slow, at {kmh} km/h against a minimum of {minimum}"
+    :too_fast(gear, kmh, maximum) =>
+      "gear {gear + 1} is too fast, at {kmh} km/h against a maximum of {maximum}"
   }
 }

@@ -2,7 +2,7 @@
 // code that they judge.
 import ./brief { Brief, Shafts, Speed }
 import ./demands { Demand, GearDemands }
-import ./design { Design }
+import ./design { Design, Fault }
 import ./teeth { Pair }
 
 // The pitch diameters add up to twice the spacing, give or take the tolerance.
@@ -117,6 +117,29 @@ pub spec fn meets_demands(brief: Brief, design: Design) -> Bool {
 
 pub spec fn is_valid(brief: Brief, passed: [Pair], design: Design) -> Bool {
   is_buildable(brief, passed, design) and meets_demands(brief, design)
+}
+
+// A fault for a missed limit has that gear's limit, and its speed rounded to the wrong side of it.
+pub spec fn has_true_figures(brief: Brief, design: Design, fault: Fault?) -> Bool {
+  match fault {
+    some(:too_slow(gear, kmh, minimum)) => entry_for(brief, gear)?.min_kmh == minimum
+      and kmh.units < 100 * minimum.units
+      and is_speed_between(brief, design, gear, kmh.units, kmh.units + 1)
+    some(:too_fast(gear, kmh, maximum)) => entry_for(brief, gear)?.max_kmh == maximum
+      and kmh.units > 100 * maximum.units
+      and is_speed_between(brief, design, gear, kmh.units - 1, kmh.units)
+    else => true
+  }
+}
+
+// `low` and `high` are in meters an hour.
+spec fn is_speed_between(brief: Brief, design: Design, gear: Int, low: Int, high: Int) -> Bool {
+  pair = design.pairs.get(gear) else return false
+  drivers = design.final_drive.driver * pair.driver
+  drivens = design.final_drive.driven * pair.driven
+  1000 * low * drivens
+    <= brief.input_rpm * 60 * brief.wheel_circumference_mm * drivers
+    <= 1000 * high * drivens
 }
 
 // The design would be valid if the brief made all of its demands but this one.
