@@ -1,0 +1,26 @@
+#!/bin/sh
+# Checks the memory that many designs take. Run it by hand, with GNU time installed:
+#
+#     stet build && slow/memory.sh tmp/main
+set -eu
+. "$(dirname "$0")/../test/brief.sh"
+
+program=$(realpath "$1")
+folder=$(mktemp -d)
+trap 'rm -r "$folder"' EXIT
+cd "$folder"
+code=0
+
+# check COUNT SPEEDS [DEMANDS]: asks for so many designs, with the most pairs and final drives.
+check() {
+  brief "$2" 998 2 1 1 999 1 999 "${3:-}"
+  /usr/bin/time -f %M -o kilobytes.txt "$program" -n "$1" brief.json > table.txt
+  test "$(head -1 table.txt | grep -o Design | wc -l)" -ge "$1"
+
+  megabytes=$(($(cat kilobytes.txt) / 1000))
+  echo "$megabytes MB for $*"
+  if [ $megabytes -ge 250 ]; then echo "That isn't under 250 MB."; code=1; fi
+}
+
+check 1000 "30, 47, 66, 88, 105, 120"
+exit $code
