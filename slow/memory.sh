@@ -23,4 +23,7 @@ check() {
 }
 
 check 1000 "30, 47, 66, 88, 105, 120"
+check 1000 "30, 47, 66, 88, 105, 120" '{"keep_final_drive": {"driver": 15, "driven": 36}}'
+check 1000 "30, 36, 42, 49, 56, 64, 72, 81, 90, 100, 110, 120"
+check 3000 "30, 47"
 exit $code

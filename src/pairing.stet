@@ -212,6 +212,9 @@ fn best_longer(
   claim are_best(brief, starts, choices, count, cutoff, result)
 
   var longer = all_longer(brief, starts, choices, cutoff)
+
+  // Memory grows with the count and with the choices, but never with the one times the other.
+  prove longer.size <= 2 * count + choices.size
   longer.sort_by(start => start.least)
   longer.truncate(count)
   longer
