@@ -211,40 +211,98 @@ fn best_longer(
   claim every next in result { comes_from(brief, starts, choices, cutoff, next) }
   claim are_best(brief, starts, choices, count, cutoff, result)
 
-  var longer = all_longer(brief, starts, choices, cutoff)
+  var longer = List<Start>()
+  for at, start in starts {
+    invariant longer.size <= 2 * count
+    invariant longer.all_distinct(next => next.pairs)
+    invariant every next in longer { comes_from(brief, starts, choices, cutoff, next) }
 
-  // Memory grows with the count and with the choices, but never with the one times the other.
-  prove longer.size <= 2 * count + choices.size
-  longer.sort_by(start => start.least)
-  longer.truncate(count)
+    // Each came of an earlier start, so this one's can't repeat it.
+    invariant every next in longer {
+      any i in 0..at { is_one_longer(next.pairs, starts[i].pairs) }
+    }
+
+    invariant every i in 0..at {
+      is_accounted_for(brief, starts[i], choices, count, cutoff, longer)
+    }
+
+    spec earlier = longer
+    longer.append(start.all_longer(brief, choices, cutoff))
+    prove keeps_up(earlier, longer, count)
+    prove every i in 0..=at {
+      is_accounted_for(brief, starts[i], choices, count, cutoff, longer)
+    } by {
+      if i < at {
+        stays_accounted_for(brief, starts[i], choices, count, cutoff, earlier, longer)
+      }
+    }
+
+    // Memory grows with the count and with the choices, but never with the one times the other.
+    prove longer.size <= 2 * count + choices.size
+
+    // Waiting until half can go keeps the sorts few.
+    if longer.size / 2 >= count {
+      spec all = longer
+      keep_best(edit longer, count)
+      prove every i in 0..=at {
+        is_accounted_for(brief, starts[i], choices, count, cutoff, longer)
+      } by {
+        stays_accounted_for(brief, starts[i], choices, count, cutoff, all, longer)
+      }
+    }
+  }
+
+  spec all = longer
+  keep_best(edit longer, count)
+  prove every start in starts {
+    is_accounted_for(brief, start, choices, count, cutoff, longer)
+  } by {
+    stays_accounted_for(brief, start, choices, count, cutoff, all, longer)
+  }
+
+  proof accounted_for_is_best(brief, starts, choices, count, cutoff, longer)
   longer
 }
 
-// Lists each start with each choice that can follow it.
-fn all_longer(brief: Brief, starts: [Start], choices: [Choice], cutoff: Score) -> List<Start> {
-  proved require starts.all_distinct(start => start.pairs),
-    choices.all_distinct(choice => choice.pair)
-  claim result.all_distinct(next => next.pairs)
-  claim every next in result { comes_from(brief, starts, choices, cutoff, next) }
-  claim every start in starts {
-    every choice in choices { is_tried(brief, start, choice, cutoff, result) }
+// Of starts that tie, the earlier ones stay.
+fn keep_best(edit starts: List<Start>, count: Count) {
+  proved require starts.all_distinct(start => start.pairs)
+  claim starts.size <= count and starts.all_distinct(start => start.pairs)
+  claim every start in starts { (old starts).has(start) }
+  claim keeps_up(old starts, starts, count)
+
+  starts.sort_by(start => start.least)
+  spec sorted = starts
+  starts.truncate(count)
+  prove every cost: Score {
+    if is_outdone(sorted, count, cost) { is_outdone(starts, count, cost) }
+  } by {
+    first_are_enough(sorted, count, cost)
+  }
+}
+
+// Lists this start with each choice that can follow it.
+fn Start.all_longer(self, brief: Brief, choices: [Choice], cutoff: Score) -> List<Start> {
+  proved require choices.all_distinct(choice => choice.pair)
+  claim result.size <= choices.size and result.all_distinct(next => next.pairs)
+  claim every next in result {
+    any choice in choices {
+      can_follow(brief, self, choice, cutoff) and is_followed(brief, self, choice, next)
+    }
   }
 
+  claim every choice in choices { is_tried(brief, self, choice, cutoff, result) }
+
   var longer = List<Start>()
-  for at, start in starts {
-    for place, choice in choices {
-      invariant longer.all_distinct(next => next.pairs)
-      invariant every next in longer { comes_from(brief, starts, choices, cutoff, next) }
-
-      // Each came of an earlier start or an earlier choice, so the next can't repeat it.
-      invariant every next in longer {
-        (any i in 0..at { is_one_longer(next.pairs, starts[i].pairs) })
-          or (is_one_longer(next.pairs, start.pairs)
-            and any i in 0..place { next.pairs[start.pairs.size] == choices[i].pair })
+  for place, choice in choices {
+    invariant longer.size <= place and longer.all_distinct(next => next.pairs)
+    invariant every next in longer {
+      any i in 0..place {
+        can_follow(brief, self, choices[i], cutoff) and is_followed(brief, self, choices[i], next)
       }
-
-      if start.followed_by(brief, choice, cutoff) is some(next) { longer.push(next) }
     }
+
+    if @followed_by(brief, choice, cutoff) is some(next) { longer.push(next) }
   }
 
   longer

@@ -63,6 +63,83 @@ spec fn is_full(starts: [Start], count: Int, cost: Int) -> Bool {
   starts.size == count and every start in starts { start.least <= cost }
 }
 
+// At least `count` starts lead to `cost` or less, so that's still true of the best `count`.
+spec fn is_outdone(starts: [Start], count: Int, cost: Int) -> Bool {
+  starts.count(start => start.least <= cost) >= count
+}
+
+proof fn first_are_enough(sorted: [Start], count: Int, cost: Int) {
+  require count >= 1, is_outdone(sorted, count, cost)
+  require every later in 0..sorted.size {
+    every earlier in 0..later { sorted[earlier].least <= sorted[later].least }
+  }
+
+  claim count <= sorted.size and is_outdone(sorted[..count], count, cost)
+
+  prove sorted == sorted[..count - 1] + sorted[count - 1..]
+
+  if sorted[count - 1].least > cost {
+    prove sorted[count - 1..].count(start => start.least <= cost) == 0
+  }
+}
+
+// Each way to go on from the start is listed, unless `count` others are as good.
+spec fn is_accounted_for(
+  brief: Brief,
+  start: Start,
+  choices: [Choice],
+  count: Int,
+  cutoff: Int,
+  longer: [Start],
+) -> Bool {
+  every choice in choices {
+    is_tried(brief, start, choice, cutoff, longer)
+      or is_outdone(longer, count, least_after(brief, start, choice))
+  }
+}
+
+// The later list only lacks a start if `count` others are as good.
+spec fn keeps_up(earlier: [Start], later: [Start], count: Int) -> Bool {
+  (every start in earlier { later.has(start) or is_outdone(later, count, start.least) })
+    and every cost: Score {
+      if is_outdone(earlier, count, cost) { is_outdone(later, count, cost) }
+    }
+}
+
+proof fn stays_accounted_for(
+  brief: Brief,
+  start: Start,
+  choices: [Choice],
+  count: Count,
+  cutoff: Score,
+  earlier: [Start],
+  later: [Start],
+) {
+  require is_accounted_for(brief, start, choices, count, cutoff, earlier),
+    keeps_up(earlier, later, count)
+  claim is_accounted_for(brief, start, choices, count, cutoff, later)
+}
+
+proof fn accounted_for_is_best(
+  brief: Brief,
+  starts: [Start],
+  choices: [Choice],
+  count: Count,
+  cutoff: Score,
+  longer: [Start],
+) {
+  require longer.size <= count
+  require every start in starts {
+    is_accounted_for(brief, start, choices, count, cutoff, longer)
+  }
+
+  claim are_best(brief, starts, choices, count, cutoff, longer)
+
+  prove every cost: Score {
+    if is_outdone(longer, count, cost) { is_full(longer, count, cost) }
+  }
+}
+
 spec fn are_best(
   brief: Brief,
   starts: [Start],
