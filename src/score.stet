@@ -56,12 +56,14 @@ fn speed_cost(brief: Brief, final_drive: Pair, gear: Size, pair: Pair) -> Score 
   100 * squared(speed_miss(brief, final_drive, gear, pair))
 }
 
-// No final drive in the span gives the pair a speed that costs less. If there's only one, this is
-// just what its speed costs.
+// No final drive in the span gives the pair a speed that costs less.
 pub fn span_cost(brief: Brief, span: Span, gear: Size, pair: Pair) -> Score {
   require gear < brief.speeds_kmh.size
   claim result == exact_span_cost(brief, span, gear, pair)
   claim never panics
+
+  // Most calls are for a single final drive, which needs only one division.
+  if span.slowest == span.fastest { return speed_cost(brief, span.slowest, gear, pair) }
 
   most = speed_miss(brief, span.fastest, gear, pair)
   100 * squared(if most <= 0 { most } else { max(speed_miss(brief, span.slowest, gear, pair), 0) })
