@@ -67,14 +67,6 @@ module's check agrees.
 The **score** adds up the squared percentages by which the speeds miss, and those by which the steps
 miss times `step_weight`. Lower is better. For the score, each miss is first rounded to a millionth.
 
-A real scooter takes well under a second. So do six gears with the most pairs and final drives that
-a brief can have, at the default `step_weight`, but at 100 they take about 8 seconds. With ranges
-that wide, speeds that are out of reach or a hundred gears can take more than a minute, since few
-final drives can then be ruled out early.
-
-`-n` is meant for a few designs. Its time grows with the square of the count, so the example takes
-2 seconds for 10,000 and 15 for 30,000. With the widest ranges, each design takes over a megabyte.
-
 ## Demands
 A brief may insist on some things. A design that misses one isn't valid, and scores are unchanged.
 
@@ -112,11 +104,23 @@ If there's no design, the reason is the first of these that applies:
 3. The demands conflict. Each one whose removal alone would allow a design is listed, as in "drop
    one of these demands: hunting, gear 4 max_kmh". If none would, it says "drop more than one demand".
 
-A six-gear scooter still takes well under a second, whether or not its demands can be met. Demands
-that keep a gear far from its wanted speed slow the search as speeds that are out of reach do. With
-800 pairs and 2,500 final drives, they took up to half a second, or 2.5 s at a `step_weight` of 100.
-With the widest ranges they can take more than a minute, and finding that demands can't be met takes
-a few seconds.
+## Time and memory
+A real scooter takes well under a second, whether or not its demands can be met. So does the widest
+brief, which has six gears, and the most pairs and final drives that a brief can have: about 5,000
+and 600,000. A speed limit within 1% of the wanted speed takes that to under 2 seconds. With a few
+hundred pairs, a limit of half or twice the wanted speed takes about as long.
+
+These can still be slow, and nothing is printed until the search ends:
+- **Hundreds or thousands of pairs, with a gear that's held far from its wanted speed,** whether by
+  a limit, a kept part or a speed that's out of reach. The widest brief wants 120 in top gear. A
+  `max_kmh` of 110 there takes 2 s, one of 100 takes 6 s, and one of 45 takes 100 s. A large
+  `step_weight` can take several times as long. Fewer pairs help most, as from a smaller tolerance.
+  With 800 pairs and 4,000 final drives, such limits took up to 2 s, or 4 s at a weight of 100.
+- **Very many gears.** A hundred take 7 s on the widest brief.
+- **A large `-n`.** Its time grows with the square of the count. The example takes 3 s for 10,000
+  designs and 35 s for 30,000. The widest brief takes 2 s for 1,000 and 30 s for 10,000.
+
+The widest brief takes about 60 MB, even for 10,000 designs.
 
 ## What's proved
 These hold for every brief, with any number of gears, and whatever the C code answers.
@@ -176,6 +180,8 @@ src/proofs/.
 - Which fault of the old design is named, which reason is given if there's no design, which kept
   part and rule it names, and the order of the demands to drop.
 - The C code, including that it picks the nearest pair.
+- That speed limits don't slow the search much, by test/limits.sh, and the memory that many designs
+  take, by slow/memory.sh. That one is run by hand.
 
 ## What's checked as it runs
 The C code runs in a sandbox, and its tooth counts are checked for their range on every call. The
