@@ -15,7 +15,6 @@ None.
 9. The speed that's given for a missed limit is visibly on the wrong side of it.
 
 ## Other rules
-- A pair has to be within the brief's tolerance as well as pass the old module's check. So if the real module allows more, as for profile-shifted gears, those pairs still won't be used.
 - The final drive is a chain or a belt, so it needn't fit the shaft spacing.
 - There's no limit on `-n` or on the size of a brief.
 - The old design is made without regard to the demands. It's printed and scored even if it isn't valid, with its first fault below the table. Its score may then be lower than the leading design's.

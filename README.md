@@ -5,7 +5,15 @@ road speed that you want in each gear and to the steps between them. It prints t
 beside that of the old C module, which rounds each ratio on its own.
 
 **legacy/ holds a stand-in for the old module,** whose source didn't come with the spec. To use the
-real one, put it there and call it from the two functions in src/old_module.c.
+real one, put it there and call it from the two functions in src/old_module.c. Check it for these
+three things first, since the command won't tell you that the module is the cause:
+- **It can't open your files,** even those in this project, because it runs in a sandbox. A check
+  that needs a file may then refuse every pair. The command says "no pair both fits the shafts and
+  meets the minimum tooth count", as if the brief were at fault. Build such data into the module.
+- **It has no time limit.** If it never answers, the command waits in silence until you stop it.
+- **It can't allow more than the brief's tolerance.** A pair has to be within that as well as pass
+  the module's check. If the module picks one that isn't, the old design is marked as not valid,
+  because that gear "doesn't fit the shafts", and the leading design may then score worse than it.
 
 ## Running it
 Building needs a C compiler. Keep out/teeth.foreign beside the program.
