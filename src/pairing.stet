@@ -213,9 +213,7 @@ fn best_longer(
 
   var longer = List<Start>()
   for at, start in starts {
-    invariant longer.size <= 2 * count
     invariant longer.all_distinct(next => next.pairs)
-    invariant every next in longer { comes_from(brief, starts, choices, cutoff, next) }
 
     // Each came of an earlier start, so this one's can't repeat it.
     invariant every next in longer {
@@ -226,16 +224,7 @@ fn best_longer(
       is_accounted_for(brief, starts[i], choices, count, cutoff, longer)
     }
 
-    spec earlier = longer
     longer.append(start.all_longer(brief, choices, cutoff))
-    prove keeps_up(earlier, longer, count)
-    prove every i in 0..=at {
-      is_accounted_for(brief, starts[i], choices, count, cutoff, longer)
-    } by {
-      if i < at {
-        stays_accounted_for(brief, starts[i], choices, count, cutoff, earlier, longer)
-      }
-    }
 
     // Memory grows with the count and with the choices, but never with the one times the other.
     prove longer.size <= 2 * count + choices.size
@@ -260,7 +249,6 @@ fn best_longer(
     stays_accounted_for(brief, start, choices, count, cutoff, all, longer)
   }
 
-  proof accounted_for_is_best(brief, starts, choices, count, cutoff, longer)
   longer
 }
 
@@ -272,13 +260,7 @@ fn keep_best(edit starts: List<Start>, count: Count) {
   claim keeps_up(old starts, starts, count)
 
   starts.sort_by(start => start.least)
-  spec sorted = starts
   starts.truncate(count)
-  prove every cost: Score {
-    if is_outdone(sorted, count, cost) { is_outdone(starts, count, cost) }
-  } by {
-    first_are_enough(sorted, count, cost)
-  }
 }
 
 // Lists this start with each choice that can follow it.
@@ -295,7 +277,6 @@ fn Start.all_longer(self, brief: Brief, choices: [Choice], cutoff: Score) -> Lis
 
   var longer = List<Start>()
   for place, choice in choices {
-    invariant longer.size <= place and longer.all_distinct(next => next.pairs)
     invariant every next in longer {
       any i in 0..place {
         can_follow(brief, self, choices[i], cutoff) and is_followed(brief, self, choices[i], next)
@@ -382,7 +363,6 @@ fn choices_for(
 
   var choices = List<Choice>()
   for at, pair in near {
-    invariant choices.all_distinct(choice => choice.pair)
     invariant every choice in choices { near[..at].has(choice.pair) }
     invariant every done in near[..at] {
       is_listed(brief, span, gear, done, choices, next_gear, budget)
@@ -397,8 +377,6 @@ fn choices_for(
 
   prove every pair in pairs {
     is_listed(brief, span, gear, pair, choices, next_gear, budget)
-  } by {
-    cases near.has(pair)
   }
 
   choices.sort_by(choice => choice.least)

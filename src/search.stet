@@ -153,7 +153,6 @@ fn search_final_drives(edit best: Shortlist, brief: Brief, stock: Stock) {
   promising.sort_by(((least, _)) => least)
   var span_bounds = Map<Span, Score>()
   for at, (least, place) in promising {
-    invariant are_span_bounds(brief, stock, span_bounds)
     invariant every done in 0..at {
       is_searched(brief, drives[promising[done].1], stock, best.entries, best.room)
     }

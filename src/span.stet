@@ -27,6 +27,7 @@ pub fn Span.around(final_drives: [Pair], place: Size, size: Size) -> Span {
     if first < place { falls_between(final_drives, first, place) }
   }
 
+  // The same holds at the other end.
   prove not is_higher_ratio(final_drives[last], final_drives[place]) by {
     if place < last { falls_between(final_drives, place, last) }
   }

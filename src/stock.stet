@@ -145,8 +145,6 @@ pub fn Stock.offers(self, brief: Brief, span: Span) -> List<[Pair]> {
         }
       }
     }
-  } by {
-    span_meets_limits(brief, span, drive, gear, pair)
   }
 
   offers

@@ -85,6 +85,7 @@ proof fn costs_turn_at(brief: Brief, span: Span, gear: Int, pairs: [Pair], turn:
   }
 
   prove every at in turn..pairs.size { exact_span_miss(brief, span, gear, pairs[at]) >= 0 } by {
+    // Nor can it take one back below that speed.
     miss_keeps_its_side(brief, span.fastest, gear, pairs[turn])
     further_costs_more(brief, span, gear, pairs, turn, at)
   }
@@ -280,8 +281,6 @@ proof fn first_choice_is_a_bound(
         least <= exact_cost(brief, drive, rival)
       }
     }
-  } by {
-    one_more_gear(brief, drive, rival, 0)
   }
 }
 

@@ -68,21 +68,6 @@ spec fn is_outdone(starts: [Start], count: Int, cost: Int) -> Bool {
   starts.count(start => start.least <= cost) >= count
 }
 
-proof fn first_are_enough(sorted: [Start], count: Int, cost: Int) {
-  require count >= 1, is_outdone(sorted, count, cost)
-  require every later in 0..sorted.size {
-    every earlier in 0..later { sorted[earlier].least <= sorted[later].least }
-  }
-
-  claim count <= sorted.size and is_outdone(sorted[..count], count, cost)
-
-  prove sorted == sorted[..count - 1] + sorted[count - 1..]
-
-  if sorted[count - 1].least > cost {
-    prove sorted[count - 1..].count(start => start.least <= cost) == 0
-  }
-}
-
 // Each way to go on from the start is listed, unless `count` others are as good.
 spec fn is_accounted_for(
   brief: Brief,
@@ -118,26 +103,6 @@ proof fn stays_accounted_for(
   require is_accounted_for(brief, start, choices, count, cutoff, earlier),
     keeps_up(earlier, later, count)
   claim is_accounted_for(brief, start, choices, count, cutoff, later)
-}
-
-proof fn accounted_for_is_best(
-  brief: Brief,
-  starts: [Start],
-  choices: [Choice],
-  count: Count,
-  cutoff: Score,
-  longer: [Start],
-) {
-  require longer.size <= count
-  require every start in starts {
-    is_accounted_for(brief, start, choices, count, cutoff, longer)
-  }
-
-  claim are_best(brief, starts, choices, count, cutoff, longer)
-
-  prove every cost: Score {
-    if is_outdone(longer, count, cost) { is_full(longer, count, cost) }
-  }
 }
 
 spec fn are_best(

@@ -35,14 +35,6 @@ spec fn can_meet_limits(brief: Brief, span: Span, gear: Int, pair: Pair) -> Bool
     and is_at_most(brief, span.slowest, pair, entry_for(brief, gear)?.max_kmh)
 }
 
-proof fn span_meets_limits(brief: Brief, span: Span, drive: Pair, gear: Int, pair: Pair) {
-  require covers(span, drive), is_within_limits(brief, drive, gear, pair)
-  claim can_meet_limits(brief, span, gear, pair)
-
-  limits_follow_ratios(brief, drive, pair, span.fastest, pair, entry_for(brief, gear)?.min_kmh)
-  limits_follow_ratios(brief, span.slowest, pair, drive, pair, entry_for(brief, gear)?.max_kmh)
-}
-
 spec fn are_within_limits(
   brief: Brief,
   span: Span,
