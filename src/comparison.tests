@@ -1,4 +1,5 @@
-import ./model { DemandingBrief, all_scores, demanded_designs, final_ratios, scores_of }
+import ./drawn { DemandingBrief }
+import ./model { all_scores, demanded_designs, final_ratios, scores_of }
 import ./old_module { OldModule }
 import ./samples { demanding, pair, scooter }
 

@@ -4,9 +4,10 @@ import server/scenarios { CommandResult, run_command }
 import ./brief { Circumference, FinalDrive, Rpm, Shafts, Speeds, TeethRange, Tenths }
 import ./demands { Demands, GearDemands }
 import ./design { Design }
+import ./drawn { DemandingBrief, Few, SmallBrief }
 import ./model {
-  DemandingBrief, Few, SmallBrief, all_scores, bad_kept_part, demanded_designs, eased_briefs,
-  final_ratios, model_score, numbered_scores, ratios_of, scores_up_to,
+  all_scores, bad_kept_part, demanded_designs, eased_briefs, final_ratios, model_score,
+  numbered_scores, ratios_of, scores_up_to,
 }
 import ./samples { demanding_json, pair, scooter, scooter_json }
 import ./teeth { Pair }

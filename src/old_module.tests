@@ -1,6 +1,6 @@
 // These tests call the real C code, in its sandbox.
 import ./brief { Circumference, FinalDrive, Rpm, TeethRange, Tenths, Thousandths }
-import ./model { LongBrief }
+import ./drawn { LongBrief }
 import ./samples { pair, scooter }
 
 test "a pair fits up to the tolerance, on either side" {

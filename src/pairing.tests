@@ -1,5 +1,6 @@
 import ./brief { Shafts }
-import ./model { Few, SmallBrief, all_scores, model_score }
+import ./drawn { Few, SmallBrief }
+import ./model { all_scores, model_score }
 import ./old_module { passed_pairs }
 import ./parts { gear_pairs }
 import ./samples { pair, scooter }

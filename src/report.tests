@@ -1,5 +1,6 @@
 import ./comparison { compare }
-import ./model { LongBrief, ratio }
+import ./drawn { LongBrief }
+import ./model { ratio }
 import ./samples { pair, scooter }
 import ./shortlist { Count }
 

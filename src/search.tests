@@ -1,8 +1,8 @@
 import ./brief { FinalDrive, Shafts, Speeds, TeethRange }
 import ./demands { Demands, GearDemands }
+import ./drawn { DemandingBrief, Few, LongBrief, SmallBrief }
 import ./model {
-  DemandingBrief, Few, LongBrief, SmallBrief, all_scores, demanded_designs, final_ratios,
-  model_score, ratios_of, scores_of, scores_up_to,
+  all_scores, demanded_designs, final_ratios, model_score, ratios_of, scores_of, scores_up_to,
 }
 import ./old_module { passed_pairs }
 import ./samples { demanding, pair, scooter }
