@@ -1,7 +1,7 @@
 // These tests run the real main on a simulated machine.
 import json
 import server/scenarios { CommandResult, run_command }
-import ./brief { Circumference, FinalDrive, Rpm, Shafts, Speeds, TeethRange, Tenths }
+import ./brief { Circumference, FinalDrive, Rpm, Shafts, Speed, Speeds, TeethRange, Tenths }
 import ./demands { Demands, GearDemands }
 import ./design { Design }
 import ./drawn { DemandingBrief, Few, SmallBrief }
@@ -9,17 +9,28 @@ import ./model {
   all_scores, bad_kept_part, demanded_designs, eased_briefs, final_ratios, model_score,
   numbered_scores, ratios_of, scores_up_to,
 }
-import ./samples { demanding_json, pair, scooter, scooter_json }
+import ./samples { kept, pair, scooter, scooter_json }
 import ./teeth { Pair }
 
 // Runs the command on a machine where brief.json holds `source`.
-fn run_on(source: Str, arguments: Str = "brief.json") -> CommandResult {
+fn run_on_text(source: Str, arguments: Str = "brief.json") -> CommandResult {
   var outcome = CommandResult {}
   scenarios.run(main, autostart: false, files: [("brief.json", source)], () => {
     outcome = run_command(arguments)
   })
 
   outcome
+}
+
+fn run_on(wanted: Brief, options: Str = "") -> CommandResult {
+  run_on_text(json.encode(wanted), "{options} brief.json")
+}
+
+// What's printed by a run that has to succeed.
+fn table_for(wanted: Brief, count: Int) -> Text {
+  outcome = run_on(wanted, "-n {count}")
+  expect outcome.exit_code == 0 and outcome.stderr == ""
+  outcome.stdout
 }
 
 test "the new designs are printed beside the old one" with scenarios {
@@ -43,12 +54,12 @@ test "the new designs are printed beside the old one" with scenarios {
     Score                         14.2690          1.7435          2.1831
     """
 
-  expect run_on(scooter_json, "-n 2 brief.json") == CommandResult { stdout: "{table_text}\n" }
+  expect run_on_text(scooter_json, "-n 2 brief.json") == CommandResult { stdout: "{table_text}\n" }
 }
 
 test "three designs are printed unless more or fewer are asked for" with scenarios {
-  expect run_on(scooter_json).stdout.lines()[0].ends_with("Design 3")
-  expect run_on(scooter_json, "-n 0 brief.json").exit_code == 2
+  expect run_on(scooter()).stdout.lines()[0].ends_with("Design 3")
+  expect run_on(scooter(), "-n 0").exit_code == 2
 }
 
 // Reads a word such as 15:36.
@@ -74,14 +85,14 @@ fn printed_scores(wanted: Brief, table_text: Str) -> List<i128> {
     .map(shown => model_score(wanted, shown.final_drive, shown.pairs))
 }
 
-fn expect_the_best(wanted: Brief, table_text: Str, count: Int) {
+fn expect_numbered_as_in_model(wanted: Brief, table_text: Str, count: Int) {
   old_design = printed_designs(table_text)[0]
   expect printed_scores(wanted, table_text) == numbered_scores(wanted, old_design, count)
 }
 
 test "as many of the example's best designs are printed as were asked for" with scenarios {
   count = each(1, 4, 6, 100)
-  scores = printed_scores(scooter(), run_on(scooter_json, "-n {count} brief.json").stdout)
+  scores = printed_scores(scooter(), table_for(scooter(), count))
   expect scores.size == count
   expect scores == scores_up_to(scooter(), scores[count - 1]).first_items(count)
 }
@@ -90,12 +101,12 @@ test "the teeth that are printed are those of the best designs" (small: SmallBri
     with scenarios {
   wanted = small.brief()
   count = 1 + 3 * more
-  outcome = run_on(json.encode(wanted), "--designs {count} brief.json")
+  outcome = run_on(wanted, "--designs {count}")
   if all_scores(wanted, final_ratios(wanted)).is_empty() {
     expect outcome.exit_code == 1 and outcome.stdout == ""
   } else {
     expect outcome.exit_code == 0
-    expect_the_best(wanted, outcome.stdout, count)
+    expect_numbered_as_in_model(wanted, outcome.stdout, count)
   }
 }
 
@@ -119,9 +130,9 @@ test "a brief at the ends of its ranges gets its best designs too" with scenario
     step_weight: each(0, 100),
   }
 
-  outcome = run_on(json.encode(wanted))
+  outcome = run_on(wanted)
   expect outcome.exit_code == 0
-  expect_the_best(wanted, outcome.stdout, 3)
+  expect_numbered_as_in_model(wanted, outcome.stdout, 3)
 }
 
 fn no_design(reason: Str) -> CommandResult {
@@ -129,16 +140,16 @@ fn no_design(reason: Str) -> CommandResult {
 }
 
 test "a brief that no design meets is refused, with the reason" with scenarios {
-  expect run_on(scooter_json.replace(`"min_teeth": 13`, `"min_teeth": 18`))
+  expect run_on(Brief { ..scooter(), min_teeth: 18 })
     == no_design("no final drive in the ranges meets the minimum tooth count")
-  expect run_on(scooter_json.replace("54", "24"))
+  expect run_on(Brief { ..scooter(), shafts: Shafts { ..scooter().shafts, spacing_mm: 24 } })
     == no_design("no pair both fits the shafts and meets the minimum tooth count")
-  expect run_on(scooter_json.replace("54", "26"))
+  expect run_on(Brief { ..scooter(), shafts: Shafts { ..scooter().shafts, spacing_mm: 26 } })
     == no_design("there are 4 gears, but the pairs that fit give only 3 ratios")
 }
 
 test "there are designs even if the current final drive is under the minimum" with scenarios {
-  outcome = run_on(scooter_json.replace(`"min_teeth": 13`, `"min_teeth": 16`))
+  outcome = run_on(Brief { ..scooter(), min_teeth: 16 })
   expect outcome.exit_code == 0
   expect outcome.stdout.lines()[0].ends_with("Design 3")
   expect outcome.stdout.lines().last()
@@ -146,71 +157,95 @@ test "there are designs even if the current final drive is under the minimum" wi
 }
 
 test "a missing brief is reported" with scenarios {
-  expect run_on("", "other.json")
+  expect run_on_text("", "other.json")
     == CommandResult { exit_code: 2, stderr: "teeth: \"other.json\": no such file or folder\n" }
 }
 
 test "a mistake in the brief is reported with its place" with scenarios {
-  expect run_on(scooter_json.replace("2600", "0")) == CommandResult {
+  source = scooter_json.replace(`"input_rpm": 2600`, `"input_rpm": 0`)
+  expect run_on_text(source) == CommandResult {
     exit_code: 2,
     stderr: "teeth: brief.json: \"input_rpm\": must be 1 to 30000\n",
   }
 }
 
 test "a mistake in the demands is reported with its gear" with scenarios {
-  source = demanding_json(`{"gears": [{"gear": 4, "min_kmh": 85}, {"gear": 4, "max_kmh": 88}]}`)
-  expect run_on(source) == CommandResult {
+  gears: List<GearDemands> = [
+    GearDemands { gear: 4, min_kmh: 85 },
+    GearDemands { gear: 4, max_kmh: 88 },
+  ]
+  expect run_on(Brief { ..scooter(), demands: Demands { gears } }) == CommandResult {
     exit_code: 2,
     stderr: "teeth: brief.json: \"demands.gears\": gear 4 is listed twice\n",
   }
 }
 
-fn run_demanding(demands: Str) -> CommandResult { run_on(demanding_json(demands)) }
-
-test "a brief that has no design even without its demands gets the older reason" with scenarios {
-  source = demanding_json(`{"hunting": true, "keep_final_drive": {"driver": 1, "driven": 1}}`)
-  expect run_on(source.replace(`"min_teeth": 13`, `"min_teeth": 18`))
+test "a brief that has no design even without its demands is refused for that" with scenarios {
+  demands = Demands { hunting: true, keep_final_drive: pair(1, 1) }
+  expect run_on(Brief { ..scooter(), demands, min_teeth: 18 })
     == no_design("no final drive in the ranges meets the minimum tooth count")
-  expect run_on(source.replace("54", "26"))
+
+  shafts = Shafts { ..scooter().shafts, spacing_mm: 26 }
+  expect run_on(Brief { ..scooter(), demands, shafts })
     == no_design("there are 4 gears, but the pairs that fit give only 3 ratios")
 }
 
-test "a kept part that breaks an older rule is named, the final drive first" with scenarios {
-  gears = `"gears": [{"gear": 3, "keep": {"driver": 12, "driven": 42}},`
-    + ` {"gear": 2, "keep": {"driver": 19, "driven": 38}}]}`
-  expect run_demanding(`{"keep_final_drive": {"driver": 12, "driven": 36}, ` + gears)
-    == no_design("a sprocket of the kept final drive has too few teeth")
-  expect run_demanding(`{"keep_final_drive": {"driver": 18, "driven": 36}, ` + gears)
-    == no_design("a sprocket of the kept final drive is outside its range")
-  expect run_demanding(`{` + gears) == no_design("gear 2's kept pair doesn't fit the shafts")
-  expect run_demanding(`{` + gears.replace("38", "35"))
+test "a kept part that breaks a rule by itself is named, the final drive first" with scenarios {
+  too_small = kept(3, pair(12, 42))
+  bad_pairs = Demands { gears: [too_small, kept(2, pair(19, 38))] }
+  expect run_on(Brief {
+    ..scooter(),
+    demands: Demands { ..bad_pairs, keep_final_drive: pair(12, 36) },
+  }) == no_design("a sprocket of the kept final drive has too few teeth")
+
+  expect run_on(Brief {
+    ..scooter(),
+    demands: Demands { ..bad_pairs, keep_final_drive: pair(18, 36) },
+  }) == no_design("a sprocket of the kept final drive is outside its range")
+
+  expect run_on(Brief { ..scooter(), demands: bad_pairs })
+    == no_design("gear 2's kept pair doesn't fit the shafts")
+
+  one_bad_pair = Demands { gears: [too_small, kept(2, pair(19, 35))] }
+  expect run_on(Brief { ..scooter(), demands: one_bad_pair })
     == no_design("gear 3's kept pair has too few teeth")
 }
 
 test "each demand that could be dropped is listed" with scenarios {
-  demands = `{"hunting": true, "keep_final_drive": {"driver": 15, "driven": 36}, "gears": [`
-    + `{"gear": 1, "keep": {"driver": 14, "driven": 41}}, {"gear": 4, "min_kmh": 87, "max_kmh": 88}]}`
-  expect run_demanding(demands) == no_design(
+  demands = Demands {
+    hunting: true,
+    keep_final_drive: pair(15, 36),
+    gears: [kept(1, pair(14, 41)), GearDemands { gear: 4, min_kmh: 87, max_kmh: 88 }],
+  }
+
+  expect run_on(Brief { ..scooter(), demands }) == no_design(
     "drop one of these demands: hunting, keep_final_drive, gear 4 min_kmh, gear 4 max_kmh"
   )
 }
 
 test "two kept pairs with one ratio can't both stay" with scenarios {
-  demands = `{"gears": [{"gear": 3, "keep": {"driver": 27, "driven": 27}},`
-    + ` {"gear": 2, "keep": {"driver": 27, "driven": 27}}]}`
-  expect run_demanding(demands) == no_design("drop one of these demands: gear 2 keep, gear 3 keep")
+  demands = Demands { gears: [kept(3, pair(27, 27)), kept(2, pair(27, 27))] }
+  expect run_on(Brief { ..scooter(), demands })
+    == no_design("drop one of these demands: gear 2 keep, gear 3 keep")
 }
 
 test "it says when dropping one demand wouldn't be enough" with scenarios {
-  expect run_demanding(`{"gears": [{"gear": 1, "max_kmh": 1}, {"gear": 4, "min_kmh": 1000}]}`)
-    == no_design("drop more than one demand")
+  demands = Demands {
+    gears: [GearDemands { gear: 1, max_kmh: 1 }, GearDemands { gear: 4, min_kmh: 1000 }],
+  }
+
+  expect run_on(Brief { ..scooter(), demands }) == no_design("drop more than one demand")
 }
 
 // Only 27:27 is within these limits, and without `keep` its teeth would have to hunt.
 test "a kept pair isn't listed if hunting would then rule out its replacement" with scenarios {
-  demands = `{"hunting": true, "keep_final_drive": {"driver": 15, "driven": 36}, "gears": [`
-    + `{"gear": 4, "keep": {"driver": 26, "driven": 27}, "min_kmh": 87, "max_kmh": 88}]}`
-  expect run_demanding(demands)
+  demands = Demands {
+    hunting: true,
+    keep_final_drive: pair(15, 36),
+    gears: [GearDemands { gear: 4, keep: pair(26, 27), min_kmh: 87, max_kmh: 88 }],
+  }
+
+  expect run_on(Brief { ..scooter(), demands })
     == no_design("drop one of these demands: keep_final_drive, gear 4 min_kmh")
 }
 
@@ -218,11 +253,11 @@ test "the reason for no design is the one that trying every design gives" (drawn
     with scenarios {
   wanted = drawn.brief()
   plain = Brief { ..wanted, demands: Demands {} }
-  outcome = run_on(json.encode(wanted))
+  outcome = run_on(wanted)
   if not demanded_designs(wanted).is_empty() {
     expect outcome.exit_code == 0
   } else if demanded_designs(plain).is_empty() {
-    expect outcome.exit_code == 1 and outcome == run_on(json.encode(plain))
+    expect outcome.exit_code == 1 and outcome == run_on(plain)
   } else if bad_kept_part(wanted) is some(name) {
     expect outcome.exit_code == 1 and outcome.stdout == "" and outcome.stderr.contains(name)
   } else {
@@ -239,18 +274,8 @@ test "the reason for no design is the one that trying every design gives" (drawn
   }
 }
 
-// Runs the command on the example with these demands, once `changes` have been made to it.
-fn output_for(demands: Str, count: Int, changes: [(Str, Str)] = []) -> Text {
-  var source = demanding_json(demands)
-  for (from, to) in changes { source = source.replace(from, to) }
-
-  outcome = run_on(source, "-n {count} brief.json")
-  expect outcome.exit_code == 0 and outcome.stderr == ""
-  outcome.stdout
-}
-
 test "hunting can cost nothing, and still rule out the old design" with scenarios {
-  demands = `{"hunting": true}`
+  wanted = Brief { ..scooter(), demands: Demands { hunting: true } }
   expected = """
                    Wanted  Old (not valid)        Design 1        Design 2        Design 3
     Teeth (ratio)
@@ -273,11 +298,12 @@ test "hunting can cost nothing, and still rule out the old design" with scenario
     The old design isn't valid: gear 4's teeth share a factor.
     """
 
-  expect output_for(demands, 3) == "{expected}\n"
+  expect table_for(wanted, 3) == "{expected}\n"
 }
 
 test "a minimum speed rules out a design whose printed speed reaches it" with scenarios {
-  demands = `{"gears": [{"gear": 2, "min_kmh": 47}]}`
+  demands = Demands { gears: [GearDemands { gear: 2, min_kmh: 47 }] }
+  wanted = Brief { ..scooter(), demands }
   expected = """
                    Wanted             Old        Design 1        Design 2
     Teeth (ratio)
@@ -300,10 +326,12 @@ test "a minimum speed rules out a design whose printed speed reaches it" with sc
     Without the demands, the best score is 1.7435.
     """
 
-  expect output_for(demands, 2) == "{expected}\n"
+  expect table_for(wanted, 2) == "{expected}\n"
 }
 
 test "a missed minimum is given beside the speed, which the table rounds up to it" with scenarios {
+  demands = Demands { gears: [GearDemands { gear: 1, min_kmh: 30 }] }
+  wanted = Brief { ..scooter(), demands }
   expected = """
                    Wanted  Old (not valid)        Design 1
     Teeth (ratio)
@@ -326,11 +354,12 @@ test "a missed minimum is given beside the speed, which the table rounds up to i
     The old design isn't valid: gear 1 is too slow, at 29.963 km/h against a minimum of 30.0.
     """
 
-  expect output_for(`{"gears": [{"gear": 1, "min_kmh": 30}]}`, 1) == "{expected}\n"
+  expect table_for(wanted, 1) == "{expected}\n"
 }
 
 test "a speed that's too slow is rounded down" with scenarios {
-  demands = `{"gears": [{"gear": 2, "min_kmh": 46.5}]}`
+  demands = Demands { gears: [GearDemands { gear: 2, min_kmh: 46.5 }] }
+  wanted = Brief { ..scooter(), demands, input_rpm: 2538 }
   expected = """
                    Wanted  Old (not valid)        Design 1
     Teeth (ratio)
@@ -353,11 +382,12 @@ test "a speed that's too slow is rounded down" with scenarios {
     The old design isn't valid: gear 2 is too slow, at 46.499 km/h against a minimum of 46.5.
     """
 
-  expect output_for(demands, 1, [("2600", "2538")]) == "{expected}\n"
+  expect table_for(wanted, 1) == "{expected}\n"
 }
 
 test "a speed that's too fast is rounded up" with scenarios {
-  demands = `{"gears": [{"gear": 3, "max_kmh": 65.8}]}`
+  demands = Demands { gears: [GearDemands { gear: 3, max_kmh: 65.8 }] }
+  wanted = Brief { ..scooter(), demands, input_rpm: 2543 }
   expected = """
                    Wanted  Old (not valid)        Design 1
     Teeth (ratio)
@@ -381,18 +411,21 @@ test "a speed that's too fast is rounded up" with scenarios {
     Without the demands, the best score is 1.7085.
     """
 
-  expect output_for(demands, 1, [("2600", "2543")]) == "{expected}\n"
+  expect table_for(wanted, 1) == "{expected}\n"
 }
 
 test "a kept final drive has its own teeth, and a limit includes its end" with scenarios {
-  demands = `{"keep_final_drive": {"driver": 14, "driven": 35},`
-    + ` "gears": [{"gear": 3, "min_kmh": 57.6, "max_kmh": 57.6}]}`
-  changes: [(Str, Str)] = [
-    ("30, 47, 66, 88", "25, 40, 60"),
-    ("2600", "2500"),
-    ("1350", "1200"),
-    (`"driver": 15, "driven": 36`, `"driver": 16, "driven": 40`),
-  ]
+  wanted = Brief {
+    ..scooter(),
+    speeds_kmh: [25, 40, 60],
+    input_rpm: 2500,
+    wheel_circumference_mm: 1200,
+    final_drive: FinalDrive { ..scooter().final_drive, current: pair(16, 40) },
+    demands: Demands {
+      keep_final_drive: pair(14, 35),
+      gears: [GearDemands { gear: 3, min_kmh: 57.6, max_kmh: 57.6 }],
+    },
+  }
 
   expected = """
                    Wanted  Old (not valid)        Design 1        Design 2
@@ -414,11 +447,16 @@ test "a kept final drive has its own teeth, and a limit includes its end" with s
     Without the demands, the best score is 0.2864.
     """
 
-  expect output_for(demands, 2, changes) == "{expected}\n"
+  expect table_for(wanted, 2) == "{expected}\n"
 }
 
 test "a kept pair has its own teeth, and needn't hunt" with scenarios {
-  demands = `{"hunting": true, "gears": [{"gear": 4, "keep": {"driver": 26, "driven": 26}}]}`
+  wanted = Brief {
+    ..scooter(),
+    shafts: Shafts { ..scooter().shafts, tolerance_mm: 2 },
+    demands: Demands { hunting: true, gears: [kept(4, pair(26, 26))] },
+  }
+
   expected = """
                    Wanted  Old (not valid)        Design 1        Design 2
     Teeth (ratio)
@@ -442,14 +480,21 @@ test "a kept pair has its own teeth, and needn't hunt" with scenarios {
     Without the demands, the best score is 0.1507.
     """
 
-  expect output_for(demands, 2, [(`"tolerance_mm": 1`, `"tolerance_mm": 2`)]) == "{expected}\n"
+  expect table_for(wanted, 2) == "{expected}\n"
 }
 
 test "an old design that meets the demands is printed once" with scenarios {
-  demands = `{"keep_final_drive": {"driver": 15, "driven": 36},`
-    + ` "gears": [{"gear": 4, "keep": {"driver": 27, "driven": 27}},`
-    + ` {"gear": 1, "keep": {"driver": 14, "driven": 41}}, {"gear": 3},`
-    + ` {"gear": 2, "keep": {"driver": 19, "driven": 35}}]}`
+  demands = Demands {
+    keep_final_drive: pair(15, 36),
+    gears: [
+      kept(4, pair(27, 27)),
+      kept(1, pair(14, 41)),
+      GearDemands { gear: 3 },
+      kept(2, pair(19, 35)),
+    ],
+  }
+
+  wanted = Brief { ..scooter(), demands }
   expected = """
                    Wanted             Old        Design 1        Design 2        Design 3
     Teeth (ratio)
@@ -472,10 +517,11 @@ test "an old design that meets the demands is printed once" with scenarios {
     Without the demands, the best score is 1.7435.
     """
 
-  expect output_for(demands, 3) == "{expected}\n"
+  expect table_for(wanted, 3) == "{expected}\n"
 }
 
 test "the old design's column goes to the next best design" with scenarios {
+  wanted = Brief { ..scooter(), speeds_kmh: [30, 49, 65, 91] }
   expected = """
                    Wanted             Old        Design 1        Design 2        Design 3
     Teeth (ratio)
@@ -496,10 +542,11 @@ test "the old design's column goes to the next best design" with scenarios {
     Score                          0.1188          0.1123          0.8191          0.9591
     """
 
-  expect output_for(`{}`, 3, [("30, 47, 66, 88", "30, 49, 65, 91")]) == "{expected}\n"
+  expect table_for(wanted, 3) == "{expected}\n"
 }
 
 test "an old design in the last place gives it up too" with scenarios {
+  wanted = Brief { ..scooter(), speeds_kmh: [33, 50, 63, 88] }
   expected = """
                    Wanted             Old        Design 1        Design 2        Design 3
     Teeth (ratio)
@@ -520,10 +567,11 @@ test "an old design in the last place gives it up too" with scenarios {
     Score                          0.7684          0.3766          0.7424          0.9817
     """
 
-  expect output_for(`{}`, 3, [("30, 47, 66, 88", "33, 50, 63, 88")]) == "{expected}\n"
+  expect table_for(wanted, 3) == "{expected}\n"
 }
 
 test "a table with no room for a repeat is as long as was asked for" with scenarios {
+  wanted = Brief { ..scooter(), speeds_kmh: [30, 49, 65, 91] }
   expected = """
                    Wanted             Old        Design 1
     Teeth (ratio)
@@ -544,14 +592,12 @@ test "a table with no room for a repeat is as long as was asked for" with scenar
     Score                          0.1188          0.1123
     """
 
-  expect output_for(`{}`, 1, [("30, 47, 66, 88", "30, 49, 65, 91")]) == "{expected}\n"
+  expect table_for(wanted, 1) == "{expected}\n"
 }
 
 test "the old design's ratios on other teeth don't get its column" with scenarios {
-  changes: [(Str, Str)] = [
-    ("30, 47, 66, 88", "33, 44, 68, 88"),
-    (`"tolerance_mm": 1`, `"tolerance_mm": 2`),
-  ]
+  shafts = Shafts { ..scooter().shafts, tolerance_mm: 2 }
+  wanted = Brief { ..scooter(), speeds_kmh: [33, 44, 68, 88], shafts }
   expected = """
                    Wanted             Old        Design 1        Design 2
     Teeth (ratio)
@@ -572,12 +618,16 @@ test "the old design's ratios on other teeth don't get its column" with scenario
     Score                          0.3230          0.3002          0.3583
     """
 
-  expect output_for(`{}`, 2, changes) == "{expected}\n"
+  expect table_for(wanted, 2) == "{expected}\n"
 }
 
 test "an old design that isn't valid has no repeats" with scenarios {
-  demands = `{"keep_final_drive": {"driver": 14, "driven": 35}}`
-  changes: [(Str, Str)] = [(`"driver": 15, "driven": 36`, `"driver": 16, "driven": 40`)]
+  wanted = Brief {
+    ..scooter(),
+    final_drive: FinalDrive { ..scooter().final_drive, current: pair(16, 40) },
+    demands: Demands { keep_final_drive: pair(14, 35) },
+  }
+
   expected = """
                    Wanted  Old (not valid)        Design 1        Design 2        Design 3
     Teeth (ratio)
@@ -601,16 +651,22 @@ test "an old design that isn't valid has no repeats" with scenarios {
     Without the demands, the best score is 1.7435.
     """
 
-  expect output_for(demands, 3, changes) == "{expected}\n"
+  expect table_for(wanted, 3) == "{expected}\n"
 }
 
-// The example's old design is kept, but for third gear, whose speed has these limits.
-fn only_third_gear_free(min_kmh: Int, max_kmh: Int) -> Text {
-  `{"keep_final_drive": {"driver": 15, "driven": 36},`
-    + ` "gears": [{"gear": 1, "keep": {"driver": 14, "driven": 41}},`
-    + ` {"gear": 2, "keep": {"driver": 19, "driven": 35}},`
-    + " \{\"gear\": 3, \"min_kmh\": {min_kmh}, \"max_kmh\": {max_kmh}},"
-    + ` {"gear": 4, "keep": {"driver": 27, "driven": 27}}]}`
+// The example, with its old design kept but for third gear, whose speed has these limits.
+fn only_third_gear_free(min_kmh: Speed, max_kmh: Speed) -> Brief {
+  demands = Demands {
+    keep_final_drive: pair(15, 36),
+    gears: [
+      kept(1, pair(14, 41)),
+      kept(2, pair(19, 35)),
+      GearDemands { gear: 3, min_kmh, max_kmh },
+      kept(4, pair(27, 27)),
+    ],
+  }
+
+  Brief { ..scooter(), demands }
 }
 
 test "if there are too few designs besides the old one, they're all printed" with scenarios {
@@ -636,18 +692,19 @@ test "if there are too few designs besides the old one, they're all printed" wit
     Without the demands, the best score is 1.7435.
     """
 
-  expect output_for(only_third_gear_free(62, 68), each(4, 5, 10, Int.max_value())) == "{expected}\n"
+  expect table_for(only_third_gear_free(62, 68), each(4, 5, 10, Int.max_value())) == "{expected}\n"
 }
 
 test "an old design that's the only one is printed alone" with scenarios {
-  lines = output_for(only_third_gear_free(65, 66), each(1, 3)).lines()
+  lines = table_for(only_third_gear_free(65, 66), each(1, 3)).lines()
   expect lines[0].words().list() == ["Wanted", "Old"]
   expect lines[lines.size - 3].words().list() == ["Score", "14.2690"]
   expect lines.last_items(2) == ["", "Without the demands, the best score is 1.7435."]
 }
 
 test "an old design that beats every other has one column, headed as both" with scenarios {
-  demands = `{"keep_final_drive": {"driver": 15, "driven": 36}}`
+  demands = Demands { keep_final_drive: pair(15, 36) }
+  wanted = Brief { ..scooter(), demands, speeds_kmh: [30, 48, 65, 88] }
   expected = """
                    Wanted  Old = Design 1        Design 2
     Teeth (ratio)
@@ -671,10 +728,11 @@ test "an old design that beats every other has one column, headed as both" with 
     Without the demands, the best score is 1.4648.
     """
 
-  expect output_for(demands, 1, [("30, 47, 66, 88", "30, 48, 65, 88")]) == "{expected}\n"
+  expect table_for(wanted, 1) == "{expected}\n"
 }
 
 test "as many designs as were asked for follow an old design that leads" with scenarios {
+  wanted = Brief { ..scooter(), speeds_kmh: [30, 45, 63, 91] }
   expected = """
                    Wanted  Old = Design 1        Design 2        Design 3        Design 4
     Teeth (ratio)
@@ -697,15 +755,21 @@ test "as many designs as were asked for follow an old design that leads" with sc
     Design 1 is the old design.
     """
 
-  expect output_for(`{}`, 3, [("30, 47, 66, 88", "30, 45, 63, 91")]) == "{expected}\n"
+  expect table_for(wanted, 3) == "{expected}\n"
 }
 
 test "an old design with all of its parts kept stands alone, and isn't Design 1" with scenarios {
-  demands = `{"keep_final_drive": {"driver": 15, "driven": 36},`
-    + ` "gears": [{"gear": 1, "keep": {"driver": 14, "driven": 41}},`
-    + ` {"gear": 2, "keep": {"driver": 19, "driven": 35}},`
-    + ` {"gear": 3, "keep": {"driver": 23, "driven": 31}},`
-    + ` {"gear": 4, "keep": {"driver": 27, "driven": 27}}]}`
+  demands = Demands {
+    keep_final_drive: pair(15, 36),
+    gears: [
+      kept(1, pair(14, 41)),
+      kept(2, pair(19, 35)),
+      kept(3, pair(23, 31)),
+      kept(4, pair(27, 27)),
+    ],
+  }
+
+  wanted = Brief { ..scooter(), demands }
   expected = """
                    Wanted             Old
     Teeth (ratio)
@@ -728,18 +792,18 @@ test "an old design with all of its parts kept stands alone, and isn't Design 1"
     Without the demands, the best score is 1.7435.
     """
 
-  expect output_for(demands, 3) == "{expected}\n"
+  expect table_for(wanted, 3) == "{expected}\n"
 }
 
 test "the best score without the demands comes after the line on a leading old design"
     with scenarios {
-  expect output_for(only_third_gear_free(62, 66), 1)
+  expect table_for(only_third_gear_free(62, 66), 1)
     .ends_with("\n\nDesign 1 is the old design.\nWithout the demands, the best score is 1.7435.\n")
 }
 
 test "demands have no price if the old design is the best without them too" with scenarios {
-  demands = `{"keep_final_drive": {"driver": 15, "driven": 36}}`
-  expect output_for(demands, 1, [("30, 47, 66, 88", "30, 49, 65, 88")])
+  demands = Demands { keep_final_drive: pair(15, 36) }
+  expect table_for(Brief { ..scooter(), demands, speeds_kmh: [30, 49, 65, 88] }, 1)
     .ends_with("11.0054\n\nDesign 1 is the old design.\n")
 }
 
@@ -751,7 +815,7 @@ test "with demands too, the numbered designs are the best besides the old one" (
   if demanded_designs(wanted).is_empty() { return }
 
   count = 1 + more
-  expect_the_best(wanted, run_on(json.encode(wanted), "-n {count} brief.json").stdout, count)
+  expect_numbered_as_in_model(wanted, table_for(wanted, count), count)
 }
 
 // The old design leads in many of these, and is beaten in the rest.
@@ -760,14 +824,14 @@ test "no two columns show the same design, and none that's ahead scores worse" (
   keeps_final_drive: Bool,
   more: Few,
 ) with scenarios {
-  speeds = "{29 + nudges.0}, {46 + nudges.1}, {63 + nudges.2}, {88 + nudges.3}"
-  kept = if keeps_final_drive { `{"driver": 15, "driven": 36}` } else { "null" }
-  demands = "\{\"keep_final_drive\": {kept}}"
-  table_text = output_for(demands, 1 + more, [("30, 47, 66, 88", speeds[..])])
+  whole_kmh = [29 + nudges.0, 46 + nudges.1, 63 + nudges.2, 88 + nudges.3]
+  speeds_kmh: List<Speed> = whole_kmh.map(kmh => Tenths.units(10 * kmh))
+  demands = Demands { keep_final_drive: if keeps_final_drive { pair(15, 36) } else { none } }
+  wanted = Brief { ..scooter(), speeds_kmh, demands }
+  table_text = table_for(wanted, 1 + more)
   columns = printed_designs(table_text)
   expect Set.of(columns.map(ratios_of)).size == columns.size
 
-  wanted = brief.parse(scooter_json.replace("30, 47, 66, 88", speeds))
   numbered = printed_scores(wanted, table_text)
   expect numbered.is_sorted()
   expect numbered[0] <= model_score(wanted, columns[0].final_drive, columns[0].pairs)
@@ -782,7 +846,7 @@ test "the speed that's given for a missed limit is visibly on the wrong side of 
   is_minimum: Bool,
 ) with scenarios {
   plain = Brief { ..scooter(), input_rpm }
-  teeth = printed_designs(run_on(json.encode(plain)).stdout)[0].pairs[gear]
+  teeth = printed_designs(run_on(plain).stdout)[0].pairs[gear]
 
   // The exact speed is `above / below` meters an hour, and a limit's unit is 100 of those.
   above = input_rpm * 60 * 1350 * 15 * teeth.driver
@@ -794,7 +858,7 @@ test "the speed that's given for a missed limit is visibly on the wrong side of 
     GearDemands { gear: gear + 1, max_kmh: Tenths.units(limit) }
   }
 
-  outcome = run_on(json.encode(Brief { ..plain, demands: Demands { gears: [entry] } }))
+  outcome = run_on(Brief { ..plain, demands: Demands { gears: [entry] } })
   line = outcome.stdout.lines().first_where(line => line.starts_with("The old design")) else ""
   figures = line.words().filter(word => word.contains(".")).map(word => word.trim_suffix("."))
   expect figures.size == 2 and figures[1] == "{limit / 10}.{limit % 10}"
