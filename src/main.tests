@@ -1,16 +1,12 @@
 // These tests run the real main on a simulated machine.
 import json
 import server/scenarios { CommandResult, run_command }
-import ./brief { Circumference, FinalDrive, Rpm, Shafts, Speed, Speeds, TeethRange, Tenths }
+import ./brief { FinalDrive, Shafts, Speed, Tenths }
+import ./command/printed { printed_designs, printed_scores }
 import ./demands { Demands, GearDemands }
-import ./design { Design }
-import ./drawn { DemandingBrief, Few, SmallBrief }
-import ./model {
-  all_scores, bad_kept_part, demanded_designs, eased_briefs, final_ratios, model_score,
-  numbered_scores, ratios_of, scores_up_to,
-}
+import ./drawn { Few }
+import ./model { model_score, ratios_of }
 import ./samples { kept, pair, scooter, scooter_json }
-import ./teeth { Pair }
 
 // Runs the command on a machine where brief.json holds `source`.
 fn run_on_text(source: Str, arguments: Str = "brief.json") -> CommandResult {
@@ -22,12 +18,12 @@ fn run_on_text(source: Str, arguments: Str = "brief.json") -> CommandResult {
   outcome
 }
 
-fn run_on(wanted: Brief, options: Str = "") -> CommandResult {
+pub fn run_on(wanted: Brief, options: Str = "") -> CommandResult {
   run_on_text(json.encode(wanted), "{options} brief.json")
 }
 
 // What's printed by a run that has to succeed.
-fn table_for(wanted: Brief, count: Int) -> Text {
+pub fn table_for(wanted: Brief, count: Int) -> Text {
   outcome = run_on(wanted, "-n {count}")
   expect outcome.exit_code == 0 and outcome.stderr == ""
   outcome.stdout
@@ -62,92 +58,6 @@ test "three designs are printed unless more or fewer are asked for" with scenari
   expect run_on(scooter(), "-n 0").exit_code == 2
 }
 
-// Reads a word such as 15:36.
-fn pair_in(word: Str) -> Pair? {
-  (driver, driven) = word.cut(':')
-  pair(try driver.to_int(), try (try driven).to_int())
-}
-
-// Reads the designs back from the table's rows of teeth. The old one comes first.
-fn printed_designs(table_text: Str) -> List<Design> {
-  lines = table_text.lines()
-  rows = lines.map(line => line.words().filter_map(pair_in)).filter(row => not row.is_empty())
-  List.filled_by(rows[0].size, place => {
-    column = rows.map(row => row[place])
-    Design { final_drive: column[0], pairs: copy column[1..] }
-  })
-}
-
-// The scores of the numbered designs.
-fn printed_scores(wanted: Brief, table_text: Str) -> List<i128> {
-  first = if table_text.lines()[0].contains("Old = Design 1") { 0 } else { 1 }
-  printed_designs(table_text)[first..]
-    .map(shown => model_score(wanted, shown.final_drive, shown.pairs))
-}
-
-fn expect_numbered_as_in_model(wanted: Brief, table_text: Str, count: Int) {
-  old_design = printed_designs(table_text)[0]
-  expect printed_scores(wanted, table_text) == numbered_scores(wanted, old_design, count)
-}
-
-test "as many of the example's best designs are printed as were asked for" with scenarios {
-  count = each(1, 4, 6, 100)
-  scores = printed_scores(scooter(), table_for(scooter(), count))
-  expect scores.size == count
-  expect scores == scores_up_to(scooter(), scores[count - 1]).first_items(count)
-}
-
-test "the teeth that are printed are those of the best designs" (small: SmallBrief, more: Few)
-    with scenarios {
-  wanted = small.brief()
-  count = 1 + 3 * more
-  outcome = run_on(wanted, "--designs {count}")
-  if all_scores(wanted, final_ratios(wanted)).is_empty() {
-    expect outcome.exit_code == 1 and outcome.stdout == ""
-  } else {
-    expect outcome.exit_code == 0
-    expect_numbered_as_in_model(wanted, outcome.stdout, count)
-  }
-}
-
-// The proofs don't rule out an overflow in the search or in the table.
-test "a brief at the ends of its ranges gets its best designs too" with scenarios {
-  slowest: Speeds = [1, 1.1]
-  widest: Speeds = [1, 1000]
-  drive = each(pair(1, 999), pair(999, 1))
-  (input_rpm, wheel_circumference_mm): (Rpm, Circumference) = each((1, 1), (30_000, 5000))
-  wanted = Brief {
-    speeds_kmh: each(slowest, widest),
-    input_rpm,
-    wheel_circumference_mm,
-    shafts: Shafts { spacing_mm: 50, module_mm: 1 },
-    min_teeth: 1,
-    final_drive: FinalDrive {
-      driver: TeethRange { from: drive.driver, to: drive.driver },
-      driven: TeethRange { from: drive.driven, to: drive.driven },
-      current: drive,
-    },
-    step_weight: each(0, 100),
-  }
-
-  outcome = run_on(wanted)
-  expect outcome.exit_code == 0
-  expect_numbered_as_in_model(wanted, outcome.stdout, 3)
-}
-
-fn no_design(reason: Str) -> CommandResult {
-  CommandResult { exit_code: 1, stderr: "teeth: there's no design: {reason}\n" }
-}
-
-test "a brief that no design meets is refused, with the reason" with scenarios {
-  expect run_on(Brief { ..scooter(), min_teeth: 18 })
-    == no_design("no final drive in the ranges meets the minimum tooth count")
-  expect run_on(Brief { ..scooter(), shafts: Shafts { ..scooter().shafts, spacing_mm: 24 } })
-    == no_design("no pair both fits the shafts and meets the minimum tooth count")
-  expect run_on(Brief { ..scooter(), shafts: Shafts { ..scooter().shafts, spacing_mm: 26 } })
-    == no_design("there are 4 gears, but the pairs that fit give only 3 ratios")
-}
-
 test "there are designs even if the current final drive is under the minimum" with scenarios {
   outcome = run_on(Brief { ..scooter(), min_teeth: 16 })
   expect outcome.exit_code == 0
@@ -177,100 +87,6 @@ test "a mistake in the demands is reported with its gear" with scenarios {
   expect run_on(Brief { ..scooter(), demands: Demands { gears } }) == CommandResult {
     exit_code: 2,
     stderr: "teeth: brief.json: \"demands.gears\": gear 4 is listed twice\n",
-  }
-}
-
-test "a brief that has no design even without its demands is refused for that" with scenarios {
-  demands = Demands { hunting: true, keep_final_drive: pair(1, 1) }
-  expect run_on(Brief { ..scooter(), demands, min_teeth: 18 })
-    == no_design("no final drive in the ranges meets the minimum tooth count")
-
-  shafts = Shafts { ..scooter().shafts, spacing_mm: 26 }
-  expect run_on(Brief { ..scooter(), demands, shafts })
-    == no_design("there are 4 gears, but the pairs that fit give only 3 ratios")
-}
-
-test "a kept part that breaks a rule by itself is named, the final drive first" with scenarios {
-  too_small = kept(3, pair(12, 42))
-  bad_pairs = Demands { gears: [too_small, kept(2, pair(19, 38))] }
-  expect run_on(Brief {
-    ..scooter(),
-    demands: Demands { ..bad_pairs, keep_final_drive: pair(12, 36) },
-  }) == no_design("a sprocket of the kept final drive has too few teeth")
-
-  expect run_on(Brief {
-    ..scooter(),
-    demands: Demands { ..bad_pairs, keep_final_drive: pair(18, 36) },
-  }) == no_design("a sprocket of the kept final drive is outside its range")
-
-  expect run_on(Brief { ..scooter(), demands: bad_pairs })
-    == no_design("gear 2's kept pair doesn't fit the shafts")
-
-  one_bad_pair = Demands { gears: [too_small, kept(2, pair(19, 35))] }
-  expect run_on(Brief { ..scooter(), demands: one_bad_pair })
-    == no_design("gear 3's kept pair has too few teeth")
-}
-
-test "each demand that could be dropped is listed" with scenarios {
-  demands = Demands {
-    hunting: true,
-    keep_final_drive: pair(15, 36),
-    gears: [kept(1, pair(14, 41)), GearDemands { gear: 4, min_kmh: 87, max_kmh: 88 }],
-  }
-
-  expect run_on(Brief { ..scooter(), demands }) == no_design(
-    "drop one of these demands: hunting, keep_final_drive, gear 4 min_kmh, gear 4 max_kmh"
-  )
-}
-
-test "two kept pairs with one ratio can't both stay" with scenarios {
-  demands = Demands { gears: [kept(3, pair(27, 27)), kept(2, pair(27, 27))] }
-  expect run_on(Brief { ..scooter(), demands })
-    == no_design("drop one of these demands: gear 2 keep, gear 3 keep")
-}
-
-test "it says when dropping one demand wouldn't be enough" with scenarios {
-  demands = Demands {
-    gears: [GearDemands { gear: 1, max_kmh: 1 }, GearDemands { gear: 4, min_kmh: 1000 }],
-  }
-
-  expect run_on(Brief { ..scooter(), demands }) == no_design("drop more than one demand")
-}
-
-// Only 27:27 is within these limits, and without `keep` its teeth would have to hunt.
-test "a kept pair isn't listed if hunting would then rule out its replacement" with scenarios {
-  demands = Demands {
-    hunting: true,
-    keep_final_drive: pair(15, 36),
-    gears: [GearDemands { gear: 4, keep: pair(26, 27), min_kmh: 87, max_kmh: 88 }],
-  }
-
-  expect run_on(Brief { ..scooter(), demands })
-    == no_design("drop one of these demands: keep_final_drive, gear 4 min_kmh")
-}
-
-test "the reason for no design is the one that trying every design gives" (drawn: DemandingBrief)
-    with scenarios {
-  wanted = drawn.brief()
-  plain = Brief { ..wanted, demands: Demands {} }
-  outcome = run_on(wanted)
-  if not demanded_designs(wanted).is_empty() {
-    expect outcome.exit_code == 0
-  } else if demanded_designs(plain).is_empty() {
-    expect outcome.exit_code == 1 and outcome == run_on(plain)
-  } else if bad_kept_part(wanted) is some(name) {
-    expect outcome.exit_code == 1 and outcome.stdout == "" and outcome.stderr.contains(name)
-  } else {
-    names = eased_briefs(wanted)
-      .filter(((_, eased)) => not demanded_designs(eased).is_empty())
-      .map(((name, _)) => name)
-    expect outcome == no_design(
-      if names.is_empty() {
-        "drop more than one demand"
-      } else {
-        "drop one of these demands: {names.join(", ")}"
-      }
-    )
   }
 }
 
@@ -805,17 +621,6 @@ test "demands have no price if the old design is the best without them too" with
   demands = Demands { keep_final_drive: pair(15, 36) }
   expect table_for(Brief { ..scooter(), demands, speeds_kmh: [30, 49, 65, 88] }, 1)
     .ends_with("11.0054\n\nDesign 1 is the old design.\n")
-}
-
-test "with demands too, the numbered designs are the best besides the old one" (
-  drawn: DemandingBrief,
-  more: Few,
-) with scenarios {
-  wanted = drawn.brief()
-  if demanded_designs(wanted).is_empty() { return }
-
-  count = 1 + more
-  expect_numbered_as_in_model(wanted, table_for(wanted, count), count)
 }
 
 // The old design leads in many of these, and is beaten in the rest.
