@@ -50,6 +50,34 @@ test "the new designs are printed beside the old one" with scenarios {
   expect run_on_text(scooter_json, "-n 2 brief.json") == CommandResult { stdout: "{table_text}\n" }
 }
 
+test "a large step_weight favors designs with the wanted steps" with scenarios {
+  wanted = Brief { ..scooter(), speeds_kmh: [28, 41, 55, 70, 84], step_weight: 10 }
+  expected = """
+                   Wanted             Old        Design 1        Design 2
+    Teeth (ratio)
+      Final drive           15:36 (2.400)   14:38 (2.714)   13:35 (2.692)
+      Gear 1                13:41 (3.154)   14:39 (2.786)   14:39 (2.786)
+      Gear 2                17:36 (2.118)   19:36 (1.895)   19:36 (1.895)
+      Gear 3                21:34 (1.619)   22:31 (1.409)   22:31 (1.409)
+      Gear 4                24:30 (1.250)   26:29 (1.115)   26:29 (1.115)
+      Gear 5                26:27 (1.038)   28:26 (0.929)   28:26 (0.929)
+    Speed in km/h
+      Gear 1         28.0   27.8 (-0.63%)   27.9 (-0.53%)   28.1 (+0.29%)
+      Gear 2         41.0   41.4 (+1.07%)   41.0 (-0.12%)   41.3 (+0.69%)
+      Gear 3         55.0   54.2 (-1.46%)   55.1 (+0.12%)   55.5 (+0.93%)
+      Gear 4         70.0   70.2 (+0.29%)   69.6 (-0.62%)   70.1 (+0.19%)
+      Gear 5         84.0   84.5 (+0.60%)   83.6 (-0.53%)   84.2 (+0.29%)
+    Step
+      1 to 2        1.464  1.489 (+1.71%)  1.470 (+0.41%)  1.470 (+0.41%)
+      2 to 3        1.341  1.308 (-2.50%)  1.345 (+0.24%)  1.345 (+0.24%)
+      3 to 4        1.273  1.295 (+1.77%)  1.263 (-0.74%)  1.263 (-0.74%)
+      4 to 5        1.200  1.204 (+0.31%)  1.201 (+0.10%)  1.201 (+0.10%)
+    Score                        127.9327          8.7463          9.3233
+    """
+
+  expect table_for(wanted, 2) == "{expected}\n"
+}
+
 test "three designs are printed unless more or fewer are asked for" with scenarios {
   expect run_on(scooter()).stdout.lines()[0].ends_with("Design 3")
   expect run_on(scooter(), "-n 0").exit_code == 2

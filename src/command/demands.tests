@@ -70,6 +70,34 @@ test "a kept final drive has its own teeth, and a limit includes its end" with s
   expect table_for(wanted, 2) == "{expected}\n"
 }
 
+test "a kept pair rules out an old design that has another" with scenarios {
+  wanted = Brief { ..scooter(), demands: Demands { gears: [kept(2, pair(18, 35))] } }
+  expected = """
+                   Wanted  Old (not valid)        Design 1
+    Teeth (ratio)
+      Final drive            15:36 (2.400)   17:39 (2.294)
+      Gear 1                 14:41 (2.929)   13:40 (3.077)
+      Gear 2                 19:35 (1.842)   18:35 (1.944)
+      Gear 3                 23:31 (1.348)   23:32 (1.391)
+      Gear 4                 27:27 (1.000)   26:27 (1.038)
+    Speed in km/h
+      Gear 1         30.0    30.0 (-0.12%)   29.8 (-0.55%)
+      Gear 2         47.0    47.6 (+1.35%)   47.2 (+0.45%)
+      Gear 3         66.0    65.1 (-1.36%)   66.0 (-0.03%)
+      Gear 4         88.0    87.8 (-0.28%)   88.4 (+0.45%)
+    Step
+      1 to 2        1.567   1.590 (+1.48%)  1.582 (+1.01%)
+      2 to 3        1.404   1.367 (-2.67%)  1.398 (-0.48%)
+      3 to 4        1.333   1.348 (+1.09%)  1.340 (+0.48%)
+    Score                          14.2690          2.1831
+
+    The old design isn't valid: gear 2 isn't the kept pair.
+    Without the demands, the best score is 1.7435.
+    """
+
+  expect table_for(wanted, 1) == "{expected}\n"
+}
+
 test "a kept pair has its own teeth, and needn't hunt" with scenarios {
   wanted = Brief {
     ..scooter(),

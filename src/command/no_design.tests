@@ -30,6 +30,11 @@ test "a brief that has no design even without its demands is refused for that" w
     == no_design("there are 4 gears, but the pairs that fit give only 3 ratios")
 }
 
+test "a kept final drive has to be within the ranges" with scenarios {
+  expect run_on(Brief { ..scooter(), demands: Demands { keep_final_drive: pair(18, 36) } })
+    == no_design("a sprocket of the kept final drive is outside its range")
+}
+
 test "a kept part that breaks a rule by itself is named, the final drive first" with scenarios {
   too_small = kept(3, pair(12, 42))
   bad_pairs = Demands { gears: [too_small, kept(2, pair(19, 38))] }

@@ -1,6 +1,6 @@
-// Where the old design stands in the table: not valid, beaten, leading or alone.
+// Where the old design stands in the table: not valid, beaten, tied, leading or alone.
 import server/scenarios
-import ../brief { Brief, FinalDrive, Shafts, Speed, Tenths }
+import ../brief { Brief, FinalDrive, Shafts, Speed, TeethRange, Tenths }
 import ../demands { Demands, GearDemands }
 import ../drawn { Few }
 import ../main { run_on, table_for }
@@ -21,6 +21,57 @@ fn only_third_gear_free(min_kmh: Speed, max_kmh: Speed) -> Brief {
   }
 
   Brief { ..scooter(), demands }
+}
+
+test "an old design that isn't valid may score lower than the leading one" with scenarios {
+  wanted = Brief { ..scooter(), speeds_kmh: [30, 87.5, 88] }
+  expected = """
+                   Wanted  Old (not valid)        Design 1
+    Teeth (ratio)
+      Final drive            15:36 (2.400)   13:35 (2.692)
+      Gear 1                 14:41 (2.929)   15:39 (2.600)
+      Gear 2                 27:27 (1.000)   29:26 (0.897)
+      Gear 3                 27:27 (1.000)   28:25 (0.893)
+    Speed in km/h
+      Gear 1         30.0    30.0 (-0.12%)   30.1 (+0.29%)
+      Gear 2         87.5    87.8 (+0.29%)   87.2 (-0.29%)
+      Gear 3         88.0    87.8 (-0.28%)   87.6 (-0.44%)
+    Step
+      1 to 2        2.917   2.929 (+0.41%)  2.900 (-0.57%)
+      2 to 3        1.006   1.000 (-0.57%)  1.004 (-0.16%)
+    Score                           0.6667          0.7120
+
+    The old design isn't valid: gear 3 is no faster than gear 2.
+    """
+
+  expect table_for(wanted, 1) == "{expected}\n"
+}
+
+test "the old design keeps a final drive that's under the minimum" with scenarios {
+  wanted = Brief { ..scooter(), min_teeth: 16 }
+  expected = """
+                   Wanted  Old (not valid)        Design 1
+    Teeth (ratio)
+      Final drive            15:36 (2.400)   16:42 (2.625)
+      Gear 1                 16:39 (2.438)   16:39 (2.438)
+      Gear 2                 19:35 (1.842)   20:33 (1.650)
+      Gear 3                 23:31 (1.348)   25:30 (1.200)
+      Gear 4                 27:27 (1.000)   29:26 (0.897)
+    Speed in km/h
+      Gear 1         30.0   36.0 (+20.00%)   32.9 (+9.71%)
+      Gear 2         47.0    47.6 (+1.35%)   48.6 (+3.45%)
+      Gear 3         66.0    65.1 (-1.36%)   66.9 (+1.30%)
+      Gear 4         88.0    87.8 (-0.28%)   89.5 (+1.69%)
+    Step
+      1 to 2        1.567  1.323 (-15.54%)  1.477 (-5.71%)
+      2 to 3        1.404   1.367 (-2.67%)  1.375 (-2.08%)
+      3 to 4        1.333   1.348 (+1.09%)  1.338 (+0.38%)
+    Score                         653.5507        147.8812
+
+    The old design isn't valid: a sprocket of its final drive has too few teeth.
+    """
+
+  expect table_for(wanted, 1) == "{expected}\n"
 }
 
 test "there are designs even if the current final drive is under the minimum" with scenarios {
@@ -226,6 +277,32 @@ test "if there are too few designs besides the old one, they're all printed" wit
     """
 
   expect table_for(only_third_gear_free(62, 68), each(4, 5, 10, Int.max_value())) == "{expected}\n"
+}
+
+test "a new design that ties with the old one is Design 1" with scenarios {
+  wanted = Brief {
+    ..scooter(),
+    speeds_kmh: [35.1],
+    input_rpm: 1040,
+    shafts: Shafts { ..scooter().shafts, tolerance_mm: 0 },
+    final_drive: FinalDrive {
+      ..scooter().final_drive,
+      driver: TeethRange { from: 13, to: 15 },
+      driven: TeethRange { from: 36, to: 39 },
+    },
+  }
+
+  expected = """
+                   Wanted            Old       Design 1       Design 2
+    Teeth (ratio)
+      Final drive          15:36 (2.400)  13:39 (3.000)  14:39 (2.786)
+      Gear 1               27:27 (1.000)  30:24 (0.800)  29:25 (0.862)
+    Speed in km/h
+      Gear 1         35.1  35.1 (+0.00%)  35.1 (+0.00%)  35.1 (-0.06%)
+    Score                         0.0000         0.0000         0.0038
+    """
+
+  expect table_for(wanted, 2) == "{expected}\n"
 }
 
 test "an old design that beats every other has one column, headed as both" with scenarios {
