@@ -76,25 +76,6 @@ pub data Brief {
 
 Brief is Json
 
-// The road speed in millimeters an hour, if the wheel turned as fast as the input shaft.
-pub fn Brief.direct_speed(self) -> Int { @input_rpm * 60 * @wheel_circumference_mm }
-
-// The road speed that these teeth give.
-pub fn Brief.kmh<D: Decimal>(self, final_drive: Pair, pair: Pair, rounding: Round) -> D {
-  D.from_ratio(
-    @direct_speed() * final_drive.driver * pair.driver,
-    1_000_000 * final_drive.driven * pair.driven,
-    rounding,
-  ) else panic("a speed is under ten billion km/h")
-}
-
-// Positive if these teeth give more than `speed`, negative if less, and 0 only if they give just
-// that.
-pub fn Brief.speed_over(self, final_drive: Pair, pair: Pair, speed: Speed) -> Int {
-  @direct_speed() * final_drive.driver * pair.driver
-    - 100_000 * speed.units * final_drive.driven * pair.driven
-}
-
 // A misspelled name is refused, since it would otherwise leave a default in force.
 pub fn parse(source: [u8]) -> Brief {
   // No entry is overlooked, by being for a gear that doesn't exist or behind another for its gear.

@@ -1,5 +1,6 @@
 // A choice of tooth counts, and what can be wrong with one.
 import ./brief { Brief, Speed, Thousandths }
+import ./road_speed { RoadSpeed }
 import ./rules { are_same_ratios, has_true_figures, is_valid, meets_demands }
 import ./teeth { Pair }
 
@@ -70,12 +71,13 @@ fn Design.missed_demand(self, brief: Brief) -> Fault? {
     }
 
     // The speed is rounded away from the limit, so that it never seems to meet it.
-    if demanded.min_kmh is some(low) and brief.speed_over(@final_drive, pair, low) < 0 {
-      return :too_slow(gear, brief.kmh(@final_drive, pair, :floor), low)
+    speed = RoadSpeed(brief, @final_drive, pair)
+    if demanded.min_kmh is some(low) and speed.is_below(low) {
+      return :too_slow(gear, speed.kmh(:floor), low)
     }
 
-    if demanded.max_kmh is some(high) and brief.speed_over(@final_drive, pair, high) > 0 {
-      return :too_fast(gear, brief.kmh(@final_drive, pair, :ceiling), high)
+    if demanded.max_kmh is some(high) and speed.is_above(high) {
+      return :too_fast(gear, speed.kmh(:ceiling), high)
     }
   }
 

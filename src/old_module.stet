@@ -2,6 +2,7 @@
 import ./brief { Brief, Shafts }
 import ./design { Design }
 import ./formula { wanted_speed }
+import ./road_speed { RoadSpeed }
 import ./rules { fits_between }
 import ./teeth { Pair, Teeth, max_teeth }
 
@@ -74,13 +75,13 @@ pub fn old_design(brief: Brief) -> Design? {
   claim if result is none { OldModule.nearest_pair returned none }
 
   final_drive = brief.final_drive.current
+
+  // The ratio that a gear needs is the speed with a pair of 1:1, divided by the wanted speed.
+  direct = RoadSpeed(brief, final_drive, Pair { driver: 1, driven: 1 })
   var pairs = List<Pair>()
   for speed in brief.speeds_kmh {
-    ratio = Ratio {
-      above: brief.direct_speed() * final_drive.driver,
-      below: 100_000 * speed.units * final_drive.driven,
-    }
-
+    exact = direct.divided_by(speed)
+    ratio = Ratio { above: exact.above, below: exact.below }
     pairs.push(try OldModule.nearest_pair(brief.shafts, brief.min_teeth, ratio))
   }
 

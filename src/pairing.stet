@@ -11,6 +11,7 @@ import ./formula {
   exact_cost, exact_span_cost, exact_span_miss, exact_speed_cost, exact_step_cost, higher_is_slower,
   miss_keeps_its_side, span_costs_no_more,
 }
+import ./road_speed { RoadSpeed }
 import ./rules { falls_between, is_at_least, is_higher_ratio, ratios_are_ordered, ratios_fall }
 import ./score { Score, span_cost, step_cost }
 import ./shortlist { Count }
@@ -486,7 +487,7 @@ fn count_too_slow(brief: Brief, span: Span, gear: Size, pairs: [Pair]) -> Size {
   claim result <= pairs.size and costs_rise_from(brief, span, gear, pairs, result)
 
   wanted = brief.speeds_kmh[gear]
-  too_slow = pairs.partition_point(pair => brief.speed_over(span.fastest, pair, wanted) < 0)
+  too_slow = pairs.partition_point(pair => RoadSpeed(brief, span.fastest, pair).is_below(wanted))
   proof costs_turn_at(brief, span, gear, pairs, too_slow)
   too_slow
 }

@@ -3,6 +3,7 @@ import unicode { Align }
 import ./brief { Brief, Hundredths, Tenths, Thousandths }
 import ./comparison { Comparison }
 import ./design { Design, Fault }
+import ./road_speed { RoadSpeed }
 import ./score { Score, one_point }
 import ./shortlist { Scored }
 import ./teeth { Pair }
@@ -73,13 +74,10 @@ fn teeth_cell(pair: Pair) -> Text {
 }
 
 fn speed_cell(brief: Brief, design: Design, gear: Size) -> Text {
-  pair = design.pairs[gear]
-
-  // The speed is `above / below` millimeters an hour, and a Speed's unit is 100,000 of those.
-  above = brief.direct_speed() * design.final_drive.driver * pair.driver
-  below = design.final_drive.driven * pair.driven
-  kmh: Tenths = brief.kmh(design.final_drive, pair, :half_up)
-  "{kmh} ({miss(above, below * 100_000 * brief.speeds_kmh[gear].units)})"
+  speed = RoadSpeed(brief, design.final_drive, design.pairs[gear])
+  kmh: Tenths = speed.kmh(:half_up)
+  share = speed.divided_by(brief.speeds_kmh[gear])
+  "{kmh} ({miss(share.above, share.below)})"
 }
 
 fn step_cell(brief: Brief, design: Design, gear: Size) -> Text {

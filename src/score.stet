@@ -8,11 +8,13 @@ import ./formula {
   exact_cost, exact_score, exact_span_cost, exact_speed_cost, exact_speed_miss, exact_step_cost,
   exact_step_miss, most_cost,
 }
+import ./road_speed { RoadSpeed }
 import ./span { Span }
 import ./teeth { Pair }
 
 // The share by which a value is above the wanted one, in millionths. It's negative if it's below.
-pub type Miss = Int
+// The range spares the search a test for overflow when it squares one.
+pub type Miss = Int where -million <= it <= 9_000_000_000_000_000
 
 // A sum of squared misses, each times its weight in hundredths.
 pub type Score = i128
@@ -30,11 +32,8 @@ fn miss(actual_millionths: Int, wanted: Int) -> Miss {
 fn speed_miss(brief: Brief, final_drive: Pair, gear: Size, pair: Pair) -> Miss {
   claim result == exact_speed_miss(brief, final_drive, gear, pair)
 
-  // A millimeter an hour is ten millionths of a Speed's unit, which is 0.1 km/h.
-  miss(
-    10 * brief.direct_speed() * final_drive.driver * pair.driver,
-    brief.speeds_kmh[gear].units * final_drive.driven * pair.driven,
-  )
+  millionths = RoadSpeed(brief, final_drive, pair).millionths_of(brief.speeds_kmh[gear])
+  miss(millionths.above, millionths.below)
 }
 
 // The step is the factor by which the speed grows from `gear`, which has the pair `lower`, to the

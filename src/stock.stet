@@ -6,6 +6,7 @@ import ./brief { Brief, Speed }
 import ./design { Design }
 import ./pairing { are_in_order, is_chosen_from }
 import ./parts
+import ./road_speed { RoadSpeed }
 import ./rules {
   are_same_ratios, entry_for, falls_between, has_preferred_pairs, has_teeth, is_at_least,
   is_at_most, is_demanded_final_drive, is_preferred, is_same_ratio, is_valid, is_valid_final_drive,
@@ -159,13 +160,14 @@ fn within_limits(brief: Brief, span: Span, gear: Size, pairs: [Pair]) -> [Pair] 
   demanded = brief.demands.on(gear)
   var within = pairs
   if demanded.min_kmh is some(low) {
-    too_slow = within.partition_point(pair => brief.speed_over(span.fastest, pair, low) < 0)
+    too_slow = within.partition_point(pair => RoadSpeed(brief, span.fastest, pair).is_below(low))
     proof minimum_cuts_at(brief, span.fastest, within, low, too_slow)
     within = within[too_slow..]
   }
 
   if demanded.max_kmh is some(high) {
-    slow_enough = within.partition_point(pair => brief.speed_over(span.slowest, pair, high) <= 0)
+    slow_enough =
+      within.partition_point(pair => not RoadSpeed(brief, span.slowest, pair).is_above(high))
     proof maximum_cuts_at(brief, span.slowest, within, high, slow_enough)
     within = within[..slow_enough]
   }
