@@ -14,7 +14,8 @@ test "the example's leading design beats its old one" {
 test "a pair from the old module that doesn't fit is never in a new design" {
   OldModule.nearest_pair.answer_next(pair(40, 117))  // This is the exact ratio for 30 km/h.
   comparison = compare(Brief { ..scooter(), speeds_kmh: [30] }, 3)
-  expect comparison.old_design?.score == 0 and comparison.old_fault == :does_not_fit(0)
+  expect comparison.old_design?.score == 0
+    and comparison.old_fault == :bad_part(:pair(0, :does_not_fit))
   expect comparison.designs.all(
     entry => 53 <= entry.design.pairs[0].driver + entry.design.pairs[0].driven <= 55
   )

@@ -1,5 +1,6 @@
 // A choice of tooth counts, and what can be wrong with one.
 import ./brief { Brief, Speed, Thousandths }
+import ./parts { PartFault, drive_fault, pair_fault }
 import ./road_speed { RoadSpeed }
 import ./rules { are_same_ratios, has_true_figures, is_valid, meets_demands }
 import ./teeth { Pair }
@@ -22,10 +23,7 @@ pub fn Design.has_same_ratios(self, other: Design) -> Bool {
 
 // Gears are counted from 0.
 pub type Fault =
-  | small_sprocket
-  | sprocket_out_of_range
-  | too_few_teeth(gear: Size)
-  | does_not_fit(gear: Size)
+  | bad_part(PartFault)
   | no_faster_than_last(gear: Size)
   | not_kept_final_drive
   | not_kept_pair(gear: Size)
@@ -40,12 +38,13 @@ pub fn Design.fault(self, brief: Brief, passed: [Pair]) -> Fault? {
   claim (result is none) == is_valid(brief, passed, self)
   claim has_true_figures(brief, self, result)
 
-  if not @final_drive.meets(brief.min_teeth) { return :small_sprocket }
-  if not brief.final_drive.allows(@final_drive) { return :sprocket_out_of_range }
+  if drive_fault(brief, @final_drive) is some(fault) { return :bad_part(:final_drive(fault)) }
 
   for gear, pair in @pairs {
-    if not pair.meets(brief.min_teeth) { return :too_few_teeth(gear) }
-    if not (brief.shafts.fits(pair) and passed.has(pair)) { return :does_not_fit(gear) }
+    if pair_fault(brief, pair, passed.has(pair)) is some(fault) {
+      return :bad_part(:pair(gear, fault))
+    }
+
     if gear > 0 and not @pairs[gear - 1].has_higher_ratio(pair) {
       return :no_faster_than_last(gear)
     }

@@ -12,14 +12,16 @@ test "a design that's at each limit is valid" {
 }
 
 test "the final drive must meet the minimum, and be within its ranges" {
-  expect fault_in(pair(13, 36), pair(14, 40), pair(20, 34)) == :small_sprocket
+  expect fault_in(pair(13, 36), pair(14, 40), pair(20, 34))
+    == :bad_part(:final_drive(:too_few_teeth))
   expect fault_in(each(pair(18, 36), pair(15, 29)), pair(14, 40), pair(20, 34))
-    == :sprocket_out_of_range
+    == :bad_part(:final_drive(:out_of_range))
 }
 
 test "each pair must meet the minimum, and fit the shafts" {
-  expect fault_in(pair(15, 36), pair(13, 41), pair(20, 34)) == :too_few_teeth(0)
-  expect fault_in(pair(15, 36), pair(14, 40), pair(20, each(32, 36))) == :does_not_fit(1)
+  expect fault_in(pair(15, 36), pair(13, 41), pair(20, 34)) == :bad_part(:pair(0, :too_few_teeth))
+  expect fault_in(pair(15, 36), pair(14, 40), pair(20, each(32, 36)))
+    == :bad_part(:pair(1, :does_not_fit))
 }
 
 test "ratios must fall strictly" {
@@ -27,13 +29,15 @@ test "ratios must fall strictly" {
 }
 
 test "of several faults, the one that's highest in the table is given" {
-  expect fault_in(pair(13, 36), pair(13, 41), pair(20, 36)) == :small_sprocket
-  expect fault_in(pair(15, 36), pair(13, 41), pair(20, 36)) == :too_few_teeth(0)
+  expect fault_in(pair(13, 36), pair(13, 41), pair(20, 36))
+    == :bad_part(:final_drive(:too_few_teeth))
+  expect fault_in(pair(15, 36), pair(13, 41), pair(20, 36)) == :bad_part(:pair(0, :too_few_teeth))
 }
 
 test "a pair that the old module refuses doesn't fit" {
   design = Design { final_drive: pair(15, 36), pairs: [pair(20, 34)] }
-  expect design.fault(Brief { ..scooter(), speeds_kmh: [30] }, []) == :does_not_fit(0)
+  expect design.fault(Brief { ..scooter(), speeds_kmh: [30] }, [])
+    == :bad_part(:pair(0, :does_not_fit))
 }
 
 // First gear gives exactly 35.1 km/h, and second gives 70.2. Neither pair is a hunting one.
@@ -69,7 +73,7 @@ test "a limit is on the exact speed, and not the printed one" {
   expect fault_under(demands, pair(27, 28)) == :too_slow(1, 67.692, 67.7)
 }
 
-test "the older rules come first, then the final drive, and then each gear's demands in turn" {
+test "missed demands come after other faults: the kept final drive, and then each gear's in turn" {
   second = GearDemands { gear: 2, keep: pair(26, 27), min_kmh: 99 }
   demands = Demands {
     hunting: true,
@@ -77,7 +81,7 @@ test "the older rules come first, then the final drive, and then each gear's dem
     gears: [second, GearDemands { gear: 1, max_kmh: 30 }],
   }
 
-  expect fault_under(demands, pair(27, 29)) == :does_not_fit(1)
+  expect fault_under(demands, pair(27, 29)) == :bad_part(:pair(1, :does_not_fit))
   expect fault_under(demands) == :not_kept_final_drive
   expect fault_under(Demands { ..demands, keep_final_drive: none }) == :shares_factor(0)
   expect fault_under(Demands { gears: demands.gears }) == :too_fast(0, 35.1, 30)

@@ -6,11 +6,9 @@ import io
 import system
 import ./brief { Brief }
 import ./comparison
-import ./demands { Demand }
-import ./obstacle { Obstacle }
 import ./report
-import ./search { NoDesign }
 import ./shortlist { Count }
+import ./wording { why_no_design }
 
 // Chooses tooth counts for a gearbox and its final drive.
 data Options {
@@ -33,36 +31,6 @@ fn read_brief(file: cli.File) -> Brief {
   brief.parse(source) catch e { fail Failure { exit: :bad_brief, message: "{file}: {e}" } }
 }
 
-fn describe(reason: NoDesign) -> Text {
-  match reason {
-    :no_final_drive => "no final drive in the ranges meets the minimum tooth count"
-    :too_few_ratios(0, _) => "no pair both fits the shafts and meets the minimum tooth count"
-    :too_few_ratios(ratios, gears) => "there are {gears} gears, but the pairs that fit give only {ratios.with_noun("ratio", "ratios")}"
-    :demands_unmet(found) => describe_obstacle(found)
-  }
-}
-
-fn describe_obstacle(found: Obstacle) -> Text {
-  match found {
-    :small_sprocket => "a sprocket of the kept final drive has too few teeth"
-    :sprocket_out_of_range => "a sprocket of the kept final drive is outside its range"
-    :too_few_teeth(gear) => "gear {gear + 1}'s kept pair has too few teeth"
-    :does_not_fit(gear) => "gear {gear + 1}'s kept pair doesn't fit the shafts"
-    :conflict([]) => "drop more than one demand"
-    :conflict(droppable) => "drop one of these demands: {droppable.map(name_of).join(", ")}"
-  }
-}
-
-fn name_of(demand: Demand) -> Text {
-  match demand {
-    :hunting => "hunting"
-    :keep_final_drive => "keep_final_drive"
-    :keep(gear) => "gear {gear + 1} keep"
-    :min_kmh(gear) => "gear {gear + 1} min_kmh"
-    :max_kmh(gear) => "gear {gear + 1} max_kmh"
-  }
-}
-
 fn run(options: Options) {
   // What's printed is the report on the brief that was read, with the count that was asked for.
   claim before io.write_stdout(printed) {
@@ -81,7 +49,7 @@ fn run(options: Options) {
 
   wanted = read_brief(options.brief)
   compared = comparison.compare(wanted, options.designs) catch reason {
-    fail Failure { exit: :no_design, message: "there's no design: {describe(reason)}" }
+    fail Failure { exit: :no_design, message: "there's no design: {why_no_design(reason)}" }
   }
 
   io.write_stdout(report.text(wanted, compared)) catch e {

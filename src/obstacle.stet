@@ -2,16 +2,13 @@
 import ./brief { Brief }
 import ./demands { Demand, is_made }
 import ./design { Design }
+import ./parts { PartFault, drive_fault, pair_fault }
 import ./rules { are_kept_parts_valid, entry_for, is_valid, is_valid_without }
 import ./stock { Stock, are_final_drives, stock_has_any_design }
 import ./teeth { Pair }
 
-// Gears are counted from 0.
 pub type Obstacle =
-  | small_sprocket
-  | sprocket_out_of_range
-  | too_few_teeth(gear: Size)
-  | does_not_fit(gear: Size)
+  | bad_kept_part(PartFault)
   | conflict(droppable: List<Demand>)  // No kept part breaks a rule by itself.
 
 // Dropping this demand alone would allow a design.
@@ -39,22 +36,20 @@ pub fn find(brief: Brief, passed: [Pair], final_drives: [Pair]) -> Obstacle {
   proved require every design: Design { not is_valid(brief, passed, design) }
   claim is_obstacle(brief, passed, result)
 
-  bad_kept_part(brief, passed) else :conflict(droppable(brief, passed, final_drives))
+  if kept_part_fault(brief, passed) is some(fault) { return :bad_kept_part(fault) }
+  :conflict(droppable(brief, passed, final_drives))
 }
 
-fn bad_kept_part(brief: Brief, passed: [Pair]) -> Obstacle? {
+fn kept_part_fault(brief: Brief, passed: [Pair]) -> PartFault? {
   claim (result is none) == are_kept_parts_valid(brief, passed)
-  claim result is not some(:conflict(_))
 
-  if brief.demands.keep_final_drive is some(kept) {
-    if not kept.meets(brief.min_teeth) { return :small_sprocket }
-    if not brief.final_drive.allows(kept) { return :sprocket_out_of_range }
+  if brief.demands.keep_final_drive is some(kept) and drive_fault(brief, kept) is some(fault) {
+    return :final_drive(fault)
   }
 
   for gear in 0..brief.speeds_kmh.size {
     kept = brief.demands.on(gear).keep else continue
-    if not kept.meets(brief.min_teeth) { return :too_few_teeth(gear) }
-    if not (brief.shafts.fits(kept) and passed.has(kept)) { return :does_not_fit(gear) }
+    if pair_fault(brief, kept, passed.has(kept)) is some(fault) { return :pair(gear, fault) }
   }
 
   none

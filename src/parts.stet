@@ -1,11 +1,35 @@
-// The pairs and the final drives that a design may be made of. Each list has one part for each
-// ratio, from the highest ratio to the lowest.
+// The pairs and the final drives that a design may be made of, and what can rule one out. Each list
+// has one part for each ratio, from the highest ratio to the lowest.
 import ./brief { Brief }
 import ./rules {
-  is_higher_ratio, is_preferred, is_same_ratio, is_valid_final_drive, is_valid_pair,
-  ratios_are_ordered, ratios_fall,
+  fits_between, has_enough_teeth, is_higher_ratio, is_preferred, is_same_ratio,
+  is_valid_final_drive, is_valid_pair, ratios_are_ordered, ratios_fall,
 }
 import ./teeth { Pair }
+
+pub type DriveFault = too_few_teeth | out_of_range
+pub type PairFault = too_few_teeth | does_not_fit
+
+// A rule that one part breaks by itself, whatever the demands. Gears are counted from 0.
+pub type PartFault = final_drive(DriveFault) | pair(gear: Size, fault: PairFault)
+
+pub fn drive_fault(brief: Brief, sprockets: Pair) -> DriveFault? {
+  claim (result is none) == is_valid_final_drive(brief, sprockets)
+
+  if not sprockets.meets(brief.min_teeth) { return :too_few_teeth }
+  if not brief.final_drive.allows(sprockets) { return :out_of_range }
+  none
+}
+
+// `has_passed` says whether the pair has passed the old module's check.
+pub fn pair_fault(brief: Brief, pair: Pair, has_passed: Bool) -> PairFault? {
+  claim (result is none)
+    == (has_passed and fits_between(brief.shafts, pair) and has_enough_teeth(brief, pair))
+
+  if not pair.meets(brief.min_teeth) { return :too_few_teeth }
+  if not (has_passed and brief.shafts.fits(pair)) { return :does_not_fit }
+  none
+}
 
 // Of pairs with the same ratio, this keeps the one that's closest to the spacing, and then the
 // smaller.
@@ -26,7 +50,7 @@ pub fn gear_pairs(brief: Brief, passed: [Pair]) -> List<Pair> {
     }
   }
 
-  var pairs = passed.filter(pair => brief.shafts.fits(pair) and pair.meets(brief.min_teeth))
+  var pairs = passed.filter(pair => pair_fault(brief, pair, has_passed: true) is none)
   pairs.sort_by(pair => (brief.shafts.misfit(pair), pair.driver))
 
   prove every a in pairs {
@@ -51,7 +75,7 @@ pub fn final_drives(brief: Brief) -> List<Pair> {
 
   ranges = brief.final_drive
   var drives = List<Pair>()
-  if ranges.current.meets(brief.min_teeth) { drives.push(ranges.current) }
+  if drive_fault(brief, ranges.current) is none { drives.push(ranges.current) }
   for driver in max(ranges.driver.from, brief.min_teeth)..=ranges.driver.to {
     for driven in max(ranges.driven.from, brief.min_teeth)..=ranges.driven.to {
       invariant every sprockets: Pair {

@@ -2,11 +2,12 @@
 import unicode { Align }
 import ./brief { Brief, Hundredths, Tenths, Thousandths }
 import ./comparison { Comparison }
-import ./design { Design, Fault }
+import ./design { Design }
 import ./road_speed { RoadSpeed }
 import ./score { Score, one_point }
 import ./shortlist { Scored }
 import ./teeth { Pair }
+import ./wording { why_not_valid }
 
 pub fn text(brief: Brief, comparison: Comparison) -> Text {
   var columns = List<Scored>(), heading: List<Text> = ["", "Wanted"]
@@ -123,24 +124,9 @@ fn footnotes(comparison: Comparison) -> Text {
 
 fn old_design_note(comparison: Comparison) -> Text? {
   if comparison.old_design is none { return "The old module found no design." }
-  if comparison.old_fault is some(fault) { return "The old design isn't valid: {describe(fault)}." }
+  if comparison.old_fault is some(fault) {
+    return "The old design isn't valid: {why_not_valid(fault)}."
+  }
 
   if comparison.is_old_leading { "Design 1 is the old design." } else { none }
-}
-
-fn describe(fault: Fault) -> Text {
-  match fault {
-    :small_sprocket => "a sprocket of its final drive has too few teeth"
-    :sprocket_out_of_range => "a sprocket of its final drive is outside its range"
-    :too_few_teeth(gear) => "gear {gear + 1} has too few teeth"
-    :does_not_fit(gear) => "gear {gear + 1} doesn't fit the shafts"
-    :no_faster_than_last(gear) => "gear {gear + 1} is no faster than gear {gear}"
-    :not_kept_final_drive => "its final drive isn't the kept one"
-    :not_kept_pair(gear) => "gear {gear + 1} isn't the kept pair"
-    :shares_factor(gear) => "gear {gear + 1}'s teeth share a factor"
-    :too_slow(gear, kmh, minimum) =>
-      "gear {gear + 1} is too slow, at {kmh} km/h against a minimum of {minimum}"
-    :too_fast(gear, kmh, maximum) =>
-      "gear {gear + 1} is too fast, at {kmh} km/h against a maximum of {maximum}"
-  }
 }

@@ -47,19 +47,6 @@ test "an old design that others beat gives its place to the next, and has no lin
   expect lines_for(brief, 8).last()?.starts_with("Score 0.1219 0.0533 0.0987 0.4283 ") == true
 }
 
-test describe {
-  :small_sprocket          => "a sprocket of its final drive has too few teeth"
-  :sprocket_out_of_range   => "a sprocket of its final drive is outside its range"
-  :too_few_teeth(0)        => "gear 1 has too few teeth"
-  :does_not_fit(4)         => "gear 5 doesn't fit the shafts"
-  :no_faster_than_last(1)  => "gear 2 is no faster than gear 1"
-  :not_kept_final_drive    => "its final drive isn't the kept one"
-  :not_kept_pair(1)        => "gear 2 isn't the kept pair"
-  :shares_factor(1)        => "gear 2's teeth share a factor"
-  :too_slow(1, 0.5, 47)    => "gear 2 is too slow, at 0.500 km/h against a minimum of 47.0"
-  :too_fast(1, 1200, 1000) => "gear 2 is too fast, at 1200.000 km/h against a maximum of 1000.0"
-}
-
 test "without an old design, there's no column for it" {
   report = text(scooter(), Comparison { ..compare(scooter(), 1), old_design: none })
   expect not report.lines()[0].contains("Old")

@@ -162,7 +162,7 @@ pub spec fn is_valid_without(
     }
 }
 
-// No kept part breaks an older rule by itself.
+// Each kept part meets the minimum tooth count, and fits the shafts or is within its ranges.
 pub spec fn are_kept_parts_valid(brief: Brief, passed: [Pair]) -> Bool {
   (if brief.demands.keep_final_drive is some(kept) { is_valid_final_drive(brief, kept) })
     and every gear in 0..brief.speeds_kmh.size {

@@ -149,7 +149,9 @@ test "a speed that's exactly at both of its limits is allowed" {
 test "a kept pair isn't excused from the old module's check" {
   brief = demanding(`{"gears": [{"gear": 1, "keep": {"driver": 14, "driven": 41}}]}`)
   passed = passed_pairs(brief.shafts).filter(other => other != pair(14, 41))
-  expect best_designs(brief, passed, none, 1) fails NoDesign.demands_unmet(:does_not_fit(0))
+  expect best_designs(brief, passed, none, 1) fails NoDesign.demands_unmet(
+    :bad_kept_part(:pair(0, :does_not_fit))
+  )
 }
 
 // Whether the last place is filled early depends on the count, so this would show if that mattered.

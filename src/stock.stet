@@ -90,7 +90,7 @@ fn demanded_drives(brief: Brief, final_drives: [Pair]) -> List<Pair> {
   claim ratios_fall(result) and are_demanded_drives(brief, result)
 
   kept = brief.demands.keep_final_drive else return final_drives
-  if kept.meets(brief.min_teeth) and brief.final_drive.allows(kept) { [kept] } else { [] }
+  if parts.drive_fault(brief, kept) is none { [kept] } else { [] }
 }
 
 // Pairs are ruled out before one is picked for each ratio, since the one that's preferred may be
