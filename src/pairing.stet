@@ -3,7 +3,7 @@
 // A gear's cost depends only on its own pair and its neighbors'. So a pass from top gear down finds
 // the least that each choice can lead to, and a pass back up follows the best few choices. The
 // first pass also works for a span of final drives, and then gives a bound for all of them.
-part proofs/choices, proofs/reachable, proofs/starts
+part proofs/choices, proofs/starts
 
 import ./brief { Brief }
 import ./design { Design }
@@ -11,8 +11,9 @@ import ./formula {
   exact_cost, exact_span_cost, exact_span_miss, exact_speed_cost, exact_step_cost, higher_is_slower,
   miss_keeps_its_side, span_costs_no_more,
 }
+import ./pools { are_in_order, is_chosen_from, pool_for }
 import ./road_speed { RoadSpeed }
-import ./rules { falls_between, is_at_least, is_higher_ratio, ratios_are_ordered, ratios_fall }
+import ./rules { falls_between, is_at_least, is_higher_ratio, ratios_fall }
 import ./score { Score, span_cost, step_cost }
 import ./shortlist { Count }
 import ./span { Span, covers }
@@ -24,38 +25,15 @@ data Choice { pair: Pair, speed_cost: Score, least: Score }
 // The pairs of the lowest gears, what they cost, and the best score of a design that starts so.
 data Start { pairs: List<Pair>, cost: Score, least: Score }
 
-// The pairs that a gear may have.
-pub spec fn offer_for(offers: [[Pair]], gear: Int) -> [Pair] {
-  if 0 <= gear < offers.size { offers[gear] } else { [] }
-}
-
-// Each gear's pairs go from the highest ratio to the lowest.
-pub spec fn are_in_order(offers: [[Pair]]) -> Bool {
-  every pairs in offers { ratios_fall(pairs) }
-}
-
-// `chosen` has one of its own pairs for each of so many gears, and its ratios fall.
-pub spec fn is_chosen_from(offers: [[Pair]], chosen: [Pair], gears: Int) -> Bool {
-  chosen.size == gears
-    and ratios_fall(chosen)
-    and every gear, pair in chosen { offer_for(offers, gear).has(pair) }
-}
-
-// Each gear has a pair, and the ratios of their first pairs fall.
-pub spec fn have_falling_firsts(offers: [[Pair]]) -> Bool {
-  (every pairs in offers { not pairs.is_empty() })
-    and every gear in 1..offers.size { is_higher_ratio(offers[gear - 1][0], offers[gear][0]) }
-}
-
 // A rival is any way to choose the pairs that beats the cutoff.
 pub spec fn is_rival(
   brief: Brief,
   final_drive: Pair,
-  offers: [[Pair]],
+  pools: [[Pair]],
   cutoff: Int,
   rival: [Pair],
 ) -> Bool {
-  is_chosen_from(offers, rival, brief.speeds_kmh.size)
+  is_chosen_from(pools, rival, brief.speeds_kmh.size)
     and exact_cost(brief, final_drive, rival) < cutoff
 }
 
@@ -63,7 +41,7 @@ pub spec fn is_rival(
 pub spec fn are_best_designs(
   brief: Brief,
   final_drive: Pair,
-  offers: [[Pair]],
+  pools: [[Pair]],
   count: Int,
   cutoff: Int,
   designs: [Design],
@@ -71,10 +49,10 @@ pub spec fn are_best_designs(
   designs.all_distinct(design => design.pairs)
     and every design in designs {
       design.final_drive == final_drive
-        and is_chosen_from(offers, design.pairs, brief.speeds_kmh.size)
+        and is_chosen_from(pools, design.pairs, brief.speeds_kmh.size)
     }
     and every rival: List<Pair> {
-      if is_rival(brief, final_drive, offers, cutoff, rival) {
+      if is_rival(brief, final_drive, pools, cutoff, rival) {
         (any design in designs { design.pairs == rival })
           or (designs.size == count and every design in designs {
             exact_cost(brief, final_drive, design.pairs) <= exact_cost(brief, final_drive, rival)
@@ -84,45 +62,43 @@ pub spec fn are_best_designs(
 }
 
 // No way to choose the pairs costs less than `least`, with any final drive in the span.
-pub spec fn is_lower_bound(brief: Brief, span: Span, offers: [[Pair]], least: Int) -> Bool {
+pub spec fn is_lower_bound(brief: Brief, span: Span, pools: [[Pair]], least: Int) -> Bool {
   opaque
   every drive: Pair {
     every rival: List<Pair> {
-      if covers(span, drive) and is_chosen_from(offers, rival, brief.speeds_kmh.size) {
+      if covers(span, drive) and is_chosen_from(pools, rival, brief.speeds_kmh.size) {
         least <= exact_cost(brief, drive, rival)
       }
     }
   }
 }
 
-// Returns the `count` best designs that score less than `cutoff`, best first. `offers` lists
-// the pairs that each gear may have.
+// Returns the `count` best designs that score less than `cutoff`, best first.
 pub fn best_designs(
   brief: Brief,
   final_drive: Pair,
-  offers: [[Pair]],
+  pools: [[Pair]],
   count: Count,
   cutoff: Score,
 ) -> List<Design> {
-  require offers.size == brief.speeds_kmh.size
-  proved require are_in_order(offers)
+  require pools.size == brief.speeds_kmh.size
+  proved require are_in_order(pools)
   claim every design in result {
-    design.final_drive == final_drive
-      and is_chosen_from(offers, design.pairs, brief.speeds_kmh.size)
+    design.final_drive == final_drive and is_chosen_from(pools, design.pairs, brief.speeds_kmh.size)
   }
 
-  claim are_best_designs(brief, final_drive, offers, count, cutoff, result)
+  claim are_best_designs(brief, final_drive, pools, count, cutoff, result)
 
   span = Span.only(final_drive)
-  by_gear = choices_by_gear(brief, span, offers, cutoff)
+  by_gear = choices_by_gear(brief, span, pools, cutoff)
   var starts: List<Start> = [Start { pairs: [], cost: 0, least: 0 }]
   for gear, choices in by_gear {
     // Each start has a pair for every gear so far, and knows what they cost.
-    invariant every start in starts { is_start(brief, final_drive, gear, offers, start) }
+    invariant every start in starts { is_start(brief, final_drive, gear, pools, start) }
 
     // No rival has been lost, unless `count` starts lead to designs that are as good.
     invariant every rival: List<Pair> {
-      if is_rival(brief, final_drive, offers, cutoff, rival) {
+      if is_rival(brief, final_drive, pools, cutoff, rival) {
         is_allowed_for(brief, final_drive, gear, starts, count, rival)
       }
     }
@@ -131,7 +107,7 @@ pub fn best_designs(
     // the others can be better than all of those.
     longer = best_longer(brief, starts, choices, count, cutoff)
     prove every next in longer {
-      is_start(brief, final_drive, gear + 1, offers, next)
+      is_start(brief, final_drive, gear + 1, pools, next)
         and can_go_on(brief, next, gear_above(by_gear, gear), cutoff)
     } by {
       longer_is_sound(
@@ -139,7 +115,7 @@ pub fn best_designs(
         span,
         final_drive,
         gear,
-        offers,
+        pools,
         starts,
         choices,
         gear_above(by_gear, gear),
@@ -149,12 +125,12 @@ pub fn best_designs(
     }
 
     prove every rival: List<Pair> {
-      if is_rival(brief, final_drive, offers, cutoff, rival) {
+      if is_rival(brief, final_drive, pools, cutoff, rival) {
         is_allowed_for(brief, final_drive, gear + 1, longer, count, rival)
       }
     } by {
       rival_stays_allowed_for(
-        brief, span, final_drive, gear, offers, starts, choices, longer, count, cutoff, rival,
+        brief, span, final_drive, gear, pools, starts, choices, longer, count, cutoff, rival,
       )
     }
 
@@ -162,40 +138,6 @@ pub fn best_designs(
   }
 
   starts.map(start => Design { final_drive, pairs: start.pairs })
-}
-
-// Leaves out each gear's pairs that are no faster than the slowest left to the gear below, since no
-// design has them. Each gear's first pair then makes a design. Returns none if there's no design.
-pub fn reachable(offers: [[Pair]]) -> List<[Pair]>? {
-  proved require are_in_order(offers)
-  claim if result is some(reached) {
-    reached.size == offers.size
-      and are_in_order(reached)
-      and have_falling_firsts(reached)
-      and every chosen: List<Pair> {
-        is_chosen_from(reached, chosen, offers.size) == is_chosen_from(offers, chosen, offers.size)
-      }
-  } else {
-    every chosen: List<Pair> { not is_chosen_from(offers, chosen, offers.size) }
-  }
-
-  var reached = List<[Pair]>()
-  for gear, pairs in offers {
-    invariant reached.size == gear and are_in_order(reached) and have_falling_firsts(reached)
-    invariant every lower in 0..gear { is_cut_from(offers, lower, reached[lower]) }
-
-    too_slow = if reached.last() is some(lower) {
-      pairs.partition_point(pair => not lower[0].has_higher_ratio(pair))
-    } else {
-      0
-    }
-
-    proof cut_loses_nothing(offers, reached, too_slow)
-    if too_slow == pairs.size { return none }
-    reached.push(pairs[too_slow..])
-  }
-
-  reached
 }
 
 // Adds a gear to the starts in every way, and keeps the best `count`.
@@ -307,32 +249,27 @@ fn Start.followed_by(self, brief: Brief, choice: Choice, cutoff: Score) -> Start
 }
 
 // Lists each gear's choices, cheapest first, without those that can't beat the cutoff.
-fn choices_by_gear(
-  brief: Brief,
-  span: Span,
-  offers: [[Pair]],
-  cutoff: Score,
-) -> List<List<Choice>> {
-  proved require are_in_order(offers)
+fn choices_by_gear(brief: Brief, span: Span, pools: [[Pair]], cutoff: Score) -> List<List<Choice>> {
+  proved require are_in_order(pools)
   claim result.size == brief.speeds_kmh.size
   claim every gear, choices in result {
     is_cheapest_first(choices)
-      and are_sound(brief, span, gear, offer_for(offers, gear), choices, gear_above(result, gear))
-      and are_enough(brief, span, gear, offers, choices, cutoff)
+      and are_sound(brief, span, gear, pool_for(pools, gear), choices, gear_above(result, gear))
+      and are_enough(brief, span, gear, pools, choices, cutoff)
   }
 
   gears = brief.speeds_kmh.size
   var by_gear = List.filled(gears, List<Choice>())
 
   // The budget is what's left of the cutoff if every lower gear costs as little as it can.
-  var budget = cutoff - least_score(brief, span, offers)
+  var budget = cutoff - least_score(brief, span, pools)
   for gear in reverse 0..gears {
-    invariant budget == cutoff - cheapest_below(brief, span, gear, offers)
+    invariant budget == cutoff - cheapest_below(brief, span, gear, pools)
 
-    budget += least_speed_cost(brief, span, gear, offers[gear])
+    budget += least_speed_cost(brief, span, gear, pools[gear])
     next_gear: [Choice] = if gear + 1 < gears { by_gear[gear + 1] } else { [] }
-    choices = choices_for(brief, span, gear, offers[gear], next_gear, budget)
-    proof budget_is_enough(brief, span, gear, offers, choices, next_gear, cutoff)
+    choices = choices_for(brief, span, gear, pools[gear], next_gear, budget)
+    proof budget_is_enough(brief, span, gear, pools, choices, next_gear, cutoff)
     by_gear[gear] = choices
   }
 
@@ -412,37 +349,35 @@ fn least_above(brief: Brief, gear: Size, pair: Pair, next_gear: [Choice], limit:
 
 // No design with a final drive in the span scores less. This counts the steps, and to save time it
 // looks no higher than the cutoff.
-pub fn least_with_steps(brief: Brief, span: Span, offers: [[Pair]], cutoff: Score) -> Score {
-  require offers.size == brief.speeds_kmh.size
-  proved require are_in_order(offers)
-  claim is_lower_bound(brief, span, offers, result)
+pub fn least_with_steps(brief: Brief, span: Span, pools: [[Pair]], cutoff: Score) -> Score {
+  require pools.size == brief.speeds_kmh.size
+  proved require are_in_order(pools)
+  claim is_lower_bound(brief, span, pools, result)
 
-  by_gear = choices_by_gear(brief, span, offers, cutoff)
+  by_gear = choices_by_gear(brief, span, pools, cutoff)
   least = if by_gear[0].first() is some(best) { min(best.least, cutoff) } else { cutoff }
-  proof first_choice_is_a_bound(brief, span, offers, by_gear[0], cutoff, least)
+  proof first_choice_is_a_bound(brief, span, pools, by_gear[0], cutoff, least)
   least
 }
 
 // No design with a final drive in the span scores less. It's quick, because it ignores the steps.
-pub fn least_score(brief: Brief, span: Span, offers: [[Pair]]) -> Score {
-  require offers.size == brief.speeds_kmh.size
-  proved require are_in_order(offers)
-  claim result == cheapest_below(brief, span, brief.speeds_kmh.size, offers)
-  claim is_lower_bound(brief, span, offers, result)
+pub fn least_score(brief: Brief, span: Span, pools: [[Pair]]) -> Score {
+  require pools.size == brief.speeds_kmh.size
+  proved require are_in_order(pools)
+  claim result == cheapest_below(brief, span, brief.speeds_kmh.size, pools)
+  claim is_lower_bound(brief, span, pools, result)
 
   var total: Score = 0
-  for gear in 0..brief.speeds_kmh.size {
-    total += least_speed_cost(brief, span, gear, offers[gear])
-  }
+  for gear in 0..brief.speeds_kmh.size { total += least_speed_cost(brief, span, gear, pools[gear]) }
 
   prove every drive: Pair {
     every rival: List<Pair> {
-      if covers(span, drive) and is_chosen_from(offers, rival, brief.speeds_kmh.size) {
+      if covers(span, drive) and is_chosen_from(pools, rival, brief.speeds_kmh.size) {
         total <= exact_cost(brief, drive, rival)
       }
     }
   } by {
-    none_is_cheaper(brief, span, drive, offers, rival)
+    none_is_cheaper(brief, span, drive, pools, rival)
   }
 
   total

@@ -24,11 +24,11 @@ test "one final drive's best designs are those that trying them all finds" (
   }
 
   cutoff = expected.get(cutoff_place else expected.size) else i128.max_value()
-  offers = same_for_all(brief, pairs)
-  found = best_designs(brief, final_drive, offers, 1 + more, cutoff)
+  pools = same_for_all(brief, pairs)
+  found = best_designs(brief, final_drive, pools, 1 + more, cutoff)
   expect found.map(design => model_score(brief, final_drive, design.pairs))
     == expected.filter(score => score < cutoff).first_items(1 + more)
-  expect expected.all(score => score >= least_score(brief, Span.only(final_drive), offers))
+  expect expected.all(score => score >= least_score(brief, Span.only(final_drive), pools))
 }
 
 test "a span's bound holds for each of its final drives, and is exact for a single one" (
@@ -40,12 +40,12 @@ test "a span's bound holds for each of its final drives, and is exact for a sing
   if scores.is_empty() { return }
 
   pairs = gear_pairs(brief, passed_pairs(brief.shafts))
-  offers = same_for_all(brief, pairs)
+  pools = same_for_all(brief, pairs)
   span = Span { slowest: drives[0], fastest: drives[drives.size - 1] }
-  least = least_with_steps(brief, span, offers, i128.max_value())
-  expect least_score(brief, span, offers) <= least <= scores[0]
-  expect least_with_steps(brief, span, offers, least / 2) == least / 2
-  expect least_with_steps(brief, Span.only(drives[0]), offers, i128.max_value())
+  least = least_with_steps(brief, span, pools, i128.max_value())
+  expect least_score(brief, span, pools) <= least <= scores[0]
+  expect least_with_steps(brief, span, pools, least / 2) == least / 2
+  expect least_with_steps(brief, Span.only(drives[0]), pools, i128.max_value())
     == all_scores(brief, [drives[0]])[0]
 }
 
@@ -77,13 +77,4 @@ test "each gear gets one of its own pairs" {
   found = best_designs(brief, pair(15, 36), [first[..], second[..]], 9, i128.max_value())
   expect found.map(design => design.pairs)
     == [[pair(25, 29), pair(27, 27)], [pair(25, 29), pair(26, 28)]]
-}
-
-test "a gear's pairs are cut to those that can follow the gear below" {
-  low = [pair(25, 29), pair(27, 27)]
-  high = [pair(26, 26), pair(28, 26)]
-  expect reachable([low[..], low[..], high[..]])?.map(pairs => copy pairs)
-    == [[pair(25, 29), pair(27, 27)], [pair(27, 27)], [pair(28, 26)]]
-  expect reachable([high[..], low[..]]) is none
-  expect reachable([low[..], high[..0]]) is none
 }

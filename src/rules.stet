@@ -177,28 +177,28 @@ pub spec fn are_same_ratios(a: Design, b: Design) -> Bool {
     and every gear in 0..a.pairs.size { is_same_ratio(a.pairs[gear], b.pairs[gear]) }
 }
 
-// Each gear needs a ratio of its own, so there are no more gears than there are ratios on offer.
-pub proof fn gears_need_ratios(gears: [Pair], offered: [Pair]) {
+// Each gear needs a ratio of its own, so there are no more gears than there are ratios available.
+pub proof fn gears_need_ratios(gears: [Pair], available: [Pair]) {
   require ratios_fall(gears)
   require every pair in gears {
-    any other in offered { is_same_ratio(pair, other) }
+    any other in available { is_same_ratio(pair, other) }
   }
 
-  claim gears.size <= offered.size
+  claim gears.size <= available.size
 
   prove every upper in 0..gears.size {
     every lower in 0..upper {
-      place_of(gears[lower], offered) != place_of(gears[upper], offered)
+      place_of(gears[lower], available) != place_of(gears[upper], available)
     }
   } by {
     falls_between(gears, lower, upper)
   }
 
-  pigeonhole_in_range(gears, pair => place_of(pair, offered), 0, offered.size)
+  pigeonhole_in_range(gears, pair => place_of(pair, available), 0, available.size)
 }
 
-spec fn place_of(pair: Pair, offered: [Pair]) -> Int {
-  offered.find_where(other => is_same_ratio(pair, other)) else offered.size
+spec fn place_of(pair: Pair, available: [Pair]) -> Int {
+  available.find_where(other => is_same_ratio(pair, other)) else available.size
 }
 
 pub proof fn ratios_are_ordered(a: Pair, b: Pair, c: Pair) {

@@ -5,8 +5,9 @@ import ./brief { Brief }
 import ./design { Design }
 import ./formula { exact_cost, exact_score, same_ratios_score_the_same }
 import ./obstacle { Obstacle, is_obstacle }
-import ./pairing { are_best_designs, are_in_order, is_chosen_from, offer_for }
+import ./pairing { are_best_designs }
 import ./parts
+import ./pools { are_in_order, is_chosen_from, pool_for, reachable }
 import ./rules {
   are_same_ratios, falls_between, gears_need_ratios, has_preferred_pairs, is_buildable,
   is_higher_ratio, is_same_ratio, is_valid, ratios_are_ordered, ratios_fall,
@@ -184,15 +185,15 @@ fn search_final_drives(edit best: Shortlist, brief: Brief, stock: Stock) {
       continue
     }
 
-    offers = pairing.reachable(stock.offers(brief, Span.only(final_drive))) else continue
-    fill_last_place(edit best, brief, final_drive, offers)
+    pools = reachable(stock.pools(brief, Span.only(final_drive))) else continue
+    fill_last_place(edit best, brief, final_drive, pools)
 
     spec earlier = best.entries
     limit = best.cutoff()
-    found = pairing.best_designs(brief, final_drive, offers, best.room, limit)
+    found = pairing.best_designs(brief, final_drive, pools, best.room, limit)
     offer_all(edit best, brief, found)
     proof offers_are_enough(
-      brief, final_drive, stock, offers, found, earlier, best.entries, best.room, limit,
+      brief, final_drive, stock, pools, found, earlier, best.entries, best.room, limit,
     )
   }
 }
@@ -234,25 +235,25 @@ fn least_in_span(brief: Brief, stock: Stock, span: Span, cutoff: Score) -> Score
   proved require is_in_order(brief, stock)
   claim is_span_bound(brief, stock, span, result)
 
-  offers = pairing.reachable(stock.offers(brief, span)) else return cutoff
-  pairing.least_with_steps(brief, span, offers, cutoff)
+  pools = reachable(stock.pools(brief, span)) else return cutoff
+  pairing.least_with_steps(brief, span, pools, cutoff)
 }
 
 // A list has no cutoff until it's full, and pairing is far slower without one. If there's one place
 // left, as when the old design is waiting for a single rival, a quick look for designs that are
 // nearly as good usually fills it. Those would be offered first anyway, so this only saves time.
-fn fill_last_place(edit best: Shortlist, brief: Brief, final_drive: Pair, offers: [[Pair]]) {
-  proved require are_in_order(offers), has_true_scores(brief, best.entries)
+fn fill_last_place(edit best: Shortlist, brief: Brief, final_drive: Pair, pools: [[Pair]]) {
+  proved require are_in_order(pools), has_true_scores(brief, best.entries)
   claim best.room == old best.room and has_true_scores(brief, best.entries)
   claim keeps_up(brief, old best.entries, best.entries, best.room)
   claim every entry in best.entries {
     (old best.entries).has(entry)
       or (entry.design.final_drive == final_drive
-        and is_chosen_from(offers, entry.design.pairs, brief.speeds_kmh.size))
+        and is_chosen_from(pools, entry.design.pairs, brief.speeds_kmh.size))
   }
 
   if best.entries.size + 1 == best.room and best.entries.last() is some(worst) {
-    near = pairing.best_designs(brief, final_drive, offers, best.room, worst.score + one_point)
+    near = pairing.best_designs(brief, final_drive, pools, best.room, worst.score + one_point)
     offer_all(edit best, brief, near)
   }
 }
@@ -262,7 +263,7 @@ fn least_score(brief: Brief, stock: Stock, final_drive: Pair) -> Score {
   claim is_never_beaten(brief, final_drive, stock, result)
 
   span = Span.only(final_drive)
-  pairing.least_score(brief, span, stock.offers(brief, span))
+  pairing.least_score(brief, span, stock.pools(brief, span))
 }
 
 fn offer_all(edit best: Shortlist, brief: Brief, designs: [Design]) {

@@ -4,8 +4,8 @@ part proofs/stock
 
 import ./brief { Brief, Speed }
 import ./design { Design }
-import ./pairing { are_in_order, is_chosen_from }
 import ./parts
+import ./pools { are_in_order, is_chosen_from, reachable }
 import ./road_speed { RoadSpeed }
 import ./rules {
   are_same_ratios, entry_for, falls_between, has_preferred_pairs, has_teeth, is_at_least,
@@ -107,8 +107,8 @@ fn suited_pairs(brief: Brief, passed: [Pair], keep: Pair?) -> List<Pair> {
   parts.gear_pairs(brief, suited)
 }
 
-// Lists the pairs that each gear may have with the span's final drives.
-pub fn Stock.offers(self, brief: Brief, span: Span) -> List<[Pair]> {
+// Lists each gear's pool for the span's final drives.
+pub fn Stock.pools(self, brief: Brief, span: Span) -> List<[Pair]> {
   proved require is_in_order(brief, self)
   claim result.size == brief.speeds_kmh.size and are_in_order(result)
   claim every drive: Pair {
@@ -127,15 +127,15 @@ pub fn Stock.offers(self, brief: Brief, span: Span) -> List<[Pair]> {
     }
   }
 
-  var offers = List<[Pair]>()
-  offers.reserve(@by_gear.size)
+  var pools = List<[Pair]>()
+  pools.reserve(@by_gear.size)
   for gear, pairs in @by_gear {
-    invariant offers.size == gear and every lower in 0..gear {
-      ratios_fall(offers[lower])
-        and are_within_limits(brief, span, lower, pairs_in(self, lower), offers[lower])
+    invariant pools.size == gear and every lower in 0..gear {
+      ratios_fall(pools[lower])
+        and are_within_limits(brief, span, lower, pairs_in(self, lower), pools[lower])
     }
 
-    offers.push(within_limits(brief, span, gear, pairs.value))
+    pools.push(within_limits(brief, span, gear, pairs.value))
   }
 
   prove every drive: Pair {
@@ -148,7 +148,7 @@ pub fn Stock.offers(self, brief: Brief, span: Span) -> List<[Pair]> {
     }
   }
 
-  offers
+  pools
 }
 
 // The pairs go from slowest to fastest, so those that are within the limits are side by side.
@@ -181,9 +181,9 @@ pub fn Stock.has_design(self, brief: Brief) -> Bool {
   claim result == any design: Design { is_in_stock(brief, self, design) }
 
   for final_drive in @final_drives {
-    if pairing.reachable(@offers(brief, Span.only(final_drive))) is some(offers) {
-      spec firsts = offers.map(pairs => pairs[0])
-      prove is_chosen_from(offers, firsts, brief.speeds_kmh.size)
+    if reachable(@pools(brief, Span.only(final_drive))) is some(pools) {
+      spec firsts = pools.map(pairs => pairs[0])
+      prove is_chosen_from(pools, firsts, brief.speeds_kmh.size)
       return true
     }
   }

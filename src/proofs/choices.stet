@@ -14,21 +14,21 @@ spec fn cheapest(brief: Brief, span: Span, gear: Int, pairs: [Pair]) -> Int {
 }
 
 // The least that so many of the lowest gears cost, if each could have its cheapest pair.
-spec fn cheapest_below(brief: Brief, span: Span, gears: Int, offers: [[Pair]]) -> Int {
+spec fn cheapest_below(brief: Brief, span: Span, gears: Int, pools: [[Pair]]) -> Int {
   claim result >= 0
 
   if gears <= 0 { return 0 }
-  cheapest_below(brief, span, gears - 1, offers)
-    + cheapest(brief, span, gears - 1, offer_for(offers, gears - 1))
+  cheapest_below(brief, span, gears - 1, pools)
+    + cheapest(brief, span, gears - 1, pool_for(pools, gears - 1))
 }
 
-proof fn none_is_cheaper(brief: Brief, span: Span, drive: Pair, offers: [[Pair]], chosen: [Pair]) {
-  require covers(span, drive), every gear, pair in chosen { offer_for(offers, gear).has(pair) }
-  claim cheapest_below(brief, span, chosen.size, offers) <= exact_cost(brief, drive, chosen)
+proof fn none_is_cheaper(brief: Brief, span: Span, drive: Pair, pools: [[Pair]], chosen: [Pair]) {
+  require covers(span, drive), every gear, pair in chosen { pool_for(pools, gear).has(pair) }
+  claim cheapest_below(brief, span, chosen.size, pools) <= exact_cost(brief, drive, chosen)
 
   if not chosen.is_empty() {
     top = chosen.size - 1
-    none_is_cheaper(brief, span, drive, offers, chosen[..top])
+    none_is_cheaper(brief, span, drive, pools, chosen[..top])
     span_costs_no_more(brief, span, drive, top, chosen[top])
   }
 }
@@ -206,7 +206,7 @@ spec fn are_enough(
   brief: Brief,
   span: Span,
   gear: Int,
-  offers: [[Pair]],
+  pools: [[Pair]],
   choices: [Choice],
   cutoff: Int,
 ) -> Bool {
@@ -214,7 +214,7 @@ spec fn are_enough(
   every drive: Pair {
     every rival: List<Pair> {
       if covers(span, drive)
-          and is_rival(brief, drive, offers, cutoff, rival)
+          and is_rival(brief, drive, pools, cutoff, rival)
           and 0 <= gear < rival.size {
         has_choice(choices, rival[gear], cost_from(brief, drive, rival, gear))
       }
@@ -227,15 +227,15 @@ proof fn budget_is_enough(
   brief: Brief,
   span: Span,
   gear: Int,
-  offers: [[Pair]],
+  pools: [[Pair]],
   choices: [Choice],
   next_gear: [Choice],
   cutoff: Int,
 ) {
   require 0 <= gear < brief.speeds_kmh.size
   require gear + 1 == brief.speeds_kmh.size
-    or are_enough(brief, span, gear + 1, offers, next_gear, cutoff)
-  require every pair in offer_for(offers, gear) {
+    or are_enough(brief, span, gear + 1, pools, next_gear, cutoff)
+  require every pair in pool_for(pools, gear) {
     is_listed(
       brief,
       span,
@@ -243,20 +243,20 @@ proof fn budget_is_enough(
       pair,
       choices,
       next_gear,
-      cutoff - cheapest_below(brief, span, gear, offers),
+      cutoff - cheapest_below(brief, span, gear, pools),
     )
   }
 
-  claim are_enough(brief, span, gear, offers, choices, cutoff)
+  claim are_enough(brief, span, gear, pools, choices, cutoff)
 
   prove every drive: Pair {
     every rival: List<Pair> {
-      if covers(span, drive) and is_rival(brief, drive, offers, cutoff, rival) {
+      if covers(span, drive) and is_rival(brief, drive, pools, cutoff, rival) {
         has_choice(choices, rival[gear], cost_from(brief, drive, rival, gear))
       }
     }
   } by {
-    none_is_cheaper(brief, span, drive, offers, rival[..gear])
+    none_is_cheaper(brief, span, drive, pools, rival[..gear])
     one_more_gear(brief, drive, rival, gear)
     span_costs_no_more(brief, span, drive, gear, rival[gear])
   }
@@ -266,18 +266,18 @@ proof fn budget_is_enough(
 proof fn first_choice_is_a_bound(
   brief: Brief,
   span: Span,
-  offers: [[Pair]],
+  pools: [[Pair]],
   choices: [Choice],
   cutoff: Int,
   least: Int,
 ) {
-  require are_enough(brief, span, 0, offers, choices, cutoff)
+  require are_enough(brief, span, 0, pools, choices, cutoff)
   require least <= cutoff, every choice in choices { least <= choice.least }
-  claim is_lower_bound(brief, span, offers, least)
+  claim is_lower_bound(brief, span, pools, least)
 
   prove every drive: Pair {
     every rival: List<Pair> {
-      if covers(span, drive) and is_chosen_from(offers, rival, brief.speeds_kmh.size) {
+      if covers(span, drive) and is_chosen_from(pools, rival, brief.speeds_kmh.size) {
         least <= exact_cost(brief, drive, rival)
       }
     }

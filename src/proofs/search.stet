@@ -90,21 +90,21 @@ proof fn offers_are_enough(
   brief: Brief,
   final_drive: Pair,
   stock: Stock,
-  offers: [[Pair]],
+  pools: [[Pair]],
   found: [Design],
   earlier: [Scored],
   later: [Scored],
   count: Int,
   cutoff: Int,
 ) {
-  require are_in_order(offers), count >= 1, later.size <= count, has_true_scores(brief, later)
+  require are_in_order(pools), count >= 1, later.size <= count, has_true_scores(brief, later)
   require cutoff == i128.max_value() or is_full(earlier, count, cutoff)
   require every chosen: List<Pair> {
-    is_chosen_from(offers, chosen, brief.speeds_kmh.size)
+    is_chosen_from(pools, chosen, brief.speeds_kmh.size)
       == is_made_from(brief, stock, final_drive, chosen)
   }
 
-  require are_best_designs(brief, final_drive, offers, count, cutoff, found)
+  require are_best_designs(brief, final_drive, pools, count, cutoff, found)
   require keeps_up(brief, earlier, later, count)
   require every design in found { is_shown_or_beaten(brief, later, count, design) }
   claim is_searched(brief, final_drive, stock, later, count)
@@ -112,7 +112,7 @@ proof fn offers_are_enough(
   prove every j in 0..found.size {
     every i in 0..j { not are_same_ratios(found[i], found[j]) }
   } by {
-    one_design_for_each(offers, found[i], found[j])
+    one_design_for_each(pools, found[i], found[j])
   }
 
   prove every design: Design {
@@ -127,10 +127,10 @@ proof fn offers_are_enough(
 }
 
 // A gear's pairs have different ratios, so two designs that are made of them do too.
-proof fn one_design_for_each(offers: [[Pair]], a: Design, b: Design) {
-  require are_in_order(offers)
-  require every gear, pair in a.pairs { offer_for(offers, gear).has(pair) }
-  require every gear, pair in b.pairs { offer_for(offers, gear).has(pair) }
+proof fn one_design_for_each(pools: [[Pair]], a: Design, b: Design) {
+  require are_in_order(pools)
+  require every gear, pair in a.pairs { pool_for(pools, gear).has(pair) }
+  require every gear, pair in b.pairs { pool_for(pools, gear).has(pair) }
   claim if are_same_ratios(a, b) { a.pairs == b.pairs }
 
   if are_same_ratios(a, b) {

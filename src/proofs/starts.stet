@@ -5,10 +5,10 @@ spec fn is_start(
   brief: Brief,
   final_drive: Pair,
   gears: Int,
-  offers: [[Pair]],
+  pools: [[Pair]],
   start: Start,
 ) -> Bool {
-  is_chosen_from(offers, start.pairs, gears)
+  is_chosen_from(pools, start.pairs, gears)
     and start.cost == exact_cost(brief, final_drive, start.pairs)
 }
 
@@ -148,18 +148,18 @@ proof fn longer_is_sound(
   span: Span,
   final_drive: Pair,
   gear: Int,
-  offers: [[Pair]],
+  pools: [[Pair]],
   starts: [Start],
   choices: [Choice],
   next_gear: [Choice],
   cutoff: Int,
   next: Start,
 ) {
-  require every start in starts { is_start(brief, final_drive, gear, offers, start) }
+  require every start in starts { is_start(brief, final_drive, gear, pools, start) }
   require span.slowest == final_drive, span.fastest == final_drive
-  require are_sound(brief, span, gear, offer_for(offers, gear), choices, next_gear)
+  require are_sound(brief, span, gear, pool_for(pools, gear), choices, next_gear)
   require comes_from(brief, starts, choices, cutoff, next)
-  claim is_start(brief, final_drive, gear + 1, offers, next)
+  claim is_start(brief, final_drive, gear + 1, pools, next)
     and can_go_on(brief, next, next_gear, cutoff)
 }
 
@@ -168,7 +168,7 @@ proof fn rival_stays_allowed_for(
   span: Span,
   final_drive: Pair,
   gear: Int,
-  offers: [[Pair]],
+  pools: [[Pair]],
   starts: [Start],
   choices: [Choice],
   longer: [Start],
@@ -176,11 +176,11 @@ proof fn rival_stays_allowed_for(
   cutoff: Int,
   rival: List<Pair>,
 ) {
-  require 0 <= gear < brief.speeds_kmh.size, is_rival(brief, final_drive, offers, cutoff, rival)
+  require 0 <= gear < brief.speeds_kmh.size, is_rival(brief, final_drive, pools, cutoff, rival)
   require starts.all_distinct(start => start.pairs)
-  require every start in starts { is_start(brief, final_drive, gear, offers, start) }
+  require every start in starts { is_start(brief, final_drive, gear, pools, start) }
   require gear == 0 or every start in starts { can_go_on(brief, start, choices, cutoff) }
-  require covers(span, final_drive), are_enough(brief, span, gear, offers, choices, cutoff)
+  require covers(span, final_drive), are_enough(brief, span, gear, pools, choices, cutoff)
   require are_best(brief, starts, choices, count, cutoff, longer)
   require is_allowed_for(brief, final_drive, gear, starts, count, rival)
   claim is_allowed_for(brief, final_drive, gear + 1, longer, count, rival)

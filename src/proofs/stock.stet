@@ -110,11 +110,11 @@ pub proof fn stock_is_valid(brief: Brief, passed: [Pair], stock: Stock, design: 
   }
 }
 
-spec fn with_ratio_of(pair: Pair, offered: [Pair]) -> Pair {
-  claim if any other in offered { is_same_ratio(pair, other) } { offered.has(result) }
+spec fn with_ratio_of(pair: Pair, available: [Pair]) -> Pair {
+  claim if any other in available { is_same_ratio(pair, other) } { available.has(result) }
   claim is_same_ratio(pair, result)
 
-  offered.first_where(other => is_same_ratio(pair, other)) else pair
+  available.first_where(other => is_same_ratio(pair, other)) else pair
 }
 
 // The design with the same ratios that's made from the stock.

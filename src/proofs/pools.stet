@@ -1,30 +1,30 @@
-// Why no design has a pair that's cut from a gear's list.
-part of pairing
+// Why no design has a pair that's cut from a gear's pool.
+part of pools
 
 // `left` is part of the gear's pairs, and has all those that are in a design.
-spec fn is_cut_from(offers: [[Pair]], gear: Int, left: [Pair]) -> Bool {
-  (every pair in left { offer_for(offers, gear).has(pair) }) and every chosen: List<Pair> {
-    if is_chosen_from(offers, chosen, offers.size) and 0 <= gear < chosen.size {
+spec fn is_cut_from(pools: [[Pair]], gear: Int, left: [Pair]) -> Bool {
+  (every pair in left { pool_for(pools, gear).has(pair) }) and every chosen: List<Pair> {
+    if is_chosen_from(pools, chosen, pools.size) and 0 <= gear < chosen.size {
       left.has(chosen[gear])
     }
   }
 }
 
-proof fn cut_loses_nothing(offers: [[Pair]], reached: [[Pair]], too_slow: Int) {
-  require reached.size < offers.size, 0 <= too_slow <= offers[reached.size].size
-  require are_in_order(offers), are_in_order(reached)
+proof fn cut_loses_nothing(pools: [[Pair]], reached: [[Pair]], too_slow: Int) {
+  require reached.size < pools.size, 0 <= too_slow <= pools[reached.size].size
+  require are_in_order(pools), are_in_order(reached)
   require too_slow == 0
     or (reached.last() is some(lower)
       and lower.size > 0
-      and is_cut_from(offers, reached.size - 1, lower)
-      and not is_higher_ratio(lower[0], offers[reached.size][too_slow - 1]))
-  claim is_cut_from(offers, reached.size, offers[reached.size][too_slow..])
+      and is_cut_from(pools, reached.size - 1, lower)
+      and not is_higher_ratio(lower[0], pools[reached.size][too_slow - 1]))
+  claim is_cut_from(pools, reached.size, pools[reached.size][too_slow..])
 
   gear = reached.size
-  pairs = offers[gear]
+  pairs = pools[gear]
   if too_slow > 0 {
     prove every chosen: List<Pair> {
-      if is_chosen_from(offers, chosen, offers.size) { pairs[too_slow..].has(chosen[gear]) }
+      if is_chosen_from(pools, chosen, pools.size) { pairs[too_slow..].has(chosen[gear]) }
     } by {
       is_past_the_cut(reached[gear - 1], chosen[gear - 1], pairs, chosen[gear], too_slow)
     }
