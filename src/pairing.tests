@@ -3,11 +3,7 @@ import ./drawn { Few, SmallBrief }
 import ./model { all_scores, model_score }
 import ./old_module { passed_pairs }
 import ./parts { gear_pairs }
-import ./samples { pair, scooter }
-
-fn same_for_all(brief: Brief, pairs: [Pair]) -> List<[Pair]> {
-  List.filled(brief.speeds_kmh.size, pairs)
-}
+import ./samples { pair, same_for_all, scooter }
 
 test "one final drive's best designs are those that trying them all finds" (
   small: SmallBrief,
@@ -28,25 +24,9 @@ test "one final drive's best designs are those that trying them all finds" (
   found = best_designs(brief, final_drive, pools, 1 + more, cutoff)
   expect found.map(design => model_score(brief, final_drive, design.pairs))
     == expected.filter(score => score < cutoff).first_items(1 + more)
-  expect expected.all(score => score >= least_score(brief, Span.only(final_drive), pools))
-}
-
-test "a span's bound holds for each of its final drives, and is exact for a single one" (
-  small: SmallBrief,
-) {
-  brief = small.brief()
-  drives = parts.final_drives(brief)
-  scores = all_scores(brief, drives)
-  if scores.is_empty() { return }
-
-  pairs = gear_pairs(brief, passed_pairs(brief.shafts))
-  pools = same_for_all(brief, pairs)
-  span = Span { slowest: drives[0], fastest: drives[drives.size - 1] }
-  least = least_with_steps(brief, span, pools, i128.max_value())
-  expect least_score(brief, span, pools) <= least <= scores[0]
-  expect least_with_steps(brief, span, pools, least / 2) == least / 2
-  expect least_with_steps(brief, Span.only(drives[0]), pools, i128.max_value())
-    == all_scores(brief, [drives[0]])[0]
+  expect expected.all(
+    score => score >= bounds.least_without_steps(brief, Span.only(final_drive), pools)
+  )
 }
 
 fn best_pairs(brief: Brief) -> List<Pair> {

@@ -1,4 +1,4 @@
-// Briefs that several modules' tests share.
+// Briefs and parts that several modules' tests share.
 import ./brief { Brief }
 import ./demands { GearDemands }
 import ./teeth { Pair, Teeth }
@@ -18,3 +18,8 @@ pub fn demanding_json(demands: Str) -> Text {
 }
 
 pub fn demanding(demands: Str) -> Brief { brief.parse(demanding_json(demands)) }
+
+// Gives every gear the same pool.
+pub fn same_for_all(brief: Brief, pairs: [Pair]) -> List<[Pair]> {
+  List.filled(brief.speeds_kmh.size, pairs)
+}

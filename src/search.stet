@@ -1,6 +1,7 @@
 // Searches the final drive and all the pairs together.
 part proofs/search
 
+import ./bounds
 import ./brief { Brief }
 import ./design { Design }
 import ./formula { exact_cost, exact_score, same_ratios_score_the_same }
@@ -150,7 +151,7 @@ fn search_final_drives(edit best: Shortlist, brief: Brief, stock: Stock) {
   // The most promising go first, which soon lowers the cutoff and rules out the rest.
   drives = stock.final_drives
   var promising =
-    List.filled_by(drives.size, place => (least_score(brief, stock, drives[place]), place))
+    List.filled_by(drives.size, place => (least_for_drive(brief, stock, drives[place]), place))
   promising.sort_by(((least, _)) => least)
   var span_bounds = Map<Span, Score>()
   for at, (least, place) in promising {
@@ -203,8 +204,8 @@ const span_sizes = [512, 64, 8]
 
 // Says whether a span around this final drive has no design that beats the cutoff.
 //
-// A speed that's kept from the wanted one spoils the steps too. `least_score` ignores those, and
-// then rules out hardly anything. Counting them is slow, so neighbors share the work.
+// A speed that's kept from the wanted one spoils the steps too. `least_for_drive` ignores those,
+// and then rules out hardly anything. Counting them is slow, so neighbors share the work.
 fn is_ruled_out(
   edit known: Map<Span, Score>,
   brief: Brief,
@@ -236,7 +237,7 @@ fn least_in_span(brief: Brief, stock: Stock, span: Span, cutoff: Score) -> Score
   claim is_span_bound(brief, stock, span, result)
 
   pools = reachable(stock.pools(brief, span)) else return cutoff
-  pairing.least_with_steps(brief, span, pools, cutoff)
+  bounds.least_with_steps(brief, span, pools, cutoff)
 }
 
 // A list has no cutoff until it's full, and pairing is far slower without one. If there's one place
@@ -258,12 +259,12 @@ fn fill_last_place(edit best: Shortlist, brief: Brief, final_drive: Pair, pools:
   }
 }
 
-fn least_score(brief: Brief, stock: Stock, final_drive: Pair) -> Score {
+fn least_for_drive(brief: Brief, stock: Stock, final_drive: Pair) -> Score {
   proved require is_in_order(brief, stock)
   claim is_never_beaten(brief, final_drive, stock, result)
 
   span = Span.only(final_drive)
-  pairing.least_score(brief, span, stock.pools(brief, span))
+  bounds.least_without_steps(brief, span, stock.pools(brief, span))
 }
 
 fn offer_all(edit best: Shortlist, brief: Brief, designs: [Design]) {

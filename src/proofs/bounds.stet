@@ -1,5 +1,5 @@
 // Why the pass from top gear down finds the least that each choice can lead to.
-part of pairing
+part of bounds
 
 // The least that one of the pairs costs in this gear.
 spec fn cheapest(brief: Brief, span: Span, gear: Int, pairs: [Pair]) -> Int {
@@ -137,7 +137,7 @@ spec fn is_cheapest_first(choices: [Choice]) -> Bool {
   }
 }
 
-spec fn gear_above(by_gear: [List<Choice>], gear: Int) -> [Choice] {
+pub spec fn gear_above(by_gear: [List<Choice>], gear: Int) -> [Choice] {
   if 0 <= gear + 1 < by_gear.size { by_gear[gear + 1] } else { [] }
 }
 
@@ -155,7 +155,7 @@ spec fn is_sound(brief: Brief, span: Span, gear: Int, choice: Choice, next_gear:
     }
 }
 
-spec fn are_sound(
+pub spec fn are_sound(
   brief: Brief,
   span: Span,
   gear: Int,
@@ -193,7 +193,7 @@ spec fn is_listed(
 }
 
 // What a rival's speeds cost from `gear` up, with the steps between them.
-spec fn cost_from(brief: Brief, final_drive: Pair, rival: [Pair], gear: Int) -> Int {
+pub spec fn cost_from(brief: Brief, final_drive: Pair, rival: [Pair], gear: Int) -> Int {
   if not (0 <= gear < rival.size) { return 0 }
   exact_cost(brief, final_drive, rival)
     - exact_cost(brief, final_drive, rival[..gear + 1])
@@ -202,7 +202,7 @@ spec fn cost_from(brief: Brief, final_drive: Pair, rival: [Pair], gear: Int) -> 
 
 // With any final drive in the span, every rival's pair for this gear is a choice, whose `least` is
 // no more than it costs the rival.
-spec fn are_enough(
+pub spec fn are_enough(
   brief: Brief,
   span: Span,
   gear: Int,
