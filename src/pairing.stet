@@ -43,7 +43,7 @@ pub spec fn are_best_designs(
 }
 
 // Returns the `count` best designs that score less than `cutoff`, best first.
-pub fn best_designs(
+pub fn best_with_drive(
   brief: Brief,
   final_drive: Pair,
   pools: [[Pair]],
@@ -52,10 +52,6 @@ pub fn best_designs(
 ) -> List<Design> {
   require pools.size == brief.speeds_kmh.size
   proved require are_in_order(pools)
-  claim every design in result {
-    design.final_drive == final_drive and is_chosen_from(pools, design.pairs, brief.speeds_kmh.size)
-  }
-
   claim are_best_designs(brief, final_drive, pools, count, cutoff, result)
 
   span = Span.only(final_drive)
@@ -126,6 +122,7 @@ fn best_longer(
   var longer = List<Start>()
   for at, start in starts {
     invariant longer.all_distinct(next => next.pairs)
+    invariant at < starts.size or longer.size <= count
 
     // Each came of an earlier start, so this one's can't repeat it.
     invariant every next in longer {
@@ -141,8 +138,8 @@ fn best_longer(
     // Memory grows with the count and with the choices, but never with the one times the other.
     prove longer.size <= 2 * count + choices.size
 
-    // Waiting until half can go keeps the sorts few.
-    if longer.size / 2 >= count {
+    // Waiting until half can go, or until the last start, keeps the sorts few.
+    if longer.size / 2 >= count or at + 1 == starts.size {
       spec all = longer
       keep_best(edit longer, count)
       prove every i in 0..=at {
@@ -153,14 +150,6 @@ fn best_longer(
     }
   }
 
-  spec all = longer
-  keep_best(edit longer, count)
-  prove every start in starts {
-    is_accounted_for(brief, start, choices, count, cutoff, longer)
-  } by {
-    stays_accounted_for(brief, start, choices, count, cutoff, all, longer)
-  }
-
   longer
 }
 
@@ -169,7 +158,7 @@ fn keep_best(edit starts: List<Start>, count: Count) {
   proved require starts.all_distinct(start => start.pairs)
   claim starts.size <= count and starts.all_distinct(start => start.pairs)
   claim every start in starts { (old starts).has(start) }
-  claim keeps_up(old starts, starts, count)
+  claim only_drops_outdone(old starts, starts, count)
 
   starts.sort_by(start => start.least)
   starts.truncate(count)

@@ -191,7 +191,7 @@ fn search_final_drives(edit best: Shortlist, brief: Brief, stock: Stock) {
 
     spec earlier = best.entries
     limit = best.cutoff()
-    found = pairing.best_designs(brief, final_drive, pools, best.room, limit)
+    found = pairing.best_with_drive(brief, final_drive, pools, best.room, limit)
     offer_all(edit best, brief, found)
     proof offers_are_enough(
       brief, final_drive, stock, pools, found, earlier, best.entries, best.room, limit,
@@ -254,7 +254,7 @@ fn fill_last_place(edit best: Shortlist, brief: Brief, final_drive: Pair, pools:
   }
 
   if best.entries.size + 1 == best.room and best.entries.last() is some(worst) {
-    near = pairing.best_designs(brief, final_drive, pools, best.room, worst.score + one_point)
+    near = pairing.best_with_drive(brief, final_drive, pools, best.room, worst.score + one_point)
     offer_all(edit best, brief, near)
   }
 }

@@ -59,7 +59,7 @@ spec fn is_tried(brief: Brief, start: Start, choice: Choice, cutoff: Int, longer
 }
 
 // There's no room for another start that leads to `cost`.
-spec fn is_full(starts: [Start], count: Int, cost: Int) -> Bool {
+spec fn has_no_room(starts: [Start], count: Int, cost: Int) -> Bool {
   starts.size == count and every start in starts { start.least <= cost }
 }
 
@@ -84,7 +84,7 @@ spec fn is_accounted_for(
 }
 
 // The later list only lacks a start if `count` others are as good.
-spec fn keeps_up(earlier: [Start], later: [Start], count: Int) -> Bool {
+spec fn only_drops_outdone(earlier: [Start], later: [Start], count: Int) -> Bool {
   (every start in earlier { later.has(start) or is_outdone(later, count, start.least) })
     and every cost: Score {
       if is_outdone(earlier, count, cost) { is_outdone(later, count, cost) }
@@ -101,7 +101,7 @@ proof fn stays_accounted_for(
   later: [Start],
 ) {
   require is_accounted_for(brief, start, choices, count, cutoff, earlier),
-    keeps_up(earlier, later, count)
+    only_drops_outdone(earlier, later, count)
   claim is_accounted_for(brief, start, choices, count, cutoff, later)
 }
 
@@ -116,7 +116,7 @@ spec fn are_best(
   longer.size <= count and every start in starts {
     every choice in choices {
       is_tried(brief, start, choice, cutoff, longer)
-        or is_full(longer, count, least_after(brief, start, choice))
+        or has_no_room(longer, count, least_after(brief, start, choice))
     }
   }
 }
@@ -140,7 +140,7 @@ spec fn is_allowed_for(
   rival: [Pair],
 ) -> Bool {
   (0 <= gears <= rival.size and any start in starts { start.pairs == rival[..gears] })
-    or (gears > 0 and is_full(starts, count, exact_cost(brief, final_drive, rival)))
+    or (gears > 0 and has_no_room(starts, count, exact_cost(brief, final_drive, rival)))
 }
 
 proof fn longer_is_sound(
@@ -214,10 +214,10 @@ proof fn stays_full(
     start.pairs.size == gear and can_go_on(brief, start, choices, cutoff)
   }
 
-  require are_best(brief, starts, choices, count, cutoff, longer), is_full(starts, count, cost)
-  claim is_full(longer, count, cost)
+  require are_best(brief, starts, choices, count, cutoff, longer), has_no_room(starts, count, cost)
+  claim has_no_room(longer, count, cost)
 
-  if not is_full(longer, count, cost) {
+  if not has_no_room(longer, count, cost) {
     good = longer.filter(next => next.least <= cost)
     origins = good.map(next => next.pairs[..min(gear, next.pairs.size)])
     prove every start in starts { origins.has(start.pairs) }
