@@ -183,6 +183,21 @@ fn least_above(brief: Brief, gear: Size, pair: Pair, next_gear: [Choice], limit:
   least
 }
 
+// Returns each gear's nearest pair, whether or not their ratios fall, or none if a pool is empty.
+pub fn nearest_pairs(brief: Brief, final_drive: Pair, pools: [[Pair]]) -> List<Pair>? {
+  proved require pools.size == brief.speeds_kmh.size, are_in_order(pools)
+
+  span = Span.only(final_drive)
+  var nearest = List<Pair>()
+  for gear, pairs in pools {
+    too_slow = count_too_slow(brief, span, gear, pairs)
+    either_side = pairs[max(too_slow - 1, 0)..].first_items(2)
+    nearest.push(try either_side.min_by(pair => span_cost(brief, span, gear, pair)))
+  }
+
+  nearest
+}
+
 // The nearest speed comes from the last pair that's too slow, or from the one after it.
 fn least_speed_cost(brief: Brief, span: Span, gear: Size, pairs: [Pair]) -> Score {
   proved require ratios_fall(pairs), gear < brief.speeds_kmh.size

@@ -4,13 +4,15 @@
 // of those choices from first gear up.
 part proofs/pairing
 
-import ./bounds { Choice, are_enough, are_sound, choices_by_gear, cost_from, gear_above, is_rival }
+import ./bounds {
+  Choice, are_enough, are_sound, choices_by_gear, cost_from, gear_above, is_rival, nearest_pairs,
+}
 import ./brief { Brief }
 import ./design { Design }
 import ./formula { exact_cost, exact_step_cost }
 import ./pools { are_in_order, is_chosen_from, pool_for }
 import ./rules { is_higher_ratio }
-import ./score { Score, step_cost }
+import ./score { Score, no_cutoff, one_point, score_of, step_cost }
 import ./shortlist { Count }
 import ./span { Span, covers }
 import ./teeth { Pair }
@@ -18,7 +20,7 @@ import ./teeth { Pair }
 // The pairs of the lowest gears, what they cost, and the best score of a design that starts so.
 data Start { pairs: List<Pair>, cost: Score, least: Score }
 
-// No design is repeated, and a rival is only left out for `count` others that are as good.
+// The designs are different rivals, and one is only left out for `count` others that are as good.
 pub spec fn are_best_designs(
   brief: Brief,
   final_drive: Pair,
@@ -30,7 +32,7 @@ pub spec fn are_best_designs(
   designs.all_distinct(design => design.pairs)
     and every design in designs {
       design.final_drive == final_drive
-        and is_chosen_from(pools, design.pairs, brief.speeds_kmh.size)
+        and is_rival(brief, final_drive, pools, cutoff, design.pairs)
     }
     and every rival: List<Pair> {
       if is_rival(brief, final_drive, pools, cutoff, rival) {
@@ -41,6 +43,9 @@ pub spec fn are_best_designs(
       }
     }
 }
+
+// How far above the score of the nearest pairs to look first. Any margins give the same designs.
+const margins = [one_point, 100 * one_point]
 
 // Returns the `count` best designs that score less than `cutoff`, best first.
 pub fn best_with_drive(
@@ -54,12 +59,38 @@ pub fn best_with_drive(
   proved require are_in_order(pools)
   claim are_best_designs(brief, final_drive, pools, count, cutoff, result)
 
+  // With no cutoff, every pair is tried with every other. It's far quicker to guess at one, and any
+  // guess that leaves enough designs leaves the best ones.
+  if cutoff == no_cutoff and nearest_pairs(brief, final_drive, pools) is some(pairs) {
+    guess = score_of(brief, Design { final_drive, pairs })
+    for margin in margins {
+      near = best_below(brief, final_drive, pools, count, guess + margin)
+      if near.size == count { return near }
+    }
+  }
+
+  best_below(brief, final_drive, pools, count, cutoff)
+}
+
+fn best_below(
+  brief: Brief,
+  final_drive: Pair,
+  pools: [[Pair]],
+  count: Count,
+  cutoff: Score,
+) -> List<Design> {
+  proved require pools.size == brief.speeds_kmh.size, are_in_order(pools)
+  claim are_best_designs(brief, final_drive, pools, count, cutoff, result)
+
   span = Span.only(final_drive)
   by_gear = choices_by_gear(brief, span, pools, cutoff)
   var starts: List<Start> = [Start { pairs: [], cost: 0, least: 0 }]
   for gear, choices in by_gear {
     // Each start has a pair for every gear so far, and knows what they cost.
     invariant every start in starts { is_start(brief, final_drive, gear, pools, start) }
+
+    // Once it has every gear, a start is a design that beats the cutoff.
+    invariant gear < by_gear.size or every start in starts { start.cost < cutoff }
 
     // No rival has been lost, unless `count` starts lead to designs that are as good.
     invariant every rival: List<Pair> {

@@ -19,7 +19,7 @@ test "one final drive's best designs are those that trying them all finds" (
     return
   }
 
-  cutoff = expected.get(cutoff_place else expected.size) else i128.max_value()
+  cutoff = expected.get(cutoff_place else expected.size) else no_cutoff
   pools = same_for_all(brief, pairs)
   found = best_with_drive(brief, final_drive, pools, 1 + more, cutoff)
   expect found.map(design => model_score(brief, final_drive, design.pairs))
@@ -29,9 +29,18 @@ test "one final drive's best designs are those that trying them all finds" (
   )
 }
 
+test "guessing at a cutoff changes nothing, ties and all" (small: SmallBrief, more: Few) {
+  brief = small.brief()
+  final_drive = brief.final_drive.current
+  pairs = gear_pairs(brief, passed_pairs(brief.shafts))
+  pools = same_for_all(brief, pairs)
+  expect best_with_drive(brief, final_drive, pools, 1 + more, no_cutoff)
+    == best_below(brief, final_drive, pools, 1 + more, no_cutoff)
+}
+
 fn best_pairs(brief: Brief) -> List<Pair> {
   pairs = gear_pairs(brief, passed_pairs(brief.shafts))
-  best_with_drive(brief, pair(15, 36), same_for_all(brief, pairs), 1, i128.max_value())[0].pairs
+  best_with_drive(brief, pair(15, 36), same_for_all(brief, pairs), 1, no_cutoff)[0].pairs
 }
 
 // With these shafts, 26:28 gives 81.5 km/h, 27:27 gives 87.8, and 28:26 gives 94.5.
@@ -54,7 +63,7 @@ test "each gear gets one of its own pairs" {
   brief = Brief { ..exact_shafts(), speeds_kmh: [81.5, 94.5] }
   first = [pair(25, 29), pair(27, 27)]
   second = [pair(26, 28), pair(27, 27)]
-  found = best_with_drive(brief, pair(15, 36), [first[..], second[..]], 9, i128.max_value())
+  found = best_with_drive(brief, pair(15, 36), [first[..], second[..]], 9, no_cutoff)
   expect found.map(design => design.pairs)
     == [[pair(25, 29), pair(27, 27)], [pair(25, 29), pair(26, 28)]]
 }

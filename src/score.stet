@@ -22,6 +22,9 @@ pub type Score = i128
 // The score of one speed that's 1% off, which is shown as 1.
 pub const one_point = 10_000 * 10_000 * 100
 
+// Every design scores less than this.
+pub const no_cutoff: Score = i128.max_value()
+
 const million = 1_000_000
 
 // Rounds to the nearest millionth.

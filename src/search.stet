@@ -13,7 +13,7 @@ import ./rules {
   are_same_ratios, falls_between, gears_need_ratios, has_preferred_pairs, is_buildable,
   is_higher_ratio, is_same_ratio, is_valid, ratios_are_ordered, ratios_fall,
 }
-import ./score { Score, one_point, score_of }
+import ./score { Score, no_cutoff, score_of }
 import ./shortlist { Count, Scored, Shortlist, accounts_for, are_distinct, is_full }
 import ./span { Span, covers }
 import ./stock {
@@ -187,8 +187,6 @@ fn search_final_drives(edit best: Shortlist, brief: Brief, stock: Stock) {
     }
 
     pools = reachable(stock.pools(brief, Span.only(final_drive))) else continue
-    fill_last_place(edit best, brief, final_drive, pools)
-
     spec earlier = best.entries
     limit = best.cutoff()
     found = pairing.best_with_drive(brief, final_drive, pools, best.room, limit)
@@ -238,25 +236,6 @@ fn least_in_span(brief: Brief, stock: Stock, span: Span, cutoff: Score) -> Score
 
   pools = reachable(stock.pools(brief, span)) else return cutoff
   bounds.least_with_steps(brief, span, pools, cutoff)
-}
-
-// A list has no cutoff until it's full, and pairing is far slower without one. If there's one place
-// left, as when the old design is waiting for a single rival, a quick look for designs that are
-// nearly as good usually fills it. Those would be offered first anyway, so this only saves time.
-fn fill_last_place(edit best: Shortlist, brief: Brief, final_drive: Pair, pools: [[Pair]]) {
-  proved require are_in_order(pools), has_true_scores(brief, best.entries)
-  claim best.room == old best.room and has_true_scores(brief, best.entries)
-  claim keeps_up(brief, old best.entries, best.entries, best.room)
-  claim every entry in best.entries {
-    (old best.entries).has(entry)
-      or (entry.design.final_drive == final_drive
-        and is_chosen_from(pools, entry.design.pairs, brief.speeds_kmh.size))
-  }
-
-  if best.entries.size + 1 == best.room and best.entries.last() is some(worst) {
-    near = pairing.best_with_drive(brief, final_drive, pools, best.room, worst.score + one_point)
-    offer_all(edit best, brief, near)
-  }
 }
 
 fn least_for_drive(brief: Brief, stock: Stock, final_drive: Pair) -> Score {

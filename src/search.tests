@@ -154,7 +154,7 @@ test "a kept pair isn't excused from the old module's check" {
   )
 }
 
-// Whether the last place is filled early depends on the count, so this would show if that mattered.
+// Whether a guess at the cutoff is enough depends on the count, which mustn't show.
 test "asking for one more design leaves the others as they were, ties and all" (
   small: SmallBrief,
   more: Few,

@@ -1,7 +1,7 @@
 // The best few of the designs that have been offered so far.
 import ./design { Design }
 import ./rules { are_same_ratios }
-import ./score { Score }
+import ./score { Score, no_cutoff }
 
 pub type Count = Int where it >= 1
 
@@ -36,9 +36,9 @@ pub fn Shortlist.new(room: Count) -> Shortlist { Shortlist { room, entries: [] }
 
 // A design has to score less than this to get on the list.
 pub fn Shortlist.cutoff(self) -> Score {
-  claim result == i128.max_value() or is_full(@entries, @room, result)
+  claim result == no_cutoff or is_full(@entries, @room, result)
 
-  if @entries.size < @room { i128.max_value() } else { @entries[@room - 1].score }
+  if @entries.size < @room { no_cutoff } else { @entries[@room - 1].score }
 }
 
 // Of designs that tie, the one that was offered first stays ahead. A design whose ratios are

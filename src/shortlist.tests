@@ -17,7 +17,7 @@ test "it keeps the best, best first, and the earlier of two that tie" {
 test "there's no cutoff until the list is full" {
   var list = Shortlist.new(2)
   list.offer(scored(pair(1, 1), pair(1, 2), 70))
-  expect list.cutoff() == i128.max_value()
+  expect list.cutoff() == no_cutoff
   list.offer(scored(pair(1, 1), pair(1, 3), 30))
   expect list.cutoff() == 70
 }

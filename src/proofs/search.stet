@@ -80,7 +80,7 @@ proof fn bound_rules_out(
   cutoff: Int,
   least: Int,
 ) {
-  require cutoff == i128.max_value() or is_full(entries, count, cutoff)
+  require cutoff == no_cutoff or is_full(entries, count, cutoff)
   require is_never_beaten(brief, final_drive, stock, least), least >= cutoff
   claim is_searched(brief, final_drive, stock, entries, count)
 }
@@ -98,7 +98,7 @@ proof fn offers_are_enough(
   cutoff: Int,
 ) {
   require are_in_order(pools), count >= 1, later.size <= count, has_true_scores(brief, later)
-  require cutoff == i128.max_value() or is_full(earlier, count, cutoff)
+  require cutoff == no_cutoff or is_full(earlier, count, cutoff)
   require every chosen: List<Pair> {
     is_chosen_from(pools, chosen, brief.speeds_kmh.size)
       == is_made_from(brief, stock, final_drive, chosen)
