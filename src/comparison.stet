@@ -9,8 +9,8 @@ import ./obstacle { is_obstacle }
 import ./old_module
 import ./rules { are_same_ratios, has_preferred_pairs, has_true_figures, is_buildable, is_valid }
 import ./score { Score, score_of }
-import ./search { NoDesign, is_shown_or_beaten, leader_is_best, same_ratios_chain }
-import ./shortlist { Count, Scored, are_distinct, is_full, scores_rise }
+import ./search { NoDesign, is_left_out, is_shown_or_beaten, leader_is_best }
+import ./shortlist { Count, Scored, are_distinct }
 import ./teeth { Pair }
 
 pub data Comparison {
@@ -145,76 +145,23 @@ pub fn compare(brief: Brief, count: Count) -> Comparison {
   old_entry = old_design.map(design => Scored { design, score: score_of(brief, design) })
   old_fault = if old_design is some(design) { design.fault(brief, passed) } else { none }
   valid_old = if old_fault is none { old_entry } else { none }
-
-  // A valid old design may take one of the places. No list is as long as the largest count.
-  places: Count = if valid_old is none or count == Int.max_value() { count } else { count + 1 }
-  ranked = search.best_designs(brief, passed, old_design, places)
-  prove every design: Design {
-    if is_valid(brief, passed, design) { ranked[0].score <= exact_score(brief, design) }
-  } by {
-    leader_is_best(brief, ranked, places, design)
-  }
-
-  prove if valid_old is some(entry) and are_same_ratios(ranked[0].design, entry.design) {
-    ranked[0].score == entry.score
-  } by {
-    if valid_old is some(entry) {
-      same_ratios_score_the_same(brief, ranked[0].design, entry.design)
-    }
-  }
-
-  designs = if valid_old is some(entry) { others_than(entry, ranked, count) } else { ranked }
-  prove every design: Design {
-    if valid_old is some(entry)
-        and is_valid(brief, passed, design)
-        and not are_same_ratios(entry.design, design) {
-      is_shown_or_beaten(brief, designs, count, design)
-    }
-  } by {
-    if valid_old is some(entry) {
-      none_is_passed_over(brief, entry.design, ranked, designs, count, design)
-    }
-  }
-
+  designs = search.best_designs(brief, passed, valid_old?.design, count)
   is_old_leading =
     valid_old is some(entry) and designs.first() is some(best) and entry.score < best.score
+  leader = if valid_old is some(entry) and (is_old_leading or designs.is_empty()) {
+    entry
+  } else {
+    designs[0]
+  }
+
+  proof none_beats_the_leader(brief, passed, valid_old, designs, count, leader)
   Comparison {
     old_design: old_entry,
     old_fault,
     designs,
     is_old_leading,
-    score_without_demands: better_without_demands(brief, passed, ranked[0]),
+    score_without_demands: better_without_demands(brief, passed, leader),
   }
-}
-
-// Returns the first `count` designs that don't repeat a valid old one.
-fn others_than(old_entry: Scored, ranked: [Scored], count: Count) -> List<Scored> {
-  proved require are_distinct(ranked),
-    every place in 1..ranked.size { ranked[place - 1].score <= ranked[place].score }
-  proved require ranked.size > 0, ranked[0].score <= old_entry.score
-  proved require if are_same_ratios(ranked[0].design, old_entry.design) {
-    ranked[0].score == old_entry.score
-  }
-
-  claim are_distinct(result) and every entry in result { ranked.has(entry) }
-  claim every place in 1..result.size { result[place - 1].score <= result[place].score }
-  claim min((result.first() else old_entry).score, old_entry.score) == ranked[0].score
-  claim result.size <= count and are_best_others(old_entry.design, ranked, count, result)
-
-  var others = copy ranked
-  if ranked.find_where(entry => entry.design.has_same_ratios(old_entry.design)) is some(repeat) {
-    _ = others.remove(repeat)
-  }
-
-  proof scores_rise(ranked)
-  prove every entry in others { not are_same_ratios(old_entry.design, entry.design) } by {
-    if ranked.first_where(first => are_same_ratios(first.design, old_entry.design)) is some(first) {
-      same_ratios_chain(first.design, old_entry.design, entry.design)
-    }
-  }
-
-  others.truncate(count)
-  others
 }
 
 // Returns the best score that there would be with no demands, if that's better than the leader's.

@@ -1,13 +1,36 @@
+import ./brief { FinalDrive, Shafts, TeethRange }
 import ./drawn { DemandingBrief }
 import ./model { all_scores, demanded_designs, final_ratios, scores_of }
-import ./old_module { OldModule }
+import ./old_module { OldModule, passed_pairs }
 import ./samples { demanding, pair, scooter }
+import ./parts
 
 test "the example's leading design beats its old one" {
   comparison = compare(scooter(), 3)
   old_design = comparison.old_design else panic("a pair fits")
   expect comparison.old_fault is none
   expect comparison.designs.size == 3 and comparison.designs[0].score < old_design.score
+}
+
+test "an old design that ties with the best new one doesn't lead" {
+  range = TeethRange { from: 20, to: 40 }
+  final_drive = FinalDrive { driver: range, driven: range, current: pair(36, 36) }
+  comparison = compare(Brief { ..scooter(), speeds_kmh: [210.6], final_drive }, 3)
+  design = Design { final_drive: pair(36, 36), pairs: [pair(27, 27)] }
+  expect comparison.old_design == Scored { design, score: 0 }
+  expect comparison.old_fault is none and not comparison.is_old_leading
+  expect comparison.designs.map(entry => entry.score) == [0, 0, 0]
+}
+
+test "a valid old design keeps its own teeth, though the search prefers others with its ratios" {
+  shafts = Shafts { spacing_mm: 56, module_mm: 2, tolerance_mm: 2 }
+  brief = Brief { ..scooter(), speeds_kmh: [35.1], input_rpm: 1040, shafts }
+  expect parts.gear_pairs(brief, passed_pairs(shafts)).has(pair(28, 28))
+
+  comparison = compare(brief, 3)
+  design = Design { final_drive: pair(15, 36), pairs: [pair(27, 27)] }
+  expect comparison.old_design?.design == design and comparison.old_fault is none
+  expect comparison.designs.all(entry => not entry.design.has_same_ratios(design))
 }
 
 // `answer_next` stands in for one call of the C code.

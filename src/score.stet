@@ -6,7 +6,7 @@ import ./brief { Brief }
 import ./design { Design }
 import ./formula {
   exact_cost, exact_score, exact_span_cost, exact_speed_cost, exact_speed_miss, exact_step_cost,
-  exact_step_miss, most_cost,
+  exact_step_miss,
 }
 import ./road_speed { RoadSpeed }
 import ./span { Span }

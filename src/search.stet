@@ -10,8 +10,7 @@ import ./pairing { are_best_designs }
 import ./parts
 import ./pools { are_in_order, is_chosen_from, pool_for, reachable }
 import ./rules {
-  are_same_ratios, falls_between, gears_need_ratios, has_preferred_pairs, is_buildable,
-  is_higher_ratio, is_same_ratio, is_valid, ratios_are_ordered, ratios_fall,
+  are_same_ratios, gears_need_ratios, has_preferred_pairs, is_buildable, is_valid, ratios_fall,
 }
 import ./score { Score, no_cutoff, score_of }
 import ./shortlist { Count, Scored, Shortlist, accounts_for, are_distinct, is_full }
@@ -33,17 +32,14 @@ pub spec fn is_shown_or_beaten(brief: Brief, shown: [Scored], count: Int, design
   accounts_for(shown, count, design, exact_score(brief, design))
 }
 
-// Returns the `count` best valid designs, or all of them if there are fewer. `passed` lists the
-// pairs that have passed the old module's check.
-//
-// A valid old design starts on the list, so a new one has to be strictly better to get ahead of it.
-pub fn best_designs(
-  brief: Brief,
-  passed: [Pair],
-  old_design: Design?,
-  count: Count,
-) -> List<Scored> {
-  require if old_design is some(design) { design.pairs.size == brief.speeds_kmh.size }
+// The design has the ratios of the one that's left out, whatever its teeth.
+pub spec fn is_left_out(left_out: Design?, design: Design) -> Bool {
+  left_out is some(other) and are_same_ratios(other, design)
+}
+
+// Returns the `count` best valid designs that don't have the ratios of `left_out`, or all of them
+// if there are fewer. `passed` lists the pairs that have passed the old module's check.
+pub fn best_designs(brief: Brief, passed: [Pair], left_out: Design?, count: Count) -> List<Scored> {
   claim if succeeds {
     every entry in result {
       is_valid(brief, passed, entry.design) and entry.score == exact_score(brief, entry.design)
@@ -54,26 +50,26 @@ pub fn best_designs(
     every place in 1..result.size { result[place - 1].score <= result[place].score }
   }
 
-  claim if succeeds { result.size > 0 }
-
-  // The designs are the best there are, and no two have the same ratios.
+  // The designs are the best there are, and none repeats another or the one that's left out.
   claim if succeeds { result.size <= count and are_distinct(result) }
   claim if succeeds {
+    every entry in result { not is_left_out(left_out, entry.design) }
+  }
+
+  claim if succeeds {
     every design: Design {
-      if is_valid(brief, passed, design) { is_shown_or_beaten(brief, result, count, design) }
+      if is_valid(brief, passed, design) and not is_left_out(left_out, design) {
+        is_shown_or_beaten(brief, result, count, design)
+      }
     }
   }
 
   claim if succeeds {
-    every entry in result {
-      entry.design == old_design or has_preferred_pairs(brief, passed, entry.design)
-    }
+    every entry in result { has_preferred_pairs(brief, passed, entry.design) }
   }
 
-  // The leading design never scores worse than a valid old one.
-  claim if old_design is some(design) and is_valid(brief, passed, design) {
-    succeeds and result.size > 0 and result[0].score <= exact_score(brief, design)
-  }
+  // It finds a design, unless the only one is left out.
+  claim if succeeds and left_out is none { result.size > 0 }
 
   // It only says that there's no design if there's none.
   claim if fails {
@@ -107,11 +103,7 @@ pub fn best_designs(
   }
 
   var best = Shortlist.new(count)
-  if old_design is some(design) and design.fault(brief, passed) is none {
-    best.offer(Scored { design, score: score_of(brief, design) })
-  }
-
-  search_final_drives(edit best, brief, stock)
+  search_final_drives(edit best, brief, stock, left_out)
   prove every entry in best.entries {
     if is_in_stock(brief, stock, entry.design) {
       is_valid(brief, passed, entry.design) and has_preferred_pairs(brief, passed, entry.design)
@@ -121,31 +113,28 @@ pub fn best_designs(
   }
 
   prove every design: Design {
-    if is_valid(brief, passed, design) { is_shown_or_beaten(brief, best.entries, count, design) }
+    if is_valid(brief, passed, design) and not is_left_out(left_out, design) {
+      is_shown_or_beaten(brief, best.entries, count, design)
+    }
   } by {
-    twin_stands_in(brief, passed, stock, best.entries, count, design)
-  }
-
-  prove if old_design is some(design) and is_valid(brief, passed, design) {
-    best.entries.size > 0 and best.entries[0].score <= exact_score(brief, design)
-  } by {
-    if old_design is some(design) { leader_is_best(brief, best.entries, count, design) }
+    twin_stands_in(brief, passed, stock, left_out, best.entries, count, design)
   }
 
   best.entries
 }
 
 // Offers each final drive's best designs, unless it has none that could get on the list.
-fn search_final_drives(edit best: Shortlist, brief: Brief, stock: Stock) {
+fn search_final_drives(edit best: Shortlist, brief: Brief, stock: Stock, left_out: Design?) {
   proved require is_in_order(brief, stock), ratios_fall(stock.final_drives)
   proved require has_true_scores(brief, best.entries)
   claim best.room == old best.room and has_true_scores(brief, best.entries)
   claim every entry in best.entries {
-    (old best.entries).has(entry) or is_in_stock(brief, stock, entry.design)
+    (old best.entries).has(entry)
+      or (is_in_stock(brief, stock, entry.design) and not is_left_out(left_out, entry.design))
   }
 
   claim every drive in stock.final_drives {
-    is_searched(brief, drive, stock, best.entries, best.room)
+    is_searched(brief, drive, stock, left_out, best.entries, best.room)
   }
 
   // The most promising go first, which soon lowers the cutoff and rules out the rest.
@@ -156,20 +145,21 @@ fn search_final_drives(edit best: Shortlist, brief: Brief, stock: Stock) {
   var span_bounds = Map<Span, Score>()
   for at, (least, place) in promising {
     invariant every done in 0..at {
-      is_searched(brief, drives[promising[done].1], stock, best.entries, best.room)
+      is_searched(brief, drives[promising[done].1], stock, left_out, best.entries, best.room)
     }
 
     final_drive = drives[place]
     cutoff = best.cutoff()
     if least >= cutoff {
       prove every rest in at..promising.size {
-        is_searched(brief, drives[promising[rest].1], stock, best.entries, best.room)
+        is_searched(brief, drives[promising[rest].1], stock, left_out, best.entries, best.room)
       } by {
         // The rest have bounds that are no lower, so the cutoff rules them out too.
         bound_rules_out(
           brief,
           drives[promising[rest].1],
           stock,
+          left_out,
           best.entries,
           best.room,
           cutoff,
@@ -182,17 +172,22 @@ fn search_final_drives(edit best: Shortlist, brief: Brief, stock: Stock) {
 
     if best.entries.size == best.room
         and is_ruled_out(edit span_bounds, brief, stock, place, cutoff) {
-      proof bound_rules_out(brief, final_drive, stock, best.entries, best.room, cutoff, cutoff)
+      proof bound_rules_out(
+        brief, final_drive, stock, left_out, best.entries, best.room, cutoff, cutoff,
+      )
       continue
     }
 
     pools = reachable(stock.pools(brief, Span.only(final_drive))) else continue
+
+    // One to spare makes up for a design that's left out.
+    wanted = best.room.saturating_add(1)
+    found = pairing.best_with_drive(brief, final_drive, pools, wanted, cutoff)
     spec earlier = best.entries
-    limit = best.cutoff()
-    found = pairing.best_with_drive(brief, final_drive, pools, best.room, limit)
-    offer_all(edit best, brief, found)
+    offer_all(edit best, brief, found, left_out)
     proof offers_are_enough(
-      brief, final_drive, stock, pools, found, earlier, best.entries, best.room, limit,
+      brief, final_drive, stock, left_out, pools, found, wanted, earlier, best.entries, best.room,
+      cutoff,
     )
   }
 }
@@ -246,14 +241,22 @@ fn least_for_drive(brief: Brief, stock: Stock, final_drive: Pair) -> Score {
   bounds.least_without_steps(brief, span, stock.pools(brief, span))
 }
 
-fn offer_all(edit best: Shortlist, brief: Brief, designs: [Design]) {
+fn offer_all(edit best: Shortlist, brief: Brief, designs: [Design], left_out: Design?) {
   proved require has_true_scores(brief, best.entries)
   claim best.room == old best.room and has_true_scores(brief, best.entries)
-  claim every entry in best.entries { (old best.entries).has(entry) or designs.has(entry.design) }
+  claim every entry in best.entries {
+    (old best.entries).has(entry)
+      or (designs.has(entry.design) and not is_left_out(left_out, entry.design))
+  }
+
   claim keeps_up(brief, old best.entries, best.entries, best.room)
-  claim every design in designs { is_shown_or_beaten(brief, best.entries, best.room, design) }
+  claim every design in designs {
+    is_left_out(left_out, design) or is_shown_or_beaten(brief, best.entries, best.room, design)
+  }
 
   for design in designs {
+    if left_out is some(other) and other.has_same_ratios(design) { continue }
+
     spec earlier = best.entries
     best.offer(Scored { design, score: score_of(brief, design) })
     proof offer_keeps_up(brief, earlier, best.entries, best.room)

@@ -7,18 +7,24 @@ import ./model {
 import ./old_module { passed_pairs }
 import ./samples { demanding, pair, scooter }
 
-fn search(brief: Brief, count: Count) -> List<Scored> {
-  best_designs(brief, passed_pairs(brief.shafts), old_module.old_design(brief), count)
+fn search(brief: Brief, count: Count, left_out: Design? = none) -> List<Scored> {
+  best_designs(brief, passed_pairs(brief.shafts), left_out, count)
 }
 
-fn expect_the_best(brief: Brief, old_design: Design?, count: Count) {
-  expected = all_scores(brief, final_ratios(brief))
-  found = best_designs(brief, passed_pairs(brief.shafts), old_design, count) catch _ {
+fn expect_the_best(brief: Brief, left_out: Design?, count: Count) {
+  var expected = all_scores(brief, final_ratios(brief))
+  found = search(brief, count, left_out) catch _ {
     expect expected.is_empty()
     return
   }
 
-  expect not found.is_empty()
+  expect not expected.is_empty()
+  if left_out is some(design) {
+    expect found.all(entry => ratios_of(entry.design) != ratios_of(design))
+    own = model_score(brief, design.final_drive, design.pairs)
+    _ = expected.remove(expected.find(own) else panic("the design that's left out is valid"))
+  }
+
   expect found.map(entry => entry.score) == expected.first_items(count)
   expect Set.of(found.map(entry => ratios_of(entry.design))).size == found.size
   for entry in found {
@@ -26,21 +32,26 @@ fn expect_the_best(brief: Brief, old_design: Design?, count: Count) {
   }
 }
 
-// The search has to be right without the old design too, which could hide one that it missed.
+// The command leaves this one out of the search.
+fn valid_old_design(brief: Brief) -> Design? {
+  design = try old_module.old_design(brief)
+  if design.fault(brief, passed_pairs(brief.shafts)) is none { design } else { none }
+}
+
 test "the best designs are those that trying them all finds" (small: SmallBrief, more: Few) {
   brief = small.brief()
-  expect_the_best(brief, old_module.old_design(brief), 1 + 3 * more)
+  expect_the_best(brief, valid_old_design(brief), 1 + 3 * more)
   expect_the_best(brief, none, 1 + 3 * more)
 }
 
 test "the same holds for a real scooter" {
   brief = Brief { ..scooter(), shafts: Shafts { spacing_mm: 54, module_mm: 2 } }
-  expect_the_best(brief, old_module.old_design(brief), 20)
+  expect_the_best(brief, each(valid_old_design(brief), none), 20)
 }
 
 test "the same holds for five to eight gears" (long: LongBrief, more: Few) {
   brief = long.brief()
-  expect_the_best(brief, old_module.old_design(brief), 1 + 3 * more)
+  expect_the_best(brief, valid_old_design(brief), 1 + 3 * more)
   expect_the_best(brief, none, 1 + 3 * more)
 }
 
@@ -74,14 +85,15 @@ test "if there's no design, it says why" {
   expect search(Brief { ..three_ratios(), min_teeth: 99 }, 1) fails NoDesign.no_final_drive
 }
 
-test "an old design that isn't valid is left out, even if it scores better" {
+test "an old design that isn't valid is never found, even if it scores better" {
   brief = Brief { ..three_ratios(), speeds_kmh: [210, 211] }
   old_design = old_module.old_design(brief) else panic("a pair fits")
   expect old_design.pairs == [pair(27, 27), pair(27, 27)]
   expect search(brief, 5).all(entry => entry.score > score_of(brief, old_design))
 }
 
-test "the old design stays ahead of one that ties with it" {
+// Many designs give this speed exactly, so they tie.
+test "leaving a design out moves the rest up, in the same order" {
   range = TeethRange { from: 20, to: 40 }
   brief = Brief {
     ..scooter(),
@@ -89,16 +101,10 @@ test "the old design stays ahead of one that ties with it" {
     final_drive: FinalDrive { driver: range, driven: range, current: pair(36, 36) },
   }
 
-  found = search(brief, 3)
-  expect found.map(entry => entry.score) == [0, 0, 0]
-  expect found[0].design == Design { final_drive: pair(36, 36), pairs: [pair(27, 27)] }
-}
-
-test "a valid old design keeps its own teeth, though the search prefers others with its ratios" {
-  shafts = Shafts { spacing_mm: 56, module_mm: 2, tolerance_mm: 2 }
-  brief = Brief { ..scooter(), speeds_kmh: [35.1], input_rpm: 1040, shafts }
-  expect parts.gear_pairs(brief, passed_pairs(shafts)).has(pair(28, 28))
-  expect search(brief, 3)[0].design == Design { final_drive: pair(15, 36), pairs: [pair(27, 27)] }
+  var others = search(brief, 4)
+  expect others.map(entry => entry.score) == [0, 0, 0, 0]
+  left_out = others.remove(each(0..4)).design
+  expect search(brief, 3, left_out) == others
 }
 
 test "with demands, the designs are the best of those that meet them" (
@@ -161,8 +167,9 @@ test "asking for one more design leaves the others as they were, ties and all" (
 ) {
   brief = small.brief()
   count = 1 + more
-  found = search(brief, count) catch _ { return }
-  expect search(brief, count + 1).first_items(count) == found
+  left_out = each(valid_old_design(brief), none)
+  found = search(brief, count, left_out) catch _ { return }
+  expect search(brief, count + 1, left_out).first_items(count) == found
 }
 
 // Spans are only used where final drives are within 1% of each other, as these are.

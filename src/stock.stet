@@ -8,8 +8,8 @@ import ./parts
 import ./pools { are_in_order, is_chosen_from, reachable }
 import ./road_speed { RoadSpeed }
 import ./rules {
-  are_same_ratios, entry_for, falls_between, has_preferred_pairs, has_teeth, is_at_least,
-  is_at_most, is_demanded_final_drive, is_preferred, is_same_ratio, is_valid, is_valid_final_drive,
+  are_same_ratios, entry_for, has_preferred_pairs, has_teeth, is_at_least, is_at_most,
+  is_demanded_final_drive, is_preferred, is_same_ratio, is_valid, is_valid_final_drive,
   is_valid_pair, is_within_limits, limits_follow_ratios, ratios_fall,
 }
 import ./span { Span, covers }

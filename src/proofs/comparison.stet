@@ -1,39 +1,31 @@
-// Why the best designs besides the old one are all among the ranked ones.
+// Why the better of the old design and the first new one is the best of all.
 part of comparison
 
-// `others` has no repeat, and leaves out no other ranked design unless it's full of ones as good.
-spec fn are_best_others(
-  old_design: Design,
-  ranked: [Scored],
-  count: Int,
-  others: [Scored],
-) -> Bool {
-  (every entry in others { not are_same_ratios(old_design, entry.design) })
-    and (every entry in ranked {
-      are_same_ratios(old_design, entry.design)
-        or others.has(entry)
-        or is_full(others, count, entry.score)
-    })
-    and if ranked.size > count { is_full(others, count, ranked[count].score) }
-}
-
-// One place more than `count` is enough, since no more than one ranked design is a repeat.
-proof fn none_is_passed_over(
+proof fn none_beats_the_leader(
   brief: Brief,
-  old_design: Design,
-  ranked: [Scored],
-  others: [Scored],
-  count: Int,
-  design: Design,
+  passed: [Pair],
+  valid_old: Scored?,
+  designs: [Scored],
+  count: Count,
+  leader: Scored,
 ) {
-  require count >= 1, are_best_others(old_design, ranked, count, others)
-  require every entry in ranked { entry.score == exact_score(brief, entry.design) }
-  require is_shown_or_beaten(brief, ranked, count + 1, design)
-  require not are_same_ratios(old_design, design)
-  claim is_shown_or_beaten(brief, others, count, design)
+  require if valid_old is some(entry) { leader.score <= exact_score(brief, entry.design) }
+  require if designs.first() is some(best) { leader.score <= best.score }
+  require every entry in designs { entry.score == exact_score(brief, entry.design) }
+  require every place in 1..designs.size { designs[place - 1].score <= designs[place].score }
+  require every design: Design {
+    if is_valid(brief, passed, design) and not is_left_out(valid_old?.design, design) {
+      is_shown_or_beaten(brief, designs, count, design)
+    }
+  }
 
-  if ranked.first_where(entry => are_same_ratios(entry.design, design)) is some(entry) {
-    same_ratios_chain(old_design, entry.design, design)
-    same_ratios_score_the_same(brief, entry.design, design)
+  claim every design: Design {
+    if is_valid(brief, passed, design) { leader.score <= exact_score(brief, design) }
+  } by {
+    if valid_old is some(entry) and are_same_ratios(entry.design, design) {
+      same_ratios_score_the_same(brief, entry.design, design)
+    } else {
+      leader_is_best(brief, designs, count, design)
+    }
   }
 }

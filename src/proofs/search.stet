@@ -5,18 +5,19 @@ spec fn has_true_scores(brief: Brief, entries: [Scored]) -> Bool {
   every entry in entries { entry.score == exact_score(brief, entry.design) }
 }
 
-// Every design that's made of this final drive and the stock's pairs is accounted for.
+// Every design that's made of this final drive and the stock's pairs is left out or accounted for.
 spec fn is_searched(
   brief: Brief,
   final_drive: Pair,
   stock: Stock,
+  left_out: Design?,
   entries: [Scored],
   count: Int,
 ) -> Bool {
   opaque
   every design: Design {
     if design.final_drive == final_drive and is_made_from(brief, stock, final_drive, design.pairs) {
-      is_shown_or_beaten(brief, entries, count, design)
+      is_left_out(left_out, design) or is_shown_or_beaten(brief, entries, count, design)
     }
   }
 }
@@ -75,6 +76,7 @@ proof fn bound_rules_out(
   brief: Brief,
   final_drive: Pair,
   stock: Stock,
+  left_out: Design?,
   entries: [Scored],
   count: Int,
   cutoff: Int,
@@ -82,7 +84,7 @@ proof fn bound_rules_out(
 ) {
   require cutoff == no_cutoff or is_full(entries, count, cutoff)
   require is_never_beaten(brief, final_drive, stock, least), least >= cutoff
-  claim is_searched(brief, final_drive, stock, entries, count)
+  claim is_searched(brief, final_drive, stock, left_out, entries, count)
 }
 
 // A final drive is searched once its best designs have been offered.
@@ -90,8 +92,10 @@ proof fn offers_are_enough(
   brief: Brief,
   final_drive: Pair,
   stock: Stock,
+  left_out: Design?,
   pools: [[Pair]],
   found: [Design],
+  wanted: Int,
   earlier: [Scored],
   later: [Scored],
   count: Int,
@@ -104,10 +108,14 @@ proof fn offers_are_enough(
       == is_made_from(brief, stock, final_drive, chosen)
   }
 
-  require are_best_designs(brief, final_drive, pools, count, cutoff, found)
+  require are_best_designs(brief, final_drive, pools, wanted, cutoff, found)
+  require found.size < wanted or wanted > count
   require keeps_up(brief, earlier, later, count)
-  require every design in found { is_shown_or_beaten(brief, later, count, design) }
-  claim is_searched(brief, final_drive, stock, later, count)
+  require every design in found {
+    is_left_out(left_out, design) or is_shown_or_beaten(brief, later, count, design)
+  }
+
+  claim is_searched(brief, final_drive, stock, left_out, later, count)
 
   prove every j in 0..found.size {
     every i in 0..j { not are_same_ratios(found[i], found[j]) }
@@ -117,11 +125,11 @@ proof fn offers_are_enough(
 
   prove every design: Design {
     if design.final_drive == final_drive and is_made_from(brief, stock, final_drive, design.pairs) {
-      is_shown_or_beaten(brief, later, count, design)
+      is_left_out(left_out, design) or is_shown_or_beaten(brief, later, count, design)
     }
   } by {
     if exact_score(brief, design) < cutoff and not found.has(design) {
-      offers_fill_the_list(brief, found, later, count, exact_score(brief, design))
+      spare_is_enough(brief, left_out, found, later, count, exact_score(brief, design))
     }
   }
 }
@@ -136,6 +144,36 @@ proof fn one_design_for_each(pools: [[Pair]], a: Design, b: Design) {
   if are_same_ratios(a, b) {
     prove every gear in 0..a.pairs.size { a.pairs[gear] == b.pairs[gear] }
   }
+}
+
+// No more than one of the designs is left out, so `count` others have been offered.
+proof fn spare_is_enough(
+  brief: Brief,
+  left_out: Design?,
+  found: [Design],
+  entries: [Scored],
+  count: Int,
+  score: Int,
+) {
+  require found.size > count >= 1, entries.size <= count, has_true_scores(brief, entries)
+  require every design in found {
+    exact_score(brief, design) <= score
+      and (is_left_out(left_out, design) or is_shown_or_beaten(brief, entries, count, design))
+  }
+
+  require every j in 0..found.size {
+    every i in 0..j { not are_same_ratios(found[i], found[j]) }
+  }
+
+  claim is_full(entries, count, score)
+
+  spare = found.find_where(design => is_left_out(left_out, design)) else count
+  prove every at in spare + 1..found.size { not is_left_out(left_out, found[at]) } by {
+    if left_out is some(other) { same_ratios_chain(found[spare], other, found[at]) }
+  }
+
+  offered = range_list(0, count).map(at => found[if at < spare { at } else { at + 1 }])
+  offers_fill_the_list(brief, offered, entries, count, score)
 }
 
 // Once `count` different designs have been offered, the list is full of ones that are as good.
@@ -177,7 +215,7 @@ spec fn place_in(entries: [Scored], design: Design) -> Int {
   entries.find_where(entry => are_same_ratios(entry.design, design)) else entries.size
 }
 
-pub proof fn same_ratios_chain(a: Design, shared: Design, b: Design) {
+proof fn same_ratios_chain(a: Design, shared: Design, b: Design) {
   claim if are_same_ratios(shared, a) and are_same_ratios(shared, b) {
     are_same_ratios(a, b) and are_same_ratios(b, a)
   }
@@ -188,17 +226,23 @@ proof fn twin_stands_in(
   brief: Brief,
   passed: [Pair],
   stock: Stock,
+  left_out: Design?,
   entries: [Scored],
   count: Int,
   design: Design,
 ) {
   require is_stock_for(brief, passed, stock), is_valid(brief, passed, design)
-  require every drive in stock.final_drives { is_searched(brief, drive, stock, entries, count) }
+  require not is_left_out(left_out, design)
+  require every drive in stock.final_drives {
+    is_searched(brief, drive, stock, left_out, entries, count)
+  }
+
   claim is_shown_or_beaten(brief, entries, count, design)
 
   twin = twin_of(stock, design)
   twin_is_in_stock(brief, passed, stock, design)
   same_ratios_score_the_same(brief, twin, design)
+  if left_out is some(other) { same_ratios_chain(other, twin, design) }
   if entries.first_where(entry => are_same_ratios(entry.design, twin)) is some(entry) {
     same_ratios_chain(entry.design, twin, design)
   }
