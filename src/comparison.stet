@@ -13,12 +13,39 @@ import ./search { NoDesign, is_left_out, is_shown_or_beaten, leader_is_best }
 import ./shortlist { Count, Scored, are_distinct }
 import ./teeth { Pair }
 
+// The old module's design, and where it stands.
+pub type OldDesign =
+  | missing  // The old module found no pair.
+  | not_valid(Scored, Fault)
+  | valid(Scored)    // A new design is at least as good, or there are none.
+  | leading(Scored)  // It's valid and beats every new design, so it's Design 1.
+
 pub data Comparison {
-  old_design: Scored?,  // none if the old module found no pair
-  old_fault: Fault?,
-  designs: List<Scored>,  // the new ones, best first
-  is_old_leading: Bool,  // The old design is Design 1, and the new ones are numbered from 2.
+  old_design: OldDesign,
+  designs: List<Scored>,          // the new ones, best first
   score_without_demands: Score?,  // none unless that's better than every valid design's
+}
+
+pub spec fn old_entry(compared: Comparison) -> Scored? {
+  match compared.old_design {
+    :missing => none
+    :not_valid(entry, _) | :valid(entry) | :leading(entry) => entry
+  }
+}
+
+pub spec fn valid_old_entry(compared: Comparison) -> Scored? {
+  if compared.old_design is :valid(entry) | :leading(entry) { entry } else { none }
+}
+
+// The design has the ratios of a valid old one, whatever its teeth.
+pub spec fn is_repeat(compared: Comparison, design: Design) -> Bool {
+  valid_old_entry(compared) is some(entry) and are_same_ratios(entry.design, design)
+}
+
+// Design 1, or else a valid old design that stands alone.
+pub spec fn leader_of(compared: Comparison) -> Scored? {
+  if compared.old_design is :leading(entry) { return entry }
+  compared.designs.first() else valid_old_entry(compared)
 }
 
 // `best` is the best score of all the designs that there would be without demands.
@@ -31,43 +58,51 @@ pub spec fn is_best_without_demands(brief: Brief, passed: [Pair], best: Int) -> 
     }
 }
 
-// The design has the ratios of a valid old one, whatever its teeth.
-pub spec fn is_repeat(compared: Comparison, design: Design) -> Bool {
-  compared.old_fault is none
-    and compared.old_design is some(entry)
-    and are_same_ratios(entry.design, design)
-}
-
-// Design 1, or else the old design if it stands alone.
-pub spec fn leader_of(compared: Comparison) -> Scored? {
-  if compared.is_old_leading { return compared.old_design }
-  compared.designs.first() else compared.old_design
-}
-
+// The claims are on the old design, then the new ones, then the two together, and then on failing.
 pub fn compare(brief: Brief, count: Count) -> Comparison {
-  // The old design is the old module's own, for this brief.
+  // The old design is the old module's own for this brief, and has its own score beside it.
   claim if succeeds {
-    last old_module.old_design(brief) returned given and given == result.old_design?.design
+    last old_module.old_design(brief) returned given
+      and given == old_entry(result)?.design
+      and if old_entry(result) is some(entry) { entry.score == exact_score(brief, entry.design) }
   }
 
-  // Every new design is valid, and the old one has a fault exactly when it isn't.
-  claim if succeeds {
+  // It has a fault exactly when it isn't valid.
+  claim if succeeds and old_entry(result) is some(entry) {
     last old_module.passed_pairs(brief.shafts) returned passed
-      and every entry in result.designs { is_valid(brief, passed, entry.design) }
-      and if result.old_design is some(entry) {
-        is_valid(brief, passed, entry.design) == (result.old_fault is none)
-      }
+      and is_valid(brief, passed, entry.design) == (result.old_design is not :not_valid(_, _))
   }
 
   // The speed that's given for a limit that it misses is visibly on the wrong side of that limit.
-  claim if succeeds and result.old_design is some(entry) {
-    has_true_figures(brief, entry.design, result.old_fault)
+  claim if succeeds and result.old_design is :not_valid(entry, fault) {
+    has_true_figures(brief, entry.design, fault)
   }
 
-  // The leading design never scores worse than a valid old one.
-  claim if succeeds and result.old_design is some(entry) and result.old_fault is none {
-    leader_of(result) is some(leader)
-      and exact_score(brief, leader.design) <= exact_score(brief, entry.design)
+  // Every new design is valid, and has its own score beside it. Of the valid pairs with one ratio,
+  // it has the closest fit, and then the smaller.
+  claim if succeeds {
+    last old_module.passed_pairs(brief.shafts) returned passed and every entry in result.designs {
+      is_valid(brief, passed, entry.design)
+        and entry.score == exact_score(brief, entry.design)
+        and has_preferred_pairs(brief, passed, entry.design)
+    }
+  }
+
+  // They come best first.
+  claim if succeeds {
+    every place in 1..result.designs.size {
+      result.designs[place - 1].score <= result.designs[place].score
+    }
+  }
+
+  // They're the best there are. There are `count` of them, unless that's more than there are.
+  claim if succeeds { result.designs.size <= count }
+  claim if succeeds {
+    last old_module.passed_pairs(brief.shafts) returned passed and every design: Design {
+      if is_valid(brief, passed, design) and not is_repeat(result, design) {
+        is_shown_or_beaten(brief, result.designs, count, design)
+      }
+    }
   }
 
   // No two columns show the same design.
@@ -78,29 +113,26 @@ pub fn compare(brief: Brief, count: Count) -> Comparison {
 
   // The old design is Design 1 exactly when it's valid, and there are others and it beats them all.
   claim if succeeds {
-    result.is_old_leading
-      == (result.old_fault is none
-        and result.old_design is some(old_entry)
+    (result.old_design is :leading(_))
+      == (valid_old_entry(result) is some(valid_old)
         and result.designs.size > 0
-        and every entry in result.designs { old_entry.score < entry.score })
+        and every entry in result.designs { valid_old.score < entry.score })
   }
 
-  // The new designs are the best there are. There are `count` of them, unless that's more than
-  // there are.
-  claim if succeeds { result.designs.size <= count }
-
+  // The table has a valid design, and the leading one never scores worse than a valid old one.
   claim if succeeds {
-    last old_module.passed_pairs(brief.shafts) returned passed and every design: Design {
-      if is_valid(brief, passed, design) and not is_repeat(result, design) {
-        is_shown_or_beaten(brief, result.designs, count, design)
+    leader_of(result) is some(leader)
+      and if valid_old_entry(result) is some(entry) {
+        exact_score(brief, leader.design) <= exact_score(brief, entry.design)
       }
-    }
   }
 
-  // Of the valid pairs with one ratio, a new design has the closest fit, and then the smaller.
+  // The score without demands is given exactly when it's better than that leader's.
   claim if succeeds {
     last old_module.passed_pairs(brief.shafts) returned passed
-      and every entry in result.designs { has_preferred_pairs(brief, passed, entry.design) }
+      and leader_of(result) is some(best)
+      and result.score_without_demands != best.score
+      and is_best_without_demands(brief, passed, result.score_without_demands else best.score)
   }
 
   // It only says that there's no design if there's none.
@@ -114,54 +146,31 @@ pub fn compare(brief: Brief, count: Count) -> Comparison {
     last old_module.passed_pairs(brief.shafts) returned passed and is_obstacle(brief, passed, found)
   }
 
-  // The table has a valid design. If none is numbered, that's the old one.
-  claim if succeeds and result.designs.is_empty() {
-    result.old_design is not none and result.old_fault is none
-  }
-
-  // The score without demands is given exactly when it's better than the leading design's, or than
-  // that of an old design that stands alone.
-  claim if succeeds {
-    last old_module.passed_pairs(brief.shafts) returned passed
-      and leader_of(result) is some(best)
-      and result.score_without_demands != best.score
-      and is_best_without_demands(brief, passed, result.score_without_demands else best.score)
-  }
-
-  // Each design has its own score beside it.
-  claim if succeeds {
-    every entry in result.designs { entry.score == exact_score(brief, entry.design) }
-      and if result.old_design is some(entry) { entry.score == exact_score(brief, entry.design) }
-  }
-
-  claim if succeeds {
-    every place in 1..result.designs.size {
-      result.designs[place - 1].score <= result.designs[place].score
-    }
-  }
-
   passed = old_module.passed_pairs(brief.shafts)
-  old_design = old_module.old_design(brief)
-  old_entry = old_design.map(design => Scored { design, score: score_of(brief, design) })
-  old_fault = if old_design is some(design) { design.fault(brief, passed) } else { none }
-  valid_old = if old_fault is none { old_entry } else { none }
-  designs = search.best_designs(brief, passed, valid_old?.design, count)
-  is_old_leading =
-    valid_old is some(entry) and designs.first() is some(best) and entry.score < best.score
-  leader = if valid_old is some(entry) and (is_old_leading or designs.is_empty()) {
-    entry
-  } else {
-    designs[0]
-  }
+  judged = judge(brief, passed, old_module.old_design(brief))
+  left_out = if judged is :valid(entry) { entry.design } else { none }
+  designs = search.best_designs(brief, passed, left_out, count)
 
-  proof none_beats_the_leader(brief, passed, valid_old, designs, count, leader)
-  Comparison {
-    old_design: old_entry,
-    old_fault,
-    designs,
-    is_old_leading,
-    score_without_demands: better_without_demands(brief, passed, leader),
-  }
+  (old_design, leader) = rank(judged, designs)
+  proof none_beats_the_leader(brief, passed, left_out, designs, count, leader)
+  score_without_demands = better_without_demands(brief, passed, leader)
+  Comparison { old_design, designs, score_without_demands }
+}
+
+fn judge(brief: Brief, passed: [Pair], old_design: Design?) -> OldDesign {
+  design = old_design else return :missing
+  entry = Scored { design, score: score_of(brief, design) }
+  if design.fault(brief, passed) is some(fault) { :not_valid(entry, fault) } else { :valid(entry) }
+}
+
+// Returns where the old design stands among the new ones, and the best valid design of them all.
+// In a tie, the new design leads.
+fn rank(judged: OldDesign, designs: [Scored]) -> (OldDesign, Scored) {
+  proved require judged is :valid(_) or designs.size > 0
+
+  :valid(entry) = judged else return (judged, designs[0])
+  best = designs.first() else return (judged, entry)
+  if entry.score < best.score { (:leading(entry), entry) } else { (judged, best) }
 }
 
 // Returns the best score that there would be with no demands, if that's better than the leader's.

@@ -7,8 +7,7 @@ import ./parts
 
 test "the example's leading design beats its old one" {
   comparison = compare(scooter(), 3)
-  old_design = comparison.old_design else panic("a pair fits")
-  expect comparison.old_fault is none
+  :valid(old_design) = comparison.old_design else panic("the old design is valid, and beaten")
   expect comparison.designs.size == 3 and comparison.designs[0].score < old_design.score
 }
 
@@ -17,8 +16,7 @@ test "an old design that ties with the best new one doesn't lead" {
   final_drive = FinalDrive { driver: range, driven: range, current: pair(36, 36) }
   comparison = compare(Brief { ..scooter(), speeds_kmh: [210.6], final_drive }, 3)
   design = Design { final_drive: pair(36, 36), pairs: [pair(27, 27)] }
-  expect comparison.old_design == Scored { design, score: 0 }
-  expect comparison.old_fault is none and not comparison.is_old_leading
+  expect comparison.old_design == :valid(Scored { design, score: 0 })
   expect comparison.designs.map(entry => entry.score) == [0, 0, 0]
 }
 
@@ -29,7 +27,7 @@ test "a valid old design keeps its own teeth, though the search prefers others w
 
   comparison = compare(brief, 3)
   design = Design { final_drive: pair(15, 36), pairs: [pair(27, 27)] }
-  expect comparison.old_design?.design == design and comparison.old_fault is none
+  expect comparison.old_design == :valid(Scored { design, score: 0 })
   expect comparison.designs.all(entry => not entry.design.has_same_ratios(design))
 }
 
@@ -37,8 +35,8 @@ test "a valid old design keeps its own teeth, though the search prefers others w
 test "a pair from the old module that doesn't fit is never in a new design" {
   OldModule.nearest_pair.answer_next(pair(40, 117))  // This is the exact ratio for 30 km/h.
   comparison = compare(Brief { ..scooter(), speeds_kmh: [30] }, 3)
-  expect comparison.old_design?.score == 0
-    and comparison.old_fault == :bad_part(:pair(0, :does_not_fit))
+  :not_valid(old_design, fault) = comparison.old_design else panic("the old design has a fault")
+  expect old_design.score == 0 and fault == :bad_part(:pair(0, :does_not_fit))
   expect comparison.designs.all(
     entry => 53 <= entry.design.pairs[0].driver + entry.design.pairs[0].driven <= 55
   )
@@ -47,7 +45,7 @@ test "a pair from the old module that doesn't fit is never in a new design" {
 test "there are new designs even if the old module has none" {
   OldModule.nearest_pair.answer_next(none)
   comparison = compare(scooter(), 3)
-  expect comparison.old_design is none and comparison.designs.size == 3
+  expect comparison.old_design is :missing and comparison.designs.size == 3
 }
 
 test "demands that the best design meets anyway have no price" {
@@ -68,6 +66,9 @@ test "the price and the old design's validity are those that trying every design
   expect comparison.score_without_demands
     == if best < scores_of(brief, valid)[0] { best } else { none }
 
-  old_design = comparison.old_design else panic("a pair fits")
-  expect (comparison.old_fault is none) == valid.has(old_design.design)
+  match comparison.old_design {
+    :missing => panic("a pair fits")
+    :not_valid(entry, _) => expect not valid.has(entry.design)
+    :valid(entry) | :leading(entry) => expect valid.has(entry.design)
+  }
 }

@@ -1,7 +1,7 @@
 // Lays a comparison out as a table, with a column for each design.
 import unicode { Align }
 import ./brief { Brief, Hundredths, Tenths, Thousandths }
-import ./comparison { Comparison }
+import ./comparison { Comparison, OldDesign }
 import ./design { Design }
 import ./road_speed { RoadSpeed }
 import ./score { Score, one_point }
@@ -9,27 +9,45 @@ import ./shortlist { Scored }
 import ./teeth { Pair }
 import ./wording { why_not_valid }
 
+// What the table and the lines below it say about the old design.
+data OldPart {
+  column: (Text, Scored)? = none,  // with its heading
+  note: Text? = none,
+  next_number: Int = 1,  // that of the first new design
+}
+
+fn old_part(old_design: OldDesign) -> OldPart {
+  match old_design {
+    :missing => OldPart { note: "The old module found no design." }
+    :not_valid(entry, fault) => OldPart {
+      column: ("Old (not valid)", entry),
+      note: "The old design isn't valid: {why_not_valid(fault)}.",
+    }
+    :valid(entry) => OldPart { column: ("Old", entry) }
+    :leading(entry) => OldPart {
+      column: ("Old = Design 1", entry),
+      note: "Design 1 is the old design.",
+      next_number: 2,
+    }
+  }
+}
+
 pub fn text(brief: Brief, comparison: Comparison) -> Text {
+  shown = old_part(comparison.old_design)
   var columns = List<Scored>(), heading: List<Text> = ["", "Wanted"]
-  if comparison.old_design is some(old_design) {
-    columns.push(old_design)
-    heading.push(old_heading(comparison))
+  if shown.column is some((title, entry)) {
+    columns.push(entry)
+    heading.push(title)
   }
 
-  first_number = if comparison.is_old_leading { 2 } else { 1 }
   for place, entry in comparison.designs {
     columns.push(entry)
-    heading.push("Design {first_number + place}")
+    heading.push("Design {shown.next_number + place}")
   }
 
   rows = [heading] + body(brief, columns)
   alignments = List.filled_by(heading.size, at => if at == 0 { Align.left } else { Align.right })
-  unicode.format_table(rows, alignments) + footnotes(comparison)
-}
-
-fn old_heading(comparison: Comparison) -> Str {
-  if comparison.old_fault is not none { return "Old (not valid)" }
-  if comparison.is_old_leading { "Old = Design 1" } else { "Old" }
+  unicode.format_table(rows, alignments) + footnotes(shown.note, comparison.score_without_demands)
 }
 
 fn body(brief: Brief, columns: [Scored]) -> List<List<Text>> {
@@ -112,21 +130,12 @@ fn points(score: Score) -> Text {
   "{rounded / 10_000}.{Int(rounded % 10_000).zero_pad(4)}"
 }
 
-fn footnotes(comparison: Comparison) -> Text {
+fn footnotes(old_note: Text?, score_without_demands: Score?) -> Text {
   var lines = List<Text>()
-  if old_design_note(comparison) is some(line) { lines.push(line) }
-  if comparison.score_without_demands is some(best) {
+  if old_note is some(line) { lines.push(line) }
+  if score_without_demands is some(best) {
     lines.push("Without the demands, the best score is {points(best)}.")
   }
 
   if lines.is_empty() { "" } else { "\n{lines.join("\n")}\n" }
-}
-
-fn old_design_note(comparison: Comparison) -> Text? {
-  if comparison.old_design is none { return "The old module found no design." }
-  if comparison.old_fault is some(fault) {
-    return "The old design isn't valid: {why_not_valid(fault)}."
-  }
-
-  if comparison.is_old_leading { "Design 1 is the old design." } else { none }
 }

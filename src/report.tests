@@ -34,7 +34,8 @@ test "an old design that beats every other still leads, ahead of as many as were
 
 test "a line says that the old design leads, and is left out if it doesn't" {
   compared = compare(scooter(), 4)
-  expect text(scooter(), Comparison { ..compared, is_old_leading: true })
+  :valid(entry) = compared.old_design else panic("the old design is valid, and beaten")
+  expect text(scooter(), Comparison { ..compared, old_design: :leading(entry) })
     .ends_with("\n\nDesign 1 is the old design.\n")
   expect not text(scooter(), compared).contains("is the old design")
 }
@@ -48,7 +49,7 @@ test "an old design that others beat gives its place to the next, and has no lin
 }
 
 test "without an old design, there's no column for it" {
-  report = text(scooter(), Comparison { ..compare(scooter(), 1), old_design: none })
+  report = text(scooter(), Comparison { ..compare(scooter(), 1), old_design: :missing })
   expect not report.lines()[0].contains("Old")
   expect report.ends_with("\nThe old module found no design.\n")
 }
@@ -57,7 +58,7 @@ test "the best score without the demands follows the old design's line, or else 
   compared = Comparison { ..compare(scooter(), 1), score_without_demands: 15_000_000_000 }
   price = "Without the demands, the best score is 1.5000.\n"
   expect text(scooter(), compared).ends_with("1.7435\n\n{price}")
-  expect text(scooter(), Comparison { ..compared, old_design: none })
+  expect text(scooter(), Comparison { ..compared, old_design: :missing })
     .ends_with("\n\nThe old module found no design.\n{price}")
 }
 
@@ -105,7 +106,7 @@ fn expect_rounded(printed: F64, exact: F64, unit: F64) {
 test "every cell agrees with its column's teeth, worked out in floats" (long: LongBrief) {
   brief = long.brief()
   compared = compare(brief, 4) catch _ { return }
-  old_design = compared.old_design else panic("a pair fits")
+  (_, old_design) = old_part(compared.old_design).column else panic("a pair fits")
   lines = lines_for(brief, 4)
   wanted = brief.speeds_kmh.map(speed => F64(speed.units) / 10.0)
   direct = F64(brief.input_rpm * 60 * brief.wheel_circumference_mm) / 1e6
