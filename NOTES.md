@@ -1,7 +1,7 @@
 # Notes
 
 ## Rules that must always hold
-1. Every pair in a new design fits the one shaft spacing, and has passed the old module's check.
+1. Every pair in a new design fits the one shaft spacing, and has passed the C module's check.
 2. No gear or sprocket in a new design has fewer teeth than the minimum.
 3. Ratios fall strictly from first gear to top, as exact fractions, so shifting up always goes faster.
 4. Every new design meets every demand of the brief. A kept part is excused from no rule but hunting.
@@ -11,15 +11,12 @@
 8. The speed that's given for a missed limit is visibly on the wrong side of it.
 
 ## Other rules
-- The final drive is a chain or a belt, so it needn't fit the shaft spacing.
 - There's no limit on `-n` or on the size of a brief.
 - A brief with a field that isn't known is refused. So is a kept part with a count outside 1 to 999, as a mistake in the brief. A kept part or a speed limit that's `null` isn't demanded.
 - If two pairs are equally near to a gear's ratio, the stand-in gives the old design the one with the smaller driver.
-- An old design that isn't valid is still printed and scored, with its first fault below the table. Its score may be lower than the leading design's.
 - Faults are looked for in the final drive and then from first gear up. A part with too few teeth is blamed for that, whatever else is wrong with it, and that goes for kept parts too.
 - A missed demand is only named if the old design has no other fault. The kept final drive comes first, and then for each gear from first up its kept pair, hunting, its minimum speed and its maximum.
-- If the best new design ties with the old one, it's Design 1, and the old one is headed "Old".
 - Scores are compared exactly, and not as they're printed. So the best score without the demands is given even if it's better by too little to show in four places.
-- If the old design is the only valid one, the table has just its column, and the exit code is 0. If no design is possible, only the reason is printed, and not the old design.
+- If no design is possible, only the reason is printed, and not the old design.
 - Of final drives with the same ratio, a new design has the kept one, or else the current one, or else the smallest. Of pairs with the same ratio, only those that meet the demands compete.
 - A kept pair is only exempt from hunting in its own gear, and only while it's kept. So under hunting, "gear 2 keep" is only listed as a demand to drop if some design has a hunting pair there.

@@ -1,22 +1,48 @@
 # Teeth for Every Gear
 
-Chooses whole tooth counts for a gearbox's pairs and its final drive together, to get close to the
-road speed that you want in each gear and to the steps between them. It prints the best few designs
-beside that of the old C module, which rounds each ratio on its own.
+This command helps the designer of a geared scooter choose tooth counts. You give it the road speed
+that you want in each gear, and it finds the whole numbers of teeth that come closest. It chooses
+the gearbox and the final drive together, and prints the best few designs.
 
-**legacy/ holds a stand-in for the old module,** whose source didn't come with the spec. To use the
-real one, put it there and call it from the two functions in src/old_module.c. Check it for these
-three things first, since the command won't tell you that the module is the cause:
-- **It can't open your files,** even those in this project, because it runs in a sandbox. A check
-  that needs a file may then refuse every pair. The command says "no pair both fits the shafts and
-  meets the minimum tooth count", as if the brief were at fault. Build such data into the module.
-- **It has no time limit.** If it never answers, the command waits in silence until you stop it.
-- **It can't allow more than the brief's tolerance.** A pair has to be within that as well as pass
-  the module's check. If the module picks one that isn't, the old design is marked as not valid,
-  because that gear "doesn't fit the shafts", and the leading design may then score worse than it.
+Beside them, in the Old column, it prints the design from the designers' old C module, which rounds
+each gear on its own. **The Old column comes from a stand-in for that C module,** because the real
+source didn't come with the spec. See [Putting in the real C module](#putting-in-the-real-c-module).
+
+## The words used here
+- The **brief** is the JSON file that describes your scooter and what you want from it.
+- A **pair** is the two toothed wheels that make one gear. The driver turns the driven wheel, and
+  their teeth are written driver:driven, as in 14:41. The pair's **ratio** is driven divided by
+  driver, so a higher ratio is slower. All the pairs sit on the same two shafts.
+- The **final drive** is the two sprockets between the gearbox and the road wheel. A chain or a belt
+  joins them, so they needn't fit the shafts.
+- A **design** is a final drive and a pair for each gear.
+- A **step** is the factor by which the speed grows from one gear to the next. From 30 km/h to
+  47 km/h is a step of 1.567.
+- A design is **valid** if every pair fits the shafts, the sprockets are within the brief's ranges,
+  and nothing has fewer teeth than the minimum. Its ratios also have to fall strictly from first gear
+  to top, as exact fractions, and it has to meet any [demands](#demands) in the brief.
+- A gear's **module** is the size of its teeth, and has nothing to do with the C module. This page
+  calls it the tooth size, and the brief calls it `module_mm`.
 
 ## Running it
-Building needs a C compiler. Keep out/teeth.foreign beside the program.
+You need Stet and a C compiler. This brief is in [examples/scooter.json](examples/scooter.json):
+
+```json
+{
+  "speeds_kmh": [30, 47, 66, 88],
+  "input_rpm": 2600,
+  "wheel_circumference_mm": 1350,
+  "shafts": { "spacing_mm": 54, "module_mm": 2, "tolerance_mm": 1 },
+  "min_teeth": 13,
+  "final_drive": {
+    "driver": { "from": 13, "to": 17 },
+    "driven": { "from": 30, "to": 42 },
+    "current": { "driver": 15, "driven": 36 }
+  }
+}
+```
+
+From the top of the project, build the program and ask for two designs:
 
     stet release -o out/teeth
     out/teeth -n 2 examples/scooter.json
@@ -41,19 +67,35 @@ Step
 Score                         14.2690          1.7435          2.1831
 ```
 
-Teeth are written driver:driven. `-n` says how many designs to print besides the old one, and is 3
-by default. If there are fewer, they're all printed.
-
-A valid old design is printed once, so no new design has its ratios, even on other teeth. If there
-are other designs and it beats them all, its column is headed "Old = Design 1", a line below the
-table says so, and the `-n` others follow it, numbered from 2.
+`-n` says how many designs to print besides the old one, and is 3 by default. If there are fewer,
+they're all printed. If you move the program, keep out/teeth.foreign beside it.
 
 The exit code is 1 if no design is possible, 2 for a mistake in the brief or the options, and 3 if
-the output couldn't be written. It's 101 if the C code crashes or gives a tooth count outside 1 to
+the output couldn't be written. It's 101 if the C module crashes or gives a tooth count outside 1 to
 999.
 
+## Reading the table
+The Wanted column has the speeds that you asked for, and the steps between them. Each other column
+is a design, and the new ones come best first. A column gives the teeth with their ratio, and then
+each speed and each step with the percentage by which it misses the wanted one. Above, Design 1 has
+15:38 in first gear, which gives 30.0 km/h and is 0.07% too fast.
+
+The **score** says how far a design is from what you want, so lower is better. It adds up the
+squared percentages by which the speeds miss, and those by which the steps miss times `step_weight`.
+For the score, each miss is first rounded to a millionth.
+
+The heading of the old design says where it stands:
+- **Old** means that it's valid, and that Design 1 is at least as good. If there's no other valid
+  design, it stands alone, and the exit code is still 0.
+- **Old = Design 1** means that it's valid and beats every other design. A line below the table says
+  so, and the `-n` others are numbered from 2.
+- **Old (not valid)** means that it breaks a rule, and a line below the table names the first. It
+  may then have a lower score than Design 1.
+
+A valid old design is printed once, so no new design has its ratios, even on other teeth.
+
 ## The brief
-It's a JSON file, such as [examples/scooter.json](examples/scooter.json).
+A brief has these fields.
 
 | Field | Meaning | Range |
 |-|-|-|
@@ -61,22 +103,20 @@ It's a JSON file, such as [examples/scooter.json](examples/scooter.json).
 | `input_rpm` | How fast the gearbox's input shaft turns at those speeds, after any primary drive | 1 to 30,000 |
 | `wheel_circumference_mm` | How far the scooter goes in a turn of the wheel | 1 to 5,000 |
 | `shafts.spacing_mm` | The distance between the shafts' centers | Room for gears of up to 999 teeth |
-| `shafts.module_mm` | The module of all the gears | 0.001 to 10,000 |
-| `shafts.tolerance_mm` | How far a pair may miss the spacing | 0, the default, up to the module |
+| `shafts.module_mm` | The tooth size of all the pairs | 0.001 to 10,000 |
+| `shafts.tolerance_mm` | How far a pair may miss the spacing | 0, the default, up to the tooth size |
 | `min_teeth` | The fewest teeth on any gear or sprocket | 1 to 999 |
 | `final_drive.driver`, `.driven` | The sprockets to choose from, as `from` and `to` | 1 to 999 |
 | `final_drive.current` | The final drive that the old design keeps | Within those ranges |
 | `step_weight` | How much a step counts, where a speed counts 1 | 0 to 100, and 1 by default |
 | `demands` | What every new design has to meet | Optional, and described below |
 
-A pair fits if `module × (driver + driven) / 2` is within the tolerance of the spacing, and the old
-module's check agrees.
-
-The **score** adds up the squared percentages by which the speeds miss, and those by which the steps
-miss times `step_weight`. Lower is better. For the score, each miss is first rounded to a millionth.
+A pair fits the shafts if `module_mm × (driver + driven) / 2` is within the tolerance of the
+spacing, and the C module's check agrees.
 
 ## Demands
-A brief may insist on some things. A design that misses one isn't valid, and scores are unchanged.
+A brief may insist on some things, by a field like this one. A design that misses a demand isn't
+valid. Demands play no part in a design's score.
 
 ```json
 "demands": {
@@ -91,9 +131,9 @@ A brief may insist on some things. A design that misses one isn't valid, and sco
 
 | Field | Meaning |
 |-|-|
-| `hunting` | Each pair's two counts share no factor above 1. The final drive and kept pairs are exempt. It's false by default. |
-| `keep_final_drive`, `keep` | Exactly those teeth, and never others with that ratio. They're excused from no other rule. |
-| `min_kmh`, `max_kmh` | Limits on that gear's exact speed, which include their ends. They're from 1 to 1,000, in tenths. |
+| `hunting` | Each pair's two counts share no factor above 1, so that the teeth wear evenly. The final drive and kept pairs are exempt. It's false by default. |
+| `keep_final_drive`, `keep` | The design keeps exactly those teeth, and never has others with that ratio. A kept part is excused from no other rule. |
+| `min_kmh`, `max_kmh` | That gear's exact speed stays within these limits, which include their ends. They're from 1 to 1,000, in tenths. |
 
 All are optional. The entries of `gears` come in any order, and need only `gear`, counted from 1. A
 gear that doesn't exist, one that's listed twice, or a minimum above its maximum is a mistake in the
@@ -106,11 +146,13 @@ rounded down if it's too slow, and up if it's too fast.
 If the demands make the best valid design's score worse, the last line gives the best score without
 them.
 
-If there's no design, the reason is the first of these that applies:
-1. There's none even without the demands.
+If there's no design, the command gives the first of these reasons that applies:
+1. There's none even without the demands, as in "no final drive in the ranges meets the minimum
+   tooth count".
 2. A kept part breaks a rule by itself, as in "gear 2's kept pair doesn't fit the shafts".
 3. The demands conflict. Each one whose removal alone would allow a design is listed, as in "drop
-   one of these demands: hunting, gear 4 max_kmh". If none would, it says "drop more than one demand".
+   one of these demands: hunting, gear 4 max_kmh". If none would, it says
+   "drop more than one demand".
 
 ## Time and memory
 A real scooter takes well under a second, whether or not its demands can be met. So does the widest
@@ -118,35 +160,35 @@ brief, which has six gears, and the most pairs and final drives that a brief can
 and 600,000. A speed limit within 1% of the wanted speed takes that to under 2 seconds. With a few
 hundred pairs, a limit of half or twice the wanted speed takes about as long.
 
-These can still be slow, and nothing is printed until the search ends:
-- **Hundreds or thousands of pairs, with a gear that's held far from its wanted speed,** whether by
-  a limit, a kept part or a speed that's out of reach. The widest brief wants 120 in top gear. A
-  `max_kmh` of 110 there takes 2 s, one of 100 takes 6 s, and one of 45 takes 100 s. A large
-  `step_weight` can take several times as long. Fewer pairs help most, as from a smaller tolerance.
-  With 800 pairs and 4,000 final drives, such limits took up to 2 s, or 4 s at a weight of 100.
-- **Very many gears.** A hundred take 7 s on the widest brief.
-- **A large `-n`.** Its time grows with the square of the count. The example takes 3 s for 10,000
-  designs and 35 s for 30,000. The widest brief takes 2 s for 1,000 and 30 s for 10,000.
+Nothing is printed until the search ends, which can take much longer in three cases:
+- **A gear that's held far from its wanted speed is slow if there are hundreds or thousands of
+  pairs.** A limit, a kept part or a speed that's out of reach can hold it there. The widest brief
+  wants 120 in top gear. A `max_kmh` of 110 there takes 2 s, one of 100 takes 6 s, and one of 45
+  takes 100 s. A large `step_weight` can take several times as long. Fewer pairs help most, as from
+  a smaller tolerance. With 800 pairs and 4,000 final drives, such limits took up to 2 s, or 4 s at
+  a weight of 100.
+- **Very many gears are slow.** A hundred take about 6 s on the widest brief.
+- **A large `-n` is slow,** since its time grows with the square of the count. The example takes 3 s
+  for 10,000 designs and 35 s for 30,000. The widest brief takes half a second for 1,000 and 9 s for
+  10,000.
 
 The widest brief takes about 60 MB, even for 10,000 designs.
 
 ## What's proved
-These hold for every brief, with any number of gears, and whatever the C code answers.
+The compiler proves that these hold for every brief, with any number of gears, and whatever the C
+module answers.
 
 **The new designs**
-- Every new design is valid. It has a pair for each gear, each pair fits the spacing and has passed
-  the old module's check, the sprockets are within their ranges, nothing has fewer teeth than the
-  minimum, and the ratios fall strictly, as exact fractions. It also meets every demand, so if top
-  gear has a maximum speed, no gear passes it.
+- Every new design is valid, as defined above. So if top gear has a maximum speed, no gear passes it.
 - The designs are the best there are, best first. You get as many as you asked for besides the old
   one, or all of them if there are fewer, and none is passed over for a worse one. Designs with the
-  same ratios count as one. Every pair that fits is considered, unless the old module refuses it.
+  same ratios count as one. Every pair that fits is considered, unless the C module refuses it.
 - No two new designs have the same ratios, and none has those of a valid old design.
 - If a gear could have several pairs with the same ratio, a new design has the one that's closest to
   the spacing, and then the smaller.
 
 **The old design**
-- It keeps the current final drive. Each of its pairs is the old module's answer for the brief's
+- It keeps the current final drive. Each of its pairs is the C module's answer for the brief's
   shafts and minimum, and for the exact ratio that gives that gear's speed.
 - It's found faulty exactly when it isn't valid.
 - If its fault is a missed limit, the figures are that gear's limit, and its speed to within a
@@ -180,18 +222,32 @@ call. Their terms are in src/rules.stet and src/formula.stet, and the longer arg
 src/proofs/.
 
 ## What's only tested
-- Reading the brief and the options, the messages and the exit codes.
-- Printing the table and the lines below it. Tests read the teeth back from the command's output and
-  compare them with a model that tries every design, and work out the cells again in floats.
-- Which of several designs that tie comes first, and which of the final drives with one ratio is
-  used.
-- Which fault of the old design is named, which reason is given if there's no design, which kept
-  part and rule it names, and the order of the demands to drop.
-- The C code, including that it picks the nearest pair.
-- That speed limits don't slow the search much, by test/limits.sh, and the memory that many designs
-  take, by slow/memory.sh. That one is run by hand.
+- Tests check how the brief and the options are read, and the messages and exit codes.
+- They check the printed table and the lines below it. They read the teeth back and compare them
+  with a model that tries every design, and they work out the cells again in floats.
+- They check which of several designs that tie comes first, and which of the final drives with one
+  ratio is used.
+- They check which fault of the old design is named, which reason is given if there's no design,
+  which kept part and rule it names, and the order of the demands to drop.
+- They check the stand-in for the C module, including that it picks the nearest pair.
+- test/limits.sh checks that speed limits don't slow the search much. slow/memory.sh checks the
+  memory that many designs take, and is run by hand.
+
+`stet prove --thorough` checks the proofs, and `stet test --thorough --scripts` runs the tests.
 
 ## What's checked as it runs
-The C code runs in a sandbox, and its tooth counts are checked for their range on every call. The
+The C module runs in a sandbox, and its tooth counts are checked for their range on every call. The
 search's own sums and the table's are checked for overflow, which would stop the command and not
 give a wrong design. Tests try briefs at the ends of their ranges, and none has overflowed.
+
+## Putting in the real C module
+The stand-in is in legacy/. Put the real C module there, and call it from the two functions in
+src/old_module.c. Check it for these three things first, since the command won't tell you that the
+C module is the cause:
+- **It can't open your files,** even those in this project, because it runs in a sandbox. A check
+  that needs a file may then refuse every pair. The command says "no pair both fits the shafts and
+  meets the minimum tooth count", as if the brief were at fault. Build such data into the C module.
+- **It has no time limit.** If it never answers, the command waits in silence until you stop it.
+- **It can't allow more than the brief's tolerance.** A pair has to be within that as well as pass
+  the C module's check. If the C module picks one that isn't, the old design is marked as not valid,
+  because that gear "doesn't fit the shafts", and Design 1 may then score worse than it.

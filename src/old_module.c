@@ -1,5 +1,5 @@
 // The C side of old_module.stet. To use the real module, list its files here and call it below.
-// First read the warnings at the top of README.md.
+// First read the warnings in README.md, under "Putting in the real C module".
 // files: legacy
 // cc: -Ilegacy legacy/gearbox.c
 #include "gearbox.h"
