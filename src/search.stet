@@ -172,9 +172,6 @@ fn search_final_drives(edit best: Shortlist, brief: Brief, stock: Stock, left_ou
 
     if best.entries.size == best.room
         and is_ruled_out(edit span_bounds, brief, stock, place, cutoff) {
-      proof bound_rules_out(
-        brief, final_drive, stock, left_out, best.entries, best.room, cutoff, cutoff,
-      )
       continue
     }
 

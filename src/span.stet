@@ -29,6 +29,7 @@ pub fn Span.around(final_drives: [Pair], place: Size, size: Size) -> Span {
 
   // The same holds at the other end.
   prove not is_higher_ratio(final_drives[last], final_drives[place]) by {
+    // The ratios go on falling from here to the last.
     if place < last { falls_between(final_drives, place, last) }
   }
 

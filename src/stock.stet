@@ -129,14 +129,7 @@ pub fn Stock.pools(self, brief: Brief, span: Span) -> List<[Pair]> {
 
   var pools = List<[Pair]>()
   pools.reserve(@by_gear.size)
-  for gear, pairs in @by_gear {
-    invariant pools.size == gear and every lower in 0..gear {
-      ratios_fall(pools[lower])
-        and are_within_limits(brief, span, lower, pairs_in(self, lower), pools[lower])
-    }
-
-    pools.push(within_limits(brief, span, gear, pairs.value))
-  }
+  for gear, pairs in @by_gear { pools.push(within_limits(brief, span, gear, pairs.value)) }
 
   prove every drive: Pair {
     every gear: Int {

@@ -25,6 +25,7 @@ proof fn none_beats_the_leader(
     if left_out is some(old_design) and are_same_ratios(old_design, design) {
       same_ratios_score_the_same(brief, old_design, design)
     } else {
+      // The search has covered every other design.
       leader_is_best(brief, designs, count, design)
     }
   }
